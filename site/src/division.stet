@@ -1,0 +1,174 @@
+// A division says which pieces of which cakes are on which plates.
+//
+// Sizes are whole numbers of *crumbs*, so nothing is ever rounded. A cake has winners × grain
+// crumbs, which makes an equal share exactly cakes × grain.
+import json { Json }
+import ./fraction { Fraction }
+
+pub type Count = Int where 1 <= it <= 16
+pub type Grain = Int where 1 <= it <= 10_000
+
+// The knife stops at winners × marks places round each cake.
+pub data Raffle { cakes: Count, winners: Count, marks: Count } where cakes < winners
+
+pub type Crumbs = Int where 1 <= it <= 160_000
+
+pub data Piece { cake: Int, plate: Int, crumbs: Crumbs }
+
+pub type Refusal = not_enough_cake | plate_too_full
+
+pub type Division {
+  pub readonly raffle: Raffle,
+  pub readonly grain: Grain,
+  // These are in the order that they were served.
+  pub readonly pieces: List<Piece>,
+}
+  claim every piece in @pieces {
+    0 <= piece.cake < @raffle.cakes and 0 <= piece.plate < @raffle.winners
+  }
+  // No cake gives more than it has, and no plate holds more than a whole cake.
+  claim every cake in 0..@raffle.cakes { cut_from(@pieces, cake) <= @raffle.winners * @grain }
+  claim every plate in 0..@raffle.winners { put_on(@pieces, plate) <= @raffle.winners * @grain }
+  // Wedges of one cake that meet on a plate have joined into one piece.
+  // allow(slow-guard): a division has a few dozen pieces, and comes only from this browser.
+  claim every later in 0..@pieces.size {
+    every earlier in 0..later {
+      not @pieces[earlier].is_of(@pieces[later].cake, @pieces[later].plate)
+    }
+  }
+
+pub Division is Json
+
+pub fn Piece.is_of(self, cake: Int, plate: Int) -> Bool { @cake == cake and @plate == plate }
+
+pub spec fn cut_from(pieces: [Piece], cake: Int) -> Int {
+  pieces.sum(piece => if piece.cake == cake { piece.crumbs } else { 0 })
+}
+
+pub spec fn put_on(pieces: [Piece], plate: Int) -> Int {
+  pieces.sum(piece => if piece.plate == plate { piece.crumbs } else { 0 })
+}
+
+pub fn Division.new(raffle: Raffle) -> Division {
+  Division { raffle, grain: raffle.marks, pieces: [] }
+}
+
+pub fn Division.whole(self) -> Int { Int(@raffle.winners) * @grain }
+
+pub fn Division.share(self) -> Int { Int(@raffle.cakes) * @grain }
+
+pub fn Division.fraction(self, crumbs: Int) -> Fraction {
+  require 0 <= crumbs <= @whole()
+  claim result.top * @whole() == crumbs * result.bottom
+
+  Fraction(crumbs, @whole())
+}
+
+// The part of a cake that's still on its stand.
+pub fn Division.left_of(self, cake: Int) -> Int {
+  require 0 <= cake < @raffle.cakes
+  claim result >= 0
+  claim result + cut_from(@pieces, cake) == @whole()
+
+  @whole() - @pieces.sum(piece => if piece.cake == cake { piece.crumbs } else { 0 })
+}
+
+pub fn Division.portion(self, plate: Int) -> Int {
+  claim result == put_on(@pieces, plate)
+
+  @pieces.sum(piece => if piece.plate == plate { piece.crumbs } else { 0 })
+}
+
+// What a plate lacks of an equal share. It's negative if the plate has too much.
+pub fn Division.owed(self, plate: Int) -> Int { @share() - @portion(plate) }
+
+// The size of a plate's piece of a cake, or 0 if it has none.
+pub fn Division.size_of(self, cake: Int, plate: Int) -> Int {
+  (@pieces.first_where(piece => piece.is_of(cake, plate)))?.crumbs else 0
+}
+
+// Makes a plate's piece of a cake this size, and the cake's stand gives or takes the difference.
+// A size of 0 puts the piece back.
+pub fn Division.resize(edit self, cake: Int, plate: Int, crumbs: Int) fails Refusal {
+  require 0 <= cake < @raffle.cakes, 0 <= plate < @raffle.winners, 0 <= crumbs <= @whole()
+  spec extra = crumbs - old @size_of(cake, plate)
+  claim succeeds == (extra <= old @left_of(cake) and old @portion(plate) + extra <= @whole())
+  claim if fails { identical(self, old self) }
+  claim @raffle == old @raffle and @grain == old @grain
+  claim if succeeds { @portion(plate) == old @portion(plate) + extra }
+  claim if succeeds { @left_of(cake) == old @left_of(cake) - extra }
+
+  growth = crumbs - @size_of(cake, plate)
+  if growth > @left_of(cake) { fail Refusal.not_enough_cake }
+  if @portion(plate) + growth > @whole() { fail Refusal.plate_too_full }
+  match @pieces.find_where(piece => piece.is_of(cake, plate)) {
+    some(at) if crumbs == 0 => _ = @pieces.remove(at)
+    some(at) => @pieces[at] = Piece { cake, plate, crumbs }
+    none => if crumbs > 0 { @pieces.push(Piece { cake, plate, crumbs }) }
+  }
+}
+
+// Cuts a wedge from what's left of a cake, and puts it on a plate.
+pub fn Division.serve(edit self, cake: Int, plate: Int, crumbs: Int) fails Refusal {
+  require 0 <= cake < @raffle.cakes, 0 <= plate < @raffle.winners, crumbs > 0
+
+  if crumbs > @left_of(cake) { fail Refusal.not_enough_cake }
+  @resize(cake, plate, @size_of(cake, plate) + crumbs)
+}
+
+// Passes one plate's piece of a cake to another plate.
+pub fn Division.pass(edit self, cake: Int, from: Int, to: Int) fails Refusal {
+  require 0 <= cake < @raffle.cakes, 0 <= from < @raffle.winners, 0 <= to < @raffle.winners
+  claim if fails { identical(self, old self) }
+
+  crumbs = @size_of(cake, from)
+  if crumbs == 0 or from == to { return }
+  var passed = self
+  passed.resize(cake, from, 0)
+  passed.serve(cake, to, crumbs)
+  self = passed
+}
+
+pub fn Division.is_fair(self) -> Bool {
+  claim result
+    == ((every cake in 0..@raffle.cakes { cut_from(@pieces, cake) == @whole() })
+      and (every plate in 0..@raffle.winners { put_on(@pieces, plate) == @share() }))
+
+  for cake in 0..@raffle.cakes {
+    if @left_of(cake) != 0 { return false }
+  }
+
+  for plate in 0..@raffle.winners {
+    if @owed(plate) != 0 { return false }
+  }
+
+  true
+}
+
+// The size of the smallest piece that has been served, in crumbs.
+pub fn Division.smallest(self) -> Int? {
+  claim (result is none) == @pieces.is_empty()
+  claim if result is some(least) {
+    (every piece in @pieces { least <= piece.crumbs })
+      and (any piece in @pieces { least == piece.crumbs })
+  }
+
+  (@pieces.min_by(piece => piece.crumbs))?.crumbs
+}
+
+// A fair division scores the size of its smallest piece, and no other scores at all.
+pub fn Division.score(self) -> Fraction? {
+  claim (result is not none) == @is_fair()
+  claim if result is not none {
+    (every plate in 0..@raffle.winners { @portion(plate) == @portion(0) })
+      and (every cake in 0..@raffle.cakes { @left_of(cake) == 0 })
+  }
+
+  claim if result is some(size) {
+    (every piece in @pieces { size.top * @whole() <= piece.crumbs * size.bottom })
+      and (any piece in @pieces { size.top * @whole() == piece.crumbs * size.bottom })
+  }
+
+  if not @is_fair() { return none }
+  @fraction(try @smallest())
+}

@@ -1,0 +1,35 @@
+// Exact fractions of a cake, for showing and comparing sizes.
+import json { Json }
+
+// Nothing on the page is cut finer than this, which keeps every product far from overflow.
+pub const finest = 1_000_000
+
+pub type Top = Int where 0 <= it <= finest
+pub type Bottom = Int where 1 <= it <= finest
+
+pub data Fraction { top: Top, bottom: Bottom }
+pub Fraction is Json
+
+// Gives top/bottom in its lowest terms.
+pub fn Fraction.new(top: Top, bottom: Bottom) -> Fraction {
+  claim result.top * bottom == top * result.bottom
+
+  common = Int(top).gcd(bottom)
+  Fraction { top: top / common, bottom: bottom / common }
+}
+
+pub fn Fraction.is_below(self, other: Fraction) -> Bool {
+  Int(@top) * other.bottom < Int(other.top) * @bottom
+}
+
+pub fn Fraction.text(self) -> Text {
+  if @bottom == 1 { "{@top}" } else { "{@top}/{@bottom}" }
+}
+
+// This rounds, so it's only for drawing.
+pub fn Fraction.to_float(self) -> F64 { F64(@top) / F64(@bottom) }
+
+expect Fraction(10, 42).text() == "5/21"
+expect Fraction(42, 42).text() == "1" and Fraction(0, 42).text() == "0"
+expect Fraction(3, 14).is_below(Fraction(5, 21)) and not Fraction(5, 21).is_below(Fraction(3, 14))
+expect not Fraction(1, 4).is_below(Fraction { top: 2, bottom: 8 })
