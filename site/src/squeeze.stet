@@ -1,0 +1,176 @@
+// Why a choice of who shares which cake can't do better.
+//
+// Take some cakes, and a group of plates that gets all of their pieces. Once those cakes are eaten,
+// the group is still owed a certain amount, which has to come in its pieces of other cakes. Those
+// pieces are *pinched*: the smallest can be no larger than their average. The tightest such squeeze
+// sets the best size of the smallest piece, by the max-flow min-cut theorem.
+import ./division { Division, Piece, Raffle, cut_from, put_on }
+
+pub data Squeeze {
+  // These say whether each cake and each plate is in the group.
+  cakes: List<Bool>,
+  plates: List<Bool>,
+  // The group is still owed owed/winners of a cake.
+  owed: Int,
+  // This is how many pieces that has to come in.
+  pinched: Int,
+}
+
+pub fn Squeeze.pinches(self, piece: Piece) -> Bool {
+  @plates[piece.plate] and not @cakes[piece.cake]
+}
+
+// The group has more cake than it can eat, or leaves nothing for a piece that it was promised.
+pub fn Squeeze.is_hopeless(self) -> Bool { @owed < 0 or (@owed == 0 and @pinched > 0) }
+
+pub spec fn is_squeeze_of(squeeze: Squeeze, raffle: Raffle, pieces: [Piece]) -> Bool {
+  (cakes, plates) = (squeeze.cakes, squeeze.plates)
+  cakes.size == raffle.cakes
+    and plates.size == raffle.winners
+    and (every piece in pieces {
+      if is_in(cakes, piece.cake) { is_in(plates, piece.plate) }
+    })
+    and squeeze.owed == members(plates) * raffle.cakes - members(cakes) * raffle.winners
+    and squeeze.pinched
+      == pieces.count(piece => is_in(plates, piece.plate) and not is_in(cakes, piece.cake))
+}
+
+pub spec fn is_in(group: [Bool], number: Int) -> Bool { 0 <= number < group.size and group[number] }
+
+spec fn members(group: [Bool]) -> Int { group.count(is_member => is_member) }
+
+// Finds a hopeless squeeze if there is one, and otherwise the one whose pieces are smallest.
+pub fn tightest(division: Division) -> Squeeze {
+  claim is_squeeze_of(result, division.raffle, division.pieces)
+
+  var best = of_plate(division, 0)
+  for plate in 1..division.raffle.winners {
+    invariant is_squeeze_of(best, division.raffle, division.pieces)
+
+    best = tighter(best, of_plate(division, plate))
+  }
+
+  // Each bit of `choice` picks a cake. The hardest raffle has only a few hundred choices.
+  for choice in 1..(1 << division.raffle.cakes) {
+    invariant is_squeeze_of(best, division.raffle, division.pieces)
+
+    cakes = List.filled_by(division.raffle.cakes, cake => (choice >> cake) & 1 == 1)
+    best = tighter(best, of_cakes(division, cakes))
+  }
+
+  best
+}
+
+fn of_plate(division: Division, plate: Int) -> Squeeze {
+  claim is_squeeze_of(result, division.raffle, division.pieces)
+
+  cakes = List.filled(division.raffle.cakes, false)
+  measure(division, cakes, List.filled_by(division.raffle.winners, other => other == plate))
+}
+
+fn of_cakes(division: Division, cakes: [Bool]) -> Squeeze {
+  proved require cakes.size == division.raffle.cakes
+  claim is_squeeze_of(result, division.raffle, division.pieces)
+
+  plates = List.filled_by(division.raffle.winners, plate => {
+    division.pieces.any(piece => piece.plate == plate and cakes[piece.cake])
+  })
+
+  measure(division, cakes, plates)
+}
+
+fn measure(division: Division, cakes: [Bool], plates: [Bool]) -> Squeeze {
+  raffle = division.raffle
+  needed = plates.count(is_member => is_member) * raffle.cakes
+  eaten = cakes.count(is_member => is_member) * raffle.winners
+  pinched = division.pieces.count(piece => plates[piece.plate] and not cakes[piece.cake])
+  Squeeze { cakes, plates, owed: needed - eaten, pinched }
+}
+
+// Of two that are equally tight, this picks the one that's quicker to explain.
+fn tighter(take first: Squeeze, take second: Squeeze) -> Squeeze {
+  claim identical(result, first) or identical(result, second)
+
+  if is_tighter(second, first) { return second }
+  if is_tighter(first, second) { return first }
+  if second.names_to_mention() < first.names_to_mention() { second } else { first }
+}
+
+fn is_tighter(this: Squeeze, other: Squeeze) -> Bool {
+  if this.is_hopeless() or other.is_hopeless() { return not other.is_hopeless() }
+  if this.pinched == 0 or other.pinched == 0 { return this.pinched > 0 }
+  this.owed * other.pinched < other.owed * this.pinched
+}
+
+// A squeeze can be told of the group, or of all the cakes and plates outside it.
+pub fn Squeeze.names_inside(self) -> Int { (@cakes + @plates).count(is_member => is_member) }
+
+pub fn Squeeze.names_outside(self) -> Int { @cakes.size + @plates.size - @names_inside() }
+
+fn Squeeze.names_to_mention(self) -> Int { min(@names_inside(), @names_outside()) }
+
+// In any fair division, the pinched pieces add up to what the group is owed. So no size that all
+// the pieces reach can be above their average.
+pub proof fn limits_every_fair_division(squeeze: Squeeze, fair: Division, least: Int) {
+  require is_squeeze_of(squeeze, fair.raffle, fair.pieces)
+  require every cake in 0..fair.raffle.cakes {
+    cut_from(fair.pieces, cake) == fair.raffle.winners * fair.grain
+  }
+
+  require every plate in 0..fair.raffle.winners {
+    put_on(fair.pieces, plate) == fair.raffle.cakes * fair.grain
+  }
+
+  require every piece in fair.pieces { least <= piece.crumbs }
+  claim least * squeeze.pinched <= squeeze.owed * fair.grain
+
+  cakes_add_up(fair.pieces, squeeze.cakes, fair.raffle.winners * fair.grain)
+  plates_add_up(fair.pieces, squeeze.plates, fair.raffle.cakes * fair.grain)
+  pinched_make_up_the_rest(fair.pieces, squeeze.cakes, squeeze.plates, least)
+}
+
+spec fn cut_from_group(pieces: [Piece], cakes: [Bool]) -> Int {
+  pieces.sum(piece => if is_in(cakes, piece.cake) { piece.crumbs } else { 0 })
+}
+
+spec fn put_on_group(pieces: [Piece], plates: [Bool]) -> Int {
+  pieces.sum(piece => if is_in(plates, piece.plate) { piece.crumbs } else { 0 })
+}
+
+proof fn cakes_add_up(pieces: [Piece], cakes: [Bool], whole: Int) {
+  require every cake in 0..cakes.size { cut_from(pieces, cake) == whole }
+  claim cut_from_group(pieces, cakes) == members(cakes) * whole
+
+  if cakes.size > 0 {
+    last = cakes.size - 1
+    cakes_add_up(pieces, cakes[..last], whole)
+    prove cut_from_group(pieces, cakes)
+      == cut_from_group(pieces, cakes[..last])
+        + if cakes[last] { cut_from(pieces, last) } else { 0 }
+  }
+}
+
+proof fn plates_add_up(pieces: [Piece], plates: [Bool], share: Int) {
+  require every plate in 0..plates.size { put_on(pieces, plate) == share }
+  claim put_on_group(pieces, plates) == members(plates) * share
+
+  if plates.size > 0 {
+    last = plates.size - 1
+    plates_add_up(pieces, plates[..last], share)
+    prove put_on_group(pieces, plates)
+      == put_on_group(pieces, plates[..last]) + if plates[last] { put_on(pieces, last) } else { 0 }
+  }
+}
+
+proof fn pinched_make_up_the_rest(pieces: [Piece], cakes: [Bool], plates: [Bool], least: Int) {
+  require every piece in pieces {
+    least <= piece.crumbs and if is_in(cakes, piece.cake) { is_in(plates, piece.plate) }
+  }
+
+  claim least * pieces.count(piece => is_in(plates, piece.plate) and not is_in(cakes, piece.cake))
+    <= put_on_group(pieces, plates) - cut_from_group(pieces, cakes)
+
+  if pieces.size > 0 {
+    pinched_make_up_the_rest(pieces[..pieces.size - 1], cakes, plates, least)
+  }
+}
