@@ -70,13 +70,13 @@ pub fn Division.left_of(self, cake: Int) -> Int {
   claim result >= 0
   claim result + cut_from(@pieces, cake) == @whole()
 
-  @whole() - @pieces.sum(piece => if piece.cake == cake { piece.crumbs } else { 0 })
+  @whole() - add_cake(@pieces, cake)
 }
 
 pub fn Division.portion(self, plate: Int) -> Int {
   claim result == put_on(@pieces, plate)
 
-  @pieces.sum(piece => if piece.plate == plate { piece.crumbs } else { 0 })
+  add_plate(@pieces, plate)
 }
 
 // What a plate lacks of an equal share. It's negative if the plate has too much.
@@ -171,4 +171,44 @@ pub fn Division.score(self) -> Fraction? {
 
   if not @is_fair() { return none }
   @fraction(try @smallest())
+}
+
+// Whether the same plates have pieces of the same cakes.
+pub spec fn is_shared_alike(one: Division, other: Division) -> Bool {
+  one.raffle == other.raffle
+    and one.pieces.size == other.pieces.size
+    and every at in 0..one.pieces.size {
+      one.pieces[at].cake == other.pieces[at].cake
+        and one.pieces[at].plate == other.pieces[at].plate
+    }
+}
+
+// Gives every piece a new size at once, or returns none if a cake or a plate would be overdrawn.
+pub fn Division.recut(self, grain: Grain, sizes: [Crumbs]) -> Division? {
+  require sizes.size == @pieces.size
+  claim if result is some(recut) {
+    is_shared_alike(recut, self)
+      and recut.grain == grain
+      and every at in 0..sizes.size { recut.pieces[at].crumbs == sizes[at] }
+  }
+
+  pieces = List.filled_by(sizes.size, at => Piece { ..@pieces[at], crumbs: sizes[at] })
+  whole = Int(@raffle.winners) * grain
+  for cake in 0..@raffle.cakes {
+    if add_cake(pieces, cake) > whole { return none }
+  }
+
+  for plate in 0..@raffle.winners {
+    if add_plate(pieces, plate) > whole { return none }
+  }
+
+  Division { raffle: @raffle, grain, pieces }
+}
+
+fn add_cake(pieces: [Piece], cake: Int) -> Int {
+  pieces.sum(piece => if piece.cake == cake { piece.crumbs } else { 0 })
+}
+
+fn add_plate(pieces: [Piece], plate: Int) -> Int {
+  pieces.sum(piece => if piece.plate == plate { piece.crumbs } else { 0 })
 }

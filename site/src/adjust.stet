@@ -1,0 +1,113 @@
+// Keeps the choice of who shares which cake, and moves the cuts to their best sizes.
+import graph
+import ./division { Crumbs, Division, Grain, is_shared_alike }
+import ./squeeze { Squeeze, is_squeeze_of, limits_every_fair_division, tightest }
+
+// No sizes can make this sharing fair, and the squeeze shows why.
+pub data Hopeless { squeeze: Squeeze }
+
+// The squeeze shows why the smallest piece can't be larger.
+pub data Adjusted { division: Division, squeeze: Squeeze }
+
+pub fn adjust(rough: Division) -> Adjusted fails Hopeless {
+  claim if succeeds {
+    result.division.is_fair() and is_shared_alike(result.division, rough)
+  }
+
+  // The smallest piece of a fair division never shrinks.
+  claim if rough.is_fair() { succeeds and is_no_better(rough, result.division) }
+
+  // It refuses only if no sizes are fair, and otherwise no fair sizes beat the ones that it gives.
+  claim every rival: Division {
+    if rival.is_fair() and is_shared_alike(rival, rough) {
+      succeeds and is_no_better(rival, result.division)
+    }
+  }
+
+  squeeze = tightest(rough)
+  prove every rival: Division {
+    if rival.is_fair() and is_shared_alike(rival, rough) { is_held_by(rival, squeeze) }
+  } by {
+    holds_any_rival(squeeze, rough, rival)
+  }
+
+  if squeeze.is_hopeless() { fail Hopeless { squeeze } }
+  division = if is_already_best(rough, squeeze) { rough } else { stretch(rough, squeeze) }
+  Adjusted { division, squeeze }
+}
+
+fn is_already_best(division: Division, squeeze: Squeeze) -> Bool {
+  claim if result { division.is_fair() and reaches(division, squeeze) }
+
+  squeeze.pinched > 0
+    and division.is_fair()
+    and division.pieces.all(
+      piece => piece.crumbs * squeeze.pinched >= squeeze.owed * division.grain
+    )
+}
+
+// Starts every piece at the size that the squeeze allows, and adds the rest of each cake to them.
+fn stretch(rough: Division, squeeze: Squeeze) -> Division {
+  claim result.is_fair() and is_shared_alike(result, rough) and reaches(result, squeeze)
+
+  // With this grain, the pinched pieces' average is a whole number of crumbs.
+  grain = Grain(rough.raffle.marks * squeeze.pinched)
+  least = rough.raffle.marks * squeeze.owed
+  extras = spread_the_rest(rough, grain, least)
+  sizes = List.filled_by(rough.pieces.size, at => Crumbs(least + extras[at]))
+  stretched = rough.recut(grain, sizes) else panic("a flow keeps within its capacities")
+  if not stretched.is_fair() {
+    panic("the tightest squeeze leaves room for a fair division")
+  }
+
+  stretched
+}
+
+// Finds what to add to each piece, as a flow from the cakes through the pieces to the plates.
+fn spread_the_rest(rough: Division, grain: Int, least: Int) -> List<u32> {
+  (cakes, winners) = (Int(rough.raffle.cakes), Int(rough.raffle.winners))
+  (source, sink) = (cakes + winners, cakes + winners + 1)
+  var edges = rough.pieces.map(piece => (piece.cake, cakes + piece.plate))
+  var capacities = List.filled(edges.size, u32(winners * grain))
+  for cake in 0..cakes {
+    edges.push((source, cake))
+    capacities.push(u32(winners * grain - least * rough.pieces.count(piece => piece.cake == cake)))
+  }
+
+  for plate in 0..winners {
+    edges.push((cakes + plate, sink))
+    capacities.push(u32(cakes * grain - least * rough.pieces.count(piece => piece.plate == plate)))
+  }
+
+  network = graph.Network.from_edges(sink + 1, edges) else panic("each edge joins two nodes")
+  network.max_flow(source, sink, capacities).edge_flows
+}
+
+// The rival has a piece that's no larger than any of the division's.
+spec fn is_no_better(rival: Division, division: Division) -> Bool {
+  any theirs in rival.pieces {
+    every ours in division.pieces { theirs.crumbs * division.grain <= ours.crumbs * rival.grain }
+  }
+}
+
+// No piece is below the pinched pieces' average.
+spec fn reaches(division: Division, squeeze: Squeeze) -> Bool {
+  squeeze.pinched > 0 and every piece in division.pieces {
+    piece.crumbs * squeeze.pinched >= squeeze.owed * division.grain
+  }
+}
+
+// Some piece is at or below the pinched pieces' average.
+spec fn is_held_by(division: Division, squeeze: Squeeze) -> Bool {
+  any piece in division.pieces {
+    piece.crumbs * squeeze.pinched <= squeeze.owed * division.grain
+  }
+}
+
+proof fn holds_any_rival(squeeze: Squeeze, rough: Division, rival: Division) {
+  require is_squeeze_of(squeeze, rough.raffle, rough.pieces)
+  require rival.is_fair() and is_shared_alike(rival, rough)
+  claim is_held_by(rival, squeeze)
+
+  limits_every_fair_division(squeeze, rival, rival.smallest() else 0)
+}
