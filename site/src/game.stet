@@ -1,0 +1,181 @@
+// One raffle in play: its division, what the player is holding, and the steps that can be undone.
+import extra/undo
+import ./adjust { adjust }
+import ./division { Division }
+import ./fraction { Fraction }
+import ./knife
+import ./squeeze { Squeeze }
+
+// A wedge has been cut, but still counts as part of its cake. A piece is on a plate.
+pub type Hand = empty | wedge(cake: Int, crumbs: Int) | piece(cake: Int, plate: Int)
+
+// What the page has to say about the latest step.
+pub type Remark =
+  | nothing
+  | cut_first
+  | cake_gone(cake: Int)
+  | plate_too_full(plate: Int)
+  | adjusted(squeeze: Squeeze, score_before: Fraction?)
+  | hopeless(squeeze: Squeeze)
+
+pub type Game {
+  pub readonly division: Division,
+  pub readonly hand: Hand = :empty,
+  pub readonly remark: Remark = :nothing,
+  pub readonly history: undo.History<Division> = undo.History<Division>.new(),
+  // All the trims of a piece, while it's held, are one step to undo.
+  is_trimming: Bool = false,
+}
+
+pub fn Game.new(take division: Division) -> Game { Game { division } }
+
+pub fn Game.held_cake(self) -> Int? {
+  match @hand {
+    :empty => none
+    :wedge(cake, _) | :piece(cake, _) => cake
+  }
+}
+
+pub fn Game.held_size(self) -> Int? {
+  match @hand {
+    :empty => none
+    :wedge(_, crumbs) => crumbs
+    :piece(cake, plate) => @division.size_of(cake, plate)
+  }
+}
+
+// The sizes that what's held could be trimmed or widened to, in order.
+pub fn Game.stops(self) -> List<Int> {
+  match @hand {
+    :empty => []
+    :wedge(cake, crumbs) => knife.stops(@division, @division.left_of(cake), also: [crumbs])
+    :piece(cake, plate) => {
+      size = @division.size_of(cake, plate)
+      room = min(@division.left_of(cake), @division.whole() - @division.portion(plate))
+      knife.stops(@division, size + room, also: [size, size + @division.owed(plate)])
+    }
+  }
+}
+
+// The size at which the held piece would give its plate an equal share, if it can be made so.
+pub fn Game.fitting_size(self) -> Int? {
+  :piece(cake, plate) = @hand else return none
+  size = @division.size_of(cake, plate) + @division.owed(plate)
+  if @division.owed(plate) != 0 and @stops().has(size) { size } else { none }
+}
+
+// Cuts a wedge at `turn` of the way round the cake, or one of a handy size if that's none.
+pub fn Game.cut(edit self, cake: Int, turn: F64?) {
+  size = match turn {
+    some(at) => knife.wedge_at(@division, cake, at)
+    none => knife.first_wedge(@division, cake)
+  }
+
+  if size is some(crumbs) { @hold(:wedge(cake, crumbs)) } else { @remark = :cake_gone(cake) }
+}
+
+pub fn Game.pick_up(edit self, cake: Int, plate: Int) {
+  if @division.size_of(cake, plate) > 0 { @hold(:piece(cake, plate)) }
+}
+
+pub fn Game.let_go(edit self) { @hold(:empty) }
+
+// A held piece goes back to its own cake. Otherwise this cuts a wedge.
+pub fn Game.choose_cake(edit self, cake: Int, turn: F64?) {
+  if @hand is :piece(held, _) and held == cake { @put_back() } else { @cut(cake, turn) }
+}
+
+// Serves what's held, if that's from somewhere else. Otherwise this picks up the plate's piece of
+// `pointed_cake`, or failing that, each of its pieces in turn.
+pub fn Game.choose_plate(edit self, plate: Int, pointed_cake: Int? = none) {
+  is_here = @hand is :piece(_, from) and from == plate
+  if @hand is not :empty and not is_here { return @serve(plate) }
+  if pointed_cake is some(cake) {
+    return if @hand == :piece(cake, plate) { @let_go() } else { @pick_up(cake, plate) }
+  }
+
+  cakes = @division.pieces.filter(piece => piece.plate == plate).map(piece => piece.cake)
+  next = if @held_cake() is some(held) and cakes.find(held) is some(at) { at + 1 } else { 0 }
+  if cakes.get(next) is some(cake) { @pick_up(cake, plate) } else { @let_go() }
+  if cakes.is_empty() { @remark = :cut_first }
+}
+
+pub fn Game.serve(edit self, plate: Int) {
+  var next = @division
+  match @hand {
+    :empty => return
+    :wedge(cake, crumbs) => next.serve(cake, plate, crumbs)
+    :piece(cake, from) => next.pass(cake, from, plate)
+  } catch refusal {
+    if refusal is :not_enough_cake { panic("what's held is never more than its cake has") }
+    @remark = :plate_too_full(plate)
+    return
+  }
+
+  @change_to(next)
+}
+
+pub fn Game.put_back(edit self) {
+  :piece(cake, plate) = @hand else return @let_go()
+  var next = @division
+  next.resize(cake, plate, 0) catch _ { panic("a piece can always go back") }
+  @change_to(next)
+}
+
+// Changes the size of what's held, to one of its stops.
+pub fn Game.trim(edit self, crumbs: Int) {
+  if not @stops().has(crumbs) or @held_size() == crumbs { return }
+  @remark = :nothing
+  match @hand {
+    :empty => {}
+    :wedge(cake, _) => @hand = :wedge(cake, crumbs)
+    :piece(cake, plate) => {
+      if not @is_trimming { @history.record(@division) }
+      @is_trimming = true
+      @division.resize(cake, plate, crumbs) catch _ { panic("every stop fits") }
+    }
+  }
+}
+
+// Trims what's held by some stops, or widens it if `steps` is positive.
+pub fn Game.nudge(edit self, steps: Int) {
+  stops = @stops()
+  at = stops.find(@held_size() else return) else return
+  @trim(stops[(at + steps).clamp(0, stops.size - 1)])
+}
+
+pub fn Game.adjust_cuts(edit self) {
+  score_before = @division.score()
+  adjusted = adjust(@division) catch hopeless {
+    @let_go()
+    @remark = :hopeless(hopeless.squeeze)
+    return
+  }
+
+  @change_to(adjusted.division)
+  @remark = :adjusted(adjusted.squeeze, score_before)
+}
+
+pub fn Game.start_over(edit self) { @change_to(Division(@division.raffle)) }
+
+pub fn Game.undo(edit self) {
+  @let_go()
+  @history.undo(edit @division)
+}
+
+pub fn Game.redo(edit self) {
+  @let_go()
+  @history.redo(edit @division)
+}
+
+// What's held may not be part of the new division, so this always empties the hand.
+pub fn Game.change_to(edit self, take next: Division) {
+  @let_go()
+  if next != @division { @history.record(replace(edit @division, next)) }
+}
+
+fn Game.hold(edit self, hand: Hand) {
+  @hand = hand
+  @remark = :nothing
+  @is_trimming = false
+}

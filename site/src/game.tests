@@ -1,0 +1,86 @@
+import ./helpers { three_for_five }
+
+// A cake has 20 crumbs here, and a share is 12.
+fn with_half_served() -> Game {
+  var game = Game(Division(three_for_five))
+  game.cut(0, 0.5)
+  game.choose_plate(0)
+  game
+}
+
+test "a wedge is served once, however often its plate is chosen" {
+  var game = with_half_served()
+  game.choose_plate(0)
+  expect game.division.portion(0) == 10 and game.hand == :piece(0, 0)
+}
+
+test "choosing a plate again goes through its pieces, and then lets go" {
+  var game = with_half_served()
+  game.cut(2, 0.1)
+  game.choose_plate(0)
+  for expected in [Hand.piece(0, 0), Hand.piece(2, 0), Hand.empty] {
+    game.choose_plate(0)
+    expect game.hand == expected
+  }
+}
+
+test "a held piece goes to another plate, or back to its own cake" {
+  var game = with_half_served()
+  game.pick_up(0, 0)
+  game.choose_plate(3)
+  expect (game.division.portion(0), game.division.portion(3)) == (0, 10)
+  game.pick_up(0, 3)
+  game.choose_cake(0, 0.9)
+  expect game.division.pieces.is_empty() and game.hand is :empty
+}
+
+test "a wedge that won't fit stays in the hand" {
+  var game = with_half_served()
+  game.cut(1, 0.55)
+  game.choose_plate(0)
+  expect game.remark == :plate_too_full(0) and game.hand == :wedge(1, 11)
+  game.nudge(-1)
+  game.choose_plate(0)
+  expect game.division.portion(0) == 20
+}
+
+test "the trims of one piece are undone together" {
+  var game = with_half_served()
+  game.pick_up(0, 0)
+  game.nudge(-3)
+  expect game.fitting_size() == 12
+  game.trim(12)
+  expect game.division.portion(0) == 12 and game.fitting_size() is none
+  game.undo()
+  expect game.division.portion(0) == 10
+}
+
+type Cake = Int where 0 <= it < 3
+type Plate = Int where 0 <= it < 5
+type Step = serve(Cake, u8, Plate) | cake(Cake) | plate(Plate) | nudge(i8) | adjust | undo | redo
+
+test "whatever is done, what's held is real and Undo leads back to whole cakes" (
+  steps: List<Step>,
+) {
+  var game = Game(Division(three_for_five))
+  for step in steps {
+    match step {
+      :serve(cake, turn, plate) => {
+        game.cut(cake, F64(turn) / 256.0)
+        game.serve(plate)
+      }
+      :cake(cake) => game.choose_cake(cake, none)
+      :plate(plate) => game.choose_plate(plate)
+      :nudge(stops) => game.nudge(stops)
+      :adjust => game.adjust_cuts()
+      :undo => game.undo()
+      :redo => game.redo()
+    }
+
+    if game.held_size() is some(size) { expect size > 0 and game.stops().has(size) }
+    if game.hand is :wedge(cake, size) { expect size <= game.division.left_of(cake) }
+  }
+
+  while game.history.can_undo() { game.undo() }
+  expect game.division == Division(three_for_five)
+}
