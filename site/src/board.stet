@@ -1,0 +1,52 @@
+// The table, with its cakes and plates.
+import ./dishes { Plate, Stand }
+import ./layout { Layout }
+import ./play
+import ./scene
+import ./wedge_view { Wedges }
+
+// These follow style.css: the window's width at which the panel moves beside the table, and the
+// room that everything but the table then takes.
+const side_by_side = 900
+const other_width = 400
+const other_height = 125
+
+// In a window that's too low for this scale, the page scrolls.
+const least_scale = 0.62
+
+var window_size = Window.size()
+
+task follow_window {
+  loop {
+    await Window.wait_for(["resize"])
+    @window_size = Window.size()
+  }
+}
+
+live is_beside_panel = @window_size.0 >= side_by_side
+live room_across = F64(if @is_beside_panel { @window_size.0 - other_width } else { @window_size.0 })
+live room_down = F64(max(@window_size.1 - other_height, 480))
+live places = layout.fitted(play.level.raffle(), @room_across, @room_down)
+live scale = max(@places.scale_in(@room_across, @room_down), least_scale)
+
+pub view Board() {
+  <div class="cloth">
+    <svg
+      class="board"
+      viewBox="0 0 {@places.width} {@places.height}"
+      style.max-width="{@places.width * @scale}px"
+      role="group"
+      aria-label="Cakes and plates"
+    >
+      for cake in 0..@places.cakes.size {
+        <Stand division={play.division} layout={@places} cake={cake}/>
+      }
+      for plate in 0..@places.plates.size {
+        <Plate division={play.division} layout={@places} plate={plate}/>
+      }
+      <g class="wedges" aria-hidden="true">
+        <Wedges wedges={scene.wedges(play.division, @places)}/>
+      </g>
+    </svg>
+  </div>
+}

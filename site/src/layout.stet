@@ -1,0 +1,56 @@
+// Where the cakes and plates stand on the table, in the drawing's own units.
+import ./division { Raffle }
+import ./geometry { Point }
+
+pub const cake_radius = 62.0
+pub const dish_radius = 75.0
+
+const column_width = 164.0
+const row_height = 206.0
+const gap_above_plates = 14.0
+const top_margin = 14.0
+
+pub data Layout { width: F64, height: F64, cakes: List<Point>, plates: List<Point> }
+
+pub fn Layout.new(raffle: Raffle, most_columns: Int) -> Layout {
+  cake_rows = Int(raffle.cakes).ceil_div(most_columns)
+  plate_rows = Int(raffle.winners).ceil_div(most_columns)
+  width = F64(most_columns) * column_width
+  plates_top = top_margin + F64(cake_rows) * row_height + gap_above_plates
+  Layout {
+    width,
+    height: plates_top + F64(plate_rows) * row_height,
+    cakes: in_rows(raffle.cakes, cake_rows, width, top_margin),
+    plates: in_rows(raffle.winners, plate_rows, width, plates_top),
+  }
+}
+
+// Picks the number of columns that draws the cakes largest in a box of this size.
+pub fn fitted(raffle: Raffle, width: F64, height: F64) -> Layout {
+  var best = Layout(raffle, 4)
+  for columns in 5..=raffle.winners {
+    wider = Layout(raffle, columns)
+    if wider.scale_in(width, height) > best.scale_in(width, height) { best = wider }
+  }
+
+  best
+}
+
+pub fn Layout.scale_in(self, width: F64, height: F64) -> F64 {
+  min(width / @width, height / @height)
+}
+
+// Spreads the dishes evenly over centered rows, with the longer rows first.
+fn in_rows(count: Int, rows: Int, width: F64, top: F64) -> List<Point> {
+  var centers = List<Point>()
+  for row in 0..rows {
+    in_row = (count - centers.size).ceil_div(rows - row)
+    left = (width - F64(in_row - 1) * column_width) / 2.0
+    y = top + F64(row) * row_height + dish_radius
+    for column in 0..in_row {
+      centers.push(Point { x: left + F64(column) * column_width, y })
+    }
+  }
+
+  centers
+}

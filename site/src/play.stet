@@ -1,0 +1,9 @@
+// The page's state: the raffle that's on the table.
+import ./division { Division }
+import ./game { Game }
+import ./levels { Level }
+
+pub var level = Level.village_raffle
+pub var game = Game(Division(Level.village_raffle.raffle()))
+
+pub live division = @game.division

@@ -1,0 +1,54 @@
+// Draws wedges of cake.
+import ./geometry { Sector }
+import ./layout { cake_radius }
+import ./scene { Wedge }
+import ./village
+
+// Cherries sit this many turns apart.
+const berry_spacing = 0.125
+
+// All the sides are drawn before any of the tops, so that neighbors look joined.
+pub view Wedges(wedges: [Wedge]) {
+  for wedge in wedges key wedge.id() { <Side sector={wedge.sector}/> }
+  for wedge in wedges key wedge.id() { <Top wedge={wedge}/> }
+  for wedge in wedges key wedge.id() {
+    if not wedge.label.is_empty() { <Size sector={wedge.sector} label={wedge.label}/> }
+  }
+}
+
+// The same shape, a little lower each time, makes the layers of sponge and jam.
+view Side(sector: Sector) {
+  live outline = sector.outline(cake_radius)
+
+  <path class="cake-shadow" d={@outline} transform="translate(1 13)"/>
+  <path class="sponge" d={@outline} transform="translate(0 10)"/>
+  <path class="jam" d={@outline} transform="translate(0 6.5)"/>
+  <path class="sponge" d={@outline} transform="translate(0 4)"/>
+}
+
+view Top(wedge: Wedge) {
+  live icing = village.icing(wedge.cake)
+  live sector = wedge.sector
+  live piping = Sector { ..@sector, start: @sector.start + 0.012, sweep: @sector.sweep - 0.022 }
+
+  <path class="icing" d={@sector.outline(cake_radius)} fill={@icing.color} stroke={@icing.berry}/>
+  if @piping.sweep > 0.0 { <path class="piping" d={@piping.rim(cake_radius - 6.5)}/> }
+  if wedge.part is :rest {
+    for berry in 0..8 {
+      turn = (F64(berry) + 0.5) * berry_spacing
+      if turn > @sector.start + 0.02 {
+        at = @sector.center.toward(turn, cake_radius - 22.0)
+        <circle cx={at.x} cy={at.y} r="5" fill={@icing.berry}/>
+        <circle class="shine" cx={at.x - 1.5} cy={at.y - 1.8} r="1.4"/>
+      }
+    }
+  }
+}
+
+// A thin wedge has more room for its label near the rim.
+pub view Size(sector: Sector, label: Str) {
+  live reach = if sector.sweep < 0.15 { 46.0 } else { 32.0 }
+  live at = sector.center.toward(sector.middle(), @reach)
+
+  <text class="size" x={@at.x} y={@at.y}>{label}</text>
+}
