@@ -129,3 +129,22 @@ body {
   font-size: 15px;
   font-weight: 700;
 }
+
+/* Pointing and holding. */
+
+.wedges { pointer-events: none; }
+.stand { cursor: crosshair; }
+.plate { cursor: pointer; }
+.stand, .plate { outline: none; }
+.fits .halo { stroke: #3fae78; }
+.fits .share { fill: #d5f3e2; stroke: #3fae78; }
+.board :focus-visible .halo { stroke: var(--ink); }
+.held { filter: drop-shadow(0 5px 4px rgb(50 25 10 / 0.35)); }
+.held .icing { stroke-width: 2.5; stroke-opacity: 1; }
+
+.aim {
+  .glow { fill: rgb(255 255 255 / 0.42); }
+  .blade { stroke: #3d2620; stroke-width: 2.5; stroke-linecap: round; }
+  rect { fill: #3d2620; stroke: #fff; stroke-width: 1.5; }
+  text { fill: #fff; font-size: 16px; font-weight: 700; }
+}

@@ -1,4 +1,5 @@
 import test_tabs { css, open_tab }
+import ./page_helpers { cake, click_on, plate, point, serve, sizes }
 
 with test_tabs
 
@@ -8,4 +9,58 @@ test "the page opens on five whole cakes and seven empty plates" {
   expect tab.texts(css(".stand .caption")) == List.filled(5, "whole")
   expect tab.texts(css(".plate .caption")) == List.filled(7, "needs 5/7")
   expect tab.count(css(".icing")) == 5
+}
+
+test "pointing at a cake shows the wedge, and two clicks serve it" {
+  tab = open_tab("/")
+  point(tab, cake("Lemon"), 0.285)
+  expect tab.texts(css(".aim")) == ["2/7"]
+  serve(tab, "Lemon", 0.285, "Ben")
+  serve(tab, "Lemon", 0.785, "Cleo")
+  serve(tab, "Mint", 0.5, "Cleo")
+  expect tab.name_of(cake("Lemon")) == "Lemon cake, 3/14 left"
+  expect tab.name_of(plate("Ben")) == "Ben’s plate, 2/7 lemon, needs 3/7"
+  expect tab.name_of(plate("Cleo")) == "Cleo’s plate, 1/2 lemon and 1/2 mint, 2/7 too much"
+  expect tab.texts(css(".plate .caption"))[..3] == ["needs 5/7", "needs 3/7", "2/7 too much"]
+  expect tab.texts(css(".eater")) == ["Ben", "Cleo", "Cleo"]
+  expect sizes(tab) == "2/7 1/2 1/2"
+}
+
+test "the plate that a wedge would just fill lights up" {
+  tab = open_tab("/")
+  serve(tab, "Lemon", 0.285, "Ben")
+  point(tab, cake("Mint"), 0.43)
+  expect tab.texts(css(".fits .name")) == ["Ben"]
+  point(tab, cake("Mint"), 0.5)
+  expect tab.count(css(".fits")) == 0
+}
+
+test "the piece that's clicked moves to another plate, or goes back to its cake" {
+  tab = open_tab("/")
+  serve(tab, "Lemon", 0.285, "Ben")
+  serve(tab, "Mint", 0.5, "Ben")
+  click_on(tab, plate("Ben"), turn: 0.6)
+  click_on(tab, plate("Gita"))
+  expect tab.name_of(plate("Gita")) == "Gita’s plate, 1/2 mint, needs 3/14"
+  click_on(tab, plate("Ben"), turn: 0.2)
+  click_on(tab, cake("Lemon"))
+  expect tab.name_of(cake("Lemon")) == "Lemon cake, whole" and sizes(tab) == "1/2"
+}
+
+test "a wedge can be cut, sized and served by keys alone" {
+  tab = open_tab("/")
+  tab.press_in(cake("Cherry"), "enter")
+  for _ in 0..10 { tab.press("right") }
+  tab.press("left")
+  tab.press_in(plate("Ada"), "space")
+  expect tab.name_of(plate("Ada")) == "Ada’s plate, 5/7 cherry, has 5/7 ✓"
+  expect tab.count(css(".face[data-mood=pleased]")) == 1
+}
+
+test "a winner who's handed a sliver looks it" {
+  tab = open_tab("/")
+  serve(tab, "Lemon", 0.143, "Ada")
+  serve(tab, "Mint", 0.167, "Ben")
+  expect tab.attribute("{plate("Ada")} .face", "data-mood") == "slighted"
+  expect tab.attribute("{plate("Ben")} .face", "data-mood") == "waiting"
 }

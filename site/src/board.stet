@@ -1,52 +1,106 @@
 // The table, with its cakes and plates.
 import ./dishes { Plate, Stand }
-import ./layout { Layout }
+import ./knife
+import ./layout { cake_radius }
 import ./play
+import ./pointer
+import ./room
 import ./scene
+import ./spots
 import ./wedge_view { Wedges }
+import ./words
 
-// These follow style.css: the window's width at which the panel moves beside the table, and the
-// room that everything but the table then takes.
-const side_by_side = 900
-const other_width = 400
-const other_height = 125
+live wedges = scene.wedges(play.division, play.game.hand, room.places)
 
-// In a window that's too low for this scale, the page scrolls.
-const least_scale = 0.62
-
-var window_size = Window.size()
-
-task follow_window {
-  loop {
-    await Window.wait_for(["resize"])
-    @window_size = Window.size()
-  }
-}
-
-live is_beside_panel = @window_size.0 >= side_by_side
-live room_across = F64(if @is_beside_panel { @window_size.0 - other_width } else { @window_size.0 })
-live room_down = F64(max(@window_size.1 - other_height, 480))
-live places = layout.fitted(play.level.raffle(), @room_across, @room_down)
-live scale = max(@places.scale_in(@room_across, @room_down), least_scale)
+// The cake that a click would cut, and the size of that wedge.
+live aim = aim_at(pointer.hovered)
 
 pub view Board() {
   <div class="cloth">
     <svg
       class="board"
-      viewBox="0 0 {@places.width} {@places.height}"
-      style.max-width="{@places.width * @scale}px"
+      viewBox="0 0 {room.places.width} {room.places.height}"
+      style.max-width="{room.places.width * room.scale}px"
       role="group"
       aria-label="Cakes and plates"
+      on.pointermove={pointer.move(event)}
+      on.pointerleave={pointer.leave()}
+      on.click={pointer.click(event)}
+      on.keydown={nudge_by_key(event)}
     >
-      for cake in 0..@places.cakes.size {
-        <Stand division={play.division} layout={@places} cake={cake}/>
-      }
-      for plate in 0..@places.plates.size {
-        <Plate division={play.division} layout={@places} plate={plate}/>
-      }
+      <Dishes/>
       <g class="wedges" aria-hidden="true">
-        <Wedges wedges={scene.wedges(play.division, @places)}/>
+        <Wedges wedges={@wedges.filter(wedge => not wedge.is_held)}/>
+        <g class="held"><Wedges wedges={@wedges.filter(wedge => wedge.is_held)}/></g>
+        if @aim is some((cake, crumbs)) { <Aim cake={cake} crumbs={crumbs}/> }
       </g>
     </svg>
   </div>
+}
+
+view Dishes() {
+  live size_on_offer = if @aim is some((_, crumbs)) { some(crumbs) } else { play.game.held_size() }
+
+  for cake in 0..room.places.cakes.size {
+    <Stand
+      division={play.division}
+      layout={room.places}
+      cake={cake}
+      role="button"
+      tabindex="0"
+      on.click={if event.click_count == 0 { choose_cake(cake) }}
+      on.keydown.enter={choose_cake(cake)}
+      on.keydown.space.prevent={choose_cake(cake)}
+    />
+  }
+  for plate in 0..room.places.plates.size {
+    is_source = play.game.hand is :piece(_, from) and from == plate
+    <Plate
+      division={play.division}
+      layout={room.places}
+      plate={plate}
+      class.fits={@size_on_offer == play.division.owed(plate) and not is_source}
+      role="button"
+      tabindex="0"
+      on.click={if event.click_count == 0 { choose_plate(plate) }}
+      on.keydown.enter={choose_plate(plate)}
+      on.keydown.space.prevent={choose_plate(plate)}
+    />
+  }
+}
+
+// Shows where the knife would come down.
+view Aim(cake: Int, crumbs: Int) {
+  live sector = scene.next_cut(play.division, room.places, cake, crumbs)
+  live tag = @sector.center.toward(@sector.end(), cake_radius + 24.0)
+
+  <g class="aim">
+    <path class="glow" d={@sector.outline(cake_radius)}/>
+    <path class="blade" d="M{@sector.center.text()}L{@tag.text()}"/>
+    <rect x={@tag.x - 28.0} y={@tag.y - 13.0} width="56" height="26" rx="13"/>
+    <text x={@tag.x} y={@tag.y}>{words.amount(play.division, crumbs)}</text>
+  </g>
+}
+
+fn aim_at(spot: spots.Spot) -> (Int, Int)? {
+  :cake(cake, turn) = spot else return none
+  if play.game.hand is :piece(held, _) and held == cake { return none }
+  crumbs = try knife.wedge_for(play.division, cake, turn)
+  if play.game.hand == :wedge(cake, crumbs) { none } else { (cake, crumbs) }
+}
+
+fn choose_cake(cake: Int) { play.change(game => game.choose_cake(cake, none)) }
+
+fn choose_plate(plate: Int) { play.change(game => game.choose_plate(plate)) }
+
+fn nudge_by_key(event: KeyEvent) {
+  if play.game.hand is :empty { return }
+  steps = match event.key {
+    "ArrowLeft" | "ArrowDown" => -1
+    "ArrowRight" | "ArrowUp" => 1
+    else => return
+  }
+
+  event.prevent_default()
+  play.change(game => game.nudge(steps))
 }

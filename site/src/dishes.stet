@@ -11,15 +11,16 @@ const depth = 7.0
 pub view Stand(division: Division, layout: Layout, cake: Int, ...g) {
   live center = layout.cakes[cake]
   live icing = village.icing(cake)
+  live caption = words.cake_caption(division, cake)
 
-  <g class="stand" ...>
+  <g class="stand" aria-label="{words.capitalized(@icing.name)} cake, {@caption}" ...>
     <g transform="translate({@center.x} {@center.y + depth})">
       <circle class="dish-shadow" cy="4" r={dish_radius - 1.0}/>
       <circle class="doily-edge" r={dish_radius - 6.0} pathLength="30"/>
       <circle class="doily" r={dish_radius - 5.0}/>
       <circle class="halo" r={dish_radius + 3.0}/>
       <text class="name" y="94">{words.capitalized(@icing.name)}</text>
-      <text class="caption" y="114">{words.cake_caption(division, cake)}</text>
+      <text class="caption" y="114">{@caption}</text>
     </g>
     <g transform="translate(0 {depth})">
       for gap in scene.gaps(division, layout, cake) {
@@ -44,7 +45,13 @@ pub view Plate(division: Division, layout: Layout, plate: Int, ...g) {
   live owed = division.owed(plate)
   live share = scene.sector_of(division, @center, 0, division.share())
 
-  <g class="plate" class.even={@owed == 0} class.over={@owed < 0} ...>
+  <g
+    class="plate"
+    class.even={@owed == 0}
+    class.over={@owed < 0}
+    aria-label={words.plate_label(division, plate)}
+    ...
+  >
     <g transform="translate({@center.x} {@center.y + depth})">
       <circle class="dish-shadow" cy="4" r={dish_radius}/>
       <circle class="china" r={dish_radius}/>

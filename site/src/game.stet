@@ -66,12 +66,11 @@ pub fn Game.fitting_size(self) -> Int? {
 
 // Cuts a wedge at `turn` of the way round the cake, or one of a handy size if that's none.
 pub fn Game.cut(edit self, cake: Int, turn: F64?) {
-  size = match turn {
-    some(at) => knife.wedge_at(@division, cake, at)
-    none => knife.first_wedge(@division, cake)
+  if knife.wedge_for(@division, cake, turn) is some(crumbs) {
+    @hold(:wedge(cake, crumbs))
+  } else {
+    @remark = :cake_gone(cake)
   }
-
-  if size is some(crumbs) { @hold(:wedge(cake, crumbs)) } else { @remark = :cake_gone(cake) }
 }
 
 pub fn Game.pick_up(edit self, cake: Int, plate: Int) {

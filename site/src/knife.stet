@@ -15,17 +15,21 @@ pub fn stops(division: Division, most: Int, also: [Int] = []) -> List<Int> {
   sizes.keys().filter(size => 0 < size <= most).sorted()
 }
 
+pub fn wedge_for(division: Division, cake: Int, turn: F64?) -> Int? {
+  if turn is some(at) { wedge_at(division, cake, at) } else { first_wedge(division, cake) }
+}
+
 // The wedge that's cut by pointing at `turn` of the way round a cake, clockwise from the top. It
 // begins where the last one ended, and pointing at the gap takes all that's left. It's none if the
 // cake has all gone.
-pub fn wedge_at(division: Division, cake: Int, turn: F64) -> Int? {
+fn wedge_at(division: Division, cake: Int, turn: F64) -> Int? {
   left = division.left_of(cake)
   wanted = turn * F64(division.whole()) - F64(division.whole() - left)
   nearest(stops(division, left), if wanted < 0.0 { F64(left) } else { wanted })
 }
 
 // The wedge to start from when there's no pointer: half a cake, or else all that's left.
-pub fn first_wedge(division: Division, cake: Int) -> Int? {
+fn first_wedge(division: Division, cake: Int) -> Int? {
   nearest(stops(division, division.left_of(cake)), F64(division.whole()) / 2.0)
 }
 

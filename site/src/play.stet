@@ -7,3 +7,5 @@ pub var level = Level.village_raffle
 pub var game = Game(Division(Level.village_raffle.raffle()))
 
 pub live division = @game.division
+
+pub fn change(step: fn(edit Game)) { step(edit @game) }

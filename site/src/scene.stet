@@ -1,25 +1,54 @@
 // Works out where each wedge of a division lies.
 import ./division { Division }
+import ./game { Hand }
 import ./geometry { Point, Sector }
 import ./layout { Layout }
 
-// A wedge is what's left of a cake, or a piece of it that's on a plate.
-pub type Part = rest | on_plate(Int)
+// A wedge is what's left of a cake, what has just been cut from it, or a piece that's on a plate.
+pub type Part = rest | cut | on_plate(Int)
 
-pub data Wedge { cake: Int, part: Part, sector: Sector, label: Text }
+pub data Wedge { cake: Int, part: Part, sector: Sector, label: Text, is_held: Bool = false }
 
 pub fn Wedge.id(self) -> (Int, Part) { (@cake, @part) }
 
-pub fn wedges(division: Division, layout: Layout) -> List<Wedge> {
+pub fn wedges(division: Division, hand: Hand, layout: Layout) -> List<Wedge> {
   var all = List<Wedge>()
-  for cake, center in layout.cakes {
-    left = division.left_of(cake)
-    sector = sector_of(division, center, division.whole() - left, left)
-    if left > 0 { all.push(Wedge { cake, part: :rest, sector, label: "" }) }
+  for cake in 0..layout.cakes.size { all.append(on_stand(division, hand, layout, cake)) }
+  for plate in 0..layout.plates.size { all.append(on_plate(division, layout, plate)) }
+  for edit wedge in all {
+    is_in_hand = hand is :piece(cake, plate) and wedge.id() == (cake, :on_plate(plate))
+    if is_in_hand or wedge.part is :cut { wedge.lift() }
   }
 
-  for plate in 0..layout.plates.size { all.append(on_plate(division, layout, plate)) }
   all
+}
+
+fn on_stand(division: Division, hand: Hand, layout: Layout, cake: Int) -> List<Wedge> {
+  cut = if hand is :wedge(held, crumbs) and held == cake { crumbs } else { 0 }
+  rest = division.left_of(cake) - cut
+  var found = List<Wedge>()
+  if rest > 0 {
+    sector = sector_of(division, layout.cakes[cake], division.whole() - rest, rest)
+    found.push(Wedge { cake, part: :rest, sector, label: "" })
+  }
+
+  if cut > 0 {
+    sector = next_cut(division, layout, cake, cut)
+    found.push(Wedge { cake, part: :cut, sector, label: division.fraction(cut).text() })
+  }
+
+  found
+}
+
+// Where a wedge of this size would be cut, which is just after the ones that have been served.
+pub fn next_cut(division: Division, layout: Layout, cake: Int, crumbs: Int) -> Sector {
+  sector_of(division, layout.cakes[cake], division.whole() - division.left_of(cake), crumbs)
+}
+
+// A held wedge slides out from its neighbors, and rises a little.
+fn Wedge.lift(edit self) {
+  @is_held = true
+  @sector.center = @sector.center.toward(@sector.middle(), 9.0).toward(0.0, 5.0)
 }
 
 // A plate's pieces join up, clockwise from the top, in the order that they were served.

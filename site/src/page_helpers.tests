@@ -1,0 +1,37 @@
+// Steps for the page tests, which find the dishes by where the page has drawn them.
+import math { tau }
+import test_tabs { BrowserTab, css }
+
+pub fn cake(name: Str) -> Text { css(".stand[aria-label^='{name} cake']") }
+
+pub fn plate(name: Str) -> Text { css(".plate[aria-label^='{name}’s']") }
+
+// The point of the drawing that's `turn` of the way round a dish.
+pub fn place(tab: BrowserTab, dish: Str, turn: F64) -> (F64, F64) {
+  moved = tab.attribute("{dish} > g:first-child", "transform") else panic("a dish is placed")
+  [x, y] = moved.replace("translate(", "").replace(")", "").words().list() else panic("x and y")
+
+  // The top of a cake is 7 above the middle of its dish.
+  (number(x) + 50.0 * (turn * tau).sin(), number(y) - 7.0 - 50.0 * (turn * tau).cos())
+}
+
+fn number(text: Str) -> F64 { text.to_float() else panic("{text} isn't a number") }
+
+pub fn point(tab: BrowserTab, dish: Str, turn: F64) {
+  (x, y) = place(tab, dish, turn)
+  tab.point_at(css(".board"), x, y)
+}
+
+pub fn click_on(tab: BrowserTab, dish: Str, turn: F64 = 0.1) {
+  point(tab, dish, turn)
+  tab.pointer_down()
+  tab.pointer_up()
+}
+
+// Cuts a cake at `turn`, and serves that wedge.
+pub fn serve(tab: BrowserTab, icing: Str, turn: F64, winner: Str) {
+  click_on(tab, cake(icing), turn: turn)
+  click_on(tab, plate(winner))
+}
+
+pub fn sizes(tab: BrowserTab) -> Text { tab.texts(css("main .size")).join(" ") }

@@ -1,0 +1,36 @@
+// Works out what's at a point on the table.
+import ./division { Division }
+import ./geometry { Point }
+import ./layout { Layout, dish_radius }
+import ./scene
+
+// A cake's `turn` is none at its very middle or on its name, where no direction is meant. A plate's
+// `cake` says which of its pieces is there, if any.
+pub type Spot = cloth | cake(cake: Int, turn: F64?) | plate(plate: Int, cake: Int?)
+
+const middle_radius = 10.0
+
+pub fn spot_at(division: Division, layout: Layout, point: Point) -> Spot {
+  if layout.cakes.find_where(center => is_near(center, point)) is some(cake) {
+    return :cake(cake, direction(layout.cakes[cake], point))
+  }
+
+  plate = layout.plates.find_where(center => is_near(center, point)) else return :cloth
+  turn = direction(layout.plates[plate], point) else return :plate(plate, none)
+  pieces = scene.on_plate(division, layout, plate)
+  :plate(plate, pieces.first_where(piece => piece.sector.covers(turn))?.cake)
+}
+
+// The name and the caption below a dish count as part of it.
+fn is_near(center: Point, point: Point) -> Bool {
+  is_on_name = (point.x - center.x).abs() < 70.0 and 0.0 < point.y - center.y < 128.0
+  is_on_name or center.distance_to(point) <= dish_radius
+}
+
+fn direction(center: Point, point: Point) -> F64? {
+  if middle_radius < center.distance_to(point) <= dish_radius + 8.0 {
+    center.turn_to(point)
+  } else {
+    none
+  }
+}
