@@ -1,15 +1,20 @@
+import widgets/tooltips
 import ./board { Board }
+import ./commands
+import ./dock { Dock }
 import ./play
 
 view Page() {
-  <div class="page">
+  <div class="page" on.keydown={commands.press(event)}>
     <header class="masthead">
       <h1>"Nobody Gets a " <em>"Sliver"</em></h1>
     </header>
     <main class="raffle">
       <Brief/>
       <Board/>
+      <Dock/>
     </main>
+    <tooltips.Tooltips/>
   </div>
 }
 

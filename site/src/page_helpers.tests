@@ -35,3 +35,5 @@ pub fn serve(tab: BrowserTab, icing: Str, turn: F64, winner: Str) {
 }
 
 pub fn sizes(tab: BrowserTab) -> Text { tab.texts(css("main .size")).join(" ") }
+
+pub fn advice(tab: BrowserTab) -> Text { tab.texts(css(".advice")).join("") }

@@ -1,0 +1,59 @@
+/* Beside the table, the tools come first so that they stay put. On a phone, the dock sticks to the
+   bottom of the window, and they come last for the same reason. */
+.dock {
+  grid-area: dock;
+  display: flex;
+  flex-direction: column;
+  gap: 10px;
+}
+
+.tools { display: flex; gap: 6px; order: -1; }
+
+.advice {
+  padding: 10px 14px;
+  border-left: 4px solid light-dark(#e5c88f, #7a6845);
+  border-radius: 4px 12px 12px 4px;
+  background: light-dark(#fbecd0, #352c24);
+
+  &[data-tone="good"] { border-color: #3fae78; background: light-dark(#dff3e4, #203529); }
+  &[data-tone="bad"] { border-color: #e0506e; background: light-dark(#fde3e3, #3f2428); }
+}
+
+.knife {
+  display: grid;
+  grid-template-columns: auto auto minmax(0, 1fr) auto;
+  align-items: center;
+  gap: 8px;
+  padding: 10px;
+  border: 1px solid var(--border);
+  border-radius: 14px;
+  background: var(--card);
+
+  input { width: 100%; }
+}
+
+.amount {
+  min-width: 4.4rem;
+  padding: 6px 4px;
+  border-radius: 10px;
+  color: #33190f;
+  background: var(--icing);
+  text-align: center;
+}
+
+.choices { display: grid; grid-column: 1 / -1; grid-template-columns: 1fr 1fr; gap: 8px; }
+
+@media (width < 900px) {
+  .dock {
+    position: sticky;
+    bottom: 0;
+    gap: 6px;
+    padding: 8px 12px;
+    background: var(--paper);
+    box-shadow: 0 -4px 12px rgb(0 0 0 / 0.08);
+  }
+
+  .tools { order: 0; }
+  .advice { padding: 6px 10px; font-size: 0.875rem; }
+  .knife { gap: 6px; padding: 0; border: 0; background: none; }
+}
