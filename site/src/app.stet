@@ -3,6 +3,7 @@ import ./board { Board }
 import ./commands
 import ./dock { Dock }
 import ./play
+import ./scorecard { Scorecard }
 
 view Page() {
   <div class="page" on.keydown={commands.press(event)}>
@@ -13,6 +14,7 @@ view Page() {
       <Brief/>
       <Board/>
       <Dock/>
+      <Scorecard/>
     </main>
     <tooltips.Tooltips/>
   </div>

@@ -1,5 +1,8 @@
 // What the page tells the player about where they are, and what to do next.
+import ./division { Division }
+import ./fraction { Fraction }
 import ./game { Game }
+import ./levels { Level }
 import ./village
 import ./words { amount }
 
@@ -7,7 +10,7 @@ pub type Tone = plain | good | bad
 
 pub data Advice { text: Text, tone: Tone = :plain }
 
-pub fn advice(game: Game) -> Advice {
+pub fn advice(level: Level, game: Game) -> Advice {
   match game.remark {
     :cut_first => plain("That plate is empty. Cut a wedge from a cake first.")
     :cake_gone(cake) => bad(
@@ -15,20 +18,39 @@ pub fn advice(game: Game) -> Advice {
     )
     :plate_too_full(plate) =>
       bad("That won’t fit. {village.winner(plate).title}’s plate holds one whole cake at most.")
-    else => next_step(game)
+    else => next_step(level, game)
   }
 }
 
-fn next_step(game: Game) -> Advice {
+fn next_step(level: Level, game: Game) -> Advice {
   match game.hand {
     :wedge(cake, crumbs) => plain(
       "Now choose a plate for {amount(game.division, crumbs)} of the {village.icing(cake).name} cake."
     )
     :piece(_, _) => plain("Trim this piece, move it to another plate, or put it back on its cake.")
-    :empty => plain("Choose a spot on a cake to cut a wedge, and then choose a plate to put it on.")
+    :empty => progress(level, game.division)
   }
 }
 
+fn progress(level: Level, division: Division) -> Advice {
+  if division.score() is some(score) { return verdict(level, score) }
+  if division.pieces.sum(piece => piece.crumbs) == division.whole() * level.cakes {
+    return bad("All the cake is served, but the plates aren’t equal.")
+  }
+
+  plain("Choose a spot on a cake to cut a wedge, and then choose a plate to put it on.")
+}
+
+fn verdict(level: Level, score: Fraction) -> Advice {
+  good(match level.prize_for(score) {
+    :first => "Nobody gets a sliver! No way of cutting these cakes can beat {score.text()}."
+    :second => "That’s fair, and every piece is at least {score.text()}. There’s a better way yet."
+    :third => "That’s fair, but someone has a sliver of {score.text()}. Can you spare them?"
+  })
+}
+
 fn plain(take text: Text) -> Advice { Advice { text } }
+
+fn good(take text: Text) -> Advice { Advice { text, tone: :good } }
 
 fn bad(take text: Text) -> Advice { Advice { text, tone: :bad } }

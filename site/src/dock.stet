@@ -6,7 +6,7 @@ import ./village
 import ./words
 
 pub view Dock() {
-  live advice = coach.advice(play.game)
+  live advice = coach.advice(play.level, play.game)
 
   <div class="dock">
     <p class="advice" role="status" data-tone={@advice.tone.name}>{@advice.text}</p>

@@ -37,3 +37,35 @@ pub fn serve(tab: BrowserTab, icing: Str, turn: F64, winner: Str) {
 pub fn sizes(tab: BrowserTab) -> Text { tab.texts(css("main .size")).join(" ") }
 
 pub fn advice(tab: BrowserTab) -> Text { tab.texts(css(".advice")).join("") }
+
+// Gives the smallest piece, and then what the scorecard says about it.
+pub fn score(tab: BrowserTab) -> Text {
+  (tab.texts(css(".smallest")) + tab.texts(css(".verdict"))).join(": ")
+}
+
+// Serves each wedge by the keys. Its size is in the knife's marks, of which the village has 42.
+pub fn serve_marks(tab: BrowserTab, wedges: [(Str, Int, Str)]) {
+  for (icing, marks, winner) in wedges {
+    tab.press_in(cake(icing), "enter")
+    tab.type("Size", "{marks - 1}")
+    tab.press_in(plate(winner), "enter")
+  }
+}
+
+// This fills the village's plates one after another.
+pub const in_a_row: List<(Str, Int, Str)> = [
+  ("Cherry", 30, "Ada"), ("Cherry", 12, "Ben"),
+  ("Lemon", 18, "Ben"), ("Lemon", 24, "Cleo"),
+  ("Mint", 6, "Cleo"), ("Mint", 30, "Dev"), ("Mint", 6, "Elsie"),
+  ("Blueberry", 24, "Elsie"), ("Blueberry", 18, "Finn"),
+  ("Orange", 12, "Finn"), ("Orange", 30, "Gita"),
+]
+
+// In this best division, Gita has three pieces of 5/21.
+pub const best_by_hand: List<(Str, Int, Str)> = [
+  ("Cherry", 30, "Ada"), ("Cherry", 12, "Ben"),
+  ("Lemon", 30, "Cleo"), ("Lemon", 12, "Dev"),
+  ("Mint", 18, "Ben"), ("Mint", 14, "Elsie"), ("Mint", 10, "Gita"),
+  ("Blueberry", 18, "Dev"), ("Blueberry", 14, "Finn"), ("Blueberry", 10, "Gita"),
+  ("Orange", 16, "Elsie"), ("Orange", 16, "Finn"), ("Orange", 10, "Gita"),
+]

@@ -7,5 +7,7 @@ pub var level = Level.village_raffle
 pub var game = Game(Division(Level.village_raffle.raffle()))
 
 pub live division = @game.division
+pub live score = @division.score()
+pub live prize = @score.map(size => @level.prize_for(size))
 
 pub fn change(step: fn(edit Game)) { step(edit @game) }

@@ -1,0 +1,43 @@
+// The score, and the prizes that it wins.
+import ./levels { Level, Prize }
+import ./play
+import ./rosette { Rosette }
+import ./words
+
+pub view Scorecard() {
+  live smallest = play.division.smallest().map(crumbs => words.amount(play.division, crumbs))
+
+  <section class="scorecard" class.scored={play.score is not none} aria-label="Score">
+    <div class="figure">
+      <div>
+        <h3>"Smallest piece"</h3>
+        <p class="verdict">
+          if play.prize is some(prize) {
+            "Fair shares. {prize.title}!"
+          } else {
+            "No score until shares are equal"
+          }
+        </p>
+      </div>
+      <b class="smallest">{@smallest else "–"}</b>
+    </div>
+    <ol class="prizes">
+      for prize in Prize.all {
+        is_won = play.prize is some(won) and Int(won) >= Int(prize)
+        <li class.reached={is_won}>
+          <Rosette prize={prize} is_won={is_won} width="40"/>
+          <span class="sr-only">"{prize.title}: "</span>
+          <span>{what_wins(play.level, prize)}</span>
+        </li>
+      }
+    </ol>
+  </section>
+}
+
+fn what_wins(level: Level, prize: Prize) -> Text {
+  match prize {
+    :third => "Equal shares"
+    :second => "Above {level.sliver().text()}"
+    :first => "Reach {level.best().text()}"
+  }
+}

@@ -1,0 +1,27 @@
+import test_tabs { css, open_tab }
+import ./page_helpers { advice, best_by_hand, in_a_row, plate, score, serve_marks }
+
+with test_tabs
+
+test "filling the plates in a row scores a seventh, once the last is full" {
+  tab = open_tab("/")
+  expect score(tab) == "–: No score until shares are equal"
+  serve_marks(tab, in_a_row[..10])
+  expect score(tab) == "1/7: No score until shares are equal"
+  expect tab.count(css(".reached")) == 0
+  serve_marks(tab, in_a_row[10..])
+  expect score(tab) == "1/7: Fair shares. Third prize!"
+  expect tab.texts(css(".reached span:last-child")) == ["Equal shares"]
+  expect advice(tab) == "That’s fair, but someone has a sliver of 1/7. Can you spare them?"
+}
+
+test "the best division wins first prize, and loses it when a piece is moved" {
+  tab = open_tab("/")
+  serve_marks(tab, best_by_hand)
+  expect score(tab) == "5/21: Fair shares. First prize!"
+  expect tab.texts(css(".reached span:last-child")) == ["Equal shares", "Above 1/7", "Reach 5/21"]
+  tab.press_in(plate("Gita"), "enter")
+  tab.press_in(plate("Ada"), "enter")
+  expect score(tab) == "5/21: No score until shares are equal"
+  expect advice(tab).starts_with("All the cake is served, but the plates aren’t equal.")
+}
