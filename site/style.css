@@ -148,3 +148,5 @@ body {
   rect { fill: #3d2620; stroke: #fff; stroke-width: 1.5; }
   text { fill: #fff; font-size: 16px; font-weight: 700; }
 }
+
+.pinch { fill: none; stroke: #b31f3f; stroke-width: 3.5; stroke-linejoin: round; stroke-dasharray: 7 4; }

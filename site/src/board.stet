@@ -31,6 +31,7 @@ pub view Board() {
       <Dishes/>
       <g class="wedges" aria-hidden="true">
         <Wedges wedges={@wedges.filter(wedge => not wedge.is_held)}/>
+        if play.prize is not some(:first) { <Pinches/> }
         <g class="held"><Wedges wedges={@wedges.filter(wedge => wedge.is_held)}/></g>
         if @aim is some((cake, crumbs)) { <Aim cake={cake} crumbs={crumbs}/> }
       </g>
@@ -66,6 +67,15 @@ view Dishes() {
       on.keydown.enter={choose_plate(plate)}
       on.keydown.space.prevent={choose_plate(plate)}
     />
+  }
+}
+
+// Outlines the pieces that an adjustment couldn't make any larger.
+view Pinches() {
+  for wedge in @wedges key wedge.id() {
+    if wedge.part is :on_plate(plate) and play.game.is_pinched(wedge.cake, plate) {
+      <path class="pinch" d={wedge.sector.outline(cake_radius + 2.0)}/>
+    }
   }
 }
 

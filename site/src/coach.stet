@@ -3,6 +3,8 @@ import ./division { Division }
 import ./fraction { Fraction }
 import ./game { Game }
 import ./levels { Level }
+import ./reasons { why_hopeless, why_no_larger }
+import ./squeeze { Squeeze }
 import ./village
 import ./words { amount }
 
@@ -18,8 +20,27 @@ pub fn advice(level: Level, game: Game) -> Advice {
     )
     :plate_too_full(plate) =>
       bad("That won’t fit. {village.winner(plate).title}’s plate holds one whole cake at most.")
-    else => next_step(level, game)
+    :hopeless(squeeze) => bad("No sizes can make this fair. {why_hopeless(game.division, squeeze)}")
+    :adjusted(squeeze, before) => after_adjusting(level, game.division, squeeze, before)
+    :nothing => next_step(level, game)
   }
+}
+
+fn after_adjusting(
+  level: Level,
+  division: Division,
+  squeeze: Squeeze,
+  before: Fraction?,
+) -> Advice {
+  score = division.score() else panic("an adjusted division is fair")
+  if level.prize_for(score) is :first { return verdict(level, score) }
+  outcome = match before {
+    none => "Now it’s fair, with a smallest piece of {score.text()}."
+    some(same) if same == score => "These cuts are already the best for this sharing."
+    some(smaller) => "The smallest piece grew from {smaller.text()} to {score.text()}."
+  }
+
+  plain("{outcome} {why_no_larger(division, squeeze)} To do better, change who shares.")
 }
 
 fn next_step(level: Level, game: Game) -> Advice {
@@ -35,7 +56,11 @@ fn next_step(level: Level, game: Game) -> Advice {
 fn progress(level: Level, division: Division) -> Advice {
   if division.score() is some(score) { return verdict(level, score) }
   if division.pieces.sum(piece => piece.crumbs) == division.whole() * level.cakes {
-    return bad("All the cake is served, but the plates aren’t equal.")
+    return bad("All the cake is served, but the plates aren’t equal. Try adjusting the cuts.")
+  }
+
+  if not division.pieces.is_empty() {
+    return plain("Rough cuts will do. Once you’ve chosen who shares each cake, adjust the cuts.")
   }
 
   plain("Choose a spot on a cake to cut a wedge, and then choose a plate to put it on.")

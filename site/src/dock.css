@@ -8,6 +8,7 @@
 }
 
 .tools { display: flex; gap: 6px; order: -1; }
+.adjust { flex: 1; }
 
 .advice {
   padding: 10px 14px;

@@ -63,6 +63,16 @@ fn fit_to_share() {
 view Tools() {
   <div class="tools">
     <button
+      class="adjust"
+      class.primary={play.prize is not some(:first)}
+      data-tip="Keep who shares each cake, and find the best sizes"
+      disabled={play.division.pieces.is_empty()}
+      on.click={play.change(game => game.adjust_cuts())}
+    >
+      <Icon name={icons.scale}/>
+      "Adjust the cuts"
+    </button>
+    <button
       class="icon"
       aria-label="Undo"
       data-tip="Undo"

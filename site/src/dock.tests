@@ -1,5 +1,7 @@
 import test_tabs { css, open_tab }
-import ./page_helpers { advice, cake, click_on, plate, serve, sizes }
+import ./page_helpers {
+  advice, best_by_hand, cake, click_on, in_a_row, plate, score, serve, serve_marks, sizes,
+}
 
 with test_tabs
 
@@ -58,4 +60,54 @@ test "steps can be undone and redone, even starting over or with a wedge in hand
   expect sizes(tab) == "1/2"
   tab.click("Redo")
   expect sizes(tab) == "1/2 1/3"
+}
+
+test "rough cuts are adjusted to the best sizes, for the same people" {
+  tab = open_tab("/")
+  serve_marks(tab, best_by_hand.map(((icing, _, winner)) => (icing, 3, winner)))
+  tab.click("Adjust the cuts")
+  expect score(tab) == "5/21: Fair shares. First prize!"
+  expect tab.name_of(plate("Ben")) == "Ben’s plate, 2/7 cherry and 3/7 mint, has 5/7 ✓"
+  expect tab.name_of(plate("Elsie")) == "Elsie’s plate, 1/3 mint and 8/21 orange, has 5/7 ✓"
+  expect tab.texts(css(".stand .caption")) == List.filled(5, "all served")
+  expect tab.count(css(".pinch")) == 0
+  tab.click("Undo")
+  expect score(tab) == "1/14: No score until shares are equal"
+}
+
+test "adjusting a fair division makes its smallest piece grow, and says what stops it" {
+  tab = open_tab("/")
+  serve_marks(tab, [
+    ("Cherry", 30, "Ada"), ("Cherry", 2, "Ben"), ("Cherry", 10, "Cleo"),
+    ("Lemon", 28, "Ben"), ("Lemon", 14, "Dev"),
+    ("Mint", 20, "Cleo"), ("Mint", 22, "Elsie"),
+    ("Blueberry", 16, "Dev"), ("Blueberry", 26, "Finn"),
+    ("Orange", 8, "Elsie"), ("Orange", 4, "Finn"), ("Orange", 30, "Gita"),
+  ])
+  expect score(tab) == "1/21: Fair shares. Third prize!"
+  tab.press("a")
+
+  // Ben's 2/42 of cherry and Finn's 4/42 of orange always add up to 1/7, so they become equal.
+  expect advice(tab).starts_with("The smallest piece grew from 1/21 to 1/14. Ben, Dev and Finn eat")
+  expect tab.count(css(".pinch")) == 2
+}
+
+test "adjusting what can't be improved changes nothing, and adds no step to undo" {
+  tab = open_tab("/")
+  serve_marks(tab, in_a_row)
+  before = sizes(tab)
+  tab.click("Adjust the cuts")
+  expect advice(tab).starts_with("These cuts are already the best for this sharing.")
+  expect sizes(tab) == before
+  tab.click("Undo")
+  expect tab.name_of(plate("Gita")) == "Gita’s plate, empty, needs 5/7"
+}
+
+test "adjusting too early says what's missing" {
+  tab = open_tab("/")
+  serve_marks(tab, in_a_row[..10])
+  before = sizes(tab)
+  tab.click("Adjust the cuts")
+  expect advice(tab) == "No sizes can make this fair. There’s nothing yet for Gita."
+  expect sizes(tab) == before
 }

@@ -44,6 +44,11 @@ pub fn Game.held_size(self) -> Int? {
   }
 }
 
+// Whether the latest step found that this piece is one of those that keep the score down.
+pub fn Game.is_pinched(self, cake: Int, plate: Int) -> Bool {
+  @remark is :adjusted(squeeze, _) and squeeze.pinches(cake, plate)
+}
+
 // The sizes that what's held could be trimmed or widened to, in order.
 pub fn Game.stops(self) -> List<Int> {
   match @hand {

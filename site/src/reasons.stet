@@ -1,0 +1,66 @@
+// Puts a squeeze into words, from whichever side of it has fewer names.
+import ./division { Division }
+import ./squeeze { Squeeze }
+import ./village
+import ./words { amount, capitalized, listed }
+
+// Says why the smallest piece can't be larger while the same people share the same cakes.
+pub fn why_no_larger(division: Division, squeeze: Squeeze) -> Text {
+  group = group_to_name(squeeze)
+  owed = amount(division, squeeze.owed * division.grain)
+  pieces = squeeze.pinched.with_noun("piece", "pieces")
+  if group.cakes.is_empty() { return "{group.winners()}’s {owed} comes in {pieces}." }
+  if group.plates.is_empty() { return "{capitalized(group.icings())} is cut into {pieces}." }
+  if group.is_inside {
+    "{group.winners()} eat all of {group.icings()}, and then need just {owed} more, in {pieces}."
+  } else {
+    "{group.eaters()} only from {group.icings()}, which leaves just {owed}, in {pieces}."
+  }
+}
+
+// Says why no sizes can make the shares equal.
+pub fn why_hopeless(division: Division, squeeze: Squeeze) -> Text {
+  empty = Group {
+    cakes: numbers(division.raffle.cakes, cake => division.left_of(cake) == division.whole()),
+    plates: numbers(division.raffle.winners, plate => division.portion(plate) == 0),
+  }
+
+  if empty.plates.size > 3 { return "{empty.plates.size} plates are still empty." }
+  if not empty.plates.is_empty() { return "There’s nothing yet for {empty.winners()}." }
+  if not empty.cakes.is_empty() { return "Nobody has any of {empty.icings()} yet." }
+
+  group = group_to_name(squeeze)
+  if group.is_inside {
+    "{group.winners()} would have to eat all of {group.icings()}, and that’s too much."
+  } else {
+    "{group.eaters()} only from {group.icings()}, and that’s too little."
+  }
+}
+
+data Group { cakes: List<Int>, plates: List<Int>, is_inside: Bool = true }
+
+fn group_to_name(squeeze: Squeeze) -> Group {
+  is_inside = squeeze.names_inside() <= squeeze.names_outside()
+  Group {
+    cakes: numbers(squeeze.cakes.size, cake => squeeze.cakes[cake] == is_inside),
+    plates: numbers(squeeze.plates.size, plate => squeeze.plates[plate] == is_inside),
+    is_inside,
+  }
+}
+
+fn numbers(count: Int, is_wanted: fn(Int) -> Bool) -> List<Int> {
+  List.filled_by(count, number => number).filter(is_wanted)
+}
+
+fn Group.winners(self) -> Text {
+  listed(@plates.map(plate => "{village.winner(plate).title}"))
+}
+
+fn Group.eaters(self) -> Text {
+  "{@winners()} {if @plates.size == 1 { "eats" } else { "eat" }}"
+}
+
+fn Group.icings(self) -> Text {
+  names = listed(@cakes.map(cake => "{village.icing(cake).name}"))
+  "the {names} {if @cakes.size == 1 { "cake" } else { "cakes" }}"
+}
