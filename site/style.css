@@ -86,6 +86,7 @@ body {
   display: block;
   width: 100%;
   overflow: visible;
+  touch-action: manipulation;
   user-select: none;
   -webkit-user-select: none;
   -webkit-tap-highlight-color: transparent;
@@ -136,6 +137,7 @@ body {
 .stand { cursor: crosshair; }
 .plate { cursor: pointer; }
 .stand, .plate { outline: none; }
+.dragging, .dragging * { cursor: grabbing; }
 .fits .halo { stroke: #3fae78; }
 .fits .share { fill: #d5f3e2; stroke: #3fae78; }
 .board :focus-visible .halo { stroke: var(--ink); }

@@ -1,16 +1,17 @@
 // The table, with its cakes and plates.
 import ./dishes { Plate, Stand }
+import ./geometry { Point }
 import ./knife
 import ./layout { cake_radius }
 import ./play
 import ./pointer
 import ./room
-import ./scene
+import ./scene { Wedge }
 import ./spots
 import ./wedge_view { Wedges }
 import ./words
 
-live wedges = scene.wedges(play.division, play.game.hand, room.places)
+live wedges = arrange(pointer.dragged_to)
 
 // The cake that a click would cut, and the size of that wedge.
 live aim = aim_at(pointer.hovered)
@@ -23,7 +24,12 @@ pub view Board() {
       style.max-width="{room.places.width * room.scale}px"
       role="group"
       aria-label="Cakes and plates"
+      class.dragging={pointer.dragged_to is not none}
+      on.pointerdown={pointer.down(event)}
       on.pointermove={pointer.move(event)}
+      on.pointerup={pointer.up(event)}
+      on.pointercancel={pointer.cancel(event)}
+      on.touchmove={if pointer.is_on_cake() { event.prevent_default() }}
       on.pointerleave={pointer.leave()}
       on.click={pointer.click(event)}
       on.keydown={nudge_by_key(event)}
@@ -90,6 +96,12 @@ view Aim(cake: Int, crumbs: Int) {
     <rect x={@tag.x - 28.0} y={@tag.y - 13.0} width="56" height="26" rx="13"/>
     <text x={@tag.x} y={@tag.y}>{words.amount(play.division, crumbs)}</text>
   </g>
+}
+
+fn arrange(dragged_to: Point?) -> List<Wedge> {
+  var all = scene.wedges(play.division, play.game.hand, room.places)
+  if dragged_to is some(point) { spots.carry(edit all, play.division, room.places, point) }
+  all
 }
 
 fn aim_at(spot: spots.Spot) -> (Int, Int)? {

@@ -2,31 +2,112 @@
 import ./geometry { Point }
 import ./play
 import ./room
+import ./scene
 import ./spots { Spot, spot_at }
 
 // A finger has no position between touches, so this is only ever a mouse's or a pen's.
 var resting_at: Point? = none
 
 pub live hovered = match @resting_at {
-  some(point) => spot_at(play.division, room.places, point)
-  none => Spot.cloth
+  some(point) if @dragged_to is none => spot_at(play.division, room.places, point)
+  else => Spot.cloth
+}
+
+// A press becomes a drag once it has moved this far. Until then it may still be a click.
+const drag_distance = 10.0
+
+data Press { id: Int, from: Point }
+
+var press: Press? = none
+pub var dragged_to: Point? = none
+
+// The browser sends a click after a mouse's drag, which mustn't count as another move.
+var has_dragged = false
+
+pub fn down(event: PointerEvent) {
+  if event.button != 0 or @dragged_to is not none { return }
+  @press = Press { id: event.id, from: point_of(event) }
+  @has_dragged = false
 }
 
 pub fn move(event: PointerEvent) {
-  if not event.touch { @resting_at = point_of(event) }
+  point = point_of(event)
+  if not event.touch { @resting_at = point }
+  if @press is not some(press) or press.id != event.id { return }
+  if @dragged_to is none {
+    if press.from.distance_to(point) < drag_distance { return }
+    if not grab(spot_of(press.from)) { return cancel(event) }
+  }
+
+  @has_dragged = true
+  @dragged_to = point
+}
+
+pub fn up(event: PointerEvent) {
+  if @press?.id != event.id { return }
+  if @dragged_to is not none { drop(spot_of(point_of(event))) }
+  cancel(event)
+}
+
+// Whatever was being dragged stays in the hand.
+pub fn cancel(event: PointerEvent) {
+  if @press?.id != event.id { return }
+  @press = none
+  @dragged_to = none
+}
+
+// A finger that comes down on cake drags it, and anywhere else it scrolls the page. Browsers don't
+// reliably apply touch-action to the parts of an SVG, so the board asks this at each touchmove.
+pub fn is_on_cake() -> Bool {
+  @press is some(press) and spot_of(press.from) is (:cake(_, _) | :plate(_, some(_)))
 }
 
 pub fn leave() { @resting_at = none }
 
+// Takes hold of what's at the spot, and returns false if there's nothing there.
+fn grab(spot: Spot) -> Bool {
+  match spot {
+    :cake(cake, turn) => {
+      if not is_on_held_wedge(cake, turn) { play.change(game => game.cut(cake, turn)) }
+      play.game.hand is :wedge(held, _) and held == cake
+    }
+    :plate(plate, some(cake)) => {
+      play.change(game => game.pick_up(cake, plate))
+      true
+    }
+    else => false
+  }
+}
+
+// A wedge that has been sized with care isn't cut again when it's dragged.
+fn is_on_held_wedge(cake: Int, turn: F64?) -> Bool {
+  :wedge(held, crumbs) = play.game.hand else return false
+  held == cake
+    and (turn is not some(at)
+      or scene.next_cut(play.division, room.places, cake, crumbs).covers(at))
+}
+
+fn drop(spot: Spot) {
+  match spot {
+    :plate(plate, _) => play.change(game => game.serve(plate))
+    :cake(cake, _) if play.game.hand is :piece(held, _) and held == cake => {
+      play.change(game => game.put_back())
+    }
+    else => {}
+  }
+}
+
 pub fn click(event: PointerEvent) {
   // A click that a screen reader makes has no position, and the dish itself handles it.
-  if event.click_count == 0 { return }
-  match spot_at(play.division, room.places, point_of(event)) {
+  if event.click_count == 0 or @has_dragged { return }
+  match spot_of(point_of(event)) {
     :cloth => play.change(game => game.let_go())
     :cake(cake, turn) => play.change(game => game.choose_cake(cake, turn))
     :plate(plate, cake) => play.change(game => game.choose_plate(plate, pointed_cake: cake))
   }
 }
+
+fn spot_of(point: Point) -> Spot { spot_at(play.division, room.places, point) }
 
 fn point_of(event: PointerEvent) -> Point {
   scale = room.places.width / event.width

@@ -1,8 +1,8 @@
 // Works out what's at a point on the table.
 import ./division { Division }
 import ./geometry { Point }
-import ./layout { Layout, dish_radius }
-import ./scene
+import ./layout { Layout, cake_radius, dish_radius }
+import ./scene { Wedge }
 
 // A cake's `turn` is none at its very middle or on its name, where no direction is meant. A plate's
 // `cake` says which of its pieces is there, if any.
@@ -32,5 +32,19 @@ fn direction(center: Point, point: Point) -> F64? {
     center.turn_to(point)
   } else {
     none
+  }
+}
+
+// Brings the held wedge to the pointer. Over a plate, it turns to sit beside what's there.
+pub fn carry(edit wedges: List<Wedge>, division: Division, layout: Layout, point: Point) {
+  for edit wedge in wedges {
+    if not wedge.is_held { continue }
+    match spot_at(division, layout, point) {
+      :plate(plate, _) if wedge.part != :on_plate(plate) => {
+        wedge.sector.center = layout.plates[plate].toward(0.0, 8.0)
+        wedge.sector.start = F64(division.portion(plate)) / F64(division.whole())
+      }
+      else => wedge.sector.center = point.toward(wedge.sector.middle(), -cake_radius / 2.0)
+    }
   }
 }

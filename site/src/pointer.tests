@@ -1,0 +1,97 @@
+import test_tabs { BrowserTab, css, open_tab }
+import ./page_helpers { cake, click_on, place, plate, point, serve, sizes }
+
+with test_tabs
+
+fn start_drag(tab: BrowserTab, from: Str, turn: F64, to: Str) {
+  point(tab, from, turn)
+  tab.pointer_down()
+  point(tab, to, 0.1)
+}
+
+fn drag(tab: BrowserTab, from: Str, turn: F64, to: Str) {
+  start_drag(tab, from, turn, to)
+  tab.pointer_up()
+}
+
+fn touch(tab: BrowserTab, dish: Str, turn: F64, finger: Int = 1) {
+  (x, y) = place(tab, dish, turn)
+  tab.finger_down(css(".board"), x, y, finger: finger)
+}
+
+fn slide(tab: BrowserTab, dish: Str) {
+  (x, y) = place(tab, dish, 0.1)
+  tab.finger_move(css(".board"), x, y)
+}
+
+test "one drag cuts a wedge and serves it, and leaves nothing held" {
+  tab = open_tab("/")
+  drag(tab, cake("Mint"), 0.333, plate("Finn"))
+  expect tab.name_of(plate("Finn")) == "Finn’s plate, 1/3 mint, needs 8/21"
+  expect tab.count(css(".held .icing")) == 0
+  drag(tab, plate("Finn"), 0.2, plate("Ada"))
+  expect tab.name_of(plate("Ada")) == "Ada’s plate, 1/3 mint, needs 8/21"
+  drag(tab, plate("Ada"), 0.2, cake("Mint"))
+  expect sizes(tab) == ""
+}
+
+test "a wedge that has been sized keeps its size when it's dragged" {
+  tab = open_tab("/")
+  click_on(tab, cake("Mint"), turn: 0.5)
+  tab.click("Larger")
+  drag(tab, cake("Mint"), 0.2, plate("Ben"))
+  expect tab.name_of(plate("Ben")) == "Ben’s plate, 11/21 mint, needs 4/21"
+}
+
+test "a drag moves the piece that's pressed, and not one that was held before" {
+  tab = open_tab("/")
+  serve(tab, "Mint", 0.5, "Ada")
+  click_on(tab, cake("Lemon"), turn: 0.333)
+  drag(tab, plate("Ada"), 0.2, plate("Ben"))
+  expect tab.name_of(plate("Ben")) == "Ben’s plate, 1/2 mint, needs 3/14" and sizes(tab) == "1/2"
+}
+
+test "Escape or Undo in the middle of a drag leaves nothing to drop" {
+  tab = open_tab("/")
+  serve(tab, "Mint", 0.5, "Ada")
+  start_drag(tab, plate("Ada"), 0.2, plate("Ben"))
+  tab.press(each("escape", "ctrl+z"))
+  tab.pointer_up()
+  expect tab.name_of(plate("Ben")) == "Ben’s plate, empty, needs 5/7"
+  expect tab.count(css(".held .icing")) == 0
+}
+
+test "a finger drags a wedge on a phone, and a second finger doesn't steal it" {
+  tab = open_tab("/")
+  tab.resize(390, 900)
+  touch(tab, cake("Cherry"), 0.5)
+  slide(tab, plate("Ben"))
+  touch(tab, cake("Lemon"), 0.2, finger: 2)
+  tab.finger_up(finger: 2)
+  tab.finger_up()
+  expect tab.name_of(plate("Ben")) == "Ben’s plate, 1/2 cherry, needs 3/14" and sizes(tab) == "1/2"
+}
+
+test "an interrupted drag serves nothing, and a tap can finish it" {
+  tab = open_tab("/")
+  touch(tab, cake("Cherry"), 0.5)
+  slide(tab, plate("Ben"))
+  tab.cancel_touch()
+  expect tab.name_of(plate("Ben")) == "Ben’s plate, empty, needs 5/7"
+  touch(tab, plate("Dev"), 0.1)
+  tab.finger_up()
+  expect tab.name_of(plate("Dev")) == "Dev’s plate, 1/2 cherry, needs 3/14"
+}
+
+test "a finger scrolls from an empty plate, and the wedge stays in the hand" {
+  tab = open_tab("/")
+  tab.resize(390, 700)
+  touch(tab, cake("Cherry"), 0.5)
+  tab.finger_up()
+  top = tab.bounding_box(css("h1")).y
+  touch(tab, plate("Ben"), 0.0)
+  slide(tab, cake("Lemon"))
+  tab.finger_up()
+  expect tab.bounding_box(css("h1")).y < top
+  expect tab.texts(css(".held .size")) == ["1/2"] and tab.count(css(".eater")) == 0
+}
