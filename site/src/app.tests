@@ -1,5 +1,5 @@
-import test_tabs { css, open_tab }
-import ./page_helpers { cake, click_on, plate, point, serve, sizes }
+import test_tabs { css, open_tab, wait }
+import ./page_helpers { cake, click_on, place, plate, point, serve, sizes }
 
 with test_tabs
 
@@ -63,4 +63,18 @@ test "a winner who's handed a sliver looks it" {
   serve(tab, "Mint", 0.167, "Ben")
   expect tab.attribute("{plate("Ada")} .face", "data-mood") == "slighted"
   expect tab.attribute("{plate("Ben")} .face", "data-mood") == "waiting"
+}
+
+test "wedges are drawn joined up on their plate, each as wide as its size" {
+  tab = open_tab("/")
+  serve(tab, "Mint", 0.333, "Ben")
+  serve(tab, "Lemon", 0.167, "Ben")
+  wait(2s)
+  (x, y) = (place(tab, plate("Ben"), 0.0).0, place(tab, plate("Ben"), 0.25).1)
+
+  // The lemon wedge has turned, to run from a third of the way round to the bottom.
+  lemon = css(".icing[fill='#fbdf68'][d^='M{x.to_fixed(2)} {y.to_fixed(2)}']")
+  outline = tab.attribute(lemon, "d") else ""
+  expect outline.contains("L{(x + 53.69).to_fixed(2)} {(y + 31.0).to_fixed(2)}A")
+  expect outline.ends_with("{x.to_fixed(2)} {(y + 62.0).to_fixed(2)}Z")
 }

@@ -3,6 +3,7 @@ import ./dishes { Plate, Stand }
 import ./geometry { Point }
 import ./knife
 import ./layout { cake_radius }
+import ./motion
 import ./play
 import ./pointer
 import ./room
@@ -11,7 +12,26 @@ import ./spots
 import ./wedge_view { Wedges }
 import ./words
 
-live wedges = arrange(pointer.dragged_to)
+// In this many milliseconds, a wedge covers about two thirds of the way to its place.
+const glide_time = 85.0
+
+live wanted = arrange(pointer.dragged_to)
+var shown: List<Wedge> = []
+live wedges = motion.follow(@shown, @wanted, room.places, 0.0)
+
+task glide {
+  run while @shown != @wanted
+
+  is_instant = Window.matches_media("(prefers-reduced-motion: reduce)")
+  var last_frame: F64? = none
+  loop {
+    now = await Window.next_frame()
+    elapsed = now - (last_frame else now - 16.0)
+    last_frame = now
+    part = if is_instant { 1.0 } else { 1.0 - (-elapsed / glide_time).exp() }
+    @shown = motion.follow(@shown, @wanted, room.places, part)
+  }
+}
 
 // The cake that a click would cut, and the size of that wedge.
 live aim = aim_at(pointer.hovered)
