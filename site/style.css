@@ -39,8 +39,13 @@ body {
   em { color: var(--primary-text); }
 }
 
+h1, h2, h3, p { margin: 0; }
+main { display: grid; grid-template-columns: minmax(0, 1fr); }
+
 .raffle {
   display: grid;
+  margin: 0;
+  padding: 0;
   grid-template:
     "cloth brief" auto
     "cloth score" auto
@@ -62,6 +67,50 @@ body {
   .masthead, .brief { padding-inline: 12px; }
   .masthead h1 { font-size: 1.45rem; }
   .raffle { grid-template: "brief" auto "cloth" 1fr "dock" auto "score" auto / minmax(0, 1fr); }
+}
+
+/* The ladder of raffles. */
+
+.ladder {
+  display: flex;
+  flex: 1 1 auto;
+  justify-content: flex-end;
+  gap: 5px;
+  margin: 0;
+  padding: 0;
+  border: 0;
+  overflow: visible;
+  box-shadow: none;
+
+  [role="tab"] {
+    position: relative;
+    height: auto;
+    min-height: 34px;
+    margin: 0;
+    padding: 4px 12px;
+    border: 1px solid var(--border);
+    border-radius: 17px;
+    color: var(--ink);
+    background: var(--card);
+    box-shadow: none;
+  }
+
+  [role="tab"][aria-selected="true"] { border-color: var(--ink); color: var(--paper); background: var(--ink); }
+  small { color: inherit; font-size: 0.75rem; }
+  svg { position: absolute; top: -9px; right: -6px; z-index: 1; width: 20px; height: 25px; }
+
+  @media (width < 1200px) {
+    flex-basis: 100%;
+    [role="tab"] { flex: 1; justify-content: center; min-width: 0; padding: 3px 0; }
+  }
+
+  @media (width < 700px) {
+    gap: 3px;
+    [role="tab"] { border-radius: 10px; }
+    .numbers { display: grid; line-height: 1; text-align: center; }
+    small { font-size: 0.6rem; }
+    svg { top: -11px; width: 16px; }
+  }
 }
 
 /* The table. */

@@ -1,7 +1,9 @@
+import widgets/tabs
 import widgets/tooltips
 import ./board { Board }
 import ./commands
 import ./dock { Dock }
+import ./ladder { Ladder }
 import ./play
 import ./scorecard { Scorecard }
 
@@ -9,12 +11,15 @@ view Page() {
   <div class="page" on.keydown={commands.press(event)}>
     <header class="masthead">
       <h1>"Nobody Gets a " <em>"Sliver"</em></h1>
+      <Ladder/>
     </header>
-    <main class="raffle">
-      <Brief/>
-      <Board/>
-      <Dock/>
-      <Scorecard/>
+    <main>
+      <tabs.Panel id="raffles" class="raffle">
+        <Brief/>
+        <Board/>
+        <Dock/>
+        <Scorecard/>
+      </tabs.Panel>
     </main>
     <tooltips.Tooltips/>
   </div>

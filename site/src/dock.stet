@@ -12,6 +12,11 @@ pub view Dock() {
     <p class="advice" role="status" data-tone={@advice.tone.name}>{@advice.text}</p>
     if play.game.held_cake() is some(cake) and play.game.held_size() is some(size) {
       <Knife cake={cake} size={size}/>
+    } else if play.prize is some(prize) and play.level.next() is some(next) {
+      <button class.primary={prize is :first} on.click={play.open(next)}>
+        "Harder numbers: {next.cakes} cakes for {next.winners}"
+        <Icon name={icons.arrow_right}/>
+      </button>
     }
     <Tools/>
   </div>

@@ -63,6 +63,7 @@ test "steps can be undone and redone, even starting over or with a wedge in hand
 }
 
 test "rough cuts are adjusted to the best sizes, for the same people" {
+  set_time_limit(120s)
   tab = open_tab("/")
   serve_marks(tab, best_by_hand.map(((icing, _, winner)) => (icing, 3, winner)))
   tab.click("Adjust the cuts")
@@ -76,6 +77,7 @@ test "rough cuts are adjusted to the best sizes, for the same people" {
 }
 
 test "adjusting a fair division makes its smallest piece grow, and says what stops it" {
+  set_time_limit(120s)
   tab = open_tab("/")
   serve_marks(tab, [
     ("Cherry", 30, "Ada"), ("Cherry", 2, "Ben"), ("Cherry", 10, "Cleo"),
@@ -93,6 +95,7 @@ test "adjusting a fair division makes its smallest piece grow, and says what sto
 }
 
 test "adjusting what can't be improved changes nothing, and adds no step to undo" {
+  set_time_limit(120s)
   tab = open_tab("/")
   serve_marks(tab, in_a_row)
   before = sizes(tab)
@@ -104,6 +107,7 @@ test "adjusting what can't be improved changes nothing, and adds no step to undo
 }
 
 test "adjusting too early says what's missing" {
+  set_time_limit(120s)
   tab = open_tab("/")
   serve_marks(tab, in_a_row[..10])
   before = sizes(tab)

@@ -1,13 +1,35 @@
-// The page's state: the raffle that's on the table.
-import ./division { Division }
+// The page's state: the raffle that's on the table, and what has been saved.
+import storage
 import ./game { Game }
 import ./levels { Level }
+import ./progress { Progress }
 
-pub var level = Level.village_raffle
-pub var game = Game(Division(Level.village_raffle.raffle()))
+live saved = storage.slot("progress", Progress {})
+
+pub var level: Level = @saved.value.level
+pub var game: Game = Game(@saved.value.attempt(@level).latest)
 
 pub live division = @game.division
 pub live score = @division.score()
 pub live prize = @score.map(size => @level.prize_for(size))
+pub live progress = @saved.value
+pub live attempt = @progress.attempt(@level)
 
-pub fn change(step: fn(edit Game)) { step(edit @game) }
+// Every move goes through here, so that none is left unsaved.
+pub fn change(step: fn(edit Game)) {
+  before = copy @game.division
+  step(edit @game)
+  (played, after) = (@level, @game.division)
+  if after != before { @saved.change(it => it.record(played, after)) }
+}
+
+pub fn open(chosen: Level) {
+  if chosen == @level { return }
+  @level = chosen
+  @game = Game(@progress.attempt(chosen).latest)
+  @saved.change(it => it.level = chosen)
+}
+
+pub fn restore_best() {
+  if @attempt.best is some(best) { change(game => game.change_to(best)) }
+}

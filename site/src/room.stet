@@ -8,6 +8,10 @@ const side_by_side = 900
 const other_width = 400
 const other_height = 125
 
+// Below this width, the ladder of raffles takes a row of its own.
+const one_row_header = 1200
+const ladder_height = 44
+
 // In a window that's too low for this scale, the page scrolls.
 const least_scale = 0.62
 
@@ -22,6 +26,7 @@ task follow_window {
 
 live is_beside_panel = @window_size.0 >= side_by_side
 live room_across = F64(if @is_beside_panel { @window_size.0 - other_width } else { @window_size.0 })
-live room_down = F64(max(@window_size.1 - other_height, 480))
+live extra_header = if @window_size.0 < one_row_header { ladder_height } else { 0 }
+live room_down = F64(max(@window_size.1 - other_height - @extra_header, 480))
 pub live places = layout.fitted(play.level.raffle(), @room_across, @room_down)
 pub live scale = max(@places.scale_in(@room_across, @room_down), least_scale)

@@ -22,6 +22,16 @@ h3 { font: 700 1.1rem var(--font-heading); }
 .prizes li { display: grid; justify-items: center; gap: 2px; margin: 0; color: var(--soft-ink); font-size: 0.85rem; }
 .prizes .reached { color: var(--ink); font-weight: 600; }
 
+.best {
+  display: flex;
+  align-items: center;
+  justify-content: space-between;
+  min-height: 2.2rem;
+  padding-top: 6px;
+  border-top: 1px solid var(--border);
+  color: var(--soft-ink);
+}
+
 @media (prefers-reduced-motion: no-preference) {
   .reached :global(svg) { animation: pin-on 0.5s cubic-bezier(0.3, 1.8, 0.5, 1); }
 }

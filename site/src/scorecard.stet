@@ -31,7 +31,21 @@ pub view Scorecard() {
         </li>
       }
     </ol>
+    <BestSoFar/>
   </section>
+}
+
+view BestSoFar() {
+  <p class="best">
+    if play.attempt.best_score() is some(best) {
+      <span>"Your best: " <b>{best.text()}</b></span>
+      if play.score != best {
+        <button class="link" on.click={play.restore_best()}>"Bring it back"</button>
+      }
+    } else {
+      <span>"Your best: none yet"</span>
+    }
+  </p>
 }
 
 fn what_wins(level: Level, prize: Prize) -> Text {

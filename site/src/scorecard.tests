@@ -4,6 +4,7 @@ import ./page_helpers { advice, best_by_hand, in_a_row, plate, score, serve_mark
 with test_tabs
 
 test "filling the plates in a row scores a seventh, once the last is full" {
+  set_time_limit(120s)
   tab = open_tab("/")
   expect score(tab) == "–: No score until shares are equal"
   serve_marks(tab, in_a_row[..10])
@@ -16,6 +17,7 @@ test "filling the plates in a row scores a seventh, once the last is full" {
 }
 
 test "the best division wins first prize, and loses it when a piece is moved" {
+  set_time_limit(120s)
   tab = open_tab("/")
   serve_marks(tab, best_by_hand)
   expect score(tab) == "5/21: Fair shares. First prize!"

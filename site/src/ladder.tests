@@ -1,0 +1,66 @@
+import test_tabs { BrowserTab, css, open_blank_tab, open_tab }
+import ./page_helpers { best_by_hand, cake, click_on, in_a_row, score, serve, serve_marks, sizes }
+
+with test_tabs
+
+fn choose(tab: BrowserTab, numbers: Str) { tab.click(css("[role=tab]", showing: numbers)) }
+
+fn best(tab: BrowserTab) -> List<Text> { tab.texts(css(".best span")) }
+
+test "a fair division brings the offer of harder numbers" {
+  set_time_limit(120s)
+  tab = open_tab("/")
+  serve_marks(tab, in_a_row[..10])
+  expect not tab.is_visible("Harder numbers: 5 cakes for 8")
+  serve_marks(tab, in_a_row[10..])
+  tab.click("Harder numbers: 5 cakes for 8")
+  expect tab.texts(css(".plate .caption")) == List.filled(8, "needs 5/8")
+  expect tab.texts(css(".prizes span:last-child")) == ["Equal shares", "Above 1/8", "Reach 1/4"]
+  expect best(tab) == ["Your best: none yet"] and tab.is_disabled("Undo")
+  expect tab.texts(css("[role=tab] .sr-only")) == [", Third prize"]
+}
+
+test "each raffle keeps its own table, even after a reload, but not what was held" {
+  tab = open_tab("/")
+  serve(tab, "Mint", 0.333, "Gita")
+  click_on(tab, cake("Orange"))
+  choose(tab, "3 for 5")
+  expect sizes(tab) == ""
+  serve(tab, "Cherry", 0.25, "Ada")
+  tab.reload()
+  expect tab.texts(css("h2")) == ["Elevenses"] and sizes(tab) == "1/4"
+  choose(tab, "5 for 7")
+  expect sizes(tab) == "1/3"
+}
+
+test "a worse division doesn't replace the best, which can be brought back" {
+  set_time_limit(120s)
+  tab = open_tab("/")
+  serve_marks(tab, best_by_hand)
+  tab.click("Start over")
+  serve_marks(tab, in_a_row)
+  tab.reload()
+  expect best(tab) == ["Your best: 5/21"] and score(tab) == "1/7: Fair shares. Third prize!"
+  tab.click("Bring it back")
+  expect score(tab) == "5/21: Fair shares. First prize!" and not tab.is_visible("Bring it back")
+}
+
+test "one tab's moves don't erase the prize that another has won" {
+  set_time_limit(120s)
+  (first, second) = (open_tab("/"), open_tab("/"))
+  serve_marks(second, in_a_row[..10])
+  serve_marks(first, best_by_hand)
+  serve_marks(second, in_a_row[10..])
+  first.reload()
+  expect best(first) == ["Your best: 5/21"] and best(second) == ["Your best: 5/21"]
+}
+
+test "the page can still be played if its storage is damaged or full" {
+  set_time_limit(120s)
+  tab = open_blank_tab()
+  tab.store(:local, "progress", `{"level":"village_raffle","attempts":{"village_raffle":7}}`)
+  tab.visit("/")
+  tab.set_storage_full(true)
+  serve_marks(tab, in_a_row)
+  expect score(tab) == "1/7: Fair shares. Third prize!"
+}
