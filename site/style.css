@@ -65,9 +65,25 @@ main { display: grid; grid-template-columns: minmax(0, 1fr); }
 @media (width < 900px) {
   .page { padding: 32px 0 0; }
   .masthead, .brief { padding-inline: 12px; }
+  .masthead { column-gap: 4px; }
   .masthead h1 { font-size: 1.45rem; }
+  .guidance span { display: none; }
   .raffle { grid-template: "brief" auto "cloth" 1fr "dock" auto "score" auto / minmax(0, 1fr); }
 }
+
+.guidance { display: flex; margin-left: auto; }
+
+.hints, .help {
+  width: min(38rem, 100vw - 24px);
+
+  h2, h3 { font-family: var(--font-heading); }
+  ol { display: grid; gap: 6px; margin-block: 12px; }
+  li { margin: 0; }
+  p, .cloth { margin-top: 8px; }
+  .cloth { border-radius: 14px; }
+}
+
+.answer { pointer-events: none; }
 
 /* The ladder of raffles. */
 
@@ -101,6 +117,7 @@ main { display: grid; grid-template-columns: minmax(0, 1fr); }
 
   @media (width < 1200px) {
     flex-basis: 100%;
+    order: 1;
     [role="tab"] { flex: 1; justify-content: center; min-width: 0; padding: 3px 0; }
   }
 

@@ -1,8 +1,11 @@
+import icons { Icon }
 import widgets/tabs
 import widgets/tooltips
 import ./board { Board }
 import ./commands
 import ./dock { Dock }
+import ./help_dialog { HelpDialog }
+import ./hint_dialog { HintDialog }
 import ./ladder { Ladder }
 import ./play
 import ./scorecard { Scorecard }
@@ -12,6 +15,7 @@ view Page() {
     <header class="masthead">
       <h1>"Nobody Gets a " <em>"Sliver"</em></h1>
       <Ladder/>
+      <Guidance/>
     </header>
     <main>
       <tabs.Panel id="raffles" class="raffle">
@@ -23,6 +27,30 @@ view Page() {
     </main>
     <tooltips.Tooltips/>
   </div>
+}
+
+view Guidance() {
+  var shows_hints = false
+  var shows_help = false
+
+  <div class="guidance">
+    <button class="ghost" aria-label="Hint" on.click={@shows_hints = true}>
+      <Icon name={icons.lightbulb}/>
+      <span>"Hint"</span>
+    </button>
+    <button
+      class="ghost icon"
+      aria-label="How to play"
+      data-tip="How to play"
+      on.click={@shows_help = true}
+    >
+      <Icon name={icons.circle_question_mark}/>
+    </button>
+  </div>
+  if @shows_hints {
+    <HintDialog level={play.level} on.close={@shows_hints = false}/>
+  }
+  if @shows_help { <HelpDialog on.close={@shows_help = false}/> }
 }
 
 view Brief() {

@@ -25,6 +25,14 @@ pub fn Layout.new(raffle: Raffle, most_columns: Int) -> Layout {
   }
 }
 
+// A table with only the plates on it.
+pub fn of_plates(raffle: Raffle, most_columns: Int) -> Layout {
+  rows = Int(raffle.winners).ceil_div(most_columns)
+  width = F64(most_columns) * column_width
+  plates = in_rows(raffle.winners, rows, width, top_margin)
+  Layout { width, height: top_margin + F64(rows) * row_height, cakes: [], plates }
+}
+
 // Picks the number of columns that draws the cakes largest in a box of this size.
 pub fn fitted(raffle: Raffle, width: F64, height: F64) -> Layout {
   var best = Layout(raffle, 4)

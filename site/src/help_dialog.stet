@@ -1,0 +1,36 @@
+import widgets/dialog
+import widgets/shortcuts
+import ./commands
+
+pub view HelpDialog(on.close) {
+  <dialog.Dialog class="help" aria-label="How to play" on.close={on.close()}>
+    <h2>"How to play"</h2>
+    <p>
+      "Every winner must get the same amount, with no cake left over. Your score is the size of the "
+      "smallest piece. The cakes are identical under their icing."
+    </p>
+    <ol>
+      <li>
+        <b>"Cut. "</b>
+        "Choose a spot on a cake. The wedge runs clockwise from the last cut to there."
+      </li>
+      <li>
+        <b>"Serve. "</b>
+        "Choose a plate, or drag the wedge onto it. Two wedges of one cake join into a single piece. "
+        "Pick up any piece to trim it, move it or put it back."
+      </li>
+      <li>
+        <b>"Adjust. "</b>
+        "Rough cuts will do. The page keeps your choice of who shares which cake, and finds the best "
+        "sizes for it. That choice is the real puzzle."
+      </li>
+    </ol>
+    <h3>"By keyboard"</h3>
+    <p>
+      "Tab to a cake or a plate, and press Enter. The arrow keys then size what you’re holding."
+    </p>
+    <shortcuts.Sheet commands={commands.all}/>
+    <p class="muted">"Mathematicians know this puzzle as the muffin problem."</p>
+    <footer><button class="primary" on.click={on.close()}>"Back to the table"</button></footer>
+  </dialog.Dialog>
+}

@@ -1,0 +1,54 @@
+// Gives the hints one at a time, and then a picture of a best division. Looking at that picture
+// leaves the table alone, so it scores nothing.
+import widgets/dialog
+import ./dishes { Plate }
+import ./division { Division }
+import ./hints { hints }
+import ./layout
+import ./levels { Level }
+import ./scene
+import ./wedge_view { Wedges }
+import ./words
+
+pub view HintDialog(level: Level, on.close) {
+  var given = 1
+  live best = level.best_division()
+  live all = hints(@best)
+
+  <dialog.Dialog class="hints" aria-label="Hints" on.close={on.close()}>
+    <h2>"How to reach {level.best().text()}"</h2>
+    <ol aria-live="polite">
+      for at, hint in @all key at {
+        if at < @given { <li>{hint}</li> }
+      }
+    </ol>
+    if @given > @all.size { <Answer best={@best}/> }
+    <footer>
+      if @given <= @all.size {
+        <button on.click={@given += 1}>
+          if @given < @all.size { "Another hint" } else { "Show the answer" }
+        </button>
+      }
+      <button class="primary" autofocus on.click={on.close()}>"Back to the table"</button>
+    </footer>
+  </dialog.Dialog>
+}
+
+view Answer(best: Division) {
+  live places = layout.of_plates(best.raffle, if best.raffle.winners > 8 { 5 } else { 4 })
+  live labels = List.filled_by(best.raffle.winners, plate => words.plate_label(best, plate))
+
+  <div class="cloth">
+    <svg
+      class="board answer"
+      viewBox="0 0 {@places.width} {@places.height}"
+      role="img"
+      aria-label={@labels.join(". ")}
+    >
+      for plate in 0..@places.plates.size {
+        <Plate division={best} layout={@places} plate={plate}/>
+      }
+      <Wedges wedges={scene.wedges(best, :empty, @places)}/>
+    </svg>
+  </div>
+}
