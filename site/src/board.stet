@@ -51,6 +51,7 @@ pub view Board() {
       on.pointercancel={pointer.cancel(event)}
       on.touchmove={if pointer.is_on_cake() { event.prevent_default() }}
       on.pointerleave={pointer.leave()}
+      // allow(a11y): each dish inside is a button that also takes keys.
       on.click={pointer.click(event)}
       on.keydown={nudge_by_key(event)}
     >

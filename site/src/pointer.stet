@@ -21,13 +21,14 @@ data Press { id: Int, from: Point }
 var press: Press? = none
 pub var dragged_to: Point? = none
 
-// The browser sends a click after a mouse's drag, which mustn't count as another move.
-var has_dragged = false
+// Where the coming click counts, since a click's own position is rounded and might cut a different
+// wedge from the one that was shown. It's none after a drag, which a mouse also ends with a click.
+var click_at: Point? = none
 
 pub fn down(event: PointerEvent) {
   if event.button != 0 or @dragged_to is not none { return }
   @press = Press { id: event.id, from: point_of(event) }
-  @has_dragged = false
+  @click_at = point_of(event)
 }
 
 pub fn move(event: PointerEvent) {
@@ -39,7 +40,7 @@ pub fn move(event: PointerEvent) {
     if not grab(spot_of(press.from)) { return cancel(event) }
   }
 
-  @has_dragged = true
+  @click_at = none
   @dragged_to = point
 }
 
@@ -98,9 +99,10 @@ fn drop(spot: Spot) {
 }
 
 pub fn click(event: PointerEvent) {
-  // A click that a screen reader makes has no position, and the dish itself handles it.
-  if event.click_count == 0 or @has_dragged { return }
-  match spot_of(point_of(event)) {
+  // A screen reader's click has a count of 0, and the dish itself handles it. The second half of a
+  // double click would pick up what the first had just served.
+  if event.click_count != 1 { return }
+  match spot_of(@click_at else return) {
     :cloth => play.change(game => game.let_go())
     :cake(cake, turn) => play.change(game => game.choose_cake(cake, turn))
     :plate(plate, cake) => play.change(game => game.choose_plate(plate, pointed_cake: cake))

@@ -1,4 +1,4 @@
-import test_tabs { BrowserTab, css, open_tab }
+import test_tabs { BrowserTab, css, open_tab, wait }
 import ./page_helpers { cake, click_on, place, plate, point, serve, sizes }
 
 with test_tabs
@@ -94,4 +94,25 @@ test "a finger scrolls from an empty plate, and the wedge stays in the hand" {
   tab.finger_up()
   expect tab.bounding_box(css("h1")).y < top
   expect tab.texts(css(".held .size")) == ["1/2"] and tab.count(css(".eater")) == 0
+}
+
+test "a click cuts just the wedge that was shown, even close to halfway between two marks" {
+  tab = open_tab("/")
+  tab.resize(390, 900)
+  for step in 0..12 {
+    point(tab, cake("Lemon"), 0.55 + F64(step) * 0.002)
+    shown = tab.texts(css(".aim"))
+    tab.pointer_down()
+    tab.pointer_up()
+    expect tab.texts(css(".held .size")) == shown
+    tab.press("escape")
+    wait(1s)
+  }
+}
+
+test "a double click on a plate serves the wedge, and doesn't pick it up again" {
+  tab = open_tab("/")
+  click_on(tab, cake("Mint"), turn: 0.5)
+  tab.double_click(plate("Ada"))
+  expect sizes(tab) == "1/2" and tab.count(css(".held .icing")) == 0
 }
