@@ -16,7 +16,7 @@ pub fn advice(level: Level, game: Game) -> Advice {
   match game.remark {
     :cut_first => plain("That plate is empty. Cut a wedge from a cake first.")
     :cake_gone(cake) => bad(
-      "The {village.icing(cake).name} cake has all been served. Pick up a piece of it to trim it or put it back."
+      "The {village.icing(cake).name} cake has all been served. Pick up a piece of it to split it or put it back."
     )
     :plate_too_full(plate) =>
       bad("That won’t fit. {village.winner(plate).title}’s plate holds one whole cake at most.")
@@ -48,7 +48,7 @@ fn next_step(level: Level, game: Game) -> Advice {
     :wedge(cake, crumbs) => plain(
       "Now choose a plate for {amount(game.division, crumbs)} of the {village.icing(cake).name} cake."
     )
-    :piece(_, _) => plain("Trim this piece, move it to another plate, or put it back on its cake.")
+    :piece(_, _) => plain("Choose another plate for this piece, or change it here.")
     :empty => progress(level, game.division)
   }
 }

@@ -42,7 +42,7 @@
   text-align: center;
 }
 
-.choices { display: grid; grid-column: 1 / -1; grid-template-columns: 1fr 1fr; gap: 8px; }
+.choices { display: grid; grid-column: 1 / -1; grid-auto-flow: column; gap: 6px; }
 
 @media (width < 900px) {
   .dock {

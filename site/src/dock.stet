@@ -48,6 +48,13 @@ view Knife(cake: Int, size: Int) {
         <button class="small" disabled={play.game.fitting_size() is none} on.click={fit_to_share()}>
           "Fit the share"
         </button>
+        <button
+          class="small"
+          disabled={not play.game.can_split()}
+          on.click={play.change(game => game.split())}
+        >
+          "Split it"
+        </button>
       } else {
         <button
           class="small"

@@ -115,3 +115,16 @@ test "adjusting too early says what's missing" {
   expect advice(tab) == "No sizes can make this fair. There’s nothing yet for Gita."
   expect sizes(tab) == before
 }
+
+test "a piece is split to bring in another winner, unless it's as thin as the knife can cut" {
+  tab = open_tab("/")
+  serve(tab, "Mint", 0.667, "Ada")
+  click_on(tab, plate("Ada"))
+  tab.click("Split it")
+  click_on(tab, plate("Ben"))
+  expect tab.name_of(plate("Ada")) == "Ada’s plate, 1/3 mint, needs 8/21"
+  expect tab.name_of(plate("Ben")) == "Ben’s plate, 1/3 mint, needs 8/21"
+  click_on(tab, plate("Ada"))
+  tab.type("Size", "0")
+  expect sizes(tab) == "1/3 1/42" and tab.is_disabled("Split it")
+}

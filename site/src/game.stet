@@ -126,6 +126,22 @@ pub fn Game.put_back(edit self) {
   @change_to(next)
 }
 
+// Leaves about half of the held piece on its plate, and holds the rest as a wedge for someone else.
+pub fn Game.split(edit self) {
+  :piece(cake, plate) = @hand else return
+  size = @division.size_of(cake, plate)
+  kept = knife.half_of(@division, size) else return
+  var next = @division
+  next.resize(cake, plate, kept) catch _ { panic("a piece can always shrink") }
+  @change_to(next)
+  @hold(:wedge(cake, size - kept))
+}
+
+pub fn Game.can_split(self) -> Bool {
+  @hand is :piece(cake, plate)
+    and knife.half_of(@division, @division.size_of(cake, plate)) is not none
+}
+
 // Changes the size of what's held, to one of its stops.
 pub fn Game.trim(edit self, crumbs: Int) {
   if not @stops().has(crumbs) or @held_size() == crumbs { return }

@@ -57,7 +57,16 @@ test "the trims of one piece are undone together" {
 
 type Cake = Int where 0 <= it < 3
 type Plate = Int where 0 <= it < 5
-type Step = serve(Cake, u8, Plate) | cake(Cake) | plate(Plate) | nudge(i8) | adjust | undo | redo
+
+type Step =
+  | serve(Cake, u8, Plate)
+  | cake(Cake)
+  | plate(Plate)
+  | nudge(i8)
+  | split
+  | adjust
+  | undo
+  | redo
 
 test "whatever is done, what's held is real and Undo leads back to whole cakes" (
   steps: List<Step>,
@@ -72,6 +81,7 @@ test "whatever is done, what's held is real and Undo leads back to whole cakes" 
       :cake(cake) => game.choose_cake(cake, none)
       :plate(plate) => game.choose_plate(plate)
       :nudge(stops) => game.nudge(stops)
+      :split => game.split()
       :adjust => game.adjust_cuts()
       :undo => game.undo()
       :redo => game.redo()

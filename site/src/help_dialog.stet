@@ -17,7 +17,7 @@ pub view HelpDialog(on.close) {
       <li>
         <b>"Serve. "</b>
         "Choose a plate, or drag the wedge onto it. Two wedges of one cake join into a single piece. "
-        "Pick up any piece to trim it, move it or put it back."
+        "Pick up any piece to trim it, split it, move it or put it back."
       </li>
       <li>
         <b>"Adjust. "</b>

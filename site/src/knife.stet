@@ -33,4 +33,9 @@ fn first_wedge(division: Division, cake: Int) -> Int? {
   nearest(stops(division, division.left_of(cake)), F64(division.whole()) / 2.0)
 }
 
+// The stop that's nearest to the middle of a piece, unless it's too thin to have one inside it.
+pub fn half_of(division: Division, size: Int) -> Int? {
+  nearest(stops(division, size).filter(stop => stop < size), F64(size) / 2.0)
+}
+
 fn nearest(sizes: [Int], wanted: F64) -> Int? { sizes.min_by(size => (F64(size) - wanted).abs()) }
