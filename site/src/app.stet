@@ -9,6 +9,7 @@ import ./hint_dialog { HintDialog }
 import ./ladder { Ladder }
 import ./play
 import ./scorecard { Scorecard }
+import ./sprinkles { Sprinkles }
 
 view Page() {
   <div class="page" on.keydown={commands.press(event)}>
@@ -25,6 +26,7 @@ view Page() {
         <Scorecard/>
       </tabs.Panel>
     </main>
+    if play.prize is some(:first) { <Sprinkles/> }
     <tooltips.Tooltips/>
   </div>
 }

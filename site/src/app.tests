@@ -78,3 +78,29 @@ test "wedges are drawn joined up on their plate, each as wide as its size" {
   expect outline.contains("L{(x + 53.69).to_fixed(2)} {(y + 31.0).to_fixed(2)}A")
   expect outline.ends_with("{x.to_fixed(2)} {(y + 62.0).to_fixed(2)}Z")
 }
+
+test "a cake's caption leaves out the wedge that's being held" {
+  tab = open_tab("/")
+  expect tab.is_visible("Cut me")
+  click_on(tab, cake("Lemon"), turn: 0.333)
+  expect tab.texts(css(".stand .caption"))[..2] == ["whole", "2/3 left"]
+  expect not tab.is_visible("Cut me")
+}
+
+test "the hardest raffle fits a small phone, and a laptop without scrolling" {
+  tab = open_tab("/")
+  tab.click(css("[role=tab]", showing: "8 for 13"))
+  serve(tab, "Lemon", 0.5, "Mo")
+  click_on(tab, plate("Mo"))
+  table = tab.bounding_box(css(".cloth"))
+  expect table.y + table.height <= 800.0
+  tab.resize(320, 640)
+  expect not tab.overflows_horizontally(css("html"))
+}
+
+test "no steps at random make the page panic" {
+  set_time_limit(120s)
+  tab = open_tab("/")
+  serve(tab, "Lemon", 0.5, "Ada")
+  tab.run_random_steps(80)
+}

@@ -2,7 +2,7 @@
 import ./dishes { Plate, Stand }
 import ./geometry { Point }
 import ./knife
-import ./layout { cake_radius }
+import ./markers { Aim, Invitation, Pinches }
 import ./motion
 import ./play
 import ./pointer
@@ -10,7 +10,6 @@ import ./room
 import ./scene { Wedge }
 import ./spots
 import ./wedge_view { Wedges }
-import ./words
 
 // In this many milliseconds, a wedge covers about two thirds of the way to its place.
 const glide_time = 85.0
@@ -58,9 +57,12 @@ pub view Board() {
       <Dishes/>
       <g class="wedges" aria-hidden="true">
         <Wedges wedges={@wedges.filter(wedge => not wedge.is_held)}/>
-        if play.prize is not some(:first) { <Pinches/> }
+        if play.prize is not some(:first) { <Pinches wedges={@wedges}/> }
         <g class="held"><Wedges wedges={@wedges.filter(wedge => wedge.is_held)}/></g>
         if @aim is some((cake, crumbs)) { <Aim cake={cake} crumbs={crumbs}/> }
+        if @aim is none and play.game.hand is :empty and play.division.pieces.is_empty() {
+          <Invitation/>
+        }
       </g>
     </svg>
   </div>
@@ -74,6 +76,7 @@ view Dishes() {
       division={play.division}
       layout={room.places}
       cake={cake}
+      in_hand={play.game.hand.cut_from(cake)}
       role="button"
       tabindex="0"
       on.click={if event.click_count == 0 { choose_cake(cake) }}
@@ -95,28 +98,6 @@ view Dishes() {
       on.keydown.space.prevent={choose_plate(plate)}
     />
   }
-}
-
-// Outlines the pieces that an adjustment couldn't make any larger.
-view Pinches() {
-  for wedge in @wedges key wedge.id() {
-    if wedge.part is :on_plate(plate) and play.game.is_pinched(wedge.cake, plate) {
-      <path class="pinch" d={wedge.sector.outline(cake_radius + 2.0)}/>
-    }
-  }
-}
-
-// Shows where the knife would come down.
-view Aim(cake: Int, crumbs: Int) {
-  live sector = scene.next_cut(play.division, room.places, cake, crumbs)
-  live tag = @sector.center.toward(@sector.end(), cake_radius + 24.0)
-
-  <g class="aim">
-    <path class="glow" d={@sector.outline(cake_radius)}/>
-    <path class="blade" d="M{@sector.center.text()}L{@tag.text()}"/>
-    <rect x={@tag.x - 28.0} y={@tag.y - 13.0} width="56" height="26" rx="13"/>
-    <text x={@tag.x} y={@tag.y}>{words.amount(play.division, crumbs)}</text>
-  </g>
 }
 
 fn arrange(dragged_to: Point?) -> List<Wedge> {

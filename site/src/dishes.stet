@@ -8,10 +8,10 @@ import ./words
 // A dish is drawn this far below the top of its cake.
 const depth = 7.0
 
-pub view Stand(division: Division, layout: Layout, cake: Int, ...g) {
+pub view Stand(division: Division, layout: Layout, cake: Int, in_hand: Int, ...g) {
   live center = layout.cakes[cake]
   live icing = village.icing(cake)
-  live caption = words.cake_caption(division, cake)
+  live caption = words.cake_caption(division, cake, in_hand)
 
   <g class="stand" aria-label="{words.capitalized(@icing.name)} cake, {@caption}" ...>
     <g transform="translate({@center.x} {@center.y + depth})">
@@ -66,7 +66,7 @@ pub view Plate(division: Division, layout: Layout, plate: Int, ...g) {
 }
 
 table Mood | mouth: Literal {
-  waiting  | "M-4 8h8"
+  waiting  | "M-4 8q4 2.5 8 0"
   pleased  | "M-6 6q6 8 12 0"
   startled | "M-3 8a3 3 0 1 0 6 0a3 3 0 1 0-6 0"
   slighted | "M-5 10q5-6 10 0"
@@ -83,9 +83,10 @@ fn mood_of(division: Division, plate: Int) -> Mood {
 }
 
 view Face(winner: Winner, mood: Mood) {
-  <g class="face" data-mood={mood.name} transform="translate(-54 81)">
+  <g class="face" data-mood={mood.name} transform="translate(-56 78)">
+    <circle class="cameo" r="22"/>
     if winner.has_long_hair {
-      <path d="M-19 15v-15a19 19 0 0 1 38 0v15z" fill={winner.hair}/>
+      <path d="M-19 0a19 19 0 0 1 38 0q0 10-4 15h-30q-4-5-4-15z" fill={winner.hair}/>
     }
     <circle r="16" fill={winner.skin}/>
     <path d="M-17 0a17 18 0 0 1 34 0q-7-3-11-9q-9 7-23 9z" fill={winner.hair}/>

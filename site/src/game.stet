@@ -9,6 +9,11 @@ import ./squeeze { Squeeze }
 // A wedge has been cut, but still counts as part of its cake. A piece is on a plate.
 pub type Hand = empty | wedge(cake: Int, crumbs: Int) | piece(cake: Int, plate: Int)
 
+// How much of what's left of this cake has been cut off, and is waiting to be served.
+pub fn Hand.cut_from(self, cake: Int) -> Int {
+  if self is :wedge(held, crumbs) and held == cake { crumbs } else { 0 }
+}
+
 // What the page has to say about the latest step.
 pub type Remark =
   | nothing

@@ -24,7 +24,7 @@ pub fn wedges(division: Division, hand: Hand, layout: Layout) -> List<Wedge> {
 }
 
 fn on_stand(division: Division, hand: Hand, layout: Layout, cake: Int) -> List<Wedge> {
-  cut = if hand is :wedge(held, crumbs) and held == cake { crumbs } else { 0 }
+  cut = hand.cut_from(cake)
   rest = division.left_of(cake) - cut
   var found = List<Wedge>()
   if rest > 0 {

@@ -4,8 +4,7 @@ import ./layout { cake_radius }
 import ./scene { Wedge }
 import ./village
 
-// Cherries sit this many turns apart.
-const berry_spacing = 0.125
+const berries = 8
 
 // All the sides are drawn before any of the tops, so that neighbors look joined.
 pub view Wedges(wedges: [Wedge]) {
@@ -34,8 +33,8 @@ view Top(wedge: Wedge) {
   <path class="icing" d={@sector.outline(cake_radius)} fill={@icing.color} stroke={@icing.berry}/>
   if @piping.sweep > 0.0 { <path class="piping" d={@piping.rim(cake_radius - 6.5)}/> }
   if wedge.part is :rest {
-    for berry in 0..8 {
-      turn = (F64(berry) + 0.5) * berry_spacing
+    for berry in 0..berries {
+      turn = (F64(berry) + 0.5) / F64(berries)
       if turn > @sector.start + 0.02 {
         at = @sector.center.toward(turn, cake_radius - 22.0)
         <circle cx={at.x} cy={at.y} r="5" fill={@icing.berry}/>
@@ -46,7 +45,7 @@ view Top(wedge: Wedge) {
 }
 
 // A thin wedge has more room for its label near the rim.
-pub view Size(sector: Sector, label: Str) {
+view Size(sector: Sector, label: Str) {
   live reach = if sector.sweep < 0.15 { 46.0 } else { 32.0 }
   live at = sector.center.toward(sector.middle(), @reach)
 

@@ -6,10 +6,11 @@ pub fn amount(division: Division, crumbs: Int) -> Text { division.fraction(crumb
 
 pub fn capitalized(text: Str) -> Text { "{text.first_bytes(1).upper_ascii()}{text[1..]}" }
 
-pub fn cake_caption(division: Division, cake: Int) -> Text {
-  left = division.left_of(cake)
+pub fn cake_caption(division: Division, cake: Int, in_hand: Int) -> Text {
+  left = division.left_of(cake) - in_hand
   if left == division.whole() { return "whole" }
-  if left == 0 { "all served" } else { "{amount(division, left)} left" }
+  if left == 0 and in_hand == 0 { return "all served" }
+  if left == 0 { "none left" } else { "{amount(division, left)} left" }
 }
 
 pub fn plate_caption(division: Division, plate: Int) -> Text {
