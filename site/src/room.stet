@@ -2,14 +2,12 @@
 import ./layout
 import ./play
 
-// These follow style.css: the window's width at which the panel moves beside the table, and the
-// room that everything but the table then takes.
+// These follow style.css, in pixels: the widths at which the panel moves beside the table and the
+// header fits on one row, and the room that everything but the table takes.
 const side_by_side = 900
-const other_width = 400
-const other_height = 125
-
-// Below this width, the ladder of raffles takes a row of its own.
 const one_row_header = 1200
+const panel_width = 400
+const header_height = 125
 const ladder_height = 44
 
 // In a window that's too low for this scale, the page scrolls.
@@ -24,9 +22,18 @@ task follow_window {
   }
 }
 
-live is_beside_panel = @window_size.0 >= side_by_side
-live room_across = F64(if @is_beside_panel { @window_size.0 - other_width } else { @window_size.0 })
-live extra_header = if @window_size.0 < one_row_header { ladder_height } else { 0 }
-live room_down = F64(max(@window_size.1 - other_height - @extra_header, 480))
-pub live places = layout.fitted(play.level.raffle(), @room_across, @room_down)
-pub live scale = max(@places.scale_in(@room_across, @room_down), least_scale)
+live room = room_in(@window_size.0, @window_size.1)
+pub live places = layout.fitted(play.level.raffle(), @room.0, @room.1)
+pub live scale = max(@places.scale_in(@room.0, @room.1), least_scale)
+
+fn room_in(width: Int, height: Int) -> (F64, F64) {
+  // A phone's height changes as it scrolls, and the dishes mustn't move about when it does.
+  if width < side_by_side {
+    return (F64(width), if height < 450 { 300.0 } else { 760.0 })
+  }
+
+  above = header_height + (if width < one_row_header { ladder_height } else { 0 })
+  (F64(width - panel_width), F64(max(height - above, 400)))
+}
+
+expect room_in(390, 660) == room_in(390, 750)
