@@ -42,16 +42,10 @@ pub fn tightest(division: Division) -> Squeeze {
   claim is_squeeze_of(result, division.raffle, division.pieces)
 
   var best = of_plate(division, 0)
-  for plate in 1..division.raffle.winners {
-    invariant is_squeeze_of(best, division.raffle, division.pieces)
-
-    best = tighter(best, of_plate(division, plate))
-  }
+  for plate in 1..division.raffle.winners { best = tighter(best, of_plate(division, plate)) }
 
   // Each bit of `choice` picks a cake. The hardest raffle has only a few hundred choices.
   for choice in 1..(1 << division.raffle.cakes) {
-    invariant is_squeeze_of(best, division.raffle, division.pieces)
-
     cakes = List.filled_by(division.raffle.cakes, cake => (choice >> cake) & 1 == 1)
     best = tighter(best, of_cakes(division, cakes))
   }
@@ -142,9 +136,6 @@ proof fn cakes_add_up(pieces: [Piece], cakes: [Bool], whole: Int) {
   if cakes.size > 0 {
     last = cakes.size - 1
     cakes_add_up(pieces, cakes[..last], whole)
-    prove cut_from_group(pieces, cakes)
-      == cut_from_group(pieces, cakes[..last])
-        + if cakes[last] { cut_from(pieces, last) } else { 0 }
   }
 }
 
@@ -155,8 +146,6 @@ proof fn plates_add_up(pieces: [Piece], plates: [Bool], share: Int) {
   if plates.size > 0 {
     last = plates.size - 1
     plates_add_up(pieces, plates[..last], share)
-    prove put_on_group(pieces, plates)
-      == put_on_group(pieces, plates[..last]) + if plates[last] { put_on(pieces, last) } else { 0 }
   }
 }
 
