@@ -37,6 +37,7 @@ live aim = aim_at(pointer.hovered)
 
 pub view Board() {
   <div class="cloth">
+    // allow(a11y): each dish inside is a button that also takes keys.
     <svg
       class="board"
       viewBox="0 0 {room.places.width} {room.places.height}"
@@ -49,8 +50,8 @@ pub view Board() {
       on.pointerup={pointer.up(event)}
       on.pointercancel={pointer.cancel(event)}
       on.touchmove={if pointer.is_on_cake() { event.prevent_default() }}
+      on.touchend={event.prevent_default()}
       on.pointerleave={pointer.leave()}
-      // allow(a11y): each dish inside is a button that also takes keys.
       on.click={pointer.click(event)}
       on.keydown={nudge_by_key(event)}
     >

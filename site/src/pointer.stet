@@ -13,7 +13,7 @@ pub live hovered = match @resting_at {
   else => Spot.cloth
 }
 
-// A press becomes a drag once it has moved this far. Until then it may still be a click.
+// A press becomes a drag once it has moved this many pixels. Until then it may still be a click.
 const drag_distance = 10.0
 
 data Press { id: Int, from: Point }
@@ -36,7 +36,7 @@ pub fn move(event: PointerEvent) {
   if not event.touch { @resting_at = point }
   if @press is not some(press) or press.id != event.id { return }
   if @dragged_to is none {
-    if press.from.distance_to(point) < drag_distance { return }
+    if press.from.distance_to(point) < drag_distance * units_a_pixel(event) { return }
     if not grab(spot_of(press.from)) { return cancel(event) }
   }
 
@@ -45,8 +45,16 @@ pub fn move(event: PointerEvent) {
 }
 
 pub fn up(event: PointerEvent) {
-  if @press?.id != event.id { return }
-  if @dragged_to is not none { drop(spot_of(point_of(event))) }
+  if @press is not some(press) or press.id != event.id { return }
+  if @dragged_to is not none {
+    drop(spot_of(point_of(event)))
+  } else if event.touch {
+    // A finger that trembles may get no click, so a tap counts here and the board prevents its
+    // click.
+    @click_at = none
+    choose(spot_of(press.from))
+  }
+
   cancel(event)
 }
 
@@ -101,8 +109,11 @@ fn drop(spot: Spot) {
 pub fn click(event: PointerEvent) {
   // A screen reader's click has a count of 0, and the dish itself handles it. The second half of a
   // double click would pick up what the first had just served.
-  if event.click_count != 1 { return }
-  match spot_of(@click_at else return) {
+  if event.click_count == 1 and @click_at is some(point) { choose(spot_of(point)) }
+}
+
+fn choose(spot: Spot) {
+  match spot {
     :cloth => play.change(game => game.let_go())
     :cake(cake, turn) => play.change(game => game.choose_cake(cake, turn))
     :plate(plate, cake) => play.change(game => game.choose_plate(plate, pointed_cake: cake))
@@ -112,6 +123,7 @@ pub fn click(event: PointerEvent) {
 fn spot_of(point: Point) -> Spot { spot_at(play.division, room.places, point) }
 
 fn point_of(event: PointerEvent) -> Point {
-  scale = room.places.width / event.width
-  Point { x: event.x * scale, y: event.y * scale }
+  Point { x: event.x * units_a_pixel(event), y: event.y * units_a_pixel(event) }
 }
+
+fn units_a_pixel(event: PointerEvent) -> F64 { room.places.width / event.width }

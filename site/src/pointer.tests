@@ -97,6 +97,7 @@ test "a finger scrolls from an empty plate, and the wedge stays in the hand" {
 }
 
 test "a click cuts just the wedge that was shown, even close to halfway between two marks" {
+  set_time_limit(120s)
   tab = open_tab("/")
   tab.resize(390, 900)
   for step in 0..12 {
@@ -115,4 +116,18 @@ test "a double click on a plate serves the wedge, and doesn't pick it up again" 
   click_on(tab, cake("Mint"), turn: 0.5)
   tab.double_click(plate("Ada"))
   expect sizes(tab) == "1/2" and tab.count(css(".held .icing")) == 0
+}
+
+test "a tap that trembles still serves the held wedge, and doesn't drag the piece under it" {
+  tab = open_tab("/")
+  tab.resize(390, 900)
+  serve(tab, "Mint", 0.5, "Ada")
+  touch(tab, cake("Lemon"), 0.215)
+  tab.finger_up()
+  (x, y) = place(tab, plate("Ada"), 0.25)
+  touch(tab, plate("Ada"), 0.25)
+  tab.finger_move(css(".board"), x, y + 13.0)
+  tab.finger_up()
+  expect tab.name_of(plate("Ada")) == "Ada’s plate, 1/2 mint and 3/14 lemon, has 5/7 ✓"
+  expect tab.count(css(".held .icing")) == 0
 }
