@@ -104,3 +104,10 @@ test "no steps at random make the page panic" {
   serve(tab, "Lemon", 0.5, "Ada")
   tab.run_random_steps(80)
 }
+
+test "a screen reader's clicks, which have no position, cut and serve" {
+  tab = open_tab("/")
+  tab.fire_event(cake("Mint"), "click")
+  tab.fire_event(plate("Dev"), "click")
+  expect tab.name_of(plate("Dev")) == "Dev’s plate, 1/2 mint, needs 3/14"
+}

@@ -80,7 +80,7 @@ view Dishes() {
       in_hand={play.game.hand.cut_from(cake)}
       role="button"
       tabindex="0"
-      on.click={if event.click_count == 0 { choose_cake(cake) }}
+      on.click={if not pointer.owns_next_click { choose_cake(cake) }}
       on.keydown.enter={choose_cake(cake)}
       on.keydown.space.prevent={choose_cake(cake)}
     />
@@ -94,7 +94,7 @@ view Dishes() {
       class.fits={@size_on_offer == play.division.owed(plate) and not is_source}
       role="button"
       tabindex="0"
-      on.click={if event.click_count == 0 { choose_plate(plate) }}
+      on.click={if not pointer.owns_next_click { choose_plate(plate) }}
       on.keydown.enter={choose_plate(plate)}
       on.keydown.space.prevent={choose_plate(plate)}
     />

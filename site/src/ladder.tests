@@ -64,3 +64,21 @@ test "the page can still be played if its storage is damaged or full" {
   serve_marks(tab, in_a_row)
   expect score(tab) == "1/7: Fair shares. Third prize!"
 }
+
+test "every raffle has its own numbers, and an answer that shows the target" {
+  set_time_limit(120s)
+  tab = open_tab("/")
+  for (cakes, winners, target) in [
+    (3, 5, "1/4"), (4, 5, "3/10"), (5, 7, "5/21"), (5, 8, "1/4"), (5, 9, "2/9"),
+    (7, 9, "5/18"), (7, 10, "7/30"), (5, 11, "13/66"), (9, 11, "13/44"), (8, 13, "1/4"),
+  ] {
+    choose(tab, "{cakes} for {winners}")
+    expect tab.count(css(".stand")) == cakes
+    expect tab.texts(css(".plate .caption")) == List.filled(winners, "needs {cakes}/{winners}")
+    expect tab.is_visible("Reach {target}")
+    for button in ["Hint", "Another hint", "Another hint", "Show the answer"] { tab.click(button) }
+    expect tab.count(css(".answer .even")) == winners
+      and tab.texts(css(".answer .size")).has(target)
+    tab.press("escape")
+  }
+}

@@ -25,10 +25,14 @@ pub var dragged_to: Point? = none
 // wedge from the one that was shown. It's none after a drag, which a mouse also ends with a click.
 var click_at: Point? = none
 
+// A screen reader's click has no press before it and no position, so the dish itself handles that.
+pub var owns_next_click = false
+
 pub fn down(event: PointerEvent) {
   if event.button != 0 or @dragged_to is not none { return }
   @press = Press { id: event.id, from: point_of(event) }
   @click_at = point_of(event)
+  @owns_next_click = true
 }
 
 pub fn move(event: PointerEvent) {
@@ -107,9 +111,11 @@ fn drop(spot: Spot) {
 }
 
 pub fn click(event: PointerEvent) {
-  // A screen reader's click has a count of 0, and the dish itself handles it. The second half of a
-  // double click would pick up what the first had just served.
-  if event.click_count == 1 and @click_at is some(point) { choose(spot_of(point)) }
+  @owns_next_click = false
+  point = @click_at.take() else return
+
+  // The second half of a double click would pick up what the first had just served.
+  if event.click_count <= 1 { choose(spot_of(point)) }
 }
 
 fn choose(spot: Spot) {
