@@ -48,3 +48,10 @@ test "any sharing is refused or made fair" (seed: u32) {
   expect adjusted.division.pieces.map(piece => (piece.cake, piece.plate))
     == rough.pieces.map(piece => (piece.cake, piece.plate))
 }
+
+test "one winner's many pieces can be what holds the score down" {
+  // The last winner has three pieces, so the smallest is at most a third of 5/8.
+  five_for_eight = Raffle { cakes: 5, winners: 8, marks: 6 }
+  plates: List<List<Int>> = [[0, 1, 7], [2, 3, 7], [4, 5, 7], [0, 2, 4, 6], [1, 3, 5, 6]]
+  expect adjust(shared(five_for_eight, plates)).division.score() == Fraction(5, 24)
+}

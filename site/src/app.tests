@@ -111,3 +111,22 @@ test "a screen reader's clicks, which have no position, cut and serve" {
   tab.fire_event(plate("Dev"), "click")
   expect tab.name_of(plate("Dev")) == "Dev’s plate, 1/2 mint, needs 3/14"
 }
+
+test "the outline on a plate is one share, and a wedge that's dragged there turns to its place" {
+  tab = open_tab("/")
+  (x, y) = (place(tab, plate("Ben"), 0.0).0, place(tab, plate("Ben"), 0.25).1)
+
+  // Five sevenths of the way round is 60.45 to the left of the middle, and 13.8 below it.
+  share = tab.attribute("{plate("Ben")} .share", "d") else ""
+  expect share.ends_with("{(x - 60.446).to_fixed(2)} {(y + 13.796).to_fixed(2)}Z")
+  serve(tab, "Mint", 0.5, "Ben")
+  point(tab, cake("Lemon"), 0.167)
+  tab.pointer_down()
+  point(tab, plate("Ben"), 0.1)
+  wait(2s)
+
+  // It hovers 8 above the plate, and begins at the bottom, where the mint ends.
+  held = tab.attribute(css(".held .icing"), "d") else ""
+  across = x.to_fixed(2)
+  expect held.starts_with("M{across} {(y - 8.0).to_fixed(2)}L{across} {(y + 54.0).to_fixed(2)}A")
+}
