@@ -1,6 +1,6 @@
-import test_tabs { css, open_tab }
+import test_tabs { BrowserTab, css, open_tab }
 import ./page_helpers {
-  advice, best_by_hand, cake, click_on, in_a_row, plate, score, serve, serve_marks, sizes,
+  advice, best_by_hand, cake, choose, click_on, in_a_row, plate, score, serve, serve_marks, sizes,
 }
 
 with test_tabs
@@ -127,4 +127,80 @@ test "a piece is split to bring in another winner, unless it's as thin as the kn
   click_on(tab, plate("Ada"))
   tab.type("Size", "0")
   expect sizes(tab) == "1/3 1/42" and tab.is_disabled("Split it")
+}
+
+// Serves a wedge of this many marks from each cake to each of the winners who are named with it.
+fn adjust_sharing(numbers: Str, marks: Int, sharing: [(Str, Str)]) -> BrowserTab {
+  tab = open_tab("/")
+  choose(tab, numbers)
+  for (icing, winners) in sharing {
+    for winner in winners.words() { serve_marks(tab, [(icing, marks, winner)]) }
+  }
+
+  tab.click("Adjust the cuts")
+  tab
+}
+
+test "a group that needs more than a cake is explained, and again if nothing can be improved" {
+  set_time_limit(120s)
+  tab = adjust_sharing("5 for 7", 7, [
+    ("Cherry", "Ben Cleo Elsie Gita"), ("Lemon", "Ben Elsie Finn"), ("Mint", "Ada Ben Dev"),
+    ("Blueberry", "Cleo Dev Finn"), ("Orange", "Ada Elsie Gita"),
+  ])
+  expect score(tab) == "8/35: Fair shares. Second prize!"
+  expect tab.is_visible("Harder numbers: 5 cakes for 8") and tab.count(css(".pinch")) == 5
+  expect advice(tab)
+    == "Now it’s fair, with a smallest piece of 8/35. Ben, Elsie and Finn eat all of the lemon cake, and then need just 8/7 more, in 5 pieces. To do better, change who shares."
+
+  before = sizes(tab)
+  tab.click("Adjust the cuts")
+  expect sizes(tab) == before
+  expect advice(tab)
+    == "These cuts are already the best for this sharing. Ben, Elsie and Finn eat all of the lemon cake, and then need just 8/7 more, in 5 pieces. To do better, change who shares."
+}
+
+test "in 4 for 5, what a winner leaves of two cakes can be more than one" {
+  set_time_limit(120s)
+  tab = adjust_sharing("4 for 5", 7, [
+    ("Cherry", "Ada Cleo Dev Elsie"), ("Lemon", "Ben Cleo"), ("Mint", "Ada Ben Elsie"),
+    ("Blueberry", "Ada Dev Elsie"),
+  ])
+  expect score(tab) == "6/25: Fair shares. Second prize!"
+  expect advice(tab)
+    == "Now it’s fair, with a smallest piece of 6/25. Dev eats only from the cherry and blueberry cakes, which leaves just 6/5, in 5 pieces. To do better, change who shares."
+}
+
+test "in 5 for 11, what a winner leaves of two cakes can be more than one" {
+  set_time_limit(120s)
+  tab = adjust_sharing("5 for 11", 11, [
+    ("Cherry", "Cleo Dev Finn Kit"), ("Lemon", "Ben Elsie Gita Ivy Joss"),
+    ("Mint", "Ada Cleo Gita Hugo Kit"), ("Blueberry", "Ada Elsie Finn Joss"),
+    ("Orange", "Ben Dev Hugo Ivy"),
+  ])
+  expect score(tab) == "17/88: Fair shares. Second prize!"
+  expect advice(tab)
+    == "Now it’s fair, with a smallest piece of 17/88. Gita eats only from the lemon and mint cakes, which leaves just 17/11, in 8 pieces. To do better, change who shares."
+}
+
+test "in 3 for 5, what a winner leaves of two cakes can be more than one" {
+  set_time_limit(120s)
+  tab = adjust_sharing("3 for 5", 7, [
+    ("Cherry", "Ben Cleo Dev Elsie"),
+    ("Lemon", "Ada Ben Cleo Dev Elsie"),
+    ("Mint", "Ada Ben Cleo Dev Elsie"),
+  ])
+  expect score(tab) == "7/40: Fair shares. Third prize!"
+  expect advice(tab)
+    == "Now it’s fair, with a smallest piece of 7/40. Ada eats only from the lemon and mint cakes, which leaves just 7/5, in 8 pieces. To do better, change who shares."
+}
+
+test "what a winner leaves of one cake is explained" {
+  set_time_limit(120s)
+  tab = adjust_sharing("5 for 7", 7, [
+    ("Cherry", "Ada Ben"), ("Lemon", "Ben Cleo"), ("Mint", "Cleo Dev Elsie"),
+    ("Blueberry", "Elsie Finn"), ("Orange", "Finn Gita"),
+  ])
+  expect score(tab) == "1/7: Fair shares. Third prize!"
+  expect advice(tab)
+    == "Now it’s fair, with a smallest piece of 1/7. Dev eats only from the mint cake, which leaves just 2/7, in 2 pieces. To do better, change who shares."
 }

@@ -1,9 +1,9 @@
 import test_tabs { BrowserTab, css, open_blank_tab, open_tab }
-import ./page_helpers { best_by_hand, cake, click_on, in_a_row, score, serve, serve_marks, sizes }
+import ./page_helpers {
+  best_by_hand, cake, choose, click_on, in_a_row, score, serve, serve_marks, sizes,
+}
 
 with test_tabs
-
-fn choose(tab: BrowserTab, numbers: Str) { tab.click(css("[role=tab]", showing: numbers)) }
 
 fn best(tab: BrowserTab) -> List<Text> { tab.texts(css(".best span")) }
 

@@ -34,6 +34,8 @@ pub fn serve(tab: BrowserTab, icing: Str, turn: F64, winner: Str) {
   click_on(tab, plate(winner))
 }
 
+pub fn choose(tab: BrowserTab, numbers: Str) { tab.click(css("[role=tab]", showing: numbers)) }
+
 pub fn sizes(tab: BrowserTab) -> Text { tab.texts(css("main .size")).join(" ") }
 
 pub fn advice(tab: BrowserTab) -> Text { tab.texts(css(".advice")).join("") }
