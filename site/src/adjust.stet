@@ -14,6 +14,9 @@ pub fn adjust(rough: Division) -> Adjusted fails Hopeless {
     result.division.is_fair() and is_shared_alike(result.division, rough)
   }
 
+  // The reason that it gives is true of the new sizes.
+  claim if succeeds { sets_the_score(result.squeeze, result.division) }
+
   // The smallest piece of a fair division never shrinks.
   claim if rough.is_fair() { succeeds and is_no_better(rough, result.division) }
 
@@ -81,6 +84,14 @@ fn spread_the_rest(rough: Division, grain: Int, least: Int) -> List<u32> {
 
   network = graph.Network.from_edges(sink + 1, edges) else panic("each edge joins two nodes")
   network.max_flow(source, sink, capacities).edge_flows
+}
+
+// The squeeze is true of a fair division, and its pinched pieces' average is the smallest piece.
+pub spec fn sets_the_score(squeeze: Squeeze, division: Division) -> Bool {
+  division.is_fair()
+    and is_squeeze_of(squeeze, division.raffle, division.pieces)
+    and reaches(division, squeeze)
+    and is_held_by(division, squeeze)
 }
 
 // The rival has a piece that's no larger than any of the division's.

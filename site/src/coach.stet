@@ -1,4 +1,5 @@
 // What the page tells the player about where they are, and what to do next.
+import ./adjust { sets_the_score }
 import ./division { Division }
 import ./fraction { Fraction }
 import ./game { Game }
@@ -13,6 +14,11 @@ pub type Tone = plain | good | bad
 pub data Advice { text: Text, tone: Tone = :plain }
 
 pub fn advice(level: Level, game: Game) -> Advice {
+  require game.division.raffle == level.raffle()
+
+  // A sum could only overflow with trillions of pieces.
+  claim never panics except [prelude.Slice.sum]
+
   match game.remark {
     :cut_first => plain("That plate is empty. Cut a wedge from a cake first.")
     :cake_gone(cake) => bad(
@@ -32,6 +38,8 @@ fn after_adjusting(
   squeeze: Squeeze,
   before: Fraction?,
 ) -> Advice {
+  proved require village.has_names_for(division.raffle) and sets_the_score(squeeze, division)
+
   score = division.score() else panic("an adjusted division is fair")
   if level.prize_for(score) is :first { return verdict(level, score) }
   outcome = match before {

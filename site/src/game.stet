@@ -1,10 +1,10 @@
 // One raffle in play: its division, what the player is holding, and the steps that can be undone.
 import extra/undo
-import ./adjust { adjust }
-import ./division { Division }
+import ./adjust { adjust, sets_the_score }
+import ./division { Division, cut_from }
 import ./fraction { Fraction }
 import ./knife
-import ./squeeze { Squeeze }
+import ./squeeze { Squeeze, is_squeeze_of }
 
 // A wedge has been cut, but still counts as part of its cake. A piece is on a plate.
 pub type Hand = empty | wedge(cake: Int, crumbs: Int) | piece(cake: Int, plate: Int)
@@ -30,6 +30,28 @@ pub type Game {
   pub readonly history: undo.History<Division> = undo.History<Division>.new(),
   // All the trims of a piece, while it's held, are one step to undo.
   is_trimming: Bool = false,
+}
+  // No move leaves behind what adjusting found out about an earlier table.
+  claim is_true_of(@remark, @division)
+  claim can_be_held(@hand, @division)
+
+spec fn can_be_held(hand: Hand, division: Division) -> Bool {
+  if hand is :wedge(cake, crumbs) {
+    0 <= cake < division.raffle.cakes
+      and 0 < crumbs <= division.whole() - cut_from(division.pieces, cake)
+  }
+}
+
+spec fn is_true_of(remark: Remark, division: Division) -> Bool {
+  match remark {
+    :nothing | :cut_first => true
+    :cake_gone(cake) =>
+      0 <= cake < division.raffle.cakes and cut_from(division.pieces, cake) == division.whole()
+    :plate_too_full(plate) => 0 <= plate < division.raffle.winners
+    :adjusted(squeeze, _) => sets_the_score(squeeze, division)
+    :hopeless(squeeze) =>
+      is_squeeze_of(squeeze, division.raffle, division.pieces) and squeeze.is_hopeless()
+  }
 }
 
 pub fn Game.new(take division: Division) -> Game { Game { division } }
@@ -200,6 +222,8 @@ pub fn Game.change_to(edit self, take next: Division) {
 }
 
 fn Game.hold(edit self, hand: Hand) {
+  proved require can_be_held(hand, @division)
+
   @hand = hand
   @remark = :nothing
   @is_trimming = false

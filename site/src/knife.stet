@@ -35,6 +35,8 @@ fn first_wedge(division: Division, cake: Int) -> Int? {
 
 // The stop that's nearest to the middle of a piece, unless it's too thin to have one inside it.
 pub fn half_of(division: Division, size: Int) -> Int? {
+  claim if result is some(half) { 0 < half < size }
+
   nearest(stops(division, size).filter(stop => stop < size), F64(size) / 2.0)
 }
 

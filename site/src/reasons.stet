@@ -1,11 +1,15 @@
 // Puts a squeeze into words, from whichever side of it has fewer names.
+import ./adjust { sets_the_score }
 import ./division { Division }
-import ./squeeze { Squeeze }
+import ./squeeze { Squeeze, is_squeeze_of }
 import ./village
 import ./words { amount, capitalized, listed }
 
 // Says why the smallest piece can't be larger while the same people share the same cakes.
 pub fn why_no_larger(division: Division, squeeze: Squeeze) -> Text {
+  proved require village.has_names_for(division.raffle) and sets_the_score(squeeze, division)
+  claim never panics
+
   group = group_to_name(squeeze)
   owed = amount(division, squeeze.owed * division.grain)
   pieces = squeeze.pinched.with_noun("piece", "pieces")
@@ -20,6 +24,10 @@ pub fn why_no_larger(division: Division, squeeze: Squeeze) -> Text {
 
 // Says why no sizes can make the shares equal.
 pub fn why_hopeless(division: Division, squeeze: Squeeze) -> Text {
+  proved require village.has_names_for(division.raffle)
+  proved require is_squeeze_of(squeeze, division.raffle, division.pieces)
+  claim never panics except [prelude.Slice.sum]
+
   empty = Group {
     cakes: numbers(division.raffle.cakes, cake => division.left_of(cake) == division.whole()),
     plates: numbers(division.raffle.winners, plate => division.portion(plate) == 0),
@@ -48,19 +56,26 @@ fn group_to_name(squeeze: Squeeze) -> Group {
   }
 }
 
-fn numbers(count: Int, is_wanted: fn(Int) -> Bool) -> List<Int> {
+// Being inline lets the prover see that `is_wanted` only gets numbers below `count`.
+inline fn numbers(count: Int, is_wanted: fn(Int) -> Bool) -> List<Int> {
   List.filled_by(count, number => number).filter(is_wanted)
 }
 
 fn Group.winners(self) -> Text {
+  proved require every plate in @plates { 0 <= plate < village.Winner.all.size }
+
   listed(@plates.map(plate => "{village.winner(plate).title}"))
 }
 
 fn Group.eaters(self) -> Text {
+  proved require every plate in @plates { 0 <= plate < village.Winner.all.size }
+
   "{@winners()} {if @plates.size == 1 { "eats" } else { "eat" }}"
 }
 
 fn Group.icings(self) -> Text {
+  proved require every cake in @cakes { 0 <= cake < village.Icing.all.size }
+
   names = listed(@cakes.map(cake => "{village.icing(cake).name}"))
   "the {names} {if @cakes.size == 1 { "cake" } else { "cakes" }}"
 }

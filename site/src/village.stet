@@ -1,3 +1,5 @@
+import ./division { Raffle }
+
 // The cakes are the same under their icing, which is only there to tell them apart.
 pub table Icing | color: Literal | berry: Literal {
   cherry        | "#f59ab2"      | "#c2274d"
@@ -25,6 +27,10 @@ pub table Winner | title: Str | skin: Literal | hair: Literal | has_long_hair: B
   kit            | "Kit"      | "#edc79a"     | "#26232b"     | false
   lena           | "Lena"     | "#f7cfae"     | "#e4bd5c"     | true
   mo             | "Mo"       | "#c68c5c"     | "#9d9a9c"     | false
+}
+
+pub spec fn has_names_for(raffle: Raffle) -> Bool {
+  raffle.cakes <= Icing.all.size and raffle.winners <= Winner.all.size
 }
 
 pub fn icing(cake: Int) -> Icing { Icing.all[cake] }
