@@ -1,9 +1,10 @@
 // Puts a squeeze into words, from whichever side of it has fewer names.
 import ./adjust { sets_the_score }
 import ./division { Division }
+import ./fraction { Fraction }
 import ./squeeze { Squeeze, is_squeeze_of }
 import ./village
-import ./words { amount, capitalized, listed }
+import ./words { capitalized, listed }
 
 // Says why the smallest piece can't be larger while the same people share the same cakes.
 pub fn why_no_larger(division: Division, squeeze: Squeeze) -> Text {
@@ -11,7 +12,9 @@ pub fn why_no_larger(division: Division, squeeze: Squeeze) -> Text {
   claim never panics
 
   group = group_to_name(squeeze)
-  owed = amount(division, squeeze.owed * division.grain)
+
+  // Unlike any piece or portion, this may be more than a whole cake.
+  owed = Fraction(squeeze.owed, division.raffle.winners).text()
   pieces = squeeze.pinched.with_noun("piece", "pieces")
   if group.cakes.is_empty() { return "{group.winners()}’s {owed} comes in {pieces}." }
   if group.plates.is_empty() { return "{capitalized(group.icings())} is cut into {pieces}." }
