@@ -19,14 +19,16 @@ It's written in Stet, whose pages are experimental, and has only been tried in C
 
 ### Proved
 
-These hold for every call that returns. That the calls don't panic is only tested.
+These hold for every call that returns. Apart from the advice, that the calls don't panic is only tested.
 
-- **Pieces are exact.** Each is a whole number of equal crumbs, and turning that into a fraction rounds nothing.
+- **Pieces are exact.** Each is a whole number of equal crumbs, and turning that into a fraction rounds nothing and gives its lowest terms.
 - **Each cake adds up to one.** Its served pieces and the part that's left on its stand make exactly one cake, and that part is never negative.
 - **A division scores if and only if all the cake is served and every plate holds an equal share.** The score is exactly its smallest piece.
 - **Adjusting never changes who shares a cake.** The same plates have pieces of the same cakes, and none is added or dropped.
 - **Adjusting never refuses a fair division, or shrinks its smallest piece.**
 - **Adjusting finds the best sizes.** No fair sizes for the same pieces have a larger smallest piece, and it refuses only if there are no fair sizes at all.
+- **What adjusting finds is true of the table as it now is.** It finds a group of winners who eat all of some cakes. What they're still owed, divided among their other pieces, is exactly the score. No later move leaves that finding behind on a table that it doesn't fit. Putting it into words is only tested.
+- **Working out the advice never panics,** for any game of the raffle that's open. The proof leaves out a sum of pieces overflowing, which would take trillions of them.
 - **Recording a division never lowers a raffle's best score,** and leaves it at least as high as that division's.
 
 The sizes themselves come from a maximum flow, which isn't proved. That they make a fair division is checked on every call, and that the check always passes is tested on random sharings.
@@ -35,7 +37,8 @@ The sizes themselves come from a maximum flow, which isn't proved. That they mak
 
 - Each raffle's target is the best possible. A stored answer reaches it, and a separate search of every sharing that could beat it finds none.
 - Serving, passing and returning a piece change just that piece, as compared with a plain grid.
-- Which prize a score wins, and the wording of advice and hints.
+- Adjusting ends by saying that first prize is won, why the smallest piece can't be larger, or why no sizes are fair. On random sharings of all ten raffles, the winners, cakes, pieces and amount in that sentence are checked against the table.
+- Which prize a score wins, and the wording of other advice and of hints.
 - All that the page draws and does: figures, wedges, clicks, drags, touch, keys, Undo and saving. The page tests play whole games, interrupt drags, and use two tabs at once.
 
 ### Choices where the brief is silent
@@ -43,6 +46,7 @@ The sizes themselves come from a maximum flow, which isn't proved. That they mak
 - Leftovers don't score, even if the plates are equal.
 - Two wedges of one cake that meet on a plate join into one piece, since they needn't have been cut apart.
 - A plate may hold too much, but never more than a whole cake.
+- An amount in the advice may be more than one cake, and is written like 8/7.
 - The knife stops at marks round the cake, and at whatever a plate is still owed. Every target can be cut by hand.
 - Adjusting also works on a division that isn't fair yet, and then it may shrink any piece.
 - The cakes' icing only tells them apart. Every raffle is open from the start, and looking at an answer neither scores nor costs anything.
