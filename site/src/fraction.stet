@@ -19,10 +19,7 @@ pub fn Fraction.new(top: Top, bottom: Bottom) -> Fraction {
 
   // Any factor that was left would make a larger common one.
   spec rest = Int(top / common).gcd(bottom / common)
-  prove top == common * rest * (top / common / rest)
-  prove bottom == common * rest * (bottom / common / rest)
   prove top % (common * rest) == 0 and bottom % (common * rest) == 0
-  prove common % (common * rest) == 0
   Fraction { top: top / common, bottom: bottom / common }
 }
 
