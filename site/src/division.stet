@@ -60,6 +60,7 @@ pub fn Division.share(self) -> Int { Int(@raffle.cakes) * @grain }
 pub fn Division.fraction(self, crumbs: Int) -> Fraction {
   require 0 <= crumbs <= @whole()
   claim result.top * @whole() == crumbs * result.bottom
+  claim Int(result.top).gcd(result.bottom) == 1
 
   Fraction(crumbs, @whole())
 }
