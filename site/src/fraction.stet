@@ -24,7 +24,32 @@ pub fn Fraction.new(top: Top, bottom: Bottom) -> Fraction {
 }
 
 pub fn Fraction.is_below(self, other: Fraction) -> Bool {
+  claim result == (@top * other.bottom < other.top * @bottom)
+
   Int(@top) * other.bottom < Int(other.top) * @bottom
+}
+
+// Whether the fraction is exactly this many crumbs, of a cake that has `whole` of them.
+pub spec fn is_exactly(size: Fraction, crumbs: Int, whole: Int) -> Bool {
+  whole > 0 and size.top * whole == crumbs * size.bottom
+}
+
+// However finely a cake is crumbled, the lower of two fractions is the one with fewer crumbs.
+pub proof fn fewer_crumbs_are_below(
+  one: Fraction,
+  other: Fraction,
+  crumbs: Int,
+  other_crumbs: Int,
+  whole: Int,
+) {
+  require is_exactly(one, crumbs, whole) and is_exactly(other, other_crumbs, whole)
+  claim one.is_below(other) == (crumbs < other_crumbs)
+}
+
+// A score that's at least another is at least all that the other is, so a best can't creep down.
+pub proof fn is_in_order(low: Fraction, middle: Fraction, high: Fraction) {
+  claim not (low.is_below(high) and high.is_below(low))
+  claim if high.is_below(low) { high.is_below(middle) or middle.is_below(low) }
 }
 
 pub fn Fraction.text(self) -> Text {

@@ -2,7 +2,7 @@
 import json { Json }
 import ./adjust { adjust }
 import ./division { Count, Division, Raffle }
-import ./fraction { Bottom, Fraction, Top }
+import ./fraction { Bottom, Fraction, Top, fewer_crumbs_are_below, is_exactly }
 
 // The best possible smallest piece is top/bottom. The marks are chosen so that the knife can cut
 // it.
@@ -40,10 +40,18 @@ pub fn Level.raffle(self) -> Raffle { Raffle { cakes: @cakes, winners: @winners,
 
 pub fn Level.next(self) -> Level? { Level.all.get(Int(self) + 1) }
 
-pub fn Level.best(self) -> Fraction { Fraction(@top, @bottom) }
+pub fn Level.best(self) -> Fraction {
+  claim is_exactly(result, @top, @bottom)
+
+  Fraction(@top, @bottom)
+}
 
 // Filling one plate after another always leaves a piece this small.
-pub fn Level.sliver(self) -> Fraction { Fraction(1, @winners) }
+pub fn Level.sliver(self) -> Fraction {
+  claim is_exactly(result, 1, @winners)
+
+  Fraction(1, @winners)
+}
 
 pub fn Level.best_division(self) -> Division {
   var rough = Division(@raffle())
@@ -63,6 +71,30 @@ pub table Prize | title: Str     | place: Str {
 }
 
 pub fn Level.prize_for(self, score: Fraction) -> Prize {
+  claim (result is :first) == (score.top * @bottom >= @top * score.bottom)
+  claim (result is :third) == (score.top * @winners <= score.bottom)
+  claim never panics
+
   if not score.is_below(@best()) { return :first }
   if @sliver().is_below(score) { :second } else { :third }
+}
+
+// Doing better never costs a prize.
+pub proof fn better_scores_win_no_less(level: Level, worse: Fraction, better: Fraction) {
+  require not better.is_below(worse)
+  claim Int(level.prize_for(better)) >= Int(level.prize_for(worse))
+}
+
+// What a prize says about the pieces on the plates. A sliver is one grain.
+pub proof fn prizes_go_by_the_pieces(level: Level, division: Division, score: Fraction) {
+  require division.raffle == level.raffle() and division.score() == score
+  claim (level.prize_for(score) is :third)
+    == any piece in division.pieces { piece.crumbs <= division.grain }
+  claim (level.prize_for(score) is :first) == every piece in division.pieces {
+    piece.crumbs * level.bottom >= level.top * division.whole()
+  }
+
+  least = division.smallest() else 0
+  prove is_exactly(score, least, division.whole())
+  fewer_crumbs_are_below(level.sliver(), score, division.grain, least, division.whole())
 }

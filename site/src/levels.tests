@@ -26,6 +26,15 @@ test "anything above a sliver wins second prize, and only the best wins first" {
   expect Level.village_raffle.prize_for(Fraction(5, 21)) == :first
 }
 
+test "in every raffle, the prizes change just above a sliver and just at the best" {
+  level = each(Level.all)
+  expect level.prize_for(Fraction(999, 1000 * level.winners)) == :third
+  expect level.prize_for(Fraction { top: 3, bottom: 3 * level.winners }) == :third
+  expect level.prize_for(Fraction(1001, 1000 * level.winners)) == :second
+  expect level.prize_for(Fraction(1000 * level.top - 1, 1000 * level.bottom)) == :second
+  expect level.prize_for(Fraction { top: 3 * level.top, bottom: 3 * level.bottom }) == :first
+}
+
 test "no sharing beats a level's best" {
   level = each(Level.all)
 
