@@ -1,6 +1,6 @@
 // What the page tells the player about where they are, and what to do next.
 import ./adjust { sets_the_score }
-import ./division { Division }
+import ./division { Division, has_few_pieces }
 import ./fraction { Fraction }
 import ./game { Game }
 import ./levels { Level }
@@ -15,9 +15,7 @@ pub data Advice { text: Text, tone: Tone = :plain }
 
 pub fn advice(level: Level, game: Game) -> Advice {
   require game.division.raffle == level.raffle()
-
-  // A sum could only overflow with trillions of pieces.
-  claim never panics except [prelude.Slice.sum]
+  claim never panics
 
   match game.remark {
     :cut_first => plain("That plate is empty. Cut a wedge from a cake first.")
@@ -63,6 +61,7 @@ fn next_step(level: Level, game: Game) -> Advice {
 
 fn progress(level: Level, division: Division) -> Advice {
   if division.score() is some(score) { return verdict(level, score) }
+  proof has_few_pieces(division)
   if division.pieces.sum(piece => piece.crumbs) == division.whole() * level.cakes {
     return bad("All the cake is served, but the plates aren’t equal. Try adjusting the cuts.")
   }

@@ -15,6 +15,9 @@ pub type Crumbs = Int where 1 <= it <= 160_000
 
 pub data Piece { cake: Int, plate: Int, crumbs: Crumbs }
 
+// There's at most one for each cake and plate, so sums of them are far from overflow.
+pub const most_pieces = 16 * 16
+
 pub type Refusal = not_enough_cake | plate_too_full
 
 pub type Division {
@@ -50,12 +53,18 @@ pub spec fn put_on(pieces: [Piece], plate: Int) -> Int {
 }
 
 pub fn Division.new(raffle: Raffle) -> Division {
+  claim result.raffle == raffle and result.pieces.is_empty()
+
   Division { raffle, grain: raffle.marks, pieces: [] }
 }
 
 pub fn Division.whole(self) -> Int { Int(@raffle.winners) * @grain }
 
-pub fn Division.share(self) -> Int { Int(@raffle.cakes) * @grain }
+pub fn Division.share(self) -> Int {
+  claim result * @raffle.winners == @whole() * @raffle.cakes
+
+  Int(@raffle.cakes) * @grain
+}
 
 pub fn Division.fraction(self, crumbs: Int) -> Fraction {
   require 0 <= crumbs <= @whole()
@@ -70,13 +79,17 @@ pub fn Division.left_of(self, cake: Int) -> Int {
   require 0 <= cake < @raffle.cakes
   claim result >= 0
   claim result + cut_from(@pieces, cake) == @whole()
+  claim never panics
 
+  proof has_few_pieces(self)
   @whole() - add_cake(@pieces, cake)
 }
 
 pub fn Division.portion(self, plate: Int) -> Int {
   claim result == put_on(@pieces, plate)
+  claim never panics
 
+  proof has_few_pieces(self)
   add_plate(@pieces, plate)
 }
 
@@ -85,7 +98,31 @@ pub fn Division.owed(self, plate: Int) -> Int { @share() - @portion(plate) }
 
 // The size of a plate's piece of a cake, or 0 if it has none.
 pub fn Division.size_of(self, cake: Int, plate: Int) -> Int {
+  claim every piece in @pieces {
+    if piece.is_of(cake, plate) { result == piece.crumbs }
+  }
+
+  claim result == 0 or any piece in @pieces { piece.is_of(cake, plate) }
+
   (@pieces.first_where(piece => piece.is_of(cake, plate)))?.crumbs else 0
+}
+
+// Apart from this cake's pieces on these two plates, all is as it was.
+pub spec fn differs_only_at(
+  after: Division,
+  before: Division,
+  cake: Int,
+  plate: Int,
+  second_plate: Int,
+) -> Bool {
+  after.raffle == before.raffle
+    and after.grain == before.grain
+    and every other_cake in 0..before.raffle.cakes {
+      every other_plate in 0..before.raffle.winners {
+        (other_cake == cake and (other_plate == plate or other_plate == second_plate))
+          or after.size_of(other_cake, other_plate) == before.size_of(other_cake, other_plate)
+      }
+    }
 }
 
 // Makes a plate's piece of a cake this size, and the cake's stand gives or takes the difference.
@@ -98,6 +135,13 @@ pub fn Division.resize(edit self, cake: Int, plate: Int, crumbs: Int) fails Refu
   claim @raffle == old @raffle and @grain == old @grain
   claim if succeeds { @portion(plate) == old @portion(plate) + extra }
   claim if succeeds { @left_of(cake) == old @left_of(cake) - extra }
+  claim if succeeds { @size_of(cake, plate) == crumbs }
+  claim every other: Int {
+    other == plate or put_on(@pieces, other) == put_on(old @pieces, other)
+  }
+
+  claim differs_only_at(self, old self, cake, plate, plate)
+  claim never panics
 
   growth = crumbs - @size_of(cake, plate)
   if growth > @left_of(cake) { fail Refusal.not_enough_cake }
@@ -112,6 +156,16 @@ pub fn Division.resize(edit self, cake: Int, plate: Int, crumbs: Int) fails Refu
 // Cuts a wedge from what's left of a cake, and puts it on a plate.
 pub fn Division.serve(edit self, cake: Int, plate: Int, crumbs: Int) fails Refusal {
   require 0 <= cake < @raffle.cakes, 0 <= plate < @raffle.winners, crumbs > 0
+  claim succeeds == (crumbs <= old @left_of(cake) and old @portion(plate) + crumbs <= @whole())
+  claim if fails { identical(self, old self) }
+  claim if succeeds {
+    @size_of(cake, plate) == old @size_of(cake, plate) + crumbs
+      and @portion(plate) == old @portion(plate) + crumbs
+      and @left_of(cake) == old @left_of(cake) - crumbs
+  }
+
+  claim differs_only_at(self, old self, cake, plate, plate)
+  claim never panics
 
   if crumbs > @left_of(cake) { fail Refusal.not_enough_cake }
   @resize(cake, plate, @size_of(cake, plate) + crumbs)
@@ -120,12 +174,23 @@ pub fn Division.serve(edit self, cake: Int, plate: Int, crumbs: Int) fails Refus
 // Passes one plate's piece of a cake to another plate.
 pub fn Division.pass(edit self, cake: Int, from: Int, to: Int) fails Refusal {
   require 0 <= cake < @raffle.cakes, 0 <= from < @raffle.winners, 0 <= to < @raffle.winners
-  claim if fails { identical(self, old self) }
+  spec moved = if from == to { 0 } else { old @size_of(cake, from) }
+  claim succeeds == (old @portion(to) + moved <= @whole())
+  claim if fails or moved == 0 { identical(self, old self) }
+  claim if succeeds {
+    @size_of(cake, from) == old @size_of(cake, from) - moved
+      and @size_of(cake, to) == old @size_of(cake, to) + moved
+  }
+
+  claim @left_of(cake) == old @left_of(cake)
+  claim differs_only_at(self, old self, cake, from, to)
+  claim never panics
 
   crumbs = @size_of(cake, from)
   if crumbs == 0 or from == to { return }
   var passed = self
   passed.resize(cake, from, 0)
+  prove passed.portion(to) == @portion(to) and passed.left_of(cake) == @left_of(cake) + crumbs
   passed.serve(cake, to, crumbs)
   self = passed
 }
@@ -170,6 +235,8 @@ pub fn Division.score(self) -> Fraction? {
       and (any piece in @pieces { size.top * @whole() == piece.crumbs * size.bottom })
   }
 
+  claim never panics
+
   if not @is_fair() { return none }
   @fraction(try @smallest())
 }
@@ -193,6 +260,9 @@ pub fn Division.recut(self, grain: Grain, sizes: [Crumbs]) -> Division? {
       and every at in 0..sizes.size { recut.pieces[at].crumbs == sizes[at] }
   }
 
+  claim never panics
+
+  proof has_few_pieces(self)
   pieces = List.filled_by(sizes.size, at => Piece { ..@pieces[at], crumbs: sizes[at] })
   whole = Int(@raffle.winners) * grain
   for cake in 0..@raffle.cakes {
@@ -207,9 +277,45 @@ pub fn Division.recut(self, grain: Grain, sizes: [Crumbs]) -> Division? {
 }
 
 fn add_cake(pieces: [Piece], cake: Int) -> Int {
+  proved require pieces.size <= most_pieces
+
   pieces.sum(piece => if piece.cake == cake { piece.crumbs } else { 0 })
 }
 
 fn add_plate(pieces: [Piece], plate: Int) -> Int {
+  proved require pieces.size <= most_pieces
+
   pieces.sum(piece => if piece.plate == plate { piece.crumbs } else { 0 })
+}
+
+pub proof fn has_few_pieces(division: Division) {
+  claim division.pieces.size <= most_pieces
+
+  fill_few_places(division.pieces, most_pieces)
+}
+
+// Numbers the pairs of a cake and a plate.
+spec fn place_of(piece: Piece) -> Int { piece.cake * 16 + piece.plate }
+
+spec fn are_in_different_places(pieces: [Piece]) -> Bool {
+  every later in 0..pieces.size {
+    every earlier in 0..later { place_of(pieces[earlier]) != place_of(pieces[later]) }
+  }
+}
+
+proof fn fill_few_places(pieces: [Piece], places: Int) {
+  require are_in_different_places(pieces) and places >= 0
+  claim pieces.count(piece => 0 <= place_of(piece) < places) <= places
+
+  if places > 0 {
+    fill_few_places(pieces, places - 1)
+    fill_a_place_once(pieces, places - 1)
+  }
+}
+
+proof fn fill_a_place_once(pieces: [Piece], place: Int) {
+  require are_in_different_places(pieces)
+  claim pieces.count(piece => place_of(piece) == place) <= 1
+
+  if pieces.size > 0 { fill_a_place_once(pieces[..pieces.size - 1], place) }
 }

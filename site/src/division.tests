@@ -34,6 +34,14 @@ test "wedges of one cake join on a plate" {
   expect served([(0, 0, 3), (0, 0, 4)]).pieces == [Piece { cake: 0, plate: 0, crumbs: 7 }]
 }
 
+test "a piece that's resized keeps its place, and one that's passed goes last" {
+  var division = served([(0, 0, 3), (1, 0, 4), (2, 0, 5), (1, 1, 6)])
+  division.resize(1, 0, 2)
+  expect division == served([(0, 0, 3), (1, 0, 2), (2, 0, 5), (1, 1, 6)])
+  division.pass(0, 0, 1)
+  expect division == served([(1, 0, 2), (2, 0, 5), (1, 1, 6), (0, 1, 3)])
+}
+
 test "a cake can't give more than it has, or a plate hold more than a cake" {
   var division = served([(0, 0, 15), (1, 1, 6)])
   before = copy division

@@ -29,7 +29,7 @@ pub fn why_no_larger(division: Division, squeeze: Squeeze) -> Text {
 pub fn why_hopeless(division: Division, squeeze: Squeeze) -> Text {
   proved require village.has_names_for(division.raffle)
   proved require is_squeeze_of(squeeze, division.raffle, division.pieces)
-  claim never panics except [prelude.Slice.sum]
+  claim never panics
 
   empty = Group {
     cakes: numbers(division.raffle.cakes, cake => division.left_of(cake) == division.whole()),
