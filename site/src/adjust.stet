@@ -1,6 +1,7 @@
 // Keeps the choice of who shares which cake, and moves the cuts to their best sizes.
 import graph
 import ./division { Crumbs, Division, Grain, is_shared_alike }
+import ./fraction { fewer_crumbs_are_below, is_exactly }
 import ./squeeze { Squeeze, is_squeeze_of, limits_every_fair_division, tightest }
 
 // No sizes can make this sharing fair, and the squeeze shows why.
@@ -95,7 +96,7 @@ pub spec fn sets_the_score(squeeze: Squeeze, division: Division) -> Bool {
 }
 
 // The rival has a piece that's no larger than any of the division's.
-spec fn is_no_better(rival: Division, division: Division) -> Bool {
+pub spec fn is_no_better(rival: Division, division: Division) -> Bool {
   any theirs in rival.pieces {
     every ours in division.pieces { theirs.crumbs * division.grain <= ours.crumbs * rival.grain }
   }
@@ -121,4 +122,27 @@ proof fn holds_any_rival(squeeze: Squeeze, rough: Division, rival: Division) {
   claim is_held_by(rival, squeeze)
 
   limits_every_fair_division(squeeze, rival, rival.smallest() else 0)
+}
+
+pub proof fn no_better_scores_no_more(rival: Division, division: Division) {
+  require rival.raffle == division.raffle and division.is_fair()
+  claim if rival.score() is some(theirs) and is_no_better(rival, division) {
+    division.score() is some(ours) and not ours.is_below(theirs)
+  }
+
+  if rival.score() is some(theirs)
+      and division.score() is some(ours)
+      and is_no_better(rival, division) {
+    (their_least, our_least) = (rival.smallest() else 0, division.smallest() else 0)
+    prove is_exactly(theirs, their_least, rival.whole())
+    prove is_exactly(ours, our_least, division.whole())
+    prove their_least * division.grain <= our_least * rival.grain
+    fewer_crumbs_are_below(
+      ours,
+      theirs,
+      our_least * rival.grain,
+      their_least * division.grain,
+      rival.whole() * division.grain,
+    )
+  }
 }

@@ -1,7 +1,7 @@
 // One raffle in play: its division, what the player is holding, and the steps that can be undone.
 import extra/undo
-import ./adjust { adjust, sets_the_score }
-import ./division { Division, cut_from }
+import ./adjust { adjust, is_no_better, no_better_scores_no_more, sets_the_score }
+import ./division { Division, cut_from, is_shared_alike }
 import ./fraction { Fraction }
 import ./knife
 import ./squeeze { Squeeze, is_squeeze_of }
@@ -192,6 +192,31 @@ pub fn Game.nudge(edit self, steps: Int) {
 }
 
 pub fn Game.adjust_cuts(edit self) {
+  claim is_shared_alike(@division, old @division)
+
+  // It makes the table fair, or else refuses and leaves the table and Undo alone.
+  claim if @remark is :hopeless(_) {
+    identical(@division, old @division) and identical(@history, old @history)
+  } else {
+    @division.is_fair() and @remark is :adjusted(_, before) and before == old @division.score()
+  }
+
+  // A fair division stays fair, and neither its smallest piece nor its score goes down.
+  claim if old @division.is_fair() {
+    @division.is_fair() and is_no_better(old @division, @division)
+  }
+
+  claim if old @division.score() is some(before) and @division.score() is some(after) {
+    not after.is_below(before)
+  }
+
+  // It refuses only if no sizes are fair, and otherwise no fair sizes beat the ones that it leaves.
+  claim every rival: Division {
+    if rival.is_fair() and is_shared_alike(rival, old @division) {
+      @remark is :adjusted(_, _) and is_no_better(rival, @division)
+    }
+  }
+
   score_before = @division.score()
   adjusted = adjust(@division) catch hopeless {
     @let_go()
@@ -200,6 +225,7 @@ pub fn Game.adjust_cuts(edit self) {
   }
 
   @change_to(adjusted.division)
+  proof no_better_scores_no_more(old @division, @division)
   @remark = :adjusted(adjusted.squeeze, score_before)
 }
 
@@ -217,6 +243,8 @@ pub fn Game.redo(edit self) {
 
 // What's held may not be part of the new division, so this always empties the hand.
 pub fn Game.change_to(edit self, take next: Division) {
+  claim identical(@division, next) and @hand is :empty
+
   @let_go()
   if next != @division { @history.record(replace(edit @division, next)) }
 }

@@ -1,4 +1,4 @@
-import ./helpers { three_for_five }
+import ./helpers { shared, three_for_five }
 
 // A cake has 20 crumbs here, and a share is 12.
 fn with_half_served() -> Game {
@@ -53,6 +53,30 @@ test "the trims of one piece are undone together" {
   expect game.division.portion(0) == 12 and game.fitting_size() is none
   game.undo()
   expect game.division.portion(0) == 10
+}
+
+test "adjusting a fair division keeps its sharing and raises its score, in one step to undo" {
+  rough = shared(three_for_five, [[0, 1, 2, 3], [0, 1, 4], [2, 3, 4]])
+  fair = rough.recut(4, [2, 8, 5, 5, 10, 4, 6, 7, 7, 6]) else panic("it fits")
+  var game = Game(fair)
+  game.pick_up(0, 0)
+  game.adjust_cuts()
+  expect game.division == rough.recut(16, [20, 20, 20, 20, 28, 28, 24, 28, 28, 24])
+  expect game.hand is :empty and game.remark is :adjusted(_, before) and before == Fraction(1, 10)
+  game.adjust_cuts()
+  game.undo()
+  expect game.division == fair and not game.history.can_undo()
+}
+
+test "an adjustment that's refused leaves the table, Undo and Redo as they were" {
+  var game = with_half_served()
+  game.cut(1, 0.25)
+  game.serve(1)
+  game.undo()
+  before = copy game
+  game.adjust_cuts()
+  expect game.remark is :hopeless(_)
+  expect game.division == before.division and game.history == before.history
 }
 
 type Cake = Int where 0 <= it < 3
