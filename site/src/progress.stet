@@ -2,7 +2,7 @@
 import json { Json }
 import ./division { Division }
 import ./fraction { Fraction }
-import ./levels { Level, Prize }
+import ./levels { Level, Prize, better_scores_win_no_less }
 
 // The best is kept as a division and not as a number, so every score that's shown is worked out by
 // the rules, even after a reload.
@@ -12,6 +12,9 @@ pub fn Attempt.best_score(self) -> Fraction? { (try @best).score() }
 
 pub fn Attempt.record(edit self, division: Division) {
   claim @latest == division
+
+  // The best is only ever a division that was played.
+  claim @best == old @best or @best == division
 
   // A best score is never lost or lowered, and a new score never goes unnoticed.
   claim if old @best_score() is some(before) {
@@ -33,6 +36,9 @@ pub Progress is Json
 
 // An attempt that was saved with other numbers, as by another version of the page, is ignored.
 pub fn Progress.attempt(self, level: Level) -> Attempt {
+  claim result.latest.raffle == level.raffle()
+  claim if result.best is some(best) { best.raffle == level.raffle() }
+
   raffle = level.raffle()
   if @attempts.get(level.name) is some(saved)
       and saved.latest.raffle == raffle
@@ -48,7 +54,45 @@ pub fn Progress.prize(self, level: Level) -> Prize? {
 }
 
 pub fn Progress.record(edit self, level: Level, division: Division) {
+  // A division of other numbers would have the raffle's whole attempt ignored, and its best lost.
+  require division.raffle == level.raffle()
+  claim @attempt(level).latest == division and @level == old @level
+
+  // The raffle's best is never lost or lowered, and a new score never goes unnoticed.
+  claim is_at_least(@attempt(level).best_score(), old @attempt(level).best_score())
+  claim is_at_least(@attempt(level).best_score(), division.score())
+
+  // The best is only ever a division that was played.
+  claim @attempt(level).best == old @attempt(level).best or @attempt(level).best == division
+
+  // The other raffles keep their tables and their bests.
+  claim every other: Level { other == level or @attempt(other) == old @attempt(other) }
+
+  // Nobody ever loses a prize.
+  claim if old @prize(level) is some(before) {
+    @prize(level) is some(after) and Int(after) >= Int(before)
+  }
+
+  claim never panics
+
   var attempt = @attempt(level)
   attempt.record(division)
+  proof keeps_the_prize(level, @attempt(level).best_score(), attempt.best_score())
   @attempts[level.name] = attempt
+}
+
+// Any score is better than none.
+spec fn is_at_least(score: Fraction?, floor: Fraction?) -> Bool {
+  if floor is some(low) {
+    score is some(high) and high.top * low.bottom >= low.top * high.bottom
+  }
+}
+
+proof fn keeps_the_prize(level: Level, before: Fraction?, after: Fraction?) {
+  require is_at_least(after, before)
+  claim if before is some(low) and after is some(high) {
+    Int(level.prize_for(high)) >= Int(level.prize_for(low))
+  }
+
+  if before is some(low) and after is some(high) { better_scores_win_no_less(level, low, high) }
 }

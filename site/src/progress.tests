@@ -19,3 +19,40 @@ test "a division of other numbers wins nothing" {
   expect progress.prize(:bakers_dozen) is none
   expect progress.attempt(:bakers_dozen).latest.raffle.winners == 13
 }
+
+// Fills one plate after another, which scores a sliver.
+fn in_a_row(level: Level) -> Division {
+  var division = Division(level.raffle())
+  for plate in 0..level.winners {
+    for cake in 0..level.cakes {
+      division.resize(cake, plate, min(division.left_of(cake), division.owed(plate)))
+    }
+  }
+
+  division
+}
+
+type Table = empty | slivers | best
+type FirstLevel = Int where 0 <= it < 3
+
+test "each raffle keeps its latest table and its best, through any records and reloads" (
+  records: List<(FirstLevel, Table)>,
+) {
+  var progress = Progress {}, latest = [Table.empty; 3], best = [Table.empty; 3]
+  tables = Level.all[..3].map(it => [Division(it.raffle()), in_a_row(it), it.best_division()])
+  for (at, table) in records {
+    progress.record(Level.all[at], tables[at][Int(table)])
+    progress = json.decode<Progress>(json.encode(progress))
+    latest[at] = table
+    if Int(table) > Int(best[at]) { best[at] = table }
+  }
+
+  for at, level in Level.all[..3] {
+    expect progress.attempt(level).latest == tables[at][Int(latest[at])]
+    expect (progress.attempt(level).best_score(), progress.prize(level)) == match best[at] {
+      :empty => (none, none)
+      :slivers => (some(level.sliver()), some(Prize.third))
+      :best => (some(level.best()), some(Prize.first))
+    }
+  }
+}
