@@ -103,6 +103,7 @@ pub fn Division.size_of(self, cake: Int, plate: Int) -> Int {
   }
 
   claim result == 0 or any piece in @pieces { piece.is_of(cake, plate) }
+  claim 0 <= result <= cut_from(@pieces, cake) and result <= put_on(@pieces, plate)
 
   (@pieces.first_where(piece => piece.is_of(cake, plate)))?.crumbs else 0
 }

@@ -1,7 +1,7 @@
 // One raffle in play: its division, what the player is holding, and the steps that can be undone.
 import extra/undo
 import ./adjust { adjust, is_no_better, no_better_scores_no_more, sets_the_score }
-import ./division { Division, cut_from, is_shared_alike }
+import ./division { Division, cut_from, differs_only_at, is_shared_alike }
 import ./fraction { Fraction }
 import ./knife
 import ./squeeze { Squeeze, is_squeeze_of }
@@ -34,11 +34,23 @@ pub type Game {
   // No move leaves behind what adjusting found out about an earlier table.
   claim is_true_of(@remark, @division)
   claim can_be_held(@hand, @division)
+  // Undo and Redo bring back an earlier table, and no other move changes the raffle's numbers.
+  claim every pub method except [undo, redo] { @division.raffle == old @division.raffle }
 
 spec fn can_be_held(hand: Hand, division: Division) -> Bool {
-  if hand is :wedge(cake, crumbs) {
-    0 <= cake < division.raffle.cakes
+  match hand {
+    :empty => true
+    :wedge(cake, crumbs) => 0 <= cake < division.raffle.cakes
       and 0 < crumbs <= division.whole() - cut_from(division.pieces, cake)
+    :piece(cake, plate) => any piece in division.pieces { piece.is_of(cake, plate) }
+  }
+}
+
+spec fn changes_only_the_held_piece(hand: Hand, before: Division, after: Division) -> Bool {
+  if hand is :piece(cake, plate) {
+    differs_only_at(after, before, cake, plate, plate)
+  } else {
+    identical(after, before)
   }
 }
 
@@ -98,6 +110,10 @@ pub fn Game.fitting_size(self) -> Int? {
 
 // Cuts a wedge at `turn` of the way round the cake, or one of a handy size if that's none.
 pub fn Game.cut(edit self, cake: Int, turn: F64?) {
+  require 0 <= cake < @division.raffle.cakes
+  claim identical(@division, old @division)
+  claim if @division.left_of(cake) > 0 { @hand is :wedge(held, _) and held == cake }
+
   if knife.wedge_for(@division, cake, turn) is some(crumbs) {
     @hold(:wedge(cake, crumbs))
   } else {
@@ -106,19 +122,29 @@ pub fn Game.cut(edit self, cake: Int, turn: F64?) {
 }
 
 pub fn Game.pick_up(edit self, cake: Int, plate: Int) {
+  claim identical(@division, old @division)
+
   if @division.size_of(cake, plate) > 0 { @hold(:piece(cake, plate)) }
 }
 
-pub fn Game.let_go(edit self) { @hold(:empty) }
+pub fn Game.let_go(edit self) {
+  claim identical(@division, old @division)
+
+  @hold(:empty)
+}
 
 // A held piece goes back to its own cake. Otherwise this cuts a wedge.
 pub fn Game.choose_cake(edit self, cake: Int, turn: F64?) {
+  require 0 <= cake < @division.raffle.cakes
+
   if @hand is :piece(held, _) and held == cake { @put_back() } else { @cut(cake, turn) }
 }
 
 // Serves what's held, if that's from somewhere else. Otherwise this picks up the plate's piece of
 // `pointed_cake`, or failing that, each of its pieces in turn.
 pub fn Game.choose_plate(edit self, plate: Int, pointed_cake: Int? = none) {
+  require 0 <= plate < @division.raffle.winners
+
   is_here = @hand is :piece(_, from) and from == plate
   if @hand is not :empty and not is_here { return @serve(plate) }
   if pointed_cake is some(cake) {
@@ -132,6 +158,29 @@ pub fn Game.choose_plate(edit self, plate: Int, pointed_cake: Int? = none) {
 }
 
 pub fn Game.serve(edit self, plate: Int) {
+  require 0 <= plate < @division.raffle.winners
+  spec before = old @division
+  spec added = match old @hand {
+    :empty => 0
+    :wedge(_, crumbs) => crumbs
+    :piece(cake, from) => if from == plate { 0 } else { before.size_of(cake, from) }
+  }
+
+  // What won't fit stays in the hand. Otherwise all of it goes on that plate, and nothing else
+  // moves.
+  claim if before.portion(plate) + added > before.whole() {
+    identical(@division, before) and @hand == old @hand and @remark == :plate_too_full(plate)
+  } else {
+    @hand is :empty and match old @hand {
+      :empty => identical(@division, before)
+      :wedge(cake, _) => @division.size_of(cake, plate) == before.size_of(cake, plate) + added
+        and differs_only_at(@division, before, cake, plate, plate)
+      :piece(cake, from) => @division.size_of(cake, plate) == before.size_of(cake, plate) + added
+        and @division.size_of(cake, from) == before.size_of(cake, from) - added
+        and differs_only_at(@division, before, cake, from, plate)
+    }
+  }
+
   var next = @division
   match @hand {
     :empty => return
@@ -147,6 +196,9 @@ pub fn Game.serve(edit self, plate: Int) {
 }
 
 pub fn Game.put_back(edit self) {
+  claim @hand is :empty and changes_only_the_held_piece(old @hand, old @division, @division)
+  claim if old @hand is :piece(cake, plate) { @division.size_of(cake, plate) == 0 }
+
   :piece(cake, plate) = @hand else return @let_go()
   var next = @division
   next.resize(cake, plate, 0) catch _ { panic("a piece can always go back") }
@@ -155,6 +207,14 @@ pub fn Game.put_back(edit self) {
 
 // Leaves about half of the held piece on its plate, and holds the rest as a wedge for someone else.
 pub fn Game.split(edit self) {
+  claim changes_only_the_held_piece(old @hand, old @division, @division)
+
+  // Both parts have some cake, and together they're the piece that was held.
+  claim if old @hand is :piece(cake, plate) and old @can_split() {
+    @division.size_of(cake, plate) > 0
+      and @hand == :wedge(cake, old @division.size_of(cake, plate) - @division.size_of(cake, plate))
+  }
+
   :piece(cake, plate) = @hand else return
   size = @division.size_of(cake, plate)
   kept = knife.half_of(@division, size) else return
@@ -171,6 +231,9 @@ pub fn Game.can_split(self) -> Bool {
 
 // Changes the size of what's held, to one of its stops.
 pub fn Game.trim(edit self, crumbs: Int) {
+  claim changes_only_the_held_piece(old @hand, old @division, @division)
+  claim @held_size() == if old @stops().has(crumbs) { some(crumbs) } else { old @held_size() }
+
   if not @stops().has(crumbs) or @held_size() == crumbs { return }
   @remark = :nothing
   match @hand {
@@ -186,9 +249,11 @@ pub fn Game.trim(edit self, crumbs: Int) {
 
 // Trims what's held by some stops, or widens it if `steps` is positive.
 pub fn Game.nudge(edit self, steps: Int) {
+  claim changes_only_the_held_piece(old @hand, old @division, @division)
+
   stops = @stops()
   at = stops.find(@held_size() else return) else return
-  @trim(stops[(at + steps).clamp(0, stops.size - 1)])
+  @trim(stops[at + steps.clamp(-at, stops.size - 1 - at)])
 }
 
 pub fn Game.adjust_cuts(edit self) {
@@ -243,6 +308,7 @@ pub fn Game.redo(edit self) {
 
 // What's held may not be part of the new division, so this always empties the hand.
 pub fn Game.change_to(edit self, take next: Division) {
+  require next.raffle == @division.raffle
   claim identical(@division, next) and @hand is :empty
 
   @let_go()

@@ -55,6 +55,15 @@ test "the trims of one piece are undone together" {
   expect game.division.portion(0) == 10
 }
 
+test "a nudge of any size ends at the first stop or the last" {
+  var game = with_half_served()
+  game.pick_up(0, 0)
+  game.nudge(Int.max_value())
+  expect game.held_size() == 20
+  game.nudge(Int.min_value())
+  expect game.held_size() == 1
+}
+
 test "adjusting a fair division keeps its sharing and raises its score, in one step to undo" {
   rough = shared(three_for_five, [[0, 1, 2, 3], [0, 1, 4], [2, 3, 4]])
   fair = rough.recut(4, [2, 8, 5, 5, 10, 4, 6, 7, 7, 6]) else panic("it fits")
