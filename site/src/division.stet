@@ -292,31 +292,5 @@ fn add_plate(pieces: [Piece], plate: Int) -> Int {
 pub proof fn has_few_pieces(division: Division) {
   claim division.pieces.size <= most_pieces
 
-  fill_few_places(division.pieces, most_pieces)
-}
-
-// Numbers the pairs of a cake and a plate.
-spec fn place_of(piece: Piece) -> Int { piece.cake * 16 + piece.plate }
-
-spec fn are_in_different_places(pieces: [Piece]) -> Bool {
-  every later in 0..pieces.size {
-    every earlier in 0..later { place_of(pieces[earlier]) != place_of(pieces[later]) }
-  }
-}
-
-proof fn fill_few_places(pieces: [Piece], places: Int) {
-  require are_in_different_places(pieces) and places >= 0
-  claim pieces.count(piece => 0 <= place_of(piece) < places) <= places
-
-  if places > 0 {
-    fill_few_places(pieces, places - 1)
-    fill_a_place_once(pieces, places - 1)
-  }
-}
-
-proof fn fill_a_place_once(pieces: [Piece], place: Int) {
-  require are_in_different_places(pieces)
-  claim pieces.count(piece => place_of(piece) == place) <= 1
-
-  if pieces.size > 0 { fill_a_place_once(pieces[..pieces.size - 1], place) }
+  pigeonhole_in_range(division.pieces, piece => piece.cake * 16 + piece.plate, 0, most_pieces)
 }

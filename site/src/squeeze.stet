@@ -4,7 +4,10 @@
 // the group is still owed a certain amount, which has to come in its pieces of other cakes. Those
 // pieces are *pinched*: the smallest can be no larger than their average. The tightest such squeeze
 // sets the best size of the smallest piece, by the max-flow min-cut theorem.
-import ./division { Division, Piece, Raffle, cut_from, put_on }
+import ./division { Division, Piece, Raffle, cut_from, has_few_pieces, put_on }
+import ./tightness {
+  candidates_are_enough, helpings, holds_cakes, holds_plate, is_as_tight, picked, sharers,
+}
 
 pub data Squeeze {
   // These say whether each cake and each plate is in the group.
@@ -22,39 +25,79 @@ pub fn Squeeze.pinches(self, cake: Int, plate: Int) -> Bool { @plates[plate] and
 pub fn Squeeze.is_hopeless(self) -> Bool { @owed < 0 or (@owed == 0 and @pinched > 0) }
 
 pub spec fn is_squeeze_of(squeeze: Squeeze, raffle: Raffle, pieces: [Piece]) -> Bool {
-  (cakes, plates) = (squeeze.cakes, squeeze.plates)
-  cakes.size == raffle.cakes
-    and plates.size == raffle.winners
-    and (every piece in pieces {
-      if is_in(cakes, piece.cake) { is_in(plates, piece.plate) }
-    })
-    and squeeze.owed == members(plates) * raffle.cakes - members(cakes) * raffle.winners
-    and squeeze.pinched
-      == pieces.count(piece => is_in(plates, piece.plate) and not is_in(cakes, piece.cake))
+  is_group(squeeze.cakes, squeeze.plates, raffle, pieces)
+    and squeeze.owed == owed_to(squeeze.cakes, squeeze.plates, raffle)
+    and squeeze.pinched == pinched_by(squeeze.cakes, squeeze.plates, pieces)
+}
+
+// The plates get all the pieces of the cakes.
+pub spec fn is_group(cakes: [Bool], plates: [Bool], raffle: Raffle, pieces: [Piece]) -> Bool {
+  cakes.size == raffle.cakes and plates.size == raffle.winners and every piece in pieces {
+    if is_in(cakes, piece.cake) { is_in(plates, piece.plate) }
+  }
+}
+
+pub spec fn owed_to(cakes: [Bool], plates: [Bool], raffle: Raffle) -> Int {
+  members(plates) * raffle.cakes - members(cakes) * raffle.winners
+}
+
+pub spec fn pinched_by(cakes: [Bool], plates: [Bool], pieces: [Piece]) -> Int {
+  pieces.count(piece => is_in(plates, piece.plate) and not is_in(cakes, piece.cake))
+}
+
+// No group stands in the way of giving every piece `least` crumbs, at this grain.
+pub spec fn has_room(raffle: Raffle, pieces: [Piece], least: Int, grain: Int) -> Bool {
+  every cakes: List<Bool> {
+    every plates: List<Bool> {
+      if is_group(cakes, plates, raffle, pieces) {
+        least * pinched_by(cakes, plates, pieces) <= owed_to(cakes, plates, raffle) * grain
+      }
+    }
+  }
 }
 
 pub spec fn is_in(group: [Bool], number: Int) -> Bool { 0 <= number < group.size and group[number] }
 
-spec fn members(group: [Bool]) -> Int { group.count(is_member => is_member) }
+pub spec fn members(group: [Bool]) -> Int { group.count(is_member => is_member) }
 
 // Finds a hopeless squeeze if there is one, and otherwise the one whose pieces are smallest.
 pub fn tightest(division: Division) -> Squeeze {
   claim is_squeeze_of(result, division.raffle, division.pieces)
+  claim result.is_hopeless()
+    or (result.pinched > 0
+      and has_room(division.raffle, division.pieces, result.owed, result.pinched))
+  claim never panics
 
+  proof has_few_pieces(division)
   var best = of_plate(division, 0)
-  for plate in 1..division.raffle.winners { best = tighter(best, of_plate(division, plate)) }
+  for plate in 1..division.raffle.winners {
+    invariant is_squeeze_of(best, division.raffle, division.pieces)
+    invariant every earlier in 0..plate { holds_plate(best, division, earlier) }
+
+    best = tighter(best, of_plate(division, plate))
+  }
 
   // Each bit of `choice` picks a cake. The hardest raffle has only a few hundred choices.
   for choice in 1..(1 << division.raffle.cakes) {
+    invariant is_squeeze_of(best, division.raffle, division.pieces)
+    invariant every plate in 0..division.raffle.winners { holds_plate(best, division, plate) }
+    invariant every earlier in 1..choice {
+      holds_cakes(best, division, picked(earlier, division.raffle.cakes))
+    }
+
     cakes = List.filled_by(division.raffle.cakes, cake => (choice >> cake) & 1 == 1)
+    prove cakes == picked(choice, division.raffle.cakes)
     best = tighter(best, of_cakes(division, cakes))
   }
 
+  proof candidates_are_enough(best, division)
   best
 }
 
 fn of_plate(division: Division, plate: Int) -> Squeeze {
+  proved require 0 <= plate < division.raffle.winners
   claim is_squeeze_of(result, division.raffle, division.pieces)
+  claim result.owed == division.raffle.cakes and result.pinched == helpings(division.pieces, plate)
 
   cakes = List.filled(division.raffle.cakes, false)
   measure(division, cakes, List.filled_by(division.raffle.winners, other => other == plate))
@@ -63,6 +106,7 @@ fn of_plate(division: Division, plate: Int) -> Squeeze {
 fn of_cakes(division: Division, cakes: [Bool]) -> Squeeze {
   proved require cakes.size == division.raffle.cakes
   claim is_squeeze_of(result, division.raffle, division.pieces)
+  claim result.cakes == cakes and result.plates == sharers(cakes, division.raffle, division.pieces)
 
   plates = List.filled_by(division.raffle.winners, plate => {
     division.pieces.any(piece => piece.plate == plate and cakes[piece.cake])
@@ -81,7 +125,16 @@ fn measure(division: Division, cakes: [Bool], plates: [Bool]) -> Squeeze {
 
 // Of two that are equally tight, this picks the one that's quicker to explain.
 fn tighter(take first: Squeeze, take second: Squeeze) -> Squeeze {
+  proved require is_small(first) and is_small(second)
   claim identical(result, first) or identical(result, second)
+  claim every owed: Int {
+    every pinched: Int {
+      if pinched >= 0
+          and (is_as_tight(first, owed, pinched) or is_as_tight(second, owed, pinched)) {
+        is_as_tight(result, owed, pinched)
+      }
+    }
+  }
 
   if is_tighter(second, first) { return second }
   if is_tighter(first, second) { return first }
@@ -160,4 +213,12 @@ proof fn pinched_make_up_the_rest(pieces: [Piece], cakes: [Bool], plates: [Bool]
   if pieces.size > 0 {
     pinched_make_up_the_rest(pieces[..pieces.size - 1], cakes, plates, least)
   }
+}
+
+// Nothing that's worked out from such a squeeze can overflow.
+pub spec fn is_small(squeeze: Squeeze) -> Bool {
+  -256 <= squeeze.owed <= 256
+    and 0 <= squeeze.pinched <= 256
+    and squeeze.cakes.size <= 16
+    and squeeze.plates.size <= 16
 }
