@@ -1,8 +1,10 @@
 // Keeps the choice of who shares which cake, and moves the cuts to their best sizes.
-import graph
 import ./division { Crumbs, Division, Grain, is_shared_alike }
 import ./fraction { fewer_crumbs_are_below, is_exactly }
-import ./squeeze { Squeeze, is_squeeze_of, limits_every_fair_division, tightest }
+import ./spread { spread }
+import ./squeeze {
+  Squeeze, has_room, is_small, is_squeeze_of, limits_every_fair_division, tightest,
+}
 
 // No sizes can make this sharing fair, and the squeeze shows why.
 pub data Hopeless { squeeze: Squeeze }
@@ -28,6 +30,9 @@ pub fn adjust(rough: Division) -> Adjusted fails Hopeless {
     }
   }
 
+  claim never panics
+  claim terminates
+
   squeeze = tightest(rough)
   prove every rival: Division {
     if rival.is_fair() and is_shared_alike(rival, rough) { is_held_by(rival, squeeze) }
@@ -52,39 +57,14 @@ fn is_already_best(division: Division, squeeze: Squeeze) -> Bool {
 
 // Starts every piece at the size that the squeeze allows, and adds the rest of each cake to them.
 fn stretch(rough: Division, squeeze: Squeeze) -> Division {
+  proved require is_small(squeeze) and squeeze.owed > 0 and squeeze.pinched > 0
+  proved require has_room(rough.raffle, rough.pieces, squeeze.owed, squeeze.pinched)
   claim result.is_fair() and is_shared_alike(result, rough) and reaches(result, squeeze)
 
   // With this grain, the pinched pieces' average is a whole number of crumbs.
   grain = Grain(rough.raffle.marks * squeeze.pinched)
-  least = rough.raffle.marks * squeeze.owed
-  extras = spread_the_rest(rough, grain, least)
-  sizes = List.filled_by(rough.pieces.size, at => Crumbs(least + extras[at]))
-  stretched = rough.recut(grain, sizes) else panic("a flow keeps within its capacities")
-  if not stretched.is_fair() {
-    panic("the tightest squeeze leaves room for a fair division")
-  }
-
-  stretched
-}
-
-// Finds what to add to each piece, as a flow from the cakes through the pieces to the plates.
-fn spread_the_rest(rough: Division, grain: Int, least: Int) -> List<u32> {
-  (cakes, winners) = (Int(rough.raffle.cakes), Int(rough.raffle.winners))
-  (source, sink) = (cakes + winners, cakes + winners + 1)
-  var edges = rough.pieces.map(piece => (piece.cake, cakes + piece.plate))
-  var capacities = List.filled(edges.size, u32(winners * grain))
-  for cake in 0..cakes {
-    edges.push((source, cake))
-    capacities.push(u32(winners * grain - least * rough.pieces.count(piece => piece.cake == cake)))
-  }
-
-  for plate in 0..winners {
-    edges.push((cakes + plate, sink))
-    capacities.push(u32(cakes * grain - least * rough.pieces.count(piece => piece.plate == plate)))
-  }
-
-  network = graph.Network.from_edges(sink + 1, edges) else panic("each edge joins two nodes")
-  network.max_flow(source, sink, capacities).edge_flows
+  least = Crumbs(rough.raffle.marks * squeeze.owed)
+  spread(rough, grain, least)
 }
 
 // The squeeze is true of a fair division, and its pinched pieces' average is the smallest piece.

@@ -33,7 +33,6 @@ test "a piece that would have to vanish is refused, and not dropped" {
   expect adjust(shared(two_for_four, [[0, 1], [1, 2, 3]])) fails Hopeless { .. }
 }
 
-// Stretching panics if the squeeze wasn't the tightest, so this looks for a sharing where it isn't.
 test "any sharing is refused or made fair" (seed: u32) {
   var rng = random.new(seed)
   cakes = 1 + rng.below(6)

@@ -252,9 +252,33 @@ pub spec fn is_shared_alike(one: Division, other: Division) -> Bool {
     }
 }
 
+// Makes one piece larger or smaller, where it stands.
+pub fn Division.add_to_piece(edit self, at: Int, crumbs: Int) {
+  proved require 0 <= at < @pieces.size and @pieces[at].crumbs + crumbs > 0
+  proved require cut_from(@pieces, @pieces[at].cake) + crumbs <= @whole()
+  proved require put_on(@pieces, @pieces[at].plate) + crumbs <= @whole()
+  spec piece = old @pieces[at]
+  claim is_shared_alike(self, old self) and @grain == old @grain
+  claim @pieces[at].crumbs == piece.crumbs + crumbs
+  claim @pieces == (old @pieces).with_item_at(at, @pieces[at])
+
+  @pieces[at] = Piece { ..@pieces[at], crumbs: @pieces[at].crumbs + crumbs }
+}
+
+pub spec fn with_sizes(pieces: [Piece], sizes: [Crumbs]) -> [Piece] {
+  require sizes.size == pieces.size
+
+  range_list(0, sizes.size).map(at => Piece { ..pieces[at], crumbs: sizes[at] })
+}
+
 // Gives every piece a new size at once, or returns none if a cake or a plate would be overdrawn.
 pub fn Division.recut(self, grain: Grain, sizes: [Crumbs]) -> Division? {
   require sizes.size == @pieces.size
+  spec wanted = with_sizes(@pieces, sizes)
+  claim (result is not none)
+    == ((every cake in 0..@raffle.cakes { cut_from(wanted, cake) <= @raffle.winners * grain })
+      and (every plate in 0..@raffle.winners { put_on(wanted, plate) <= @raffle.winners * grain }))
+  claim if result is some(recut) { recut.pieces == wanted }
   claim if result is some(recut) {
     is_shared_alike(recut, self)
       and recut.grain == grain
@@ -265,12 +289,17 @@ pub fn Division.recut(self, grain: Grain, sizes: [Crumbs]) -> Division? {
 
   proof has_few_pieces(self)
   pieces = List.filled_by(sizes.size, at => Piece { ..@pieces[at], crumbs: sizes[at] })
+  prove pieces == wanted
   whole = Int(@raffle.winners) * grain
   for cake in 0..@raffle.cakes {
+    invariant every earlier in 0..cake { cut_from(pieces, earlier) <= whole }
+
     if add_cake(pieces, cake) > whole { return none }
   }
 
   for plate in 0..@raffle.winners {
+    invariant every earlier in 0..plate { put_on(pieces, earlier) <= whole }
+
     if add_plate(pieces, plate) > whole { return none }
   }
 
@@ -279,12 +308,14 @@ pub fn Division.recut(self, grain: Grain, sizes: [Crumbs]) -> Division? {
 
 fn add_cake(pieces: [Piece], cake: Int) -> Int {
   proved require pieces.size <= most_pieces
+  claim result == cut_from(pieces, cake)
 
   pieces.sum(piece => if piece.cake == cake { piece.crumbs } else { 0 })
 }
 
 fn add_plate(pieces: [Piece], plate: Int) -> Int {
   proved require pieces.size <= most_pieces
+  claim result == put_on(pieces, plate)
 
   pieces.sum(piece => if piece.plate == plate { piece.crumbs } else { 0 })
 }

@@ -62,7 +62,7 @@ pub spec fn members(group: [Bool]) -> Int { group.count(is_member => is_member) 
 
 // Finds a hopeless squeeze if there is one, and otherwise the one whose pieces are smallest.
 pub fn tightest(division: Division) -> Squeeze {
-  claim is_squeeze_of(result, division.raffle, division.pieces)
+  claim is_squeeze_of(result, division.raffle, division.pieces) and is_small(result)
   claim result.is_hopeless()
     or (result.pinched > 0
       and has_room(division.raffle, division.pieces, result.owed, result.pinched))
@@ -174,11 +174,11 @@ pub proof fn limits_every_fair_division(squeeze: Squeeze, fair: Division, least:
   pinched_make_up_the_rest(fair.pieces, squeeze.cakes, squeeze.plates, least)
 }
 
-spec fn cut_from_group(pieces: [Piece], cakes: [Bool]) -> Int {
+pub spec fn cut_from_group(pieces: [Piece], cakes: [Bool]) -> Int {
   pieces.sum(piece => if is_in(cakes, piece.cake) { piece.crumbs } else { 0 })
 }
 
-spec fn put_on_group(pieces: [Piece], plates: [Bool]) -> Int {
+pub spec fn put_on_group(pieces: [Piece], plates: [Bool]) -> Int {
   pieces.sum(piece => if is_in(plates, piece.plate) { piece.crumbs } else { 0 })
 }
 
