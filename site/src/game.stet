@@ -1,4 +1,8 @@
 // One raffle in play: its division, what the player is holding, and the steps that can be undone.
+
+// This covers every move, including any that's added later, on a table of any grain.
+must not panic
+
 import extra/undo
 import ./adjust { adjust, is_no_better, no_better_scores_no_more, sets_the_score }
 import ./division { Division, cut_from, differs_only_at, is_shared_alike }
@@ -85,6 +89,8 @@ pub fn Game.held_size(self) -> Int? {
 
 // Whether the latest step found that this piece is one of those that keep the score down.
 pub fn Game.is_pinched(self, cake: Int, plate: Int) -> Bool {
+  require 0 <= cake < @division.raffle.cakes, 0 <= plate < @division.raffle.winners
+
   @remark is :adjusted(squeeze, _) and squeeze.pinches(cake, plate)
 }
 

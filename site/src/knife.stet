@@ -16,6 +16,8 @@ pub fn stops(division: Division, most: Int, also: [Int] = []) -> List<Int> {
 }
 
 pub fn wedge_for(division: Division, cake: Int, turn: F64?) -> Int? {
+  require 0 <= cake < division.raffle.cakes
+
   if turn is some(at) { wedge_at(division, cake, at) } else { first_wedge(division, cake) }
 }
 
@@ -23,6 +25,8 @@ pub fn wedge_for(division: Division, cake: Int, turn: F64?) -> Int? {
 // begins where the last one ended, and pointing at the gap takes all that's left. It's none if the
 // cake has all gone.
 fn wedge_at(division: Division, cake: Int, turn: F64) -> Int? {
+  require 0 <= cake < division.raffle.cakes
+
   left = division.left_of(cake)
   wanted = turn * F64(division.whole()) - F64(division.whole() - left)
   nearest(stops(division, left), if wanted < 0.0 { F64(left) } else { wanted })
@@ -30,6 +34,8 @@ fn wedge_at(division: Division, cake: Int, turn: F64) -> Int? {
 
 // The wedge to start from when there's no pointer: half a cake, or else all that's left.
 fn first_wedge(division: Division, cake: Int) -> Int? {
+  require 0 <= cake < division.raffle.cakes
+
   nearest(stops(division, division.left_of(cake)), F64(division.whole()) / 2.0)
 }
 

@@ -19,7 +19,11 @@ pub data Squeeze {
   pinched: Int,
 }
 
-pub fn Squeeze.pinches(self, cake: Int, plate: Int) -> Bool { @plates[plate] and not @cakes[cake] }
+pub fn Squeeze.pinches(self, cake: Int, plate: Int) -> Bool {
+  require 0 <= cake < @cakes.size, 0 <= plate < @plates.size
+
+  @plates[plate] and not @cakes[cake]
+}
 
 // The group has more cake than it can eat, or leaves nothing for a piece that it was promised.
 pub fn Squeeze.is_hopeless(self) -> Bool { @owed < 0 or (@owed == 0 and @pinched > 0) }
