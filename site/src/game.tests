@@ -1,4 +1,5 @@
 import ./helpers { shared, three_for_five }
+import ./levels { Level }
 
 // A cake has 20 crumbs here, and a share is 12.
 fn with_half_served() -> Game {
@@ -126,4 +127,96 @@ test "whatever is done, what's held is real and Undo leads back to whole cakes" 
 
   while game.history.can_undo() { game.undo() }
   expect game.division == Division(three_for_five)
+}
+
+type Turn =
+  | serve(cake: u8, turn: u8, plate: u8)
+  | pass(piece: u8, plate: u8)
+  | trims(piece: u8, nudges: List<i8>)
+  | split(piece: u8, plate: u8)
+  | put_back(piece: u8)
+  | adjust
+  | start_over
+  | undo
+  | redo
+
+// The tables that Undo and Redo should bring back, with the nearest of each last.
+data Stacks { now: Division, past: List<Division> = [], future: List<Division> = [] }
+
+fn Stacks.note(edit self, table: Division) {
+  if table == @now { return }
+  @past.push(replace(edit @now, table))
+  @future.clear()
+}
+
+fn pick_up_any(edit game: Game, number: Int) {
+  game.let_go()
+  piece = copy game.division.pieces.get(number % max(game.division.pieces.size, 1)) else return
+  game.pick_up(piece.cake, piece.plate)
+}
+
+// A best division has been adjusted, so these moves begin on finer crumbs than the knife's marks.
+test "in every raffle, Undo and Redo bring back the same tables as two plain stacks" (
+  level: Level,
+  turns: List<Turn>,
+) {
+  set_time_limit(120s)
+  var game = Game(level.best_division()), stacks = Stacks { now: game.division }
+  for turn in turns {
+    match turn {
+      :serve(cake, part, plate) => {
+        game.cut(Int(cake) % level.cakes, F64(part) / 256.0)
+        game.serve(Int(plate) % level.winners)
+      }
+      :pass(piece, plate) => {
+        pick_up_any(edit game, piece)
+        game.serve(Int(plate) % level.winners)
+      }
+      :trims(piece, nudges) => {
+        pick_up_any(edit game, piece)
+        var has_trimmed = false
+        for stops in nudges {
+          game.nudge(stops)
+          if has_trimmed {
+            stacks.now = game.division
+          } else if game.division != stacks.now {
+            stacks.note(game.division)
+            has_trimmed = true
+          }
+        }
+      }
+      :split(piece, plate) => {
+        pick_up_any(edit game, piece)
+        game.split()
+        stacks.note(game.division)
+        game.serve(Int(plate) % level.winners)
+      }
+      :put_back(piece) => {
+        pick_up_any(edit game, piece)
+        game.put_back()
+      }
+      :adjust => game.adjust_cuts()
+      :start_over => game.start_over()
+      :undo => {
+        game.undo()
+        if stacks.past.pop() is some(table) { stacks.future.push(replace(edit stacks.now, table)) }
+        expect game.division == stacks.now and game.hand is :empty
+      }
+      :redo => {
+        game.redo()
+        if stacks.future.pop() is some(table) { stacks.past.push(replace(edit stacks.now, table)) }
+        expect game.division == stacks.now and game.hand is :empty
+      }
+    }
+
+    stacks.note(game.division)
+    expect game.division.raffle == level.raffle()
+    expect game.history.can_undo() == (stacks.past.size > 0)
+    expect game.history.can_redo() == (stacks.future.size > 0)
+  }
+
+  for table in reverse stacks.past {
+    game.undo()
+    expect game.division == table
+  }
 }
