@@ -11,6 +11,9 @@ import ./play
 import ./scorecard { Scorecard }
 import ./sprinkles { Sprinkles }
 
+// Nothing else can overwrite the saved tables and bests.
+claim never uses Storage.set except [play.change, play.open]
+
 view Page() {
   <div class="page" on.keydown={commands.press(event)}>
     <header class="masthead">

@@ -4,10 +4,13 @@ import ./game { Game }
 import ./levels { Level }
 import ./progress { Progress }
 
-live saved = storage.slot("progress", Progress {})
+live saved = storage.slot("progress", Progress())
 
 pub var level: Level = @saved.value.level
 pub var game: Game = Game(@saved.value.attempt(@level).latest)
+
+// The advice, the drawing and what's saved all rely on this.
+tested claim @game.division.raffle == @level.raffle()
 
 pub live division = @game.division
 pub live score = @division.score()
@@ -27,7 +30,7 @@ pub fn open(chosen: Level) {
   if chosen == @level { return }
   @level = chosen
   @game = Game(@progress.attempt(chosen).latest)
-  @saved.change(it => it.level = chosen)
+  @saved.change(it => it.open(chosen))
 }
 
 pub fn restore_best() {

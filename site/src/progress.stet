@@ -31,8 +31,20 @@ pub fn Attempt.record(edit self, division: Division) {
 }
 
 // The attempts are keyed by their levels' names.
-pub data Progress { level: Level = :village_raffle, attempts: Map<Text, Attempt> = Map() }
+pub type Progress {
+  pub readonly level: Level = :village_raffle,
+  attempts: Map<Text, Attempt> = Map(),
+}
+  // Only this module can change the attempts, and none of its methods lowers any raffle's best.
+  claim every method {
+    every raffle: Level {
+      is_at_least(@attempt(raffle).best_score(), old @attempt(raffle).best_score())
+    }
+  }
+
 pub Progress is Json
+
+pub fn Progress.new() -> Progress { Progress {} }
 
 // An attempt that was saved with other numbers, as by another version of the page, is ignored.
 pub fn Progress.attempt(self, level: Level) -> Attempt {
@@ -51,6 +63,13 @@ pub fn Progress.attempt(self, level: Level) -> Attempt {
 
 pub fn Progress.prize(self, level: Level) -> Prize? {
   level.prize_for(try @attempt(level).best_score())
+}
+
+// The next visit begins with this raffle.
+pub fn Progress.open(edit self, level: Level) {
+  claim identical(self, Progress { ..old self, level })
+
+  @level = level
 }
 
 pub fn Progress.record(edit self, level: Level, division: Division) {

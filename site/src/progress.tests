@@ -56,3 +56,16 @@ test "each raffle keeps its latest table and its best, through any records and r
     }
   }
 }
+
+test "what was saved by an earlier version is still read" {
+  table = `{"raffle":{"cakes":3,"winners":5,"marks":8},"grain":4,"pieces":[PIECES]}`
+  pieces = [(0, 0, 12), (0, 1, 8), (1, 1, 4), (1, 2, 12), (1, 3, 4), (2, 3, 8), (2, 4, 12)].map(
+    ((cake, plate, crumbs)) => "\{\"cake\":{cake},\"plate\":{plate},\"crumbs\":{crumbs}}"
+  )
+  saved = `{"level":"whist_drive","attempts":{"elevenses":{"latest":LATEST,"best":BEST}}}`
+    .replace("LATEST", table.replace("PIECES", pieces[0]))
+    .replace("BEST", table.replace("PIECES", pieces.join(",")))
+  progress = json.decode<Progress>(saved)
+  expect progress.level == :whist_drive and progress.attempt(:elevenses).latest.portion(0) == 12
+  expect progress.attempt(:elevenses).best_score() == Fraction(1, 5)
+}
