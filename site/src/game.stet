@@ -96,6 +96,9 @@ pub fn Game.is_pinched(self, cake: Int, plate: Int) -> Bool {
 
 // The sizes that what's held could be trimmed or widened to, in order.
 pub fn Game.stops(self) -> List<Int> {
+  // Even between two marks, the knife has a place to start from.
+  claim if @held_size() is some(size) { result.has(size) }
+
   match @hand {
     :empty => []
     :wedge(cake, crumbs) => knife.stops(@division, @division.left_of(cake), also: [crumbs])
@@ -109,6 +112,14 @@ pub fn Game.stops(self) -> List<Int> {
 
 // The size at which the held piece would give its plate an equal share, if it can be made so.
 pub fn Game.fitting_size(self) -> Int? {
+  claim if @hand is :piece(cake, plate) {
+    fitted = @division.size_of(cake, plate) + @division.share() - @division.portion(plate)
+    is_possible = 0 < fitted <= @division.size_of(cake, plate) + @division.left_of(cake)
+    result == if is_possible and @held_size() != fitted { some(fitted) } else { none }
+  } else {
+    result is none
+  }
+
   :piece(cake, plate) = @hand else return none
   size = @division.size_of(cake, plate) + @division.owed(plate)
   if @division.owed(plate) != 0 and @stops().has(size) { size } else { none }

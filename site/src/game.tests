@@ -56,6 +56,21 @@ test "the trims of one piece are undone together" {
   expect game.division.portion(0) == 10
 }
 
+test "between the knife's marks, a piece can still be fitted, nudged and split" {
+  // A cake now has 60 crumbs, the marks are 3 apart, and a share is 36.
+  var game = Game(shared(three_for_five, [[0], [0]]).recut(12, [13, 7]) else panic("it fits"))
+  game.pick_up(0, 0)
+  expect game.fitting_size() == 29
+  game.nudge(1)
+  expect game.held_size() == 15
+  game.undo()
+  game.pick_up(0, 0)
+  game.split()
+  expect game.division.size_of(0, 0) == 6 and game.hand == :wedge(0, 7)
+  game.nudge(1)
+  expect game.hand == :wedge(0, 9)
+}
+
 test "a nudge of any size ends at the first stop or the last" {
   var game = with_half_served()
   game.pick_up(0, 0)

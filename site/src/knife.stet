@@ -6,11 +6,26 @@ import ./division { Division }
 // After an adjustment, what's owed may lie between two marks. So may the sizes in `also`.
 pub fn stops(division: Division, most: Int, also: [Int] = []) -> List<Int> {
   claim every size in result { 0 < size <= most }
+  claim every size in also {
+    if 0 < size <= most { result.has(size) }
+  }
+
+  claim most <= 0 or result.has(most)
 
   spacing = max(division.grain / division.raffle.marks, 1)
   var sizes = Set.of(also)
-  for size in spacing..most by spacing { sizes.add(size) }
-  for plate in 0..division.raffle.winners { sizes.add(division.owed(plate)) }
+  for size in spacing..most by spacing {
+    invariant every extra in also { sizes.has(extra) }
+
+    sizes.add(size)
+  }
+
+  for plate in 0..division.raffle.winners {
+    invariant every extra in also { sizes.has(extra) }
+
+    sizes.add(division.owed(plate))
+  }
+
   sizes.add(most)
   sizes.keys().filter(size => 0 < size <= most).sorted()
 }
