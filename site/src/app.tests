@@ -1,5 +1,5 @@
 import test_tabs { css, open_tab, wait }
-import ./page_helpers { cake, click_on, place, plate, point, serve, sizes }
+import ./page_helpers { cake, click_on, place, plate, point, serve, serve_marks, sizes }
 
 with test_tabs
 
@@ -55,6 +55,13 @@ test "a wedge can be cut, sized and served by keys alone" {
   tab.press_in(plate("Ada"), "space")
   expect tab.name_of(plate("Ada")) == "Ada’s plate, 5/7 cherry, has 5/7 ✓"
   expect tab.count(css(".face[data-mood=pleased]")) == 1
+}
+
+test "a plate that's one mark short or one mark over doesn't look even" {
+  tab = open_tab("/")
+  serve_marks(tab, [("Cherry", 29, "Ada"), ("Lemon", 30, "Ben"), ("Mint", 31, "Cleo")])
+  expect tab.texts(css(".plate.even .name")) == ["Ben"]
+  expect tab.texts(css(".plate.over .name")) == ["Cleo"]
 }
 
 test "a winner who's handed a sliver looks it" {

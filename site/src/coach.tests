@@ -132,6 +132,15 @@ test "the advice is true of a best sharing, and of one where everyone shares eve
   adjust_and_expect_true_advice(level, edit game)
 }
 
+test "with one crumb left over, the advice doesn't say that all the cake is served" {
+  var division = Level.elevenses.best_division()
+  first = copy division.pieces[0]
+  division.resize(first.cake, first.plate, first.crumbs - 1)
+  expect advice(:elevenses, Game(division)).text.starts_with("Rough cuts will do.")
+  division.serve(first.cake, first.plate + 1, 1)
+  expect advice(:elevenses, Game(division)).text.starts_with("All the cake is served, but")
+}
+
 type Move = serve(u8, u8) | pass(u8, u8) | nudge(u8, i8) | split(u8) | put_back(u8) | undo | redo
 
 fn pick_up_any(edit game: Game, number: Int) {

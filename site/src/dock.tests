@@ -60,6 +60,9 @@ test "steps can be undone and redone, even starting over or with a wedge in hand
   expect sizes(tab) == "1/2"
   tab.click("Redo")
   expect sizes(tab) == "1/2 1/3"
+  tab.click("Undo")
+  tab.press("ctrl+shift+z")
+  expect sizes(tab) == "1/2 1/3"
 }
 
 test "rough cuts are adjusted to the best sizes, for the same people" {

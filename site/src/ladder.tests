@@ -1,6 +1,6 @@
 import test_tabs { BrowserTab, css, open_blank_tab, open_tab }
 import ./page_helpers {
-  best_by_hand, cake, choose, click_on, in_a_row, score, serve, serve_marks, sizes,
+  best_by_hand, cake, choose, click_on, in_a_row, plate, score, serve, serve_marks, sizes,
 }
 
 with test_tabs
@@ -43,6 +43,28 @@ test "a worse division doesn't replace the best, which can be brought back" {
   expect best(tab) == ["Your best: 5/21"] and score(tab) == "1/7: Fair shares. Third prize!"
   tab.click("Bring it back")
   expect score(tab) == "5/21: Fair shares. First prize!" and not tab.is_visible("Bring it back")
+}
+
+test "adjusted cuts are saved with their prize, and can be trimmed after a reload" {
+  set_time_limit(120s)
+  tab = open_tab("/")
+  serve_marks(tab, best_by_hand.map(((icing, _, winner)) => (icing, 3, winner)))
+  tab.click("Adjust the cuts")
+  adjusted = sizes(tab)
+  tab.reload()
+  expect sizes(tab) == adjusted and score(tab) == "5/21: Fair shares. First prize!"
+  tab.press_in(plate("Gita"), "enter")
+  tab.click("Smaller")
+  tab.reload()
+  expect score(tab) == "3/14: No score until shares are equal"
+  expect best(tab) == ["Your best: 5/21"]
+  expect tab.texts(css("[role=tab] .sr-only")) == [", First prize"]
+
+  // Bringing the best back is a step like any other.
+  tab.click("Bring it back")
+  expect sizes(tab) == adjusted
+  tab.click("Undo")
+  expect score(tab) == "3/14: No score until shares are equal"
 }
 
 test "one tab's moves don't erase the prize that another has won" {
