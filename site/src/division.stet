@@ -220,6 +220,10 @@ pub fn Division.smallest(self) -> Int? {
       and (any piece in @pieces { least == piece.crumbs })
   }
 
+  claim if result is some(least) { 0 < least <= @whole() }
+
+  // A piece is part of what was cut from its cake.
+  prove every piece in @pieces { piece.crumbs <= cut_from(@pieces, piece.cake) <= @whole() }
   (@pieces.min_by(piece => piece.crumbs))?.crumbs
 }
 

@@ -54,7 +54,9 @@ pub proof fn candidates_are_enough(best: Squeeze, division: Division) {
   // The first cake has a piece, or it would be hopeless, and that piece is pinched on its plate.
   first = picked(1, division.raffle.cakes)
   prove holds_cakes(best, division, first)
-  prove first[0] and members(first) > 0
+  prove (1 >> 0) & 1 == 1 and first.size > 0
+  prove first[0]
+  prove members(first) > 0
   prove if division.pieces.is_empty() {
     members(sharers(first, division.raffle, division.pieces)) == 0
   }
