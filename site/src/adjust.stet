@@ -114,8 +114,6 @@ pub proof fn no_better_scores_no_more(rival: Division, division: Division) {
       and division.score() is some(ours)
       and is_no_better(rival, division) {
     (their_least, our_least) = (rival.smallest() else 0, division.smallest() else 0)
-    prove is_exactly(theirs, their_least, rival.whole())
-    prove is_exactly(ours, our_least, division.whole())
     prove their_least * division.grain <= our_least * rival.grain
     fewer_crumbs_are_below(
       ours,

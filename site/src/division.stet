@@ -191,7 +191,6 @@ pub fn Division.pass(edit self, cake: Int, from: Int, to: Int) fails Refusal {
   if crumbs == 0 or from == to { return }
   var passed = self
   passed.resize(cake, from, 0)
-  prove passed.portion(to) == @portion(to) and passed.left_of(cake) == @left_of(cake) + crumbs
   passed.serve(cake, to, crumbs)
   self = passed
 }
@@ -302,8 +301,6 @@ pub fn Division.recut(self, grain: Grain, sizes: [Crumbs]) -> Division? {
   }
 
   for plate in 0..@raffle.winners {
-    invariant every earlier in 0..plate { put_on(pieces, earlier) <= whole }
-
     if add_plate(pieces, plate) > whole { return none }
   }
 

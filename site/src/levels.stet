@@ -95,6 +95,5 @@ pub proof fn prizes_go_by_the_pieces(level: Level, division: Division, score: Fr
   }
 
   least = division.smallest() else 0
-  prove is_exactly(score, least, division.whole())
   fewer_crumbs_are_below(level.sliver(), score, division.grain, least, division.whole())
 }

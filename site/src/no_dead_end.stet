@@ -84,7 +84,6 @@ proof fn plate_fits(raffle: Raffle, pieces: [Piece], least: Int, grain: Int, pla
   prove is_group(cakes, plates, raffle, pieces)
   prove owed_to(cakes, plates, raffle) == raffle.cakes
   prove pinched_by(cakes, plates, pieces) == pieces.count(piece => piece.plate == plate)
-  prove put_on(pieces, plate) == least * pieces.count(piece => piece.plate == plate)
 }
 
 // If any cake were left, the cakes that were reached and their sharers would stand in the way.
@@ -118,7 +117,8 @@ pub proof fn only_ends_when_fair(division: Division, is_reached: [Bool], least: 
     <= owed_to(is_reached, plates, raffle) * division.grain
   pinched_are_the_rest(pieces, is_reached, plates, least)
   plates_fill_up(pieces, plates, division.share())
-  prove put_on_group(pieces, plates) == members(plates) * division.share()
+
+  // The sharers are all full, which takes every crumb of the cakes that were reached.
   prove cut_from_group(pieces, is_reached) >= members(is_reached) * division.whole()
   cakes_run_out(pieces, is_reached, division.whole())
   all_served_is_fair(division)
@@ -143,7 +143,6 @@ proof fn all_served_is_fair(division: Division) {
   cakes_run_out(division.pieces, cakes, division.whole())
   plates_fill_up(division.pieces, plates, division.share())
   prove cut_from_group(division.pieces, cakes) == put_on_group(division.pieces, plates)
-  prove put_on_group(division.pieces, plates) == members(plates) * division.share()
 }
 
 proof fn pinched_are_the_rest(pieces: [Piece], cakes: [Bool], plates: [Bool], least: Int) {

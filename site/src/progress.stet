@@ -2,7 +2,7 @@
 import json { Json }
 import ./division { Division }
 import ./fraction { Fraction }
-import ./levels { Level, Prize, better_scores_win_no_less }
+import ./levels { Level, Prize }
 
 // The best is kept as a division and not as a number, so every score that's shown is worked out by
 // the rules, even after a reload.
@@ -112,6 +112,4 @@ proof fn keeps_the_prize(level: Level, before: Fraction?, after: Fraction?) {
   claim if before is some(low) and after is some(high) {
     Int(level.prize_for(high)) >= Int(level.prize_for(low))
   }
-
-  if before is some(low) and after is some(high) { better_scores_win_no_less(level, low, high) }
 }

@@ -27,11 +27,10 @@ pub fn spread(rough: Division, grain: Grain, least: Crumbs) -> Division {
   proof fits_at_first(rough, with_sizes(rough.pieces, sizes), least, grain)
   var division = rough.recut(grain, sizes) else panic("there's room for pieces of this size")
   loop {
-    invariant is_shared_alike(division, rough) and division.grain == grain
-    invariant is_within_bounds(division, least)
+    // Each route serves more of the cake, and keeps the sharing and the limits.
+    invariant is_shared_alike(division, rough) and is_within_bounds(division, least)
     decreases 160_000 * division.pieces.size - served(division.pieces)
 
-    proof sum_bounds(division.pieces, piece => piece.crumbs, 1, 160_000)
     proof alike_has_room(rough, division.pieces, least, grain)
     route = find_route(division, least) else return division
     follow(edit division, route, least)
@@ -49,7 +48,6 @@ fn find_route(division: Division, least: Crumbs) -> Route? {
   var search = Search(division, least)
   var next = 0
   while next < search.leads.size {
-    invariant 0 <= next <= search.leads.size and search.is_sound(division, least)
     invariant every at in 0..next {
       every piece in division.pieces {
         if piece.cake == search.leads[at].cake {
@@ -91,8 +89,6 @@ fn Search.new(division: Division, least: Crumbs) -> Search {
 
   var search = Search { leads: [], is_reached: List.filled(division.raffle.cakes, false) }
   for cake in 0..division.raffle.cakes {
-    invariant search.is_in_step(division)
-      and are_sound(search.leads, search.leads.size, division, least)
     invariant every other in 0..division.raffle.cakes {
       search.is_reached[other]
         == (other < cake and cut_from(division.pieces, other) < division.whole())
@@ -119,7 +115,6 @@ fn Search.add_swaps(edit self, division: Division, least: Crumbs, earlier_lead: 
 
   plate = division.pieces[grows].plate
   for cake in 0..division.raffle.cakes {
-    invariant @is_sound(division, least) and @extends(old self)
     invariant every piece in division.pieces {
       if piece.plate == plate and piece.cake < cake {
         piece.crumbs <= least or @is_reached[piece.cake]

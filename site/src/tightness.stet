@@ -53,15 +53,12 @@ pub proof fn candidates_are_enough(best: Squeeze, division: Division) {
 
   // The first cake has a piece, or it would be hopeless, and that piece is pinched on its plate.
   first = picked(1, division.raffle.cakes)
-  prove holds_cakes(best, division, first)
-  prove (1 >> 0) & 1 == 1 and first.size > 0
   prove first[0]
   prove members(first) > 0
   prove if division.pieces.is_empty() {
     members(sharers(first, division.raffle, division.pieces)) == 0
   }
 
-  prove not division.pieces.is_empty()
   prove holds_plate(best, division, division.pieces[0].plate)
   prove best.pinched > 0
 
