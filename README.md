@@ -19,27 +19,36 @@ It's written in Stet, whose pages are experimental, and has only been tried in C
 
 ### Proved
 
-These hold for every call that returns. Apart from the advice, that the calls don't panic is only tested.
+These are about the game's rules, which the page's buttons call, and not about what's drawn.
 
-- **Pieces are exact.** Each is a whole number of equal crumbs, and turning that into a fraction rounds nothing and gives its lowest terms.
+- **Pieces are exact.** Each is a whole number of equal crumbs, and turning that into a fraction rounds nothing and gives its lowest terms. One fraction is below another just when it's fewer crumbs of the same cake.
 - **Each cake adds up to one.** Its served pieces and the part that's left on its stand make exactly one cake, and that part is never negative.
+- **A move changes just what's held.** Serving or passing puts all of it on the chosen plate, and is refused only if that plate would hold more than a cake, which leaves the table and the hand alone. Trimming, splitting or returning a piece changes the size of no other, and a split's two parts make up the piece. Cutting, picking up and letting go leave the table alone.
+- **Fit the share gives an exact share,** and has a size to offer whenever trimming or widening the held piece could do that.
 - **A division scores if and only if all the cake is served and every plate holds an equal share.** The score is exactly its smallest piece.
+- **A score wins third prize just when someone has a sliver, and first just when every piece reaches the raffle's target.** A better score never wins less. That the targets are the best possible is only tested.
 - **Adjusting never changes who shares a cake.** The same plates have pieces of the same cakes, and none is added or dropped.
 - **Adjusting never refuses a fair division, or shrinks its smallest piece.**
-- **Adjusting finds the best sizes.** No fair sizes for the same pieces have a larger smallest piece, and it refuses only if there are no fair sizes at all.
+- **Adjusting finds the best sizes.** They're fair, and no fair sizes for the same pieces have a larger smallest piece. It refuses only if there are no fair sizes at all, and then leaves the table, Undo and Redo as they were.
 - **What adjusting finds is true of the table as it now is.** It finds a group of winners who eat all of some cakes. What they're still owed, divided among their other pieces, is exactly the score. No later move leaves that finding behind on a table that it doesn't fit. Putting it into words is only tested.
-- **Working out the advice never panics,** for any game of the raffle that's open. The proof leaves out a sum of pieces overflowing, which would take trillions of them.
-- **Recording a division never lowers a raffle's best score,** and leaves it at least as high as that division's.
+- **No move panics,** on any table, however fine its crumbs, if the cake or plate that it names is there. That includes adjusting, whose search also always ends. Nor does working out the advice or recording a division, for the raffle that's open.
+- **Recording a division never lowers a raffle's best score or its prize,** and leaves the best at least as high as that division's score. The best is the one before or that division, and the other raffles' tables and bests stay as they were. So do all of them when a raffle is opened. The page saves only after a move or on opening a raffle, and that it then saves the right thing is only tested.
 
-The sizes themselves come from a maximum flow, which isn't proved. That they make a fair division is checked on every call, and that the check always passes is tested on random sharings.
+### Checked at run time
+
+- The page names only cakes and plates that are on the table.
+- A division that's recorded, advised on or brought back is of the raffle that's open.
+- What's read from the browser keeps a division's rules. If it doesn't, the page starts afresh.
 
 ### Only tested
 
 - Each raffle's target is the best possible. A stored answer reaches it, and a separate search of every sharing that could beat it finds none.
-- Serving, passing and returning a piece change just that piece, as compared with a plain grid.
+- Undo and Redo bring back the right tables, as compared with two plain stacks.
+- Where the knife stops, apart from at what's held, at all that's left and at the size that fits a share. Also which move a choice of cake or plate makes, and the order of the pieces after it.
+- Which of several equally good sets of sizes adjusting picks. On random sharings of all ten raffles, it's the one that std's maximum flow gives.
 - Adjusting ends by saying that first prize is won, why the smallest piece can't be larger, or why no sizes are fair. On random sharings of all ten raffles, the winners, cakes, pieces and amount in that sentence are checked against the table.
-- Which prize a score wins, and the wording of other advice and of hints.
-- All that the page draws and does: figures, wedges, clicks, drags, touch, keys, Undo and saving. The page tests play whole games, interrupt drags, and use two tabs at once.
+- The wording of other advice, of captions and of hints.
+- All that the page draws and does, and that none of it panics: figures, wedges, clicks, drags, touch, keys and saving. The page tests play whole games, interrupt drags, and use two tabs at once.
 
 ### Choices where the brief is silent
 
@@ -50,7 +59,7 @@ The sizes themselves come from a maximum flow, which isn't proved. That they mak
 - The knife stops at marks round the cake, and at whatever a plate is still owed. Every target can be cut by hand.
 - Adjusting also works on a division that isn't fair yet, and then it may shrink any piece.
 - The cakes' icing only tells them apart. Every raffle is open from the start, and looking at an answer neither scores nor costs anything.
-- If two tabs play one raffle, the table that changed last is kept, and so is the better of their best scores. Undo lasts until you reload or change raffles.
+- If two tabs play one raffle, the table that changed last is kept, and so is the better of their best scores, unless both save within a few milliseconds. Undo lasts until you reload or change raffles.
 
 ## The code
 
@@ -59,7 +68,8 @@ All of it is in site/src.
 | Files | What they have |
 |-|-|
 | fraction, division | Pieces, plates and the score |
-| squeeze, adjust | The limit on a sharing, its proof, and the sizes that reach it |
+| squeeze, spread, adjust | The limit on a sharing, and the sizes that reach it |
+| tightness, no_dead_end | Proofs that those sizes are always found, which aren't built |
 | levels, progress | The raffles, their prizes, and what's saved |
 | knife, game | Where a cut can fall, what's in the hand, and Undo |
 | geometry, layout, scene, spots, motion | Where everything is drawn, and what's under the pointer |
@@ -72,3 +82,5 @@ It uses Stet's look, icons, dialog, tabs, tooltips, shortcuts and extra/undo, an
 - extra/sortable orders rows in lists, and extra/gestures pans and zooms. A drag here cuts at an angle and drops on a plate in an SVG.
 - Toasts go away by themselves, and the advice has to stay while it's acted on.
 - extra/data_table isn't needed, since the page has no table of rows.
+
+spread.stet has its own maximum flow, since std's doesn't claim enough to prove that the shares come out equal.
