@@ -98,6 +98,7 @@ pub fn Game.is_pinched(self, cake: Int, plate: Int) -> Bool {
 pub fn Game.stops(self) -> List<Int> {
   // Even between two marks, the knife has a place to start from.
   claim if @held_size() is some(size) { result.has(size) }
+  claim if @hand is :wedge(cake, _) { result.has(@division.left_of(cake)) }
 
   match @hand {
     :empty => []
@@ -119,6 +120,8 @@ pub fn Game.fitting_size(self) -> Int? {
   } else {
     result is none
   }
+
+  claim if result is some(fitted) { @stops().has(fitted) }
 
   :piece(cake, plate) = @hand else return none
   size = @division.size_of(cake, plate) + @division.owed(plate)
