@@ -77,6 +77,15 @@ test "one tab's moves don't erase the prize that another has won" {
   expect best(first) == ["Your best: 5/21"] and best(second) == ["Your best: 5/21"]
 }
 
+test "a move in a tab that was left open doesn't erase the table that another has made" {
+  (forgotten, other) = (open_tab("/"), open_tab("/"))
+  serve_marks(other, in_a_row[..3])
+  other.close()
+  serve_marks(forgotten, [("Orange", 21, "Gita")])
+  forgotten.reload()
+  expect sizes(forgotten) == "5/7 2/7 3/7 1/2"
+}
+
 test "the page can still be played if its storage is damaged or full" {
   set_time_limit(120s)
   tab = open_blank_tab()
