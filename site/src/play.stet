@@ -12,6 +12,9 @@ pub var game: Game = Game(@saved.value.attempt(@level).latest)
 // The advice, the drawing and what's saved all rely on this.
 tested claim @game.division.raffle == @level.raffle()
 
+// A move saves the whole table, so one that's made on any other table would erase the saved one.
+tested claim @saved.found is none or @game.division == @attempt.latest
+
 pub live division = @game.division
 pub live score = @division.score()
 pub live prize = @score.map(size => @level.prize_for(size))
