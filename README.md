@@ -44,6 +44,7 @@ These are about the game's rules, which the page's buttons call, and not about w
 
 - Each raffle's target is the best possible. A stored answer reaches it, and a separate search of every sharing that could beat it finds none.
 - Undo and Redo bring back the right tables, as compared with two plain stacks.
+- The table on show is the one that's saved, so no tab's move erases another's.
 - Where the knife stops, apart from at what's held, at all that's left and at the size that fits a share. Also which move a choice of cake or plate makes, and the order of the pieces after it.
 - Which of several equally good sets of sizes adjusting picks. On random sharings of all ten raffles, it's the one that std's maximum flow gives.
 - Adjusting ends by saying that first prize is won, why the smallest piece can't be larger, or why no sizes are fair. On random sharings of all ten raffles, the winners, cakes, pieces and amount in that sentence are checked against the table.
@@ -59,7 +60,8 @@ These are about the game's rules, which the page's buttons call, and not about w
 - The knife stops at marks round the cake, and at whatever a plate is still owed. Every target can be cut by hand.
 - Adjusting also works on a division that isn't fair yet, and then it may shrink any piece.
 - The cakes' icing only tells them apart. Every raffle is open from the start, and looking at an answer neither scores nor costs anything.
-- If two tabs play one raffle, the table that changed last is kept, and so is the better of their best scores, unless both save within a few milliseconds. Undo lasts until you reload or change raffles.
+- Two tabs that play one raffle share its table, and each shows the other's moves. If both save within a few milliseconds, one move may be lost.
+- Undo lasts until you reload or change raffles, or another tab changes the table.
 
 ## The code
 

@@ -70,9 +70,9 @@ test "adjusted cuts are saved with their prize, and can be trimmed after a reloa
 test "one tab's moves don't erase the prize that another has won" {
   set_time_limit(120s)
   (first, second) = (open_tab("/"), open_tab("/"))
-  serve_marks(second, in_a_row[..10])
   serve_marks(first, best_by_hand)
-  serve_marks(second, in_a_row[10..])
+  second.click("Start over")
+  serve_marks(second, in_a_row)
   first.reload()
   expect best(first) == ["Your best: 5/21"] and best(second) == ["Your best: 5/21"]
 }
@@ -84,6 +84,23 @@ test "a move in a tab that was left open doesn't erase the table that another ha
   serve_marks(forgotten, [("Orange", 21, "Gita")])
   forgotten.reload()
   expect sizes(forgotten) == "5/7 2/7 3/7 1/2"
+}
+
+test "a table that isn't in the browser's storage stays, whatever another tab leaves there" {
+  tab = open_tab("/")
+  (is_full, left_there) =
+    each<(Bool, Text?)>((true, some("\{\}")), (false, some("damaged")), (false, none))
+  tab.set_storage_full(is_full)
+  serve_marks(tab, in_a_row[..2])
+  tab.store(:local, "progress", left_there)
+  tab.set_storage_full(false)
+  serve_marks(tab, in_a_row[2..3])
+  expect sizes(tab) == "5/7 2/7 3/7"
+
+  // A slot whose save has failed won't write over another tab's, and says so.
+  expect tab.has_text(css("body"), "Your changes couldn't be saved") == is_full
+  tab.reload()
+  expect sizes(tab) == if is_full { "" } else { "5/7 2/7 3/7" }
 }
 
 test "the page can still be played if its storage is damaged or full" {
