@@ -131,3 +131,21 @@ test "a tap that trembles still serves the held wedge, and doesn't drag the piec
   expect tab.name_of(plate("Ada")) == "Ada’s plate, 1/2 mint and 3/14 lemon, has 5/7 ✓"
   expect tab.count(css(".held .icing")) == 0
 }
+
+test "after a finger has scrolled from one plate, a screen reader's click serves the one it names" {
+  tab = open_tab("/")
+  tab.resize(390, 700)
+  tab.fire_event(cake("Mint"), "click")
+  touch(tab, plate("Ben"), 0.0)
+  slide(tab, cake("Lemon"))
+  tab.finger_up()
+  tab.fire_event(plate("Dev"), "click")
+  expect tab.texts(css(".eater")) == ["Dev"]
+}
+
+test "a mouse that's pressed on a plate and let go somewhere else serves nothing" {
+  tab = open_tab("/")
+  click_on(tab, cake("Mint"), turn: 0.5)
+  drag(tab, plate("Ada"), 0.2, plate("Gita"))
+  expect tab.count(css(".eater")) == 0 and tab.texts(css(".held .size")) == ["1/2"]
+}
