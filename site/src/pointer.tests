@@ -149,3 +149,41 @@ test "a mouse that's pressed on a plate and let go somewhere else serves nothing
   drag(tab, plate("Ada"), 0.2, plate("Gita"))
   expect tab.count(css(".eater")) == 0 and tab.texts(css(".held .size")) == ["1/2"]
 }
+
+type Device = mouse | finger
+type Ending = in_place | on_same_dish | elsewhere | interrupted
+
+// Presses on Ben's empty plate, where there's nothing to drag.
+fn press_and_end(tab: BrowserTab, device: Device, ending: Ending) {
+  if device is :mouse {
+    point(tab, plate("Ben"), 0.0)
+    tab.pointer_down()
+    if ending is :on_same_dish { point(tab, plate("Ben"), 0.1) }
+    if ending is :elsewhere { point(tab, cake("Lemon"), 0.1) }
+    if ending is :interrupted { tab.point_at(css(".board"), -5.0, -5.0) }
+    return tab.pointer_up()
+  }
+
+  touch(tab, plate("Ben"), 0.0)
+  if ending is :on_same_dish { slide(tab, plate("Ben")) }
+  if ending is :elsewhere { slide(tab, cake("Lemon")) }
+  if ending is :interrupted { tab.cancel_touch() } else { tab.finger_up() }
+}
+
+test "however a press ends, it serves its own plate or none, and the next click starts afresh" {
+  set_time_limit(120s)
+  tab = open_tab("/")
+  (device, ending) = (each(Device.all), each(Ending.all))
+  tab.fire_event(cake("Mint"), "click")
+  press_and_end(tab, device, ending)
+
+  // A finger that slides is scrolling, but a mouse may slip a little and still click.
+  is_click = ending is :in_place or (ending is :on_same_dish and device is :mouse)
+  served: List<Text> = if is_click { ["Ben"] } else { [] }
+  expect tab.texts(css(".eater")) == served
+
+  tab.fire_event(cake("Orange"), "click")
+  tab.fire_event(plate("Dev"), "click")
+  expect tab.texts(css(".eater")) == served + ["Dev"]
+  expect tab.name_of(plate("Dev")) == "Dev’s plate, 1/2 orange, needs 3/14"
+}
