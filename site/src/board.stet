@@ -50,7 +50,10 @@ pub view Board() {
       on.pointerup={pointer.up(event)}
       on.pointercancel={pointer.cancel(event)}
       on.touchmove={if pointer.is_on_cake() { event.prevent_default() }}
-      on.touchend={event.prevent_default()}
+      on.touchend={
+        event.prevent_default()
+        pointer.end_touch()
+      }
       on.pointerleave={pointer.leave()}
       on.click={pointer.click(event)}
       on.keydown={nudge_by_key(event)}

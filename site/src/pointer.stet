@@ -16,51 +16,62 @@ pub live hovered = match @resting_at {
 // A press becomes a drag once it has moved this many pixels. Until then it may still be a click.
 const drag_distance = 10.0
 
-data Press { id: Int, from: Point }
+// A press has slipped if it has moved that far from a spot where there's nothing to drag.
+data Press { id: Int, from: Point, has_slipped: Bool = false }
 
 var press: Press? = none
 pub var dragged_to: Point? = none
 
-// Where the coming click counts, since a click's own position is rounded and might cut a different
-// wedge from the one that was shown. It's none after a drag, which a mouse also ends with a click.
-var click_at: Point? = none
+// What the coming click is for. Only a press that has just ended sets this.
+type Click =
+  // A screen reader's click has no press before it and no position, so the dish itself handles it.
+  | unpressed
+  // It counts where it was pressed, since a click's own position is rounded and might cut a
+  // different wedge from the one that was shown.
+  | at(Point)
+  // A mouse also clicks at the end of a drag, or of a press that has left its dish.
+  | spent
 
-// A screen reader's click has no press before it and no position, so the dish itself handles that.
-pub var owns_next_click = false
+var next_click = Click.unpressed
+
+pub live owns_next_click = @next_click is not :unpressed
 
 pub fn down(event: PointerEvent) {
   if event.button != 0 or @dragged_to is not none { return }
   @press = Press { id: event.id, from: point_of(event) }
-  @click_at = point_of(event)
-  @owns_next_click = true
 }
 
 pub fn move(event: PointerEvent) {
   point = point_of(event)
   if not event.touch { @resting_at = point }
-  if @press is not some(press) or press.id != event.id { return }
+  if @press is not some(press) or press.id != event.id or press.has_slipped { return }
   if @dragged_to is none {
     if press.from.distance_to(point) < drag_distance * units_a_pixel(event) { return }
-    if not grab(spot_of(press.from)) { return cancel(event) }
+    if not grab(spot_of(press.from)) {
+      @press = Press { ..press, has_slipped: true }
+      return
+    }
   }
 
-  @click_at = none
   @dragged_to = point
 }
 
 pub fn up(event: PointerEvent) {
   if @press is not some(press) or press.id != event.id { return }
+  spot = spot_of(point_of(event))
+  @next_click = :spent
   if @dragged_to is not none {
-    drop(spot_of(point_of(event)))
-  } else if event.touch {
-    // A finger that trembles may get no click, so a tap counts here and the board prevents its
-    // click.
-    @click_at = none
-    choose(spot_of(press.from))
+    drop(spot)
+  } else if not press.has_slipped or spot.is_same_dish(spot_of(press.from)) {
+    // A finger that trembles may get no click, so a tap counts here.
+    if event.touch { choose(spot_of(press.from)) } else { @next_click = :at(press.from) }
   }
 
   cancel(event)
 }
+
+// The board prevents the click that would follow a touch.
+pub fn end_touch() { @next_click = :unpressed }
 
 // Whatever was being dragged stays in the hand.
 pub fn cancel(event: PointerEvent) {
@@ -72,7 +83,9 @@ pub fn cancel(event: PointerEvent) {
 // A finger that comes down on cake drags it, and anywhere else it scrolls the page. Browsers don't
 // reliably apply touch-action to the parts of an SVG, so the board asks this at each touchmove.
 pub fn is_on_cake() -> Bool {
-  @press is some(press) and spot_of(press.from) is (:cake(_, _) | :plate(_, some(_)))
+  @press is some(press)
+    and not press.has_slipped
+    and spot_of(press.from) is (:cake(_, _) | :plate(_, some(_)))
 }
 
 pub fn leave() { @resting_at = none }
@@ -111,8 +124,7 @@ fn drop(spot: Spot) {
 }
 
 pub fn click(event: PointerEvent) {
-  @owns_next_click = false
-  point = @click_at.take() else return
+  :at(point) = replace(edit @next_click, :unpressed) else return
 
   // The second half of a double click would pick up what the first had just served.
   if event.click_count <= 1 { choose(spot_of(point)) }

@@ -8,6 +8,15 @@ import ./scene { Wedge }
 // `cake` says which of its pieces is there, if any.
 pub type Spot = cloth | cake(cake: Int, turn: F64?) | plate(plate: Int, cake: Int?)
 
+// The cloth counts as one dish.
+pub fn Spot.is_same_dish(self, other: Spot) -> Bool {
+  match self {
+    :cloth => other is :cloth
+    :cake(cake, _) => other is :cake(same, _) and same == cake
+    :plate(plate, _) => other is :plate(same, _) and same == plate
+  }
+}
+
 const middle_radius = 10.0
 
 pub fn spot_at(division: Division, layout: Layout, point: Point) -> Spot {
