@@ -187,3 +187,13 @@ test "however a press ends, it serves its own plate or none, and the next click 
   expect tab.texts(css(".eater")) == served + ["Dev"]
   expect tab.name_of(plate("Dev")) == "Dev’s plate, 1/2 orange, needs 3/14"
 }
+
+// On a tablet, a pen isn't a finger, but it ends with a touchend as one does. A test has no pen, so
+// this fires a pen's events. They have no position, which puts them on the cloth.
+test "a pen's tap counts, though its click is prevented" {
+  tab = open_tab("/")
+  click_on(tab, cake("Mint"), turn: 0.5)
+  expect tab.count(css(".held .icing")) == 1
+  for event in ["pointerdown", "pointerup", "touchend"] { tab.fire_event(css(".board"), event) }
+  expect tab.count(css(".held .icing")) == 0
+}
