@@ -50,10 +50,7 @@ pub view Board() {
       on.pointerup={pointer.up(event)}
       on.pointercancel={pointer.cancel(event)}
       on.touchmove={if pointer.is_on_cake() { event.prevent_default() }}
-      on.touchend={
-        event.prevent_default()
-        pointer.end_touch()
-      }
+      on.touchend={pointer.end_touch(event)}
       on.pointerleave={pointer.leave()}
       on.click={pointer.click(event)}
       on.keydown={nudge_by_key(event)}

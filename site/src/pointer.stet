@@ -63,15 +63,11 @@ pub fn up(event: PointerEvent) {
   if @dragged_to is not none {
     drop(spot)
   } else if not press.has_slipped or spot.is_same_dish(spot_of(press.from)) {
-    // A finger that trembles may get no click, so a tap counts here.
-    if event.touch { choose(spot_of(press.from)) } else { @next_click = :at(press.from) }
+    @next_click = :at(press.from)
   }
 
   cancel(event)
 }
-
-// The board prevents the click that would follow a touch.
-pub fn end_touch() { @next_click = :unpressed }
 
 // Whatever was being dragged stays in the hand.
 pub fn cancel(event: PointerEvent) {
@@ -124,10 +120,20 @@ fn drop(spot: Spot) {
 }
 
 pub fn click(event: PointerEvent) {
-  :at(point) = replace(edit @next_click, :unpressed) else return
-
   // The second half of a double click would pick up what the first had just served.
-  if event.click_count <= 1 { choose(spot_of(point)) }
+  if event.click_count > 1 { @next_click = :spent }
+  use_click()
+}
+
+// A finger that trembles may get no click, so the end of a touch takes the click's place. On a
+// tablet, a pen's tap ends this way too.
+pub fn end_touch(event: BasicEvent) {
+  event.prevent_default()
+  use_click()
+}
+
+fn use_click() {
+  if replace(edit @next_click, :unpressed) is :at(point) { choose(spot_of(point)) }
 }
 
 fn choose(spot: Spot) {
