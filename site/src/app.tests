@@ -137,3 +137,12 @@ test "the outline on a plate is one share, and a wedge that's dragged there turn
   across = x.to_fixed(2)
   expect held.starts_with("M{across} {(y - 8.0).to_fixed(2)}L{across} {(y + 54.0).to_fixed(2)}A")
 }
+
+test "in a narrow window, the dock doesn't hide the plate that Tab has reached" {
+  tab = open_tab("/")
+  tab.resize(800, 660)
+  tab.press_in(cake("Orange"), "enter")
+  for _ in 0..7 { tab.press("tab") }
+  expect tab.is_focused(plate("Gita"))
+  expect not tab.bounding_box(plate("Gita")).overlaps(tab.bounding_box(css(".dock")))
+}
