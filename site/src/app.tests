@@ -146,3 +146,25 @@ test "in a narrow window, the dock doesn't hide the plate that Tab has reached" 
   expect tab.is_focused(plate("Gita"))
   expect not tab.bounding_box(plate("Gita")).overlaps(tab.bounding_box(css(".dock")))
 }
+
+test "every dish that Tab reaches is in full view, in a window of any shape" {
+  set_time_limit(120s)
+  tab = open_tab("/")
+  (width, height) = each((320, 560), (390, 660), (740, 340), (853, 480), (1280, 500))
+  tab.click(css("[role=tab]", showing: "8 for 13"))
+  tab.resize(width, height)
+
+  // The dock is at its tallest with the knife out, and the longest advice that goes with it.
+  serve_marks(tab, [("Blueberry", 52, "Ada")])
+  tab.press_in(cake("Cherry"), "enter")
+  tab.press_in(cake("Blueberry"), "enter")
+  expect tab.is_visible("Size") and tab.has_text(css(".advice"), "has all been served")
+  for key in ["tab", "shift+tab"] {
+    for _ in 0..17 {
+      tab.press(key)
+      dish = tab.bounding_box(css(".board :focus"))
+      expect dish.y >= -1.0 and dish.y + dish.height <= F64(height) + 1.0
+      expect not dish.overlaps(tab.bounding_box(css(".dock")))
+    }
+  }
+}
