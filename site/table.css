@@ -96,3 +96,8 @@
   .size { font-size: 18px; }
   .eater { font-size: 16px; }
 }
+
+/* Here the dock lies over the bottom of the window, so a dish that takes the focus scrolls clear. */
+@media (width < 900px) {
+  .stand, .plate { scroll-margin-bottom: 14rem; }
+}
