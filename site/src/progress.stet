@@ -1,14 +1,23 @@
 // What's kept between visits: each raffle's table as it was left, and the best division of it.
 import json { Json }
 import ./division { Division }
-import ./fraction { Fraction }
+import ./fraction { Fraction, is_exactly }
 import ./levels { Level, Prize }
 
 // The best is kept as a division and not as a number, so every score that's shown is worked out by
 // the rules, even after a reload.
 pub data Attempt { latest: Division, best: Division? = none }
 
-pub fn Attempt.best_score(self) -> Fraction? { (try @best).score() }
+pub fn Attempt.best_score(self) -> Fraction? {
+  // The claims below all go by this, so it has to be the smallest piece that was really served.
+  claim if @best is some(best) and best.is_fair() {
+    result is some(size) and is_exactly(size, best.smallest() else 0, best.whole())
+  } else {
+    result is none
+  }
+
+  (try @best).score()
+}
 
 pub fn Attempt.record(edit self, division: Division) {
   claim @latest == division
@@ -62,6 +71,12 @@ pub fn Progress.attempt(self, level: Level) -> Attempt {
 }
 
 pub fn Progress.prize(self, level: Level) -> Prize? {
+  // No prize is shown that the raffle's best division didn't win, and none that it won is left out.
+  claim match @attempt(level).best_score() {
+    some(score) => result == level.prize_for(score)
+    none => result is none
+  }
+
   level.prize_for(try @attempt(level).best_score())
 }
 
