@@ -15,6 +15,11 @@ It's written in Stet, whose pages are experimental, and has only been tried in C
     stet prove          # proves the claims
     stet release        # writes the site to site/dist
 
+## Open questions for the owner
+
+1. **Should Undo outlast a change of raffle, or a reload?** Today it doesn't. Start over and Bring it back replace the table without asking, so an unfinished table is gone for good if the player then looks at another raffle. Each raffle could keep its Undo, or those buttons could ask first.
+2. **Should one unreadable part of a save cost all ten raffles?** Today the page starts afresh and says nothing, though the old text is kept under `progress.unread`. This version writes no such save, but going back to it from one with a new raffle could. Changing a raffle's numbers or marks likewise drops that raffle's best. The page could keep what it can read, and say what it couldn't.
+
 ## The rules that it keeps
 
 ### Proved
@@ -32,7 +37,7 @@ These are about the game's rules, which the page's buttons call, and not about w
 - **Adjusting finds the best sizes.** They're fair, and no fair sizes for the same pieces have a larger smallest piece. It refuses only if there are no fair sizes at all, and then leaves the table, Undo and Redo as they were.
 - **What adjusting finds is true of the table as it now is.** It finds a group of winners who eat all of some cakes. What they're still owed, divided among their other pieces, is exactly the score. No later move leaves that finding behind on a table that it doesn't fit. Putting it into words is only tested.
 - **No move panics,** on any table, however fine its crumbs, if the cake or plate that it names is there. That includes adjusting, whose search also always ends. Nor does working out the advice or recording a division, for the raffle that's open.
-- **Recording a division never lowers a raffle's best score or its prize,** and leaves the best at least as high as that division's score. The best is the one before or that division, and the other raffles' tables and bests stay as they were. So do all of them when a raffle is opened. The page saves only after a move or on opening a raffle, and that it then saves the right thing is only tested.
+- **Recording a division never lowers a raffle's best score or its prize,** and leaves the best at least as high as that division's score. The best is the one before or that division, and its score and prize are that division's own. The other raffles' tables and bests stay as they were. So do all of them when a raffle is opened. The page saves only after a move or on opening a raffle, and that it then saves the right thing is only tested.
 
 ### Checked at run time
 
@@ -46,10 +51,11 @@ These are about the game's rules, which the page's buttons call, and not about w
 - Undo and Redo bring back the right tables, as compared with two plain stacks.
 - The table on show is the one that's saved, so no tab's move erases another's.
 - Where the knife stops, apart from at what's held, at all that's left and at the size that fits a share. Also which move a choice of cake or plate makes, and the order of the pieces after it.
+- Which piece is picked up, how far a nudge goes, when a piece can be split, and that letting go empties the hand and Start over clears the table.
 - Which of several equally good sets of sizes adjusting picks. On random sharings of all ten raffles, it's the one that std's maximum flow gives.
 - Adjusting ends by saying that first prize is won, why the smallest piece can't be larger, or why no sizes are fair. On random sharings of all ten raffles, the winners, cakes, pieces and amount in that sentence are checked against the table.
 - The wording of other advice, of captions and of hints.
-- All that the page draws and does, and that none of it panics: figures, wedges, clicks, drags, touch, keys and saving. The page tests play whole games, interrupt drags, and use two tabs at once.
+- All that the page draws and does, and that none of it panics: figures, wedges, clicks, drags, touch, keys and saving. The page tests play whole games, interrupt drags, and use two tabs at once. Pens and screen readers have only been imitated.
 
 ### Choices where the brief is silent
 
@@ -57,6 +63,7 @@ These are about the game's rules, which the page's buttons call, and not about w
 - Two wedges of one cake that meet on a plate join into one piece, since they needn't have been cut apart.
 - A plate may hold too much, but never more than a whole cake.
 - An amount in the advice may be more than one cake, and is written like 8/7.
+- A press that slides off its dish, with no cake to drag, does nothing.
 - The knife stops at marks round the cake, and at whatever a plate is still owed. Every target can be cut by hand.
 - Adjusting also works on a division that isn't fair yet, and then it may shrink any piece.
 - The cakes' icing only tells them apart. Every raffle is open from the start, and looking at an answer neither scores nor costs anything.
