@@ -15,10 +15,12 @@ It's written in Stet, whose pages are experimental, and has only been tried in C
     stet prove          # proves the claims
     stet release        # writes the site to site/dist
 
-## Open questions for the owner
+## Undo and saving
 
-1. **Should Undo outlast a change of raffle, or a reload?** Today it doesn't. Start over and Bring it back replace the table without asking, so an unfinished table is gone for good if the player then looks at another raffle. Each raffle could keep its Undo, or those buttons could ask first.
-2. **Should one unreadable part of a save cost all ten raffles?** Today the page starts afresh and says nothing, though the old text is kept under `progress.unread`. This version writes no such save, but going back to it from one with a new raffle could. Changing a raffle's numbers or marks likewise drops that raffle's best. The page could keep what it can read, and say what it couldn't.
+- Each raffle has its own Undo and Redo, which act only while it's on show. Changing raffle is no step to undo, and empties the hand.
+- A reload ends them all. Another tab's change to a table ends that raffle's, whether or not it's on show.
+- In a save, each table, each best and the open raffle stand or fall separately. A table or best that breaks a division's rules, or has another raffle's numbers, is left out and never patched. An unknown open raffle gives the village raffle, and text that can't be parsed gives a fresh start.
+- If anything is left out, a notice names the raffles that lost something, and stays until it's dismissed. The next save keeps the old text under `progress.unread`.
 
 ## The rules that it keeps
 
@@ -43,7 +45,7 @@ These are about the game's rules, which the page's buttons call, and not about w
 
 - The page names only cakes and plates that are on the table.
 - A division that's recorded, advised on or brought back is of the raffle that's open.
-- What's read from the browser keeps a division's rules. If it doesn't, the page starts afresh.
+- Each table and best that's read from the browser keeps a division's rules. One that doesn't is left out.
 
 ### Only tested
 
@@ -68,7 +70,6 @@ These are about the game's rules, which the page's buttons call, and not about w
 - Adjusting also works on a division that isn't fair yet, and then it may shrink any piece.
 - The cakes' icing only tells them apart. Every raffle is open from the start, and looking at an answer neither scores nor costs anything.
 - Two tabs that play one raffle share its table, and each shows the other's moves. If both save within a few milliseconds, one move may be lost.
-- Undo lasts until you reload or change raffles, or another tab changes the table.
 
 ## The code
 
