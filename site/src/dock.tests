@@ -1,6 +1,7 @@
 import test_tabs { BrowserTab, css, open_tab }
 import ./page_helpers {
-  advice, best_by_hand, cake, choose, click_on, in_a_row, plate, score, serve, serve_marks, sizes,
+  advice, best_by_hand, cake, choose, click_on, in_a_row, plate, score, serve, serve_marks,
+  share_and_adjust, sizes,
 }
 
 with test_tabs
@@ -132,15 +133,10 @@ test "a piece is split to bring in another winner, unless it's as thin as the kn
   expect sizes(tab) == "1/3 1/42" and tab.is_disabled("Split it")
 }
 
-// Serves a wedge of this many marks from each cake to each of the winners who are named with it.
 fn adjust_sharing(numbers: Str, marks: Int, sharing: [(Str, Str)]) -> BrowserTab {
   tab = open_tab("/")
   choose(tab, numbers)
-  for (icing, winners) in sharing {
-    for winner in winners.words() { serve_marks(tab, [(icing, marks, winner)]) }
-  }
-
-  tab.click("Adjust the cuts")
+  share_and_adjust(tab, marks, sharing)
   tab
 }
 

@@ -1,11 +1,9 @@
 import test_tabs { BrowserTab, css, open_blank_tab, open_tab }
 import ./page_helpers {
-  best_by_hand, cake, choose, click_on, in_a_row, plate, score, serve, serve_marks, sizes,
+  best, best_by_hand, cake, choose, click_on, in_a_row, plate, score, serve, serve_marks, sizes,
 }
 
 with test_tabs
-
-fn best(tab: BrowserTab) -> List<Text> { tab.texts(css(".best span")) }
 
 test "a fair division brings the offer of harder numbers" {
   set_time_limit(120s)

@@ -45,6 +45,8 @@ pub fn score(tab: BrowserTab) -> Text {
   (tab.texts(css(".smallest")) + tab.texts(css(".verdict"))).join(": ")
 }
 
+pub fn best(tab: BrowserTab) -> List<Text> { tab.texts(css(".best span")) }
+
 // Serves each wedge by the keys. Its size is in the knife's marks, of which the village has 42.
 pub fn serve_marks(tab: BrowserTab, wedges: [(Str, Int, Str)]) {
   for (icing, marks, winner) in wedges {
@@ -52,6 +54,27 @@ pub fn serve_marks(tab: BrowserTab, wedges: [(Str, Int, Str)]) {
     tab.type("Size", "{marks - 1}")
     tab.press_in(plate(winner), "enter")
   }
+}
+
+// Serves a wedge of this many marks from each cake to each of the winners who are named with it.
+pub fn share_and_adjust(tab: BrowserTab, marks: Int, sharing: [(Str, Str)]) {
+  for (icing, winners) in sharing {
+    for winner in winners.words() { serve_marks(tab, [(icing, marks, winner)]) }
+  }
+
+  tab.click("Adjust the cuts")
+}
+
+// Wins second prize in 5 for 7, with 8/35, and then first prize in 3 for 5, which stays open.
+pub fn win_twice(tab: BrowserTab) {
+  share_and_adjust(tab, 7, [
+    ("Cherry", "Ben Cleo Elsie Gita"), ("Lemon", "Ben Elsie Finn"), ("Mint", "Ada Ben Dev"),
+    ("Blueberry", "Cleo Dev Finn"), ("Orange", "Ada Elsie Gita"),
+  ])
+  choose(tab, "3 for 5")
+  share_and_adjust(tab, 7, [
+    ("Cherry", "Ada Ben Cleo"), ("Lemon", "Ada Dev Elsie"), ("Mint", "Ben Cleo Dev Elsie"),
+  ])
 }
 
 // This fills the village's plates one after another.

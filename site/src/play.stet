@@ -9,6 +9,9 @@ live saved = storage.slot("progress", Progress(), on.outside_change: follow_save
 pub var level: Level = @saved.value.level
 pub var game: Game = Game(@saved.value.attempt(@level).latest)
 
+// The other raffles that have been on show, each with its own Undo and Redo.
+var set_aside = Map<Level, Game>()
+
 // The advice, the drawing and what's saved all rely on this.
 tested claim @game.division.raffle == @level.raffle()
 
@@ -26,21 +29,32 @@ pub fn change(step: fn(edit Game)) {
   catch_up()
   before = copy @game.division
   step(edit @game)
-  (played, after) = (@level, @game.division)
-  if after != before { @saved.change(it => it.record(played, after)) }
+  if @game.division != before { save() }
 }
 
 pub fn open(chosen: Level) {
   if chosen == @level { return }
   catch_up()
+  @game.let_go()
+  @set_aside[@level] = @game
   @level = chosen
-  @game = Game(@progress.attempt(chosen).latest)
-  @saved.change(it => it.open(chosen))
+  @game = @set_aside.swap_remove(chosen) else Game(@attempt.latest)
+  save(opened: chosen)
 }
 
 pub fn restore_best() {
   catch_up()
   if @attempt.best is some(best) { change(game => game.change_to(best)) }
+}
+
+// Writes the tables that the save doesn't have. After `catch_up`, none of those is out of date.
+fn save(opened: Level? = none) {
+  tables = @set_aside.map((raffle, kept) => (raffle, kept.division)) + [(@level, @game.division)]
+  unsaved = tables.filter(((raffle, table)) => table != @progress.attempt(raffle).latest)
+  @saved.change(it => {
+    for (raffle, table) in unsaved { it.record(raffle, table) }
+    if opened is some(raffle) { it.open(raffle) }
+  })
 }
 
 // A tab that was frozen, or in the back/forward cache, may not have heard what the others saved.
@@ -49,10 +63,14 @@ fn catch_up() {
   follow_saved()
 }
 
-// Takes up the table that another tab has left. Undo starts afresh, or it would erase that tab's
-// work. If nothing can be read, the table here is the only copy, so it stays.
+// Takes up the tables that another tab has changed. Their Undo starts afresh, or it would erase
+// that tab's work.
 fn follow_saved() {
-  if @saved.found is not none and @attempt.latest != @game.division {
-    @game = Game(@attempt.latest)
-  }
+  if is_out_of_date(@level, @game) { @game = Game(@attempt.latest) }
+  @set_aside.retain((raffle, kept) => not is_out_of_date(raffle, kept))
+}
+
+// If nothing can be read, the table here is the only copy, so it stays.
+fn is_out_of_date(raffle: Level, played: Game) -> Bool {
+  @saved.found is not none and @progress.attempt(raffle).latest != played.division
 }

@@ -2,7 +2,7 @@ import json
 import random
 import test_tabs { BrowserTab, css, open_tab }
 import ./division { Division }
-import ./page_helpers { plate, serve_marks }
+import ./page_helpers { best, choose, plate, serve_marks, sizes, win_twice }
 import ./village
 import ./words
 
@@ -13,17 +13,19 @@ type Step =
   | serve(cake: Int, plate: Int)
   | serve_elsewhere(raffle: Int, cake: Int, plate: Int, is_heard: Bool)
   | undo
+  | redo
   | open(raffle: Int)
   | reload
 
 // These are in the first two raffles. A page is slow to open, so one long run beats many short.
 fn drawn_steps(seed: u32) -> List<Step> {
   var rng = random.new(seed)
-  List.filled_by(50, _ => match rng.below(12) {
-    0..=2 => Step.serve(rng.below(3), rng.below(5))
-    3..=6 => Step.serve_elsewhere(rng.below(2), rng.below(3), rng.below(5), rng.below(2) == 0)
-    7..=8 => Step.undo
-    9..=10 => Step.open(rng.below(2))
+  List.filled_by(80, _ => match rng.below(24) {
+    0..=5 => Step.serve(rng.below(3), rng.below(5))
+    6..=10 => Step.serve_elsewhere(rng.below(2), rng.below(3), rng.below(5), rng.below(2) == 0)
+    11..=14 => Step.undo
+    15..=17 => Step.redo
+    18..=22 => Step.open(rng.below(2))
     else => Step.reload
   })
 }
@@ -41,13 +43,14 @@ test "whichever tab serves it, no wedge is lost, and Undo takes back only this t
   tab = open_tab("/")
   choose_raffle(tab, Level.all[0])
   var tables = Level.all[..2].map(it => Division(it.raffle())), shown = 0
-  var own_steps = List<Division>(), has_heard_all = true
+  var past = [List<Division>(), List<Division>()], future = copy past, has_heard_all = true
   for step in drawn_steps(each(1, 2)) {
     match step {
       :serve(from, to) => {
         icing = words.capitalized(village.icing(from).name)
         serve_marks(tab, [(icing, 1, village.winner(to).title)])
-        own_steps.push(tables[shown])
+        past[shown].push(tables[shown])
+        future[shown].clear()
         tables[shown].serve(from, to, 1)
         has_heard_all = true
       }
@@ -56,21 +59,30 @@ test "whichever tab serves it, no wedge is lost, and Undo takes back only this t
         var theirs = stored(tab)
         theirs.record(Level.all[raffle], tables[raffle])
         tab.store(:local, "progress", json.encode(theirs), is_heard: is_heard)
-        if raffle == shown { own_steps.clear() }
+        past[raffle].clear()
+        future[raffle].clear()
         has_heard_all = is_heard
       }
       :undo => {
         tab.press("ctrl+z")
-        if own_steps.pop() is some(before) { tables[shown] = before }
+        if past[shown].pop() is some(table) {
+          future[shown].push(replace(edit tables[shown], table))
+        }
+      }
+      :redo => {
+        tab.press("ctrl+shift+z")
+        if future[shown].pop() is some(table) {
+          past[shown].push(replace(edit tables[shown], table))
+        }
       }
       :open(raffle) => {
         choose_raffle(tab, Level.all[raffle])
-        if raffle != shown { own_steps.clear() }
         shown = raffle
       }
       :reload => {
         tab.reload()
-        own_steps.clear()
+        past.fill([])
+        future.fill([])
       }
     }
 
@@ -79,8 +91,83 @@ test "whichever tab serves it, no wedge is lost, and Undo takes back only this t
     }
 
     if not has_heard_all { continue }
+    expect tab.is_disabled("Undo") == past[shown].is_empty()
+    expect tab.is_disabled("Redo") == future[shown].is_empty()
     for at in 0..5 {
       expect tab.name_of(plate(village.winner(at).title)) == words.plate_label(tables[shown], at)
     }
   }
+}
+
+test "each raffle keeps its own Undo and Redo while another is on show" {
+  tab = open_tab("/")
+  serve_marks(tab, [("Cherry", 7, "Ada"), ("Cherry", 7, "Ben"), ("Lemon", 7, "Cleo")])
+  tab.click("Start over")
+  choose(tab, "3 for 5")
+  expect tab.is_disabled("Undo")
+  serve_marks(tab, [("Cherry", 10, "Ada")])
+  choose(tab, "5 for 7")
+  tab.click("Undo")
+  expect sizes(tab) == "1/6 1/6 1/6"
+  tab.click("Undo")
+  expect tab.texts(css(".eater")) == ["Ada", "Ben"]
+  choose(tab, "3 for 5")
+  expect sizes(tab) == "1/4" and tab.is_disabled("Redo")
+  choose(tab, "5 for 7")
+  tab.click("Redo")
+  expect tab.name_of(plate("Cleo")) == "Cleo’s plate, 1/6 lemon, needs 23/42"
+}
+
+test "bringing back the best can be undone after a look at another raffle" {
+  set_time_limit(120s)
+  tab = open_tab("/")
+  win_twice(tab)
+  choose(tab, "5 for 7")
+  tab.click("Start over")
+  serve_marks(tab, [("Cherry", 7, "Ada")])
+  tab.click("Bring it back")
+  choose(tab, "4 for 5")
+  choose(tab, "5 for 7")
+  tab.click("Undo")
+  expect sizes(tab) == "1/6" and best(tab) == ["Your best: 8/35"]
+}
+
+test "another tab's move ends Undo for that raffle alone, though it isn't on show" {
+  first = open_tab("/")
+  serve_marks(first, [("Cherry", 7, "Ada")])
+  choose(first, "3 for 5")
+  serve_marks(first, [("Cherry", 10, "Ada")])
+  second = open_tab("/")
+  choose(second, "5 for 7")
+  serve_marks(second, [("Lemon", 7, "Ben")])
+  choose(first, "5 for 7")
+  expect sizes(first) == "1/6 1/6" and first.is_disabled("Undo")
+  choose(first, "3 for 5")
+  first.click("Undo")
+  expect sizes(first) == "" and sizes(second) == "1/6 1/6"
+}
+
+test "changing raffle lets go of a piece, and its trims are still one step to undo" {
+  tab = open_tab("/")
+  serve_marks(tab, [("Cherry", 7, "Ada")])
+  tab.press_in(plate("Ada"), "enter")
+  for _ in 0..2 { tab.press("right") }
+  choose(tab, "3 for 5")
+  choose(tab, "5 for 7")
+  expect sizes(tab) == "3/14" and tab.count(css(".held .icing")) == 0
+  tab.click("Undo")
+  expect sizes(tab) == "1/6"
+}
+
+test "a raffle that isn't on show keeps its table and Undo if storage is full or emptied" {
+  tab = open_tab("/")
+  is_full = each(true, false)
+  tab.set_storage_full(is_full)
+  serve_marks(tab, [("Cherry", 7, "Ada"), ("Lemon", 14, "Ben")])
+  choose(tab, "3 for 5")
+  if not is_full { tab.store(:local, "progress", none) }
+  choose(tab, "5 for 7")
+  expect sizes(tab) == "1/6 1/3"
+  tab.press("ctrl+z")
+  expect sizes(tab) == "1/6"
 }
