@@ -3,8 +3,12 @@ import storage
 import ./game { Game }
 import ./levels { Level }
 import ./progress { Progress }
+import ./salvage
 
-live saved = storage.slot("progress", Progress(), on.outside_change: follow_saved())
+const save_key = "progress"
+
+live saved =
+  storage.slot(save_key, Progress(), from_text: salvage.read, on.outside_change: follow_saved())
 
 pub var level: Level = @saved.value.level
 pub var game: Game = Game(@saved.value.attempt(@level).latest)
@@ -16,7 +20,7 @@ var set_aside = Map<Level, Game>()
 tested claim @game.division.raffle == @level.raffle()
 
 // A move saves the whole table, so one that's made on any other table would erase the saved one.
-tested claim @saved.found is none or @game.division == @attempt.latest
+tested claim not has_saved_table(@level) or @game.division == @attempt.latest
 
 pub live division = @game.division
 pub live score = @division.score()
@@ -51,7 +55,14 @@ pub fn restore_best() {
 fn save(opened: Level? = none) {
   tables = @set_aside.map((raffle, kept) => (raffle, kept.division)) + [(@level, @game.division)]
   unsaved = tables.filter(((raffle, table)) => table != @progress.attempt(raffle).latest)
+
+  // The slot does this itself only for a text of which nothing could be read.
+  if not @progress.losses.is_empty() and Storage.get(:local, save_key) is some(damaged) {
+    _ = Storage.set(:local, "{save_key}.unread", damaged)
+  }
+
   @saved.change(it => {
+    it.forget_losses()
     for (raffle, table) in unsaved { it.record(raffle, table) }
     if opened is some(raffle) { it.open(raffle) }
   })
@@ -70,7 +81,13 @@ fn follow_saved() {
   @set_aside.retain((raffle, kept) => not is_out_of_date(raffle, kept))
 }
 
-// If nothing can be read, the table here is the only copy, so it stays.
+// If no saved table can be read, the one here is the only copy, so it stays.
 fn is_out_of_date(raffle: Level, played: Game) -> Bool {
-  @saved.found is not none and @progress.attempt(raffle).latest != played.division
+  has_saved_table(raffle) and @progress.attempt(raffle).latest != played.division
+}
+
+fn has_saved_table(raffle: Level) -> Bool {
+  @saved.found is some(found)
+    and not found.losses.has(:table(raffle))
+    and not found.losses.has(:every_raffle)
 }

@@ -7,6 +7,7 @@ import ./levels { Level, Prize }
 // The best is kept as a division and not as a number, so every score that's shown is worked out by
 // the rules, even after a reload.
 pub data Attempt { latest: Division, best: Division? = none }
+pub Attempt is Json
 
 pub fn Attempt.best_score(self) -> Fraction? {
   // The claims below all go by this, so it has to be the smallest piece that was really served.
@@ -39,10 +40,15 @@ pub fn Attempt.record(edit self, division: Division) {
   if @best_score() is not some(best) or best.is_below(score) { @best = division }
 }
 
+// A part of a save that couldn't be read, and was left out.
+pub type Loss = table(Level) | best(Level) | open_raffle | unknown_raffle | every_raffle
+
 // The attempts are keyed by their levels' names.
 pub type Progress {
   pub readonly level: Level = :village_raffle,
   attempts: Map<Text, Attempt> = Map(),
+  // These are about the text that this was read from, and aren't saved.
+  pub readonly losses: List<Loss> = [],
 }
   // Only this module can change the attempts, and none of its methods lowers any raffle's best.
   claim every method {
@@ -51,9 +57,17 @@ pub type Progress {
     }
   }
 
-pub Progress is Json
+pub Progress is Json { skip losses }
 
 pub fn Progress.new() -> Progress { Progress {} }
+
+pub fn Progress.from_parts(
+  level: Level,
+  take attempts: Map<Text, Attempt>,
+  take losses: List<Loss>,
+) -> Progress {
+  Progress { level, attempts, losses }
+}
 
 // An attempt that was saved with other numbers, as by another version of the page, is ignored.
 pub fn Progress.attempt(self, level: Level) -> Attempt {
@@ -79,6 +93,8 @@ pub fn Progress.prize(self, level: Level) -> Prize? {
 
   level.prize_for(try @attempt(level).best_score())
 }
+
+pub fn Progress.forget_losses(edit self) { @losses.clear() }
 
 // The next visit begins with this raffle.
 pub fn Progress.open(edit self, level: Level) {

@@ -1,0 +1,133 @@
+fn salvaged(text: Str) -> Progress { read(text) else panic("it's a JSON object") }
+
+fn one_piece(level: Level) -> Division {
+  var division = Division(level.raffle())
+  division.serve(1, 2, 7)
+  division
+}
+
+// One way for each of a division's rules to be broken, and some that leave no division at all.
+type Damage =
+  | huge_piece
+  | empty_piece
+  | half_crumb
+  | overflowing_number
+  | no_such_cake
+  | no_such_plate
+  | piece_twice
+  | cake_overdrawn
+  | plate_overfull
+  | repeated_name
+  | other_raffle
+  | other_marks
+  | number
+  | deep_lists
+
+fn damaged(level: Level, damage: Damage) -> Text {
+  empty = json.encode(Division(level.raffle()))
+  whole = Division(level.raffle()).whole()
+  pieces = match damage {
+    :huge_piece => piece(0, 0, "99999")
+    :empty_piece => piece(0, 0, "0")
+    :half_crumb => piece(0, 0, "1.5")
+    :overflowing_number => piece(0, 0, "9".repeat(400))
+    :no_such_cake => piece(level.cakes, 0, "1")
+    :no_such_plate => piece(0, -1, "1")
+    :piece_twice => "{piece(0, 0, "1")},{piece(0, 0, "1")}"
+    :cake_overdrawn => "{piece(0, 0, "{whole}")},{piece(0, 1, "1")}"
+    :plate_overfull => "{piece(0, 0, "{whole}")},{piece(1, 0, "1")}"
+    :repeated_name => piece(0, 0, `1,"crumbs":2`)
+    :other_raffle => return json.encode((level.next() else :elevenses).best_division())
+    :other_marks => {
+      return json.encode(level.best_division()).replace("\"marks\":{level.marks}", `"marks":1`)
+    }
+    :number => return "7"
+    :deep_lists => return "[".repeat(200) + "]".repeat(200)
+  }
+
+  empty.replace("[]", "[{pieces}]")
+}
+
+fn piece(cake: Int, plate: Int, crumbs: Str) -> Text {
+  "\{\"cake\":{cake},\"plate\":{plate},\"crumbs\":{crumbs}}"
+}
+
+test "whichever tables and bests are damaged, just those are left out, and each is reported" (
+  open: Level?,
+  bad_tables: Map<Level, Damage>,
+  bad_bests: Map<Level, Damage>,
+  has_stray_entry: Bool,
+) {
+  set_time_limit(120s)
+  var entries = Level.all.map(level => {
+    table = bad_tables.get(level).map(it => damaged(level, it)) else json.encode(one_piece(level))
+    best =
+      bad_bests.get(level).map(it => damaged(level, it)) else json.encode(level.best_division())
+    "\"{level.name}\":\{\"latest\":{table},\"best\":{best}}"
+  })
+
+  if has_stray_entry { entries.insert(3, `"tombola":7`) }
+  text = "\{\"level\":\"{open?.name else "tombola"}\",\"attempts\":\{{entries.join(",")}}}"
+  var found = salvaged(text)
+  expect found.level == (open else :village_raffle)
+  expect found.losses.has(:open_raffle) == (open is none)
+  expect found.losses.has(:unknown_raffle) == has_stray_entry
+  for level in Level.all {
+    expect found.attempt(level) == Attempt {
+      latest: if bad_tables.has(level) { Division(level.raffle()) } else { one_piece(level) },
+      best: if bad_bests.has(level) { none } else { level.best_division() },
+    }
+
+    expect found.losses.has(:table(level)) == bad_tables.has(level)
+    expect found.losses.has(:best(level)) == bad_bests.has(level)
+  }
+
+  // What was kept can be saved, and then nothing more is lost.
+  found.forget_losses()
+  expect read(json.encode(found)) == found
+}
+
+test "a sound save is read as it is, with or without bests" (
+  open: Level,
+  played: List<(Level, Bool)>,
+) {
+  set_time_limit(120s)
+  var saved = Progress()
+  saved.open(open)
+  for (level, is_won) in played {
+    saved.record(level, if is_won { level.best_division() } else { one_piece(level) })
+  }
+
+  expect read(json.encode(saved)) == saved
+}
+
+fn with_entry(name: Str, entry: Str) -> Text { "\{\"attempts\":\{\"{name}\":{entry}}}" }
+
+test "a best that isn't fair is reported, and a fair table doesn't take its place" {
+  fair = Level.elevenses.best_division()
+  entry = json.encode(Attempt { latest: fair, best: one_piece(:elevenses) })
+  found = salvaged(with_entry("elevenses", entry))
+  expect found.attempt(:elevenses) == Attempt { latest: fair }
+  expect found.losses == [Loss.best(:elevenses)]
+}
+
+test "a known raffle's entry that has no table is reported under its name" {
+  entry = each("7", "null", "[]", `{}`, `{"latest":null,"best":null}`)
+  expect salvaged(with_entry("barn_dance", entry)).losses == [Loss.table(:barn_dance)]
+}
+
+test "a sound entry for an unknown raffle is saved again as it was" {
+  entry = json.encode(Attempt { latest: one_piece(:elevenses) })
+  kept = salvaged(with_entry("tombola", entry))
+  expect json.encode(kept).contains("\"tombola\":{entry}")
+  expect kept.losses.is_empty() and kept.attempt(:elevenses).latest.pieces.is_empty()
+}
+
+test "the open raffle stands, though no entry can be read" {
+  found = salvaged("\{\"level\":\"barn_dance\",\"attempts\":{each("7", "null", "[]")}}")
+  expect found == Progress.from_parts(:barn_dance, Map(), [:every_raffle])
+}
+
+test "nothing is read from text that isn't a JSON object" {
+  expect read(each("", `{`, "7", "null", "[]")) is none
+}

@@ -1,0 +1,84 @@
+import json
+import test_tabs { BrowserTab, css, open_tab }
+import ./page_helpers { best, choose, score, serve_marks, sizes, win_twice }
+
+with test_tabs
+
+fn save_in(tab: BrowserTab) -> Text { tab.stored(:local, "progress") else panic("there's a save") }
+
+// Gives the first piece of a raffle's "latest" or "best" 99999 crumbs.
+fn with_huge_piece(save: Str, raffle: Str, part: Str) -> Text {
+  var at = 0
+  for name in [raffle, part, "crumbs"] {
+    member = "\"{name}\":"
+    at += (save[at..].find_bytes(member) else panic("the save has {name}")) + member.size
+  }
+
+  end = at + (save[at..].find('}') else panic("a piece ends"))
+  "{save[..at]}99999{save[end..]}"
+}
+
+fn prizes(tab: BrowserTab) -> List<Text> { tab.texts(css("[role=tab] .sr-only")) }
+
+test "an impossible piece costs just its own table, and the old text is kept aside" {
+  set_time_limit(120s)
+  tab = open_tab("/")
+  win_twice(tab)
+  damaged = with_huge_piece(save_in(tab), "village_raffle", "latest")
+  tab.store(:local, "progress", damaged)
+  tab.reload()
+  expect tab.texts(css("h2")) == ["Elevenses"] and score(tab) == "1/4: Fair shares. First prize!"
+  choose(tab, "5 for 7")
+  expect sizes(tab) == "" and best(tab) == ["Your best: 8/35"]
+  tab.click("Bring it back")
+  expect score(tab) == "8/35: Fair shares. Second prize!"
+  tab.reload()
+  expect prizes(tab) == [", First prize", ", Second prize"]
+  expect tab.stored(:local, "progress.unread") == damaged
+}
+
+test "an impossible piece in a best costs just that best and its prize" {
+  set_time_limit(120s)
+  tab = open_tab("/")
+  win_twice(tab)
+  choose(tab, "5 for 7")
+  tab.click("Start over")
+  tab.store(:local, "progress", with_huge_piece(save_in(tab), "village_raffle", "best"))
+  tab.reload()
+  expect best(tab) == ["Your best: none yet"] and prizes(tab) == [", First prize"]
+  choose(tab, "3 for 5")
+  expect best(tab) == ["Your best: 1/4"] and score(tab) == "1/4: Fair shares. First prize!"
+}
+
+test "an open page keeps a table whose saved copy is damaged, and still takes up another tab's" {
+  set_time_limit(120s)
+  (tab, other) = (open_tab("/"), open_tab("/", browser: "other"))
+  serve_marks(tab, [("Cherry", 7, "Ada")])
+  choose(tab, "3 for 5")
+  serve_marks(tab, [("Cherry", 10, "Ada")])
+  other.store(:local, "progress", save_in(tab))
+  other.reload()
+  serve_marks(other, [("Lemon", 20, "Ben")])
+  choose(tab, each("3 for 5", "5 for 7"))
+  damaged = with_huge_piece(save_in(other), "village_raffle", "latest")
+  tab.store(:local, "progress", damaged, is_heard: each(true, false))
+  choose(tab, "4 for 5")
+  tab.reload()
+  choose(tab, "3 for 5")
+  expect sizes(tab) == "1/4 1/2"
+  choose(tab, "5 for 7")
+  expect sizes(tab) == "1/6" and tab.stored(:local, "progress.unread") == damaged
+}
+
+test "what was read of a damaged save can be played on when storage is full" {
+  tab = open_tab("/")
+  serve_marks(tab, [("Cherry", 7, "Ada")])
+  choose(tab, "3 for 5")
+  serve_marks(tab, [("Cherry", 10, "Ada")])
+  damaged = with_huge_piece(save_in(tab), "village_raffle", "latest")
+  tab.store(:local, "progress", damaged)
+  tab.reload()
+  tab.set_storage_full(true)
+  serve_marks(tab, [("Lemon", 20, "Ben"), ("Mint", 5, "Cleo")])
+  expect sizes(tab) == "1/4 1/2 1/8" and save_in(tab) == damaged
+}
