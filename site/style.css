@@ -55,9 +55,9 @@ main { display: grid; grid-template-columns: minmax(0, 1fr); }
   gap: 12px 20px;
 }
 
-.brief {
-  grid-area: brief;
+.opening { grid-area: brief; }
 
+.brief {
   h2 { font: 700 1.4rem var(--font-heading); }
   p { color: var(--soft-ink); }
   b { color: var(--ink); }
@@ -65,7 +65,7 @@ main { display: grid; grid-template-columns: minmax(0, 1fr); }
 
 @media (width < 900px) {
   .page { padding: 32px 0 0; }
-  .masthead, .brief { padding-inline: 12px; }
+  .masthead, .opening { padding-inline: 12px; }
   .masthead { column-gap: 4px; }
   .masthead h1 { font-size: 1.45rem; }
   .guidance span { display: none; }

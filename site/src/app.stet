@@ -7,6 +7,7 @@ import ./dock { Dock }
 import ./help_dialog { HelpDialog }
 import ./hint_dialog { HintDialog }
 import ./ladder { Ladder }
+import ./loss_notice { LossNotice }
 import ./play
 import ./scorecard { Scorecard }
 import ./sprinkles { Sprinkles }
@@ -23,7 +24,7 @@ view Page() {
     </header>
     <main>
       <tabs.Panel id="raffles" class="raffle">
-        <Brief/>
+        <div class="opening"><LossNotice/><Brief/></div>
         <Board/>
         <Dock/>
         <Scorecard/>

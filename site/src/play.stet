@@ -2,7 +2,7 @@
 import storage
 import ./game { Game }
 import ./levels { Level }
-import ./progress { Progress }
+import ./progress { Loss, Progress }
 import ./salvage
 
 const save_key = "progress"
@@ -27,6 +27,13 @@ pub live score = @division.score()
 pub live prize = @score.map(size => @level.prize_for(size))
 pub live progress = @saved.value
 pub live attempt = @progress.attempt(@level)
+
+// What the save in the browser lacks. The next save mends that, but the notice stays.
+live losses: List<Loss> = if @saved.is_unreadable { [:every_raffle] } else { @progress.losses }
+var noticed: List<Loss> = @losses
+pub var in_notice: List<Loss> = @losses
+
+pub fn dismiss_notice() { @in_notice.clear() }
 
 // Every move goes through here, so that none is left unsaved.
 pub fn change(step: fn(edit Game)) {
@@ -66,6 +73,8 @@ fn save(opened: Level? = none) {
     for (raffle, table) in unsaved { it.record(raffle, table) }
     if opened is some(raffle) { it.open(raffle) }
   })
+
+  notice_losses()
 }
 
 // A tab that was frozen, or in the back/forward cache, may not have heard what the others saved.
@@ -79,6 +88,13 @@ fn catch_up() {
 fn follow_saved() {
   if is_out_of_date(@level, @game) { @game = Game(@attempt.latest) }
   @set_aside.retain((raffle, kept) => not is_out_of_date(raffle, kept))
+  notice_losses()
+}
+
+fn notice_losses() {
+  if @losses == @noticed { return }
+  @noticed = @losses
+  @in_notice.extend(@losses)
 }
 
 // If no saved table can be read, the one here is the only copy, so it stays.

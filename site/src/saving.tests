@@ -1,6 +1,6 @@
-import json
-import test_tabs { BrowserTab, css, open_tab }
-import ./page_helpers { best, choose, score, serve_marks, sizes, win_twice }
+import test_tabs { BrowserTab, css, open_blank_tab, open_tab, wait }
+import ./levels { Level }
+import ./page_helpers { best, choose, score, serve, serve_marks, sizes, win_twice }
 
 with test_tabs
 
@@ -20,6 +20,10 @@ fn with_huge_piece(save: Str, raffle: Str, part: Str) -> Text {
 
 fn prizes(tab: BrowserTab) -> List<Text> { tab.texts(css("[role=tab] .sr-only")) }
 
+fn notice(tab: BrowserTab) -> Text { tab.texts(css(".loss-notice p")).join("") }
+
+const left_out = "Some of your saved game couldn’t be read, and was left out"
+
 test "an impossible piece costs just its own table, and the old text is kept aside" {
   set_time_limit(120s)
   tab = open_tab("/")
@@ -28,11 +32,13 @@ test "an impossible piece costs just its own table, and the old text is kept asi
   tab.store(:local, "progress", damaged)
   tab.reload()
   expect tab.texts(css("h2")) == ["Elevenses"] and score(tab) == "1/4: Fair shares. First prize!"
+  expect notice(tab) == "{left_out}: your table for the village raffle."
   choose(tab, "5 for 7")
   expect sizes(tab) == "" and best(tab) == ["Your best: 8/35"]
   tab.click("Bring it back")
-  expect score(tab) == "8/35: Fair shares. Second prize!"
+  expect score(tab) == "8/35: Fair shares. Second prize!" and notice(tab) != ""
   tab.reload()
+  expect notice(tab) == ""
   expect prizes(tab) == [", First prize", ", Second prize"]
   expect tab.stored(:local, "progress.unread") == damaged
 }
@@ -46,6 +52,7 @@ test "an impossible piece in a best costs just that best and its prize" {
   tab.store(:local, "progress", with_huge_piece(save_in(tab), "village_raffle", "best"))
   tab.reload()
   expect best(tab) == ["Your best: none yet"] and prizes(tab) == [", First prize"]
+  expect notice(tab) == "{left_out}: your best for the village raffle."
   choose(tab, "3 for 5")
   expect best(tab) == ["Your best: 1/4"] and score(tab) == "1/4: Fair shares. First prize!"
 }
@@ -63,6 +70,7 @@ test "an open page keeps a table whose saved copy is damaged, and still takes up
   damaged = with_huge_piece(save_in(other), "village_raffle", "latest")
   tab.store(:local, "progress", damaged, is_heard: each(true, false))
   choose(tab, "4 for 5")
+  expect notice(tab) == "{left_out}: your table for the village raffle."
   tab.reload()
   choose(tab, "3 for 5")
   expect sizes(tab) == "1/4 1/2"
@@ -81,4 +89,66 @@ test "what was read of a damaged save can be played on when storage is full" {
   tab.set_storage_full(true)
   serve_marks(tab, [("Lemon", 20, "Ben"), ("Mint", 5, "Cleo")])
   expect sizes(tab) == "1/4 1/2 1/8" and save_in(tab) == damaged
+}
+
+test "an unknown raffle costs the others nothing, and the village raffle opens" {
+  set_time_limit(120s)
+  tab = open_tab("/")
+  win_twice(tab)
+  strange = save_in(tab)
+    .replace(`"level":"elevenses"`, `"level":"tombola"`)
+    .replace(`"attempts":{`, `"attempts":{"tombola":7,`)
+  tab.store(:local, "progress", strange)
+  tab.reload()
+  expect tab.texts(css("h2")) == ["The village raffle"] and notice(tab) == "{left_out}."
+  expect prizes(tab) == [", First prize", ", Second prize"]
+  expect score(tab) == "8/35: Fair shares. Second prize!"
+  choose(tab, "3 for 5")
+  expect score(tab) == "1/4: Fair shares. First prize!"
+}
+
+fn open_with(save: Str?) -> BrowserTab {
+  tab = open_blank_tab()
+  tab.store(:local, "progress", save)
+  tab.visit("/")
+  tab
+}
+
+test "with nothing saved, there's no notice" { expect notice(open_with(none)) == "" }
+
+test "text that can't be parsed gives a fresh start and a notice, until a move is saved" {
+  tab = open_with(`{`)
+  tab.reload()
+  expect notice(tab) == "Your saved tables and bests couldn’t be read." and sizes(tab) == ""
+  serve_marks(tab, [("Cherry", 7, "Ada")])
+  tab.reload()
+  expect notice(tab) == "" and sizes(tab) == "1/6"
+  expect tab.stored(:local, "progress.unread") == `{`
+}
+
+test "the notice stays until it's dismissed, and only new damage brings it back" {
+  damaged = `{"attempts":{"barn_dance":7}}`
+  tab = open_with(damaged)
+  wait(10m)
+  expect notice(tab) == "{left_out}: your table for the barn dance."
+  tab.click("Dismiss")
+  serve_marks(tab, [("Cherry", 7, "Ada")])
+  expect notice(tab) == ""
+  tab.store(:local, "progress", damaged)
+  tab.store(:local, "progress", `{"attempts":{"elevenses":{"best":7}}}`)
+  expect notice(tab)
+    == "{left_out}: your tables for Elevenses and the barn dance, and your best for Elevenses."
+}
+
+test "the longest notice names all ten raffles, and covers nothing" {
+  entries = Level.all.map(level => "\"{level.name}\":\{\"best\":7}")
+  tab = open_with("\{\"attempts\":\{{entries.join(",")}}}")
+  tab.resize(each(1280, 390), 800)
+  expect Level.all.all(level => notice(tab).contains(level.title[1..]))
+  for part in [".masthead", ".board", ".dock", ".scorecard"] {
+    expect not tab.bounding_box(css(".loss-notice")).overlaps(tab.bounding_box(css(part)))
+  }
+
+  serve(tab, "Cherry", 0.25, "Ada")
+  expect not tab.overflows_horizontally(css("html")) and tab.texts(css(".eater")) == ["Ada"]
 }
