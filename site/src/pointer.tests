@@ -197,3 +197,41 @@ test "a pen's tap counts, though its click is prevented" {
   for event in ["pointerdown", "pointerup", "touchend"] { tab.fire_event(css(".board"), event) }
   expect tab.count(css(".held .icing")) == 0
 }
+
+fn tap(tab: BrowserTab, dish: Str, turn: F64) {
+  touch(tab, dish, turn)
+  tab.finger_up()
+}
+
+fn held(tab: BrowserTab) -> Text { tab.texts(css(".held .size")).join("") }
+
+test "a double tap serves once, and the next wedge can be cut and served at once" {
+  tab = open_tab("/")
+  tap(tab, cake("Cherry"), 0.167)
+  tap(tab, plate("Ada"), 0.1)
+  wait(100ms)
+  tap(tab, plate("Ada"), 0.1)
+  expect held(tab) == ""
+  tap(tab, cake("Cherry"), 0.333)
+  tap(tab, plate("Ben"), 0.1)
+  expect sizes(tab) == "1/6 1/6" and tab.texts(css(".eater")) == ["Ada", "Ben"]
+  wait(1s)
+  tap(tab, plate("Ben"), 0.1)
+  expect held(tab) == "1/6"
+}
+
+fn hold_key(tab: BrowserTab, dish: Str, key: Str, repeats: Int) {
+  tab.focus(dish)
+  tab.key_down(key)
+  for _ in 0..repeats { tab.key_repeat(key) }
+  tab.key_up(key)
+}
+
+test "a held Enter serves once, and another press picks the piece up" {
+  tab = open_tab("/")
+  click_on(tab, cake("Cherry"), turn: 0.167)
+  hold_key(tab, plate("Ada"), "enter", 5)
+  expect tab.name_of(plate("Ada")) == "Ada’s plate, 1/6 cherry, needs 23/42" and held(tab) == ""
+  tab.press("enter")
+  expect held(tab) == "1/6"
+}
