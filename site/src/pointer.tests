@@ -1,5 +1,10 @@
+import random
 import test_tabs { BrowserTab, css, open_tab, wait }
-import ./page_helpers { cake, click_on, place, plate, point, serve, sizes }
+import ./division { Division }
+import ./game { Game }
+import ./helpers { five_for_seven }
+import ./page_helpers { cake, click_on, place, plate, point, serve, serve_marks, sizes }
+import ./words
 
 with test_tabs
 
@@ -234,4 +239,93 @@ test "a held Enter serves once, and another press picks the piece up" {
   expect tab.name_of(plate("Ada")) == "Ada’s plate, 1/6 cherry, needs 23/42" and held(tab) == ""
   tab.press("enter")
   expect held(tab) == "1/6"
+}
+
+test "every tap counts, unless a tap has served that plate in the last 400 ms" {
+  set_time_limit(120s)
+  tab = open_tab("/")
+  (icings, winners) = (["Cherry", "Lemon"], ["Ada", "Ben"])
+  var rng = random.new(each(1, 2)), expected = Game(Division(five_for_seven))
+  var now = 0, served_at = [-400, -400]
+  for _ in 0..60 {
+    pause = [0, 0, 150, 300, 450][rng.below(5)]
+    wait(Duration.from_ms(pause))
+    now += pause
+    at = rng.below(2)
+    if rng.below(3) == 0 {
+      turn = F64(45 - expected.division.left_of(at)) / 42.0
+      tap(tab, cake(icings[at]), turn)
+      expected.choose_cake(at, turn)
+    } else {
+      // This is on the plate's first piece, if it has one.
+      tap(tab, plate(winners[at]), 0.03)
+      if now - served_at[at] >= 400 {
+        before = copy expected.division
+        first = before.pieces.first_where(piece => piece.plate == at)
+        expected.choose_plate(at, pointed_cake: first?.cake)
+        if expected.division != before { served_at[at] = now }
+      }
+    }
+
+    table = expected.division
+    expect held(tab) == (expected.held_size().map(size => words.amount(table, size)) else "")
+    for number, name in winners {
+      expect tab.name_of(plate(name)) == words.plate_label(table, number)
+    }
+  }
+}
+
+test "the 400 ms run from the tap that served, and not from one that was ignored" {
+  tab = open_tab("/")
+  tap(tab, cake("Cherry"), 0.167)
+  tap(tab, plate("Ada"), 0.1)
+  wait(380ms)
+  tap(tab, plate("Ada"), 0.1)
+  expect held(tab) == ""
+  wait(30ms)
+  tap(tab, plate("Ada"), 0.1)
+  expect held(tab) == "1/6"
+}
+
+test "a tap counts at once on a plate that refused the last, or on another raffle's plate" {
+  tab = open_tab("/")
+  serve_marks(tab, [("Mint", 7, "Ada")])
+  page_helpers.choose(tab, "3 for 5")
+  serve_marks(tab, [("Mint", 30, "Ada")])
+  for turn in [0.5, 0.25] {
+    tap(tab, cake("Cherry"), turn)
+    tap(tab, plate("Ada"), 0.1)
+  }
+
+  expect sizes(tab) == "3/4 1/4" and held(tab) == ""
+  page_helpers.choose(tab, "5 for 7")
+  tap(tab, plate("Ada"), 0.1)
+  expect held(tab) == "1/6"
+}
+
+test "whatever is held, the repeats of Enter or Space change nothing on any dish" {
+  set_time_limit(120s)
+  tab = open_tab("/")
+  tab.resize(390, 600)
+  key = each("enter", "space")
+
+  // These cut, serve, pick up, pass, find an empty plate, pick up and put back.
+  (cherry, ada, ben) = (cake("Cherry"), plate("Ada"), plate("Ben"))
+  for dish in [cherry, ada, ada, ben, ada, ben, cherry] {
+    tab.focus(dish)
+    before = tab.screen()
+    tab.key_down(key)
+    (pressed, board) = (tab.screen(), tab.bounding_box(css(".board")))
+    tab.key_repeat(key)
+    tab.key_up(key)
+    expect pressed != before and tab.screen() == pressed
+    expect tab.bounding_box(css(".board")) == board
+  }
+}
+
+test "a held arrow key goes on sizing the wedge" {
+  tab = open_tab("/")
+  click_on(tab, cake("Cherry"), turn: 0.167)
+  hold_key(tab, cake("Cherry"), "right", 5)
+  expect held(tab) == "13/42"
 }
