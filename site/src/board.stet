@@ -81,8 +81,8 @@ view Dishes() {
       role="button"
       tabindex="0"
       on.click={if not pointer.owns_next_click { choose_cake(cake) }}
-      on.keydown.enter={choose_cake(cake)}
-      on.keydown.space.prevent={choose_cake(cake)}
+      on.keydown.enter={if not event.repeat { choose_cake(cake) }}
+      on.keydown.space.prevent={if not event.repeat { choose_cake(cake) }}
     />
   }
   for plate in 0..room.places.plates.size {
@@ -95,8 +95,8 @@ view Dishes() {
       role="button"
       tabindex="0"
       on.click={if not pointer.owns_next_click { choose_plate(plate) }}
-      on.keydown.enter={choose_plate(plate)}
-      on.keydown.space.prevent={choose_plate(plate)}
+      on.keydown.enter={if not event.repeat { choose_plate(plate) }}
+      on.keydown.space.prevent={if not event.repeat { choose_plate(plate) }}
     />
   }
 }

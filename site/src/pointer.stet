@@ -1,5 +1,6 @@
 // Turns what a mouse or a finger does on the table into moves.
 import ./geometry { Point }
+import ./levels { Level }
 import ./play
 import ./room
 import ./scene
@@ -35,6 +36,12 @@ type Click =
 var next_click = Click.unpressed
 
 pub live owns_next_click = @next_click is not :unpressed
+
+// The second half of a double tap would pick up what the first had just served, and a tap has no
+// click count. So a plate that a tap has served takes no more taps for this long.
+const double_tap_time = 400ms
+
+var served_by_tap_at = Map<(Level, Int), MonotonicTime>()
 
 pub fn down(event: PointerEvent) {
   if event.button != 0 or @dragged_to is not none { return }
@@ -122,18 +129,29 @@ fn drop(spot: Spot) {
 pub fn click(event: PointerEvent) {
   // The second half of a double click would pick up what the first had just served.
   if event.click_count > 1 { @next_click = :spent }
-  use_click()
+  use_click(is_tap: event.touch or event.pen)
 }
 
 // A finger that trembles may get no click, so the end of a touch takes the click's place. On a
 // tablet, a pen's tap ends this way too.
 pub fn end_touch(event: BasicEvent) {
   event.prevent_default()
-  use_click()
+  use_click(is_tap: true)
 }
 
-fn use_click() {
-  if replace(edit @next_click, :unpressed) is :at(point) { choose(spot_of(point)) }
+fn use_click(is_tap: Bool) {
+  :at(point) = replace(edit @next_click, :unpressed) else return
+  if is_tap { choose_by_tap(spot_of(point)) } else { choose(spot_of(point)) }
+}
+
+fn choose_by_tap(spot: Spot) {
+  :plate(plate, _) = spot else return choose(spot)
+  tapped = (play.level, plate)
+  now = Clock.monotonic()
+  if @served_by_tap_at.get(tapped) is some(served) and now - served < double_tap_time { return }
+  before = play.division.portion(plate)
+  choose(spot)
+  if play.division.portion(plate) > before { @served_by_tap_at[tapped] = now }
 }
 
 fn choose(spot: Spot) {
