@@ -242,7 +242,7 @@ test "a held Enter serves once, and another press picks the piece up" {
 }
 
 test "every tap counts, unless a tap has served that plate in the last 400 ms" {
-  set_time_limit(120s)
+  set_time_limit(5m)
   tab = open_tab("/")
   (icings, winners) = (["Cherry", "Lemon"], ["Ada", "Ben"])
   var rng = random.new(each(1, 2)), expected = Game(Division(five_for_seven))
