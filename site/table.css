@@ -1,4 +1,4 @@
-/* The table. */
+/* The table. src/room.stet and src/labels.stet know its font sizes, and keep its words apart. */
 
 .cloth {
   --check: light-dark(rgb(112 170 150 / 0.13), rgb(140 200 180 / 0.05));
@@ -76,7 +76,7 @@
 .fits .halo { stroke: #3fae78; }
 .fits .share { fill: #d5f3e2; stroke: #3fae78; }
 .board :focus-visible .halo { stroke: var(--ink); }
-.held { filter: drop-shadow(0 5px 4px rgb(50 25 10 / 0.35)); }
+.held:has(.icing) { filter: drop-shadow(0 5px 4px rgb(50 25 10 / 0.35)); }
 .held .icing { stroke-width: 2.5; stroke-opacity: 1; }
 
 .aim, .invitation {

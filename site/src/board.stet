@@ -2,6 +2,7 @@
 import ./dishes { Plate, Stand }
 import ./geometry { Point }
 import ./knife
+import ./labels
 import ./markers { Aim, Invitation, Pinches }
 import ./motion
 import ./play
@@ -9,7 +10,7 @@ import ./pointer
 import ./room
 import ./scene { Wedge }
 import ./spots
-import ./wedge_view { Wedges }
+import ./wedge_view { Sizes, Wedges }
 
 // In this many milliseconds, a wedge covers about two thirds of the way to its place.
 const glide_time = 85.0
@@ -17,6 +18,8 @@ const glide_time = 85.0
 live wanted = arrange(pointer.dragged_to)
 var shown: List<Wedge> = []
 live wedges = motion.follow(@shown, @wanted, room.places, 0.0)
+live name_places = labels.names(play.division, room.places, room.lettering)
+live size_places = labels.place(@wedges, @name_places, room.lettering)
 
 task glide {
   run while @shown != @wanted
@@ -60,7 +63,12 @@ pub view Board() {
         <Wedges wedges={@wedges.filter(wedge => not wedge.is_held)}/>
         if play.prize is not some(:first) { <Pinches wedges={@wedges}/> }
         <g class="held"><Wedges wedges={@wedges.filter(wedge => wedge.is_held)}/></g>
-        if @aim is some((cake, crumbs)) { <Aim cake={cake} crumbs={crumbs}/> }
+        // The sizes come after the held wedge, so that it can't hide a neighbor's.
+        <Sizes wedges={@wedges} places={@size_places}/>
+        <g class="held"><Sizes wedges={@wedges} places={@size_places} of_held={true}/></g>
+        if @aim is some((cake, crumbs)) {
+          <Aim cake={cake} crumbs={crumbs} sizes={@size_places} names={@name_places}/>
+        }
         if @aim is none and play.game.hand is :empty and play.division.pieces.is_empty() {
           <Invitation/>
         }

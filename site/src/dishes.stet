@@ -1,12 +1,9 @@
 // Draws the cake stands and the winners' plates, without the cake that's on them.
 import ./division { Division }
-import ./layout { Layout, cake_radius, dish_radius }
+import ./layout { Layout, cake_radius, dish_depth, dish_radius }
 import ./scene
 import ./village { Winner }
 import ./words
-
-// A dish is drawn this far below the top of its cake.
-const depth = 7.0
 
 pub view Stand(division: Division, layout: Layout, cake: Int, in_hand: Int, ...g) {
   live center = layout.cakes[cake]
@@ -14,7 +11,7 @@ pub view Stand(division: Division, layout: Layout, cake: Int, in_hand: Int, ...g
   live caption = words.cake_caption(division, cake, in_hand)
 
   <g class="stand" aria-label="{words.capitalized(@icing.name)} cake, {@caption}" ...>
-    <g transform="translate({@center.x} {@center.y + depth})">
+    <g transform="translate({@center.x} {@center.y + dish_depth})">
       <circle class="dish-shadow" cy="4" r={dish_radius - 1.0}/>
       <circle class="doily-edge" r={dish_radius - 6.0} pathLength="30"/>
       <circle class="doily" r={dish_radius - 5.0}/>
@@ -22,16 +19,15 @@ pub view Stand(division: Division, layout: Layout, cake: Int, in_hand: Int, ...g
       <text class="name" y="94">{words.capitalized(@icing.name)}</text>
       <text class="caption" y="114">{@caption}</text>
     </g>
-    <g transform="translate(0 {depth})">
+    <g transform="translate(0 {dish_depth})">
       for gap in scene.gaps(division, layout, cake) {
-        at = @center.toward(gap.sector.middle(), 38.0)
         <path
           class="gap"
           d={gap.sector.outline(cake_radius)}
           fill={@icing.color}
           stroke={@icing.berry}
         />
-        if gap.sector.sweep > 0.1 {
+        if gap.name_at() is some(at) {
           <text class="eater" x={at.x} y={at.y}>{village.winner(gap.plate).title}</text>
         }
       }
@@ -52,7 +48,7 @@ pub view Plate(division: Division, layout: Layout, plate: Int, ...g) {
     aria-label={words.plate_label(division, plate)}
     ...
   >
-    <g transform="translate({@center.x} {@center.y + depth})">
+    <g transform="translate({@center.x} {@center.y + dish_depth})">
       <circle class="dish-shadow" cy="4" r={dish_radius}/>
       <circle class="china" r={dish_radius}/>
       <circle class="band" r={dish_radius - 4.5}/>
@@ -61,7 +57,7 @@ pub view Plate(division: Division, layout: Layout, plate: Int, ...g) {
       <text class="name" y="94">{@winner.title}</text>
       <text class="caption" y="114">{words.plate_caption(division, plate)}</text>
     </g>
-    <path class="share" d={@share.outline(cake_radius)} transform="translate(0 {depth})"/>
+    <path class="share" d={@share.outline(cake_radius)} transform="translate(0 {dish_depth})"/>
   </g>
 }
 

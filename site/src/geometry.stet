@@ -5,6 +5,8 @@ pub data Point { x: F64, y: F64 }
 
 pub data Sector { center: Point, start: F64, sweep: F64 }
 
+pub data Rect { center: Point, width: F64, height: F64 }
+
 pub fn Point.toward(self, turn: F64, distance: F64) -> Point {
   Point { x: @x + distance * (turn * tau).sin(), y: @y - distance * (turn * tau).cos() }
 }
@@ -18,6 +20,16 @@ pub fn Point.turn_to(self, other: Point) -> F64 {
 }
 
 pub fn Point.text(self) -> Text { "{@x.to_fixed(2)} {@y.to_fixed(2)}" }
+
+pub fn Rect.overlaps(self, other: Rect) -> Bool {
+  not (@ends_before(other) or other.ends_before(self))
+}
+
+// Whether it's all to the left of the other, or all above it.
+fn Rect.ends_before(self, other: Rect) -> Bool {
+  @center.x + @width / 2.0 <= other.center.x - other.width / 2.0
+    or @center.y + @height / 2.0 <= other.center.y - other.height / 2.0
+}
 
 pub fn Sector.middle(self) -> F64 { @start + @sweep / 2.0 }
 

@@ -4,10 +4,12 @@ import widgets/dialog
 import ./dishes { Plate }
 import ./division { Division }
 import ./hints { hints }
+import ./labels
 import ./layout
 import ./levels { Level }
+import ./room
 import ./scene
-import ./wedge_view { Wedges }
+import ./wedge_view { Sizes, Wedges }
 import ./words
 
 pub view HintDialog(level: Level, on.close) {
@@ -36,19 +38,22 @@ pub view HintDialog(level: Level, on.close) {
 
 view Answer(best: Division) {
   live places = layout.of_plates(best.raffle, if best.raffle.winners > 8 { 5 } else { 4 })
-  live labels = List.filled_by(best.raffle.winners, plate => words.plate_label(best, plate))
+  live spoken = List.filled_by(best.raffle.winners, plate => words.plate_label(best, plate))
+  live wedges = scene.wedges(best, :empty, @places)
+  live names = labels.names(best, @places, room.lettering)
 
   <div class="cloth">
     <svg
       class="board answer"
       viewBox="0 0 {@places.width} {@places.height}"
       role="img"
-      aria-label={@labels.join(". ")}
+      aria-label={@spoken.join(". ")}
     >
       for plate in 0..@places.plates.size {
         <Plate division={best} layout={@places} plate={plate}/>
       }
-      <Wedges wedges={scene.wedges(best, :empty, @places)}/>
+      <Wedges wedges={@wedges}/>
+      <Sizes wedges={@wedges} places={labels.place(@wedges, @names, room.lettering)}/>
     </svg>
   </div>
 }

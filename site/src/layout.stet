@@ -5,6 +5,9 @@ import ./geometry { Point }
 pub const cake_radius = 62.0
 pub const dish_radius = 75.0
 
+// A dish is drawn this far below the top of its cake.
+pub const dish_depth = 7.0
+
 const column_width = 164.0
 const row_height = 206.0
 const gap_above_plates = 14.0

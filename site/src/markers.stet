@@ -1,4 +1,6 @@
 // The marks that are drawn over the cake.
+import ./geometry { Rect }
+import ./labels
 import ./layout { cake_radius }
 import ./play
 import ./room
@@ -15,15 +17,20 @@ pub view Pinches(wedges: [Wedge]) {
 }
 
 // Shows where the knife would come down.
-pub view Aim(cake: Int, crumbs: Int) {
+pub view Aim(cake: Int, crumbs: Int, sizes: [Rect?], names: [Rect]) {
   live sector = scene.next_cut(play.division, room.places, cake, crumbs)
-  live tag = @sector.center.toward(@sector.end(), cake_radius + 24.0)
+  live amount = words.amount(play.division, crumbs)
+  live tag = labels.place_tag(@sector, @amount, sizes, names).center
+  live reach = @sector.center.distance_to(@tag).clamp(cake_radius, cake_radius + 24.0)
 
   <g class="aim">
     <path class="glow" d={@sector.outline(cake_radius)}/>
-    <path class="blade" d="M{@sector.center.text()}L{@tag.text()}"/>
+    <path
+      class="blade"
+      d="M{@sector.center.text()}L{@sector.center.toward(@sector.end(), @reach).text()}"
+    />
     <rect x={@tag.x - 28.0} y={@tag.y - 13.0} width="56" height="26" rx="13"/>
-    <text x={@tag.x} y={@tag.y}>{words.amount(play.division, crumbs)}</text>
+    <text x={@tag.x} y={@tag.y}>{@amount}</text>
   </g>
 }
 

@@ -1,4 +1,5 @@
 // Fits the table to the window.
+import ./labels { Lettering }
 import ./layout
 import ./play
 
@@ -25,6 +26,13 @@ task follow_window {
 live room = room_in(@window_size.0, @window_size.1)
 pub live places = layout.fitted(play.level.raffle(), @room.0, @room.1)
 pub live scale = max(@places.scale_in(@room.0, @room.1), least_scale)
+
+// This follows table.css, which makes the table's words larger on a phone.
+pub live lettering = if @window_size.0 < 520 {
+  Lettering { size: 18.0, eater: 16.0 }
+} else {
+  Lettering { size: 15.0, eater: 14.0 }
+}
 
 fn room_in(width: Int, height: Int) -> (F64, F64) {
   // A phone's height changes as it scrolls, and the dishes mustn't move about when it does.

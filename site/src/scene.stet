@@ -7,7 +7,14 @@ import ./layout { Layout }
 // A wedge is what's left of a cake, what has just been cut from it, or a piece that's on a plate.
 pub type Part = rest | cut | on_plate(Int)
 
-pub data Wedge { cake: Int, part: Part, sector: Sector, label: Text, is_held: Bool = false }
+pub data Wedge {
+  cake: Int,
+  part: Part,
+  crumbs: Int,
+  sector: Sector,
+  label: Text,
+  is_held: Bool = false,
+}
 
 pub fn Wedge.id(self) -> (Int, Part) { (@cake, @part) }
 
@@ -29,12 +36,18 @@ fn on_stand(division: Division, hand: Hand, layout: Layout, cake: Int) -> List<W
   var found = List<Wedge>()
   if rest > 0 {
     sector = sector_of(division, layout.cakes[cake], division.whole() - rest, rest)
-    found.push(Wedge { cake, part: :rest, sector, label: "" })
+    found.push(Wedge { cake, part: :rest, crumbs: rest, sector, label: "" })
   }
 
   if cut > 0 {
     sector = next_cut(division, layout, cake, cut)
-    found.push(Wedge { cake, part: :cut, sector, label: division.fraction(cut).text() })
+    found.push(Wedge {
+      cake,
+      part: :cut,
+      crumbs: cut,
+      sector,
+      label: division.fraction(cut).text(),
+    })
   }
 
   found
@@ -57,7 +70,14 @@ pub fn on_plate(division: Division, layout: Layout, plate: Int) -> List<Wedge> {
   for piece in division.pieces.filter(piece => piece.plate == plate) {
     sector = sector_of(division, layout.plates[plate], start, piece.crumbs)
     label = division.fraction(piece.crumbs).text()
-    joined.push(Wedge { cake: piece.cake, part: :on_plate(plate), sector, label })
+    joined.push(Wedge {
+      cake: piece.cake,
+      part: :on_plate(plate),
+      crumbs: piece.crumbs,
+      sector,
+      label,
+    })
+
     start += piece.crumbs
   }
 
@@ -66,6 +86,11 @@ pub fn on_plate(division: Division, layout: Layout, plate: Int) -> List<Wedge> {
 
 // The place on a cake's stand that a plate's piece was cut from.
 pub data Gap { key plate: Int, sector: Sector }
+
+// Where its winner's name goes, if it's wide enough for one.
+pub fn Gap.name_at(self) -> Point? {
+  if @sector.sweep > 0.1 { @sector.center.toward(@sector.middle(), 38.0) } else { none }
+}
 
 pub fn gaps(division: Division, layout: Layout, cake: Int) -> List<Gap> {
   var found = List<Gap>(), start = 0

@@ -1,5 +1,5 @@
 // Draws wedges of cake.
-import ./geometry { Sector }
+import ./geometry { Rect, Sector }
 import ./layout { cake_radius }
 import ./scene { Wedge }
 import ./village
@@ -10,9 +10,6 @@ const berries = 8
 pub view Wedges(wedges: [Wedge]) {
   for wedge in wedges key wedge.id() { <Side sector={wedge.sector}/> }
   for wedge in wedges key wedge.id() { <Top wedge={wedge}/> }
-  for wedge in wedges key wedge.id() {
-    if not wedge.label.is_empty() { <Size sector={wedge.sector} label={wedge.label}/> }
-  }
 }
 
 // The same shape, a little lower each time, makes the layers of sponge and jam.
@@ -44,10 +41,11 @@ view Top(wedge: Wedge) {
   }
 }
 
-// A thin wedge has more room for its label near the rim.
-view Size(sector: Sector, label: Str) {
-  live reach = if sector.sweep < 0.15 { 46.0 } else { 32.0 }
-  live at = sector.center.toward(sector.middle(), @reach)
-
-  <text class="size" x={@at.x} y={@at.y}>{label}</text>
+// `places` is what `labels.place` gave for these wedges.
+pub view Sizes(wedges: [Wedge], places: [Rect?], of_held: Bool = false) {
+  for at, wedge in wedges key wedge.id() {
+    if wedge.is_held == of_held and places.get(at) is some(some(rect)) {
+      <text class="size" x={rect.center.x} y={rect.center.y}>{wedge.label}</text>
+    }
+  }
 }

@@ -1,0 +1,199 @@
+// Finds room for the sizes, so that none lies on another, or on a name or a caption.
+import ./division { Division }
+import ./geometry { Point, Rect, Sector }
+import ./layout { Layout, cake_radius, dish_depth }
+import ./scene { Wedge }
+import ./village
+
+// The font sizes of a piece's size, and of a winner's name on a cake's stand.
+pub data Lettering { size: F64, eater: F64 }
+
+// The font is the device's own, so this allows for the widest of the usual ones.
+pub fn room_for(text: Str, font_size: F64, center: Point) -> Rect {
+  ems = 0.7 * F64(text.size) - (if text.has('/') { 0.3 } else { 0.0 })
+  Rect { center, width: ems * font_size, height: 1.3 * font_size }
+}
+
+// Where dishes.stet writes its names and captions.
+pub fn names(division: Division, layout: Layout, lettering: Lettering) -> List<Rect> {
+  var taken = (layout.cakes + layout.plates).map(dish => {
+    Rect { center: Point { x: dish.x, y: dish.y + dish_depth + 104.0 }, width: 200.0, height: 46.0 }
+  })
+
+  for cake in 0..layout.cakes.size {
+    for gap in scene.gaps(division, layout, cake) {
+      at = gap.name_at() else continue
+      name = village.winner(gap.plate).title
+      taken.push(room_for(name, lettering.eater, Point { x: at.x, y: at.y + dish_depth }))
+    }
+  }
+
+  taken
+}
+
+// Gives the place of each wedge's size, or none where that's left out.
+pub fn place(wedges: [Wedge], names: [Rect], lettering: Lettering) -> List<Rect?> {
+  claim result.size == wedges.size and are_clear(result, names)
+  claim shows_held(wedges, result)
+  claim every wedge in wedges {
+    if is_smallest(wedge, wedges) { shows_one_like(wedge, wedges, result) }
+  }
+
+  var places = List.filled<Rect?>(wedges.size, none)
+  for at, wedge in wedges {
+    invariant are_clear(places, names)
+    invariant every done in 0..at {
+      if wedges[done].is_held { places[done] is not none }
+    }
+
+    if wedge.is_held {
+      put(edit places, at, on_or_near(wedge, lettering, places, names), names)
+    }
+  }
+
+  for at, wedge in wedges {
+    invariant are_clear(places, names) and shows_held(wedges, places)
+    invariant every done in wedges[..at] {
+      if is_smallest(done, wedges) { shows_one_like(done, wedges, places) }
+    }
+
+    if is_smallest(wedge, wedges) and not shows_one_like(wedge, wedges, places) {
+      put(edit places, at, on_or_near(wedge, lettering, places, names), names)
+    }
+  }
+
+  spec needed = places
+  for at, wedge in wedges {
+    invariant are_clear(places, names)
+    invariant every kept in 0..wedges.size {
+      if needed[kept] is not none { places[kept] is not none }
+    }
+
+    if wedge.part is not :rest and places[at] is none {
+      if on_wedge(wedge, lettering, places, names) is some(rect) {
+        put(edit places, at, rect, names)
+      }
+    }
+  }
+
+  places
+}
+
+// The knife's tag gives way to the sizes, or they'd jump about as the pointer moved.
+pub fn place_tag(cut: Sector, text: Str, places: [Rect?], names: [Rect]) -> Rect {
+  claim is_free(result, places, names)
+
+  wanted = room_for(text, 16.0, cut.center.toward(cut.end(), cake_radius + 24.0))
+  nearest_free(
+    Rect { ..wanted, width: max(wanted.width, 56.0), height: 28.0 },
+    cut.end() + 0.5,
+    places,
+    names,
+  )
+}
+
+fn put(edit places: List<Rect?>, at: Int, rect: Rect, names: [Rect]) {
+  proved require 0 <= at < places.size and are_clear(places, names) and is_free(rect, places, names)
+  claim are_clear(places, names) and places.size == old places.size
+  claim every kept in 0..places.size {
+    (places[kept] is not none) == (kept == at or (old places)[kept] is not none)
+  }
+
+  prove every other: Rect { rect.overlaps(other) == other.overlaps(rect) }
+  places[at] = rect
+}
+
+spec fn are_clear(places: [Rect?], names: [Rect]) -> Bool {
+  every at in 0..places.size {
+    if places[at] is some(size) {
+      (every name in names { not size.overlaps(name) }) and every other_at in 0..places.size {
+        if other_at != at and places[other_at] is some(other) { not size.overlaps(other) }
+      }
+    }
+  }
+}
+
+spec fn shows_held(wedges: [Wedge], places: [Rect?]) -> Bool {
+  places.size == wedges.size and every at in 0..wedges.size {
+    if wedges[at].is_held { places[at] is not none }
+  }
+}
+
+fn is_smallest(wedge: Wedge, wedges: [Wedge]) -> Bool {
+  wedge.part is :on_plate(_)
+    and wedges.all(other => other.part != wedge.part or other.crumbs >= wedge.crumbs)
+}
+
+// Whether a piece of the same size, on the same plate, has its size shown.
+fn shows_one_like(wedge: Wedge, wedges: [Wedge], places: [Rect?]) -> Bool {
+  require places.size == wedges.size
+  claim result == any at in 0..wedges.size {
+    places[at] is not none and wedges[at].part == wedge.part and wedges[at].crumbs == wedge.crumbs
+  }
+
+  for at, other in wedges {
+    if places[at] is not none and other.part == wedge.part and other.crumbs == wedge.crumbs {
+      return true
+    }
+  }
+
+  false
+}
+
+fn on_or_near(wedge: Wedge, lettering: Lettering, places: [Rect?], names: [Rect]) -> Rect {
+  claim is_free(result, places, names)
+
+  on_wedge(wedge, lettering, places, names) else nearest_free(
+    at_reach(wedge, lettering, usual_reach(wedge)),
+    wedge.sector.middle(),
+    places,
+    names,
+  )
+}
+
+// A size may slide out to its wedge's rim. Anywhere else, it could be taken for a neighbor's.
+fn on_wedge(wedge: Wedge, lettering: Lettering, places: [Rect?], names: [Rect]) -> Rect? {
+  claim if result is some(found) { is_free(found, places, names) }
+
+  var reach = usual_reach(wedge)
+  while reach < cake_radius {
+    tried = at_reach(wedge, lettering, reach)
+    if is_free(tried, places, names) { return tried }
+    reach += 5.0
+  }
+
+  none
+}
+
+// A thin wedge has more room for its size near the rim.
+fn usual_reach(wedge: Wedge) -> F64 {
+  if wedge.sector.sweep < 0.15 { 46.0 } else { 32.0 }
+}
+
+fn at_reach(wedge: Wedge, lettering: Lettering, reach: F64) -> Rect {
+  room_for(wedge.label, lettering.size, wedge.sector.center.toward(wedge.sector.middle(), reach))
+}
+
+// Tries ever wider rings, each from `first_turn`. There's always room beyond the table's edge.
+fn nearest_free(wanted: Rect, first_turn: F64, places: [Rect?], names: [Rect]) -> Rect {
+  claim is_free(result, places, names)
+
+  var distance = 0.0
+  loop {
+    for step in 0..12 {
+      tried = Rect {
+        ..wanted,
+        center: wanted.center.toward(first_turn + F64(step) / 12.0, distance),
+      }
+
+      if is_free(tried, places, names) { return tried }
+    }
+
+    distance += 4.0
+  }
+}
+
+fn is_free(rect: Rect, places: [Rect?], names: [Rect]) -> Bool {
+  names.all(name => not rect.overlaps(name))
+    and places.all(it => not (it is some(size) and rect.overlaps(size)))
+}
