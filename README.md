@@ -20,7 +20,12 @@ It's written in Stet, whose pages are experimental, and has only been tried in C
 - Each raffle has its own Undo and Redo, which act only while it's on show. Changing raffle is no step to undo, and empties the hand.
 - A reload ends them all. Another tab's change to a table ends that raffle's, whether or not it's on show.
 - In a save, each table, each best and the open raffle stand or fall separately. A table or best that breaks a division's rules, or has another raffle's numbers, is left out and never patched. An unknown open raffle gives the village raffle, and text that can't be parsed gives a fresh start.
-- If anything is left out, a notice names the raffles that lost something, and stays until it's dismissed. The next save keeps the old text under `progress.unread`.
+- If anything is left out, a notice names the raffles that lost something, and stays until it's dismissed. The next save keeps the old text under `progress.unread`, if there's room.
+
+## Taps, keys and sizes
+
+- After a tap serves a plate, that plate ignores taps for 400 milliseconds. Taps anywhere else count at once. A held Enter or Space on a cake or plate counts once, and the arrow keys repeat.
+- No size overlaps another, or a name or caption. That includes the one on the knife's tag. Sizes that don't fit on their wedges are left out, apart from the held piece's and one of each plate's smallest, which move to the nearest free place. Screen readers get every size.
 
 ## The rules that it keeps
 
@@ -40,6 +45,7 @@ These are about the game's rules, which the page's buttons call, and not about w
 - **What adjusting finds is true of the table as it now is.** It finds a group of winners who eat all of some cakes. What they're still owed, divided among their other pieces, is exactly the score. No later move leaves that finding behind on a table that it doesn't fit. Putting it into words is only tested.
 - **No move panics,** on any table, however fine its crumbs, if the cake or plate that it names is there. That includes adjusting, whose search also always ends. Nor does working out the advice or recording a division, for the raffle that's open.
 - **Recording a division never lowers a raffle's best score or its prize,** and leaves the best at least as high as that division's score. The best is the one before or that division, and its score and prize are that division's own. The other raffles' tables and bests stay as they were. So do all of them when a raffle is opened. The page saves only after a move or on opening a raffle, and that it then saves the right thing is only tested.
+- **The held piece's size, and one of each plate's smallest, are given a place.** No two sizes' places overlap, and none overlaps a place kept for a name. That the search for room ends, and that the browser draws each text inside its place, are only tested.
 
 ### Checked at run time
 
@@ -50,7 +56,9 @@ These are about the game's rules, which the page's buttons call, and not about w
 ### Only tested
 
 - Each raffle's target is the best possible. A stored answer reaches it, and a separate search of every sharing that could beat it finds none.
-- Undo and Redo bring back the right tables, as compared with two plain stacks.
+- Undo and Redo bring back the right tables, as compared with two plain stacks for each raffle, while another tab plays too.
+- Damage to one saved table or best costs no other, gives no score, and is named in the notice. Saves are drawn with fourteen kinds of damage in any of their parts.
+- Which taps count, on drawn runs of taps and pauses.
 - The table on show is the one that's saved, so no tab's move erases another's.
 - Where the knife stops, apart from at what's held, at all that's left and at the size that fits a share. Also which move a choice of cake or plate makes, and the order of the pieces after it.
 - Which piece is picked up, how far a nudge goes, when a piece can be split, and that letting go empties the hand and Start over clears the table.
@@ -70,6 +78,9 @@ These are about the game's rules, which the page's buttons call, and not about w
 - Adjusting also works on a division that isn't fair yet, and then it may shrink any piece.
 - The cakes' icing only tells them apart. Every raffle is open from the start, and looking at an answer neither scores nor costs anything.
 - Two tabs that play one raffle share its table, and each shows the other's moves. If both save within a few milliseconds, one move may be lost.
+- A frozen tab keeps its Undo if another tab changes a table and then puts it back just as it was.
+- A saved best that isn't fair counts as damaged. A sound entry for an unknown raffle stays in the save, with no notice.
+- If a table's saved copy is damaged while a page that has shown it is still open, that page keeps its own copy, and saves it again.
 
 ## The code
 
@@ -80,9 +91,9 @@ All of it is in site/src.
 | fraction, division | Pieces, plates and the score |
 | squeeze, spread, adjust | The limit on a sharing, and the sizes that reach it |
 | tightness, no_dead_end | Proofs that those sizes are always found, which aren't built |
-| levels, progress | The raffles, their prizes, and what's saved |
+| levels, progress, salvage | The raffles, their prizes, what's saved, and reading it back |
 | knife, game | Where a cut can fall, what's in the hand, and Undo |
-| geometry, layout, scene, spots, motion | Where everything is drawn, and what's under the pointer |
+| geometry, layout, scene, labels, spots, motion | Where everything is drawn, and what's under the pointer |
 | village, words, reasons, coach, hints | What the page says |
 | play, room, pointer, commands | The page's state and its input |
 | app and the rest | The views |
@@ -90,7 +101,7 @@ All of it is in site/src.
 It uses Stet's look, icons, dialog, tabs, tooltips, shortcuts and extra/undo, and leaves these parts out:
 
 - extra/sortable orders rows in lists, and extra/gestures pans and zooms. A drag here cuts at an angle and drops on a plate in an SVG.
-- Toasts go away by themselves, and the advice has to stay while it's acted on.
+- Toasts float over the page, and on a phone they'd cover the dock or the table. The advice and the notice of a damaged save have to stay during play.
 - extra/data_table isn't needed, since the page has no table of rows.
 
 spread.stet has its own maximum flow, since std's doesn't claim enough to prove that the shares come out equal.
