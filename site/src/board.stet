@@ -19,7 +19,8 @@ live wanted = arrange(pointer.dragged_to)
 var shown: List<Wedge> = []
 live wedges = motion.follow(@shown, @wanted, room.places, 0.0)
 live name_places = labels.names(play.division, room.places, room.lettering)
-live size_places = labels.place(@wedges, @name_places, room.lettering)
+live resting_places = labels.place(@wanted, @name_places, room.lettering)
+live size_places = labels.follow(@wedges, @wanted, @resting_places, @name_places)
 
 task glide {
   run while @shown != @wanted

@@ -79,6 +79,36 @@ pub fn place(wedges: [Wedge], names: [Rect], lettering: Lettering) -> List<Rect?
   places
 }
 
+// Carries each size along with its wedge, which is gliding to where it is in `at_rest`. A size
+// steps round what's in its way, so it neither overlaps nor blinks out as it goes.
+pub fn follow(
+  gliding: [Wedge],
+  at_rest: [Wedge],
+  resting_places: [Rect?],
+  names: [Rect],
+) -> List<Rect?> {
+  require gliding.size == at_rest.size, resting_places.size == at_rest.size
+  claim result.size == resting_places.size and are_clear(result, names)
+  claim every at in 0..result.size { (result[at] is none) == (resting_places[at] is none) }
+
+  var places = List.filled<Rect?>(resting_places.size, none)
+  for at, resting in resting_places {
+    invariant places.size == resting_places.size and are_clear(places, names)
+    invariant every other in 0..places.size {
+      (places[other] is none) == (other >= at or resting_places[other] is none)
+    }
+
+    rect = resting else continue
+    (now, later) = (middle_of(gliding[at]), middle_of(at_rest[at]))
+    center = Point { x: rect.center.x + (now.x - later.x), y: rect.center.y + (now.y - later.y) }
+    put(edit places, at, nearest_free(Rect { ..rect, center }, 0.0, places, names), names)
+  }
+
+  places
+}
+
+fn middle_of(wedge: Wedge) -> Point { wedge.sector.center.toward(wedge.sector.middle(), 40.0) }
+
 // The knife's tag gives way to the sizes, or they'd jump about as the pointer moved.
 pub fn place_tag(cut: Sector, text: Str, places: [Rect?], names: [Rect]) -> Rect {
   claim is_free(result, places, names)
