@@ -15,11 +15,26 @@ It's written in Stet, whose pages are experimental, and has only been tried in C
     stet prove          # proves the claims
     stet release        # writes the site to site/dist
 
+## Suggestions and help
+
+**Suggest a change**, or S, works once every cake and every plate has a piece served. Asking empties the hand, and leaves the table, Undo and the save alone.
+
+- A sharing's *worth* is what adjusting would score, and one that can't be made fair is worth least. In a *change*, a winner leaves a cake, joins one, passes a piece to someone who has none of that cake, or trades pieces with another, each for a cake that's new to them.
+- The suggestion is the single change that raises the worth most. Ties go to the earlier kind, then the earlier cakes, then the earlier winners. A giver is compared first, and in a trade that's the earlier cake's.
+- If no single change helps, it's a list that does. No two of its changes concern the same winner's piece of the same cake, and none can be left out. With up to seven winners, it has two whenever two will do.
+- If the worth is already the target, it says to adjust, or that first prize is won. The same sharing always gets the same suggestion, within a second.
+- It names its exact score, and marks its pieces and plates. It stays until it's dismissed, another raffle is opened, or the table changes in any tab.
+- **Make the change** makes all of it and adjusts the cuts, as one step to undo, even where a plate would overflow by hand.
+- That button marks the table as *helped*, until it's next empty. The mark goes with its table through Undo, Redo, Bring it back, reloads and other tabs.
+- A helped table scores as usual, but a helped best says "with help", and so does its prize in the row of raffles. A higher score always replaces the best. An equal one does only if it's unhelped and the best is helped.
+- At 390 by 800, the village raffle's cakes, plates and smallest piece stay in view while a wedge is held or a single change is suggested.
+
 ## Undo and saving
 
 - Each raffle has its own Undo and Redo, which act only while it's on show. Changing raffle is no step to undo, and empties the hand.
 - A reload ends them all. Another tab's change to a table ends that raffle's, whether or not it's on show.
 - In a save, each table, each best and the open raffle stand or fall separately. A table or best that breaks a division's rules, or has another raffle's numbers, is left out and never patched. An unknown open raffle gives the village raffle, and text that can't be parsed gives a fresh start.
+- A table or best with no mark of help is unhelped, as in older saves. One whose mark can't be read is left out.
 - If anything is left out, a notice names the raffles that lost something, and stays until it's dismissed. The next save keeps the old text under `progress.unread`, if there's room.
 
 ## Taps, keys and sizes
