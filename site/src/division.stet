@@ -25,7 +25,11 @@ pub type Division {
   pub readonly grain: Grain,
   // These are in the order that they were served.
   pub readonly pieces: List<Piece>,
+  // A suggestion has been made on this table since it was last empty. Being part of the division,
+  // the mark goes wherever that does: into Undo, the best and the save.
+  pub readonly is_helped: Bool = false,
 }
+  claim not (@is_helped and @pieces.is_empty())
   claim every piece in @pieces {
     0 <= piece.cake < @raffle.cakes and 0 <= piece.plate < @raffle.winners
   }
@@ -40,7 +44,8 @@ pub type Division {
     }
   }
 
-pub Division is Json
+// A null would otherwise be read as false, and a damaged mark mustn't pass for no help.
+pub Division is Json { null_is_none = false }
 
 pub fn Piece.is_of(self, cake: Int, plate: Int) -> Bool { @cake == cake and @plate == plate }
 
@@ -56,6 +61,12 @@ pub fn Division.new(raffle: Raffle) -> Division {
   claim result.raffle == raffle and result.pieces.is_empty()
 
   Division { raffle, grain: raffle.marks, pieces: [] }
+}
+
+pub fn Division.mark_as_helped(edit self) {
+  require not @pieces.is_empty()
+
+  @is_helped = true
 }
 
 pub fn Division.whole(self) -> Int { Int(@raffle.winners) * @grain }
@@ -152,6 +163,8 @@ pub fn Division.resize(edit self, cake: Int, plate: Int, crumbs: Int) fails Refu
     some(at) => @pieces[at] = Piece { cake, plate, crumbs }
     none => if crumbs > 0 { @pieces.push(Piece { cake, plate, crumbs }) }
   }
+
+  if @pieces.is_empty() { @is_helped = false }
 }
 
 // Cuts a wedge from what's left of a cake, and puts it on a plate.
@@ -192,6 +205,9 @@ pub fn Division.pass(edit self, cake: Int, from: Int, to: Int) fails Refusal {
   var passed = self
   passed.resize(cake, from, 0)
   passed.serve(cake, to, crumbs)
+
+  // Passing the only piece doesn't empty the table.
+  passed.is_helped = @is_helped
   self = passed
 }
 
@@ -304,7 +320,7 @@ pub fn Division.recut(self, grain: Grain, sizes: [Crumbs]) -> Division? {
     if add_plate(pieces, plate) > whole { return none }
   }
 
-  Division { raffle: @raffle, grain, pieces }
+  Division { ..self, grain, pieces }
 }
 
 fn add_cake(pieces: [Piece], cake: Int) -> Int {

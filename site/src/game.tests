@@ -1,4 +1,4 @@
-import ./helpers { shared, three_for_five }
+import ./helpers { helped, shared, three_for_five }
 import ./levels { Level }
 
 // A cake has 20 crumbs here, and a share is 12.
@@ -102,6 +102,30 @@ test "an adjustment that's refused leaves the table, Undo and Redo as they were"
   game.adjust_cuts()
   expect game.remark is :hopeless(_)
   expect game.division == before.division and game.history == before.history
+}
+
+test "a table stays helped through every move, until it's empty" {
+  var game = Game(helped(Level.elevenses.best_division()))
+  game.pick_up(0, 0)
+  game.split()
+  game.serve(1)
+  game.adjust_cuts()
+  expect game.division.is_helped and game.division.is_fair()
+  while game.division.pieces.size > 1 {
+    pick_up_any(edit game, 0)
+    game.put_back()
+  }
+
+  pick_up_any(edit game, 0)
+  game.serve(0)
+  expect game.division.is_helped and game.division.portion(0) > 0
+  pick_up_any(edit game, 0)
+  if each(true, false) { game.put_back() } else { game.start_over() }
+  game.cut(0, 0.5)
+  game.serve(0)
+  expect not game.division.is_helped
+  for _ in 0..2 { game.undo() }
+  expect game.division.is_helped
 }
 
 type Cake = Int where 0 <= it < 3

@@ -12,3 +12,8 @@ pub fn shared(raffle: Raffle, plates_of_cakes: [List<Int>]) -> Division {
 
   division
 }
+
+pub fn helped(take division: Division) -> Division {
+  division.mark_as_helped()
+  division
+}

@@ -16,8 +16,9 @@ pub view Ladder() {
     view label(level) {
       <span class="numbers"><b>{level.cakes}</b><small>" for "</small><b>{level.winners}</b></span>
       if play.progress.prize(level) is some(prize) {
-        <Rosette prize={prize} width="20"/>
-        <span class="sr-only">", {prize.title}"</span>
+        is_helped = play.progress.attempt(level).has_helped_best()
+        <Rosette prize={prize} is_helped={is_helped} width="20"/>
+        <span class="sr-only">", {prize.title}{if is_helped { " with help" } else { "" }}"</span>
       }
     }
   </tabs.Tabs>

@@ -20,6 +20,8 @@ pub fn Attempt.best_score(self) -> Fraction? {
   (try @best).score()
 }
 
+pub fn Attempt.has_helped_best(self) -> Bool { @best is some(best) and best.is_helped }
+
 pub fn Attempt.record(edit self, division: Division) {
   claim @latest == division
 
@@ -35,9 +37,21 @@ pub fn Attempt.record(edit self, division: Division) {
     @best_score() is some(after) and not after.is_below(score)
   }
 
+  // A higher score replaces the best, and an equal one does only to take away its mark of help.
+  claim if old @best_score() is some(before) and division.score() is some(score) {
+    is_equal = score.top * before.bottom == before.top * score.bottom
+    replaces =
+      before.is_below(score) or (is_equal and old @has_helped_best() and not division.is_helped)
+    @best == if replaces { some(division) } else { old @best }
+  }
+
   @latest = division
   score = division.score() else return
-  if @best_score() is not some(best) or best.is_below(score) { @best = division }
+  if @best_score() is some(best) and not best.is_below(score) {
+    if score.is_below(best) or division.is_helped or not @has_helped_best() { return }
+  }
+
+  @best = division
 }
 
 // A part of a save that couldn't be read, and was left out.

@@ -1,3 +1,6 @@
+import ./division { Crumbs }
+import ./helpers { helped }
+
 test "the best division outlasts later ones, and belongs to its own level" {
   var progress = Progress {}
   progress.record(:elevenses, Level.elevenses.best_division())
@@ -30,6 +33,22 @@ fn in_a_row(level: Level) -> Division {
   }
 
   division
+}
+
+test "a higher score replaces the best, and an equal one only if it alone had no help" {
+  (low, high) = (in_a_row(:elevenses), Level.elevenses.best_division())
+  finer =
+    high.recut(high.grain * 2, high.pieces.map(it => Crumbs(it.crumbs * 2))) else panic("it fits")
+  for (best, played, replaces) in [
+    (low, helped(high), true), (helped(low), helped(high), true), (helped(low), high, true),
+    (helped(high), low, false), (high, helped(low), false),
+    (helped(high), finer, true), (high, helped(finer), false),
+    (high, finer, false), (helped(high), helped(finer), false),
+  ] {
+    var attempt = Attempt { latest: best, best }
+    attempt.record(played)
+    expect attempt.best == if replaces { played } else { best }
+  }
 }
 
 type Table = empty | slivers | best
@@ -68,4 +87,6 @@ test "what was saved by an earlier version is still read" {
   progress = json.decode<Progress>(saved)
   expect progress.level == :whist_drive and progress.attempt(:elevenses).latest.portion(0) == 12
   expect progress.attempt(:elevenses).best_score() == Fraction(1, 5)
+  expect not progress.attempt(:elevenses).latest.is_helped
+  expect not progress.attempt(:elevenses).has_helped_best()
 }

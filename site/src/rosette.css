@@ -8,3 +8,6 @@
 .frill { fill: var(--ribbon); stroke: var(--ribbon); stroke-width: 9; stroke-linecap: round; stroke-dasharray: 0 1; }
 .middle { fill: var(--middle); }
 text { fill: var(--place); font: 700 12px var(--font-heading); text-anchor: middle; dominant-baseline: central; }
+
+.helped .ribbon { fill: var(--middle); stroke: var(--ribbon); stroke-width: 2.5; stroke-linejoin: round; opacity: 1; }
+.helped .frill { fill: var(--middle); stroke-width: 3; stroke-dasharray: none; }

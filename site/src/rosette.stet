@@ -1,10 +1,11 @@
-// A prize rosette, which is gray until it's won.
+// A prize rosette, which is gray until it's won, and only an outline if that was with help.
 import ./levels { Prize }
 
-pub view Rosette(prize: Prize, is_won: Bool = true, ...svg) {
+pub view Rosette(prize: Prize, is_won: Bool = true, is_helped: Bool = false, ...svg) {
   <svg
     class="rosette {prize.name}"
     class.won={is_won}
+    class.helped={is_won and is_helped}
     viewBox="-24 -22 48 60"
     aria-hidden="true"
     ...

@@ -1,3 +1,5 @@
+import ./helpers { helped }
+
 fn salvaged(text: Str) -> Progress { read(text) else panic("it's a JSON object") }
 
 fn one_piece(level: Level) -> Division {
@@ -109,6 +111,27 @@ test "a best that isn't fair is reported, and a fair table doesn't take its plac
   found = salvaged(with_entry("elevenses", entry))
   expect found.attempt(:elevenses) == Attempt { latest: fair }
   expect found.losses == [Loss.best(:elevenses)]
+}
+
+test "a mark of help that can't be read costs just its own table or best" {
+  fair = helped(Level.elevenses.best_division())
+  sound = json.encode(fair)
+  mark = each("null", "0", "1", `"true"`, `""`, "[]", `{}`, `true,"is_helped":false`)
+  bad = sound.replace(`"is_helped":true`, "\"is_helped\":{mark}")
+  no_best = salvaged(with_entry("elevenses", "\{\"latest\":{sound},\"best\":{bad}}"))
+  expect no_best.attempt(:elevenses) == Attempt { latest: fair }
+  expect no_best.losses == [Loss.best(:elevenses)]
+  no_table = salvaged(with_entry("elevenses", "\{\"latest\":{bad},\"best\":{sound}}"))
+  expect no_table.attempt(:elevenses) == Attempt { latest: Division(fair.raffle), best: fair }
+  expect no_table.losses == [Loss.table(:elevenses)]
+}
+
+test "a table and a best with no mark are unhelped, and nothing is reported" {
+  fair = Level.elevenses.best_division()
+  entry = json.encode(Attempt { latest: fair, best: fair }).replace(`,"is_helped":false`, "")
+  found = salvaged(with_entry("elevenses", entry))
+  expect not entry.contains("helped") and found.losses.is_empty()
+  expect found.attempt(:elevenses) == Attempt { latest: fair, best: fair }
 }
 
 test "a known raffle's entry that has no table is reported under its name" {

@@ -1,6 +1,9 @@
+import json
 import test_tabs { BrowserTab, css, open_blank_tab, open_tab, wait }
+import ./helpers { helped }
 import ./levels { Level }
 import ./page_helpers { best, choose, score, serve, serve_marks, sizes, win_twice }
+import ./progress { Progress }
 
 with test_tabs
 
@@ -115,6 +118,23 @@ fn open_with(save: Str?) -> BrowserTab {
 }
 
 test "with nothing saved, there's no notice" { expect notice(open_with(none)) == "" }
+
+test "a helped best and its prize say so, and its mark comes back with it" {
+  var saved = Progress()
+  saved.record(:elevenses, Level.elevenses.best_division())
+  saved.record(:village_raffle, helped(Level.village_raffle.best_division()))
+  tab = open_with(json.encode(saved))
+  expect score(tab) == "5/21: Fair shares. First prize!" and notice(tab) == ""
+  expect prizes(tab) == [", First prize", ", First prize with help"]
+  expect tab.count(css("[role=tab] .helped")) == 1
+  expect tab.count(css("[aria-selected=true] .helped")) == 1
+  tab.click("Start over")
+  expect best(tab) == ["Your best: 5/21 with help"]
+  expect not tab.is_visible("This table has had help.")
+  tab.click("Bring it back")
+  tab.reload()
+  expect best(tab) == ["Your best: 5/21 with help"] and tab.is_visible("This table has had help.")
+}
 
 test "text that can't be parsed gives a fresh start and a notice, until a move is saved" {
   tab = open_with(`{`)

@@ -13,7 +13,7 @@
 
 .figure { display: flex; align-items: center; justify-content: space-between; gap: 8px; }
 h3 { font: 700 1.1rem var(--font-heading); }
-.verdict { color: var(--soft-ink); font-size: 0.85rem; }
+.verdict, .had-help { color: var(--soft-ink); font-size: 0.85rem; }
 .smallest { color: var(--soft-ink); font: 700 2.1rem / 1 var(--font-heading); font-variant-numeric: lining-nums; }
 .scored .smallest { color: var(--primary-text); }
 .scored .verdict { color: var(--good); font-weight: 600; }

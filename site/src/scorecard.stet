@@ -18,6 +18,7 @@ pub view Scorecard() {
             "No score until shares are equal"
           }
         </p>
+        if play.division.is_helped { <p class="had-help">"This table has had help."</p> }
       </div>
       <b class="smallest">{@smallest else "–"}</b>
     </div>
@@ -25,7 +26,7 @@ pub view Scorecard() {
       for prize in Prize.all {
         is_won = play.prize is some(won) and Int(won) >= Int(prize)
         <li class.reached={is_won}>
-          <Rosette prize={prize} is_won={is_won} width="40"/>
+          <Rosette prize={prize} is_won={is_won} is_helped={play.division.is_helped} width="40"/>
           <span class="sr-only">"{prize.title}: "</span>
           <span>{what_wins(play.level, prize)}</span>
         </li>
@@ -38,7 +39,11 @@ pub view Scorecard() {
 view BestSoFar() {
   <p class="best">
     if play.attempt.best_score() is some(best) {
-      <span>"Your best: " <b>{best.text()}</b></span>
+      <span>
+        "Your best: "
+        <b>{best.text()}</b>
+        if play.attempt.has_helped_best() { " with help" }
+      </span>
       if play.score != best {
         <button class="link" on.click={play.restore_best()}>"Bring it back"</button>
       }
