@@ -1,0 +1,68 @@
+// Who shares which cake, without the sizes, in a form that's quick to weigh.
+import ./division { Division, Raffle }
+import ./fraction { Fraction }
+
+// One winner's piece of one cake, whether or not they have it now.
+pub data Helping { cake: Int, plate: Int }
+
+// Each cake has a bit for each plate that has a piece of it.
+pub type Sharing { pub readonly raffle: Raffle, sharers: List<u16> }
+
+pub fn Sharing.new(division: Division) -> Sharing {
+  var sharing = Sharing {
+    raffle: division.raffle,
+    sharers: List.filled(division.raffle.cakes, u16(0)),
+  }
+
+  for piece in division.pieces {
+    sharing.flip(Helping { cake: piece.cake, plate: piece.plate })
+  }
+
+  sharing
+}
+
+pub fn Sharing.has(self, cake: Int, plate: Int) -> Bool { @sharers[cake] & bit(plate) != 0 }
+
+// Gives the winner that piece, or takes it away if they have it.
+pub fn Sharing.flip(edit self, helping: Helping) { @sharers[helping.cake] ^= bit(helping.plate) }
+
+fn bit(plate: Int) -> u16 { u16(1) << plate }
+
+// Some cakes and all their sharers, who are still owed owed/winners of a cake in `pinched` pieces.
+data Group { plates: u16, owed: Int, pinched: Int }
+
+// What adjusting would score, or 0 if it would refuse.
+//
+// This tries the same groups as `squeeze.tightest`, but builds each from a smaller one and keeps no
+// reasons, since a suggestion weighs thousands of sharings.
+pub fn Sharing.worth(self) -> Fraction {
+  helpings =
+    List.filled_by(@raffle.winners, plate => @sharers.count(plates => plates & bit(plate) != 0))
+  var owed: Int = @raffle.cakes, pinched = helpings.max() else panic("a raffle has winners")
+  var groups: List<Group> = [Group { plates: 0, owed: 0, pinched: 0 }]
+  for plates in @sharers {
+    for at in 0..groups.size {
+      group = groups[at].with_cake(plates, helpings, @raffle)
+      if group.owed < 0 { return Fraction(0, 1) }
+      if group.owed * pinched < owed * group.pinched {
+        (owed, pinched) = (group.owed, group.pinched)
+      }
+
+      groups.push(group)
+    }
+  }
+
+  Fraction(owed, pinched * @raffle.winners)
+}
+
+fn Group.with_cake(self, sharers: u16, helpings: [Int], raffle: Raffle) -> Group {
+  var owed = @owed - raffle.winners, pinched = @pinched - sharers.count_ones()
+  var newcomers = sharers & ~@plates
+  while newcomers != 0 {
+    owed += raffle.cakes
+    pinched += helpings[newcomers.trailing_zeros()]
+    newcomers &= newcomers - 1
+  }
+
+  Group { plates: @plates | sharers, owed, pinched }
+}
