@@ -41,3 +41,6 @@ pub fn adjusted_score(rough: Division) -> Fraction {
   adjusted = adjust(rough) catch _ { return Fraction(0, 1) }
   adjusted.division.score() else panic("it's fair")
 }
+
+// The village's sharing that's worth 8/35.
+pub const nearly_best: List<List<Int>> = [[1, 2, 4, 6], [1, 4, 5], [0, 1, 3], [2, 3, 5], [0, 4, 6]]
