@@ -30,6 +30,11 @@ pub fn Change.gives(self) -> List<Helping> {
 
 pub fn Change.concerns(self) -> List<Helping> { @takes() + @gives() }
 
+pub fn Change.clashes_with(self, other: Change) -> Bool {
+  theirs = other.concerns()
+  @concerns().any(helping => theirs.has(helping))
+}
+
 // Every change that can be made, in the order that settles ties.
 pub fn possible(sharing: Sharing) -> List<Change> {
   var served = List<Helping>(), unserved = List<Helping>()

@@ -2,6 +2,7 @@ import random
 import ./adjust { adjust }
 import ./division { Division, Raffle }
 import ./fraction { Fraction }
+import ./levels { Level }
 
 pub const three_for_five = Raffle { cakes: 3, winners: 5, marks: 4 }
 pub const five_for_seven = Raffle { cakes: 5, winners: 7, marks: 6 }
@@ -44,3 +45,15 @@ pub fn adjusted_score(rough: Division) -> Fraction {
 
 // The village's sharing that's worth 8/35.
 pub const nearly_best: List<List<Int>> = [[1, 2, 4, 6], [1, 4, 5], [0, 1, 3], [2, 3, 5], [0, 4, 6]]
+
+// Fills one plate after another, which scores a sliver.
+pub fn in_a_row(level: Level) -> Division {
+  var division = Division(level.raffle())
+  for plate in 0..level.winners {
+    for cake in 0..level.cakes {
+      division.resize(cake, plate, min(division.left_of(cake), division.owed(plate)))
+    }
+  }
+
+  division
+}

@@ -1,5 +1,5 @@
 import ./division { Crumbs }
-import ./helpers { helped }
+import ./helpers { helped, in_a_row }
 
 test "the best division outlasts later ones, and belongs to its own level" {
   var progress = Progress {}
@@ -21,18 +21,6 @@ test "a division of other numbers wins nothing" {
 
   expect progress.prize(:bakers_dozen) is none
   expect progress.attempt(:bakers_dozen).latest.raffle.winners == 13
-}
-
-// Fills one plate after another, which scores a sliver.
-fn in_a_row(level: Level) -> Division {
-  var division = Division(level.raffle())
-  for plate in 0..level.winners {
-    for cake in 0..level.cakes {
-      division.resize(cake, plate, min(division.left_of(cake), division.owed(plate)))
-    }
-  }
-
-  division
 }
 
 test "a higher score replaces the best, and an equal one only if it alone had no help" {

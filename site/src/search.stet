@@ -2,9 +2,34 @@
 import ./changes { Change, applied, possible }
 import ./sharing { Sharing }
 
-// The change that raises the worth most, if any does.
-pub fn best_single(sharing: Sharing) -> List<Change>? {
+// With more winners than this, there are too many pairs of changes to try.
+const most_winners_for_pairs = 7
+
+// Gives the best single change, or else a list from which none can be left out. `better` is any
+// sharing that's worth more.
+pub fn improvement(sharing: Sharing, better: Sharing) -> List<Change> {
+  if best_single(sharing) is some(single) { return single }
+  if sharing.raffle.winners <= most_winners_for_pairs and best_pair(sharing) is some(pair) {
+    return pair
+  }
+
+  without_needless(sharing, leading_to(sharing, better.lined_up_with(sharing)))
+}
+
+fn best_single(sharing: Sharing) -> List<Change>? {
   best_of(sharing, possible(sharing).map(change => [change].list()))
+}
+
+fn best_pair(sharing: Sharing) -> List<Change>? {
+  all = possible(sharing)
+  var pairs = List<List<Change>>()
+  for at, first in all {
+    for second in all[at + 1..] {
+      if not first.clashes_with(second) { pairs.push([first, second]) }
+    }
+  }
+
+  best_of(sharing, pairs)
 }
 
 // Of the lists that raise the worth most, this gives the first.
@@ -16,4 +41,31 @@ fn best_of(sharing: Sharing, lists: [List<Change>]) -> List<Change>? {
   }
 
   best
+}
+
+// Turns one sharing into the other. Trades and passes are picked first, since they do the most.
+fn leading_to(sharing: Sharing, goal: Sharing) -> List<Change> {
+  var reached = sharing, list = List<Change>()
+  for change in reverse possible(sharing) {
+    if change.concerns().all(it => reached.has(it.cake, it.plate) != goal.has(it.cake, it.plate)) {
+      reached = applied(reached, [change])
+      list.push(change)
+    }
+  }
+
+  list.reversed()
+}
+
+// Leaving one change out can make another needless, so this goes round until none is.
+fn without_needless(sharing: Sharing, take list: List<Change>) -> List<Change> {
+  worth = sharing.worth()
+  loop {
+    size = list.size
+    for at in reverse 0..size {
+      rest = list[..at] + list[at + 1..]
+      if worth.is_below(applied(sharing, rest).worth()) { list = rest }
+    }
+
+    if list.size == size { return list }
+  }
 }

@@ -28,6 +28,46 @@ pub fn Sharing.flip(edit self, helping: Helping) { @sharers[helping.cake] ^= bit
 
 fn bit(plate: Int) -> u16 { u16(1) << plate }
 
+// Swaps cakes about, and winners, for as long as that makes this more like the other. Its worth
+// stays the same.
+pub fn Sharing.lined_up_with(self, other: Sharing) -> Sharing {
+  var nearest = self
+  loop {
+    next = nearest.swaps().min_by(swapped => swapped.distance_to(other)) else return nearest
+    if next.distance_to(other) >= nearest.distance_to(other) { return nearest }
+    nearest = next
+  }
+}
+
+// Every way for two cakes, or two winners, to change places.
+fn Sharing.swaps(self) -> List<Sharing> {
+  var all = List<Sharing>()
+  for cake in 0..@raffle.cakes {
+    for earlier in 0..cake {
+      var swapped = self
+      swapped.sharers.swap(earlier, cake)
+      all.push(swapped)
+    }
+  }
+
+  for plate in 0..@raffle.winners {
+    for earlier in 0..plate {
+      both = bit(earlier) | bit(plate)
+      sharers = @sharers.map(it => if (it & both).count_ones() == 1 { it ^ both } else { it })
+      all.push(Sharing { ..self, sharers })
+    }
+  }
+
+  all
+}
+
+// How many pieces are in one sharing and not in the other.
+fn Sharing.distance_to(self, other: Sharing) -> Int {
+  var distance = 0
+  for cake, plates in @sharers { distance += (plates ^ other.sharers[cake]).count_ones() }
+  distance
+}
+
 // Some cakes and all their sharers, who are still owed owed/winners of a cake in `pinched` pieces.
 data Group { plates: u16, owed: Int, pinched: Int }
 
