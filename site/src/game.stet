@@ -8,7 +8,9 @@ import ./adjust { adjust, is_no_better, no_better_scores_no_more, sets_the_score
 import ./division { Division, cut_from, differs_only_at, is_shared_alike }
 import ./fraction { Fraction }
 import ./knife
+import ./offer { Offer }
 import ./squeeze { Squeeze, is_squeeze_of }
+import ./suggest { Suggestion }
 
 // A wedge has been cut, but still counts as part of its cake. A piece is on a plate.
 pub type Hand = empty | wedge(cake: Int, crumbs: Int) | piece(cake: Int, plate: Int)
@@ -31,6 +33,7 @@ pub type Game {
   pub readonly division: Division,
   pub readonly hand: Hand = :empty,
   pub readonly remark: Remark = :nothing,
+  pub readonly suggestion: Suggestion? = none,
   pub readonly history: undo.History<Division> = undo.History<Division>.new(),
   // All the trims of a piece, while it's held, are one step to undo.
   is_trimming: Bool = false,
@@ -38,6 +41,7 @@ pub type Game {
   // No move leaves behind what adjusting found out about an earlier table.
   claim is_true_of(@remark, @division)
   claim can_be_held(@hand, @division)
+  claim if @suggestion is some(:change(offer)) { offer.before == @division }
   // Undo and Redo bring back an earlier table, and no other move changes the raffle's numbers.
   claim every pub method except [undo, redo] { @division.raffle == old @division.raffle }
 
@@ -262,6 +266,7 @@ pub fn Game.trim(edit self, crumbs: Int) {
     :piece(cake, plate) => {
       if not @is_trimming { @history.record(@division) }
       @is_trimming = true
+      @suggestion = none
       @division.resize(cake, plate, crumbs) catch _ { panic("every stop fits") }
     }
   }
@@ -314,16 +319,40 @@ pub fn Game.adjust_cuts(edit self) {
   @remark = :adjusted(adjusted.squeeze, score_before)
 }
 
+pub fn Game.offer(self) -> read Offer? {
+  if @suggestion is some(:change(offer)) { offer } else { none }
+}
+
+pub fn Game.show(edit self, take suggestion: Suggestion) {
+  require if suggestion is :change(offer) { offer.before == @division }
+
+  @let_go()
+  @suggestion = suggestion
+}
+
+pub fn Game.dismiss_suggestion(edit self) { @suggestion = none }
+
+pub fn Game.make_the_change(edit self) {
+  after = copy (@offer() else return).after
+  score_before = @division.score()
+  @change_to(after.division)
+  @remark = :adjusted(after.squeeze, score_before)
+}
+
 pub fn Game.start_over(edit self) { @change_to(Division(@division.raffle)) }
 
 pub fn Game.undo(edit self) {
   @let_go()
+  before = copy @division
   @history.undo(edit @division)
+  if @division != before { @suggestion = none }
 }
 
 pub fn Game.redo(edit self) {
   @let_go()
+  before = copy @division
   @history.redo(edit @division)
+  if @division != before { @suggestion = none }
 }
 
 // What's held may not be part of the new division, so this always empties the hand.
@@ -332,7 +361,9 @@ pub fn Game.change_to(edit self, take next: Division) {
   claim identical(@division, next) and @hand is :empty
 
   @let_go()
-  if next != @division { @history.record(replace(edit @division, next)) }
+  if next == @division { return }
+  @suggestion = none
+  @history.record(replace(edit @division, next))
 }
 
 fn Game.hold(edit self, hand: Hand) {

@@ -1,0 +1,31 @@
+// What the page suggests for a table.
+import ./division { Division }
+import ./levels { Level }
+import ./offer { Offer }
+import ./search { improvement }
+import ./sharing { Sharing }
+
+pub type Suggestion = already_won | only_adjust | change(Offer)
+
+// Whether every cake and every plate has a piece served.
+pub fn can_suggest(table: Division) -> Bool {
+  for cake in 0..table.raffle.cakes {
+    if not table.pieces.any(piece => piece.cake == cake) { return false }
+  }
+
+  for plate in 0..table.raffle.winners {
+    if not table.pieces.any(piece => piece.plate == plate) { return false }
+  }
+
+  true
+}
+
+pub fn suggest(level: Level, table: Division) -> Suggestion {
+  require table.raffle == level.raffle()
+
+  if table.score() is some(score) and level.prize_for(score) is :first { return :already_won }
+  sharing = Sharing(table)
+  if not sharing.worth().is_below(level.best()) { return :only_adjust }
+  changes = improvement(sharing, Sharing(level.best_division()))
+  :change(Offer.tried(table, changes) else panic("the search only gives changes that help"))
+}

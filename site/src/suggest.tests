@@ -1,0 +1,108 @@
+import random
+import ./changes { Change }
+import ./fraction { Fraction }
+import ./game { Game }
+import ./helpers { adjusted_score, drawn, five_for_seven, helped, in_a_row, nearly_best, shared }
+import ./sharing { Helping }
+
+fn offer_for(level: Level, table: Division) -> Offer {
+  :change(offer) = suggest(level, table) else panic("there's a change to make")
+  offer
+}
+
+fn helpings(table: Division) -> List<(Int, Int)> {
+  table.pieces.map(piece => (piece.cake, piece.plate)).sorted()
+}
+
+test "there's a suggestion just when every cake and every plate has a piece" {
+  everyone: List<Int> = [0, 1, 2, 3, 4, 5, 6]
+  expect can_suggest(shared(five_for_seven, [everyone, [0], [0], [0], [0]]))
+  expect not can_suggest(shared(five_for_seven, [everyone, [0], [0], [0], []]))
+  expect not can_suggest(shared(five_for_seven, List.filled(5, everyone[..6].list())))
+  expect not can_suggest(Division(five_for_seven))
+}
+
+test "a sharing that's worth the target needs adjusting, or has won" {
+  level = each(Level.all)
+  best = level.best_division()
+  rough = best.recut(best.grain, List.filled(best.pieces.size, 1)) else panic("crumbs fit")
+  expect suggest(level, best) is :already_won and suggest(level, helped(best)) is :already_won
+  expect suggest(level, rough) is :only_adjust
+}
+
+test "changes that don't beat adjusting alone aren't offered" {
+  table = shared(five_for_seven, nearly_best)
+  expect Offer.tried(table, []) is none
+  expect Offer.tried(table, [Change.join(Helping { cake: 0, plate: 0 })]) is none
+  expect Offer.tried(table, [Change.leave(Helping { cake: 0, plate: 1 })]) is not none
+}
+
+test "the order and sizes of the pieces make no difference to the suggestion" (
+  level: Level,
+  seed: u32,
+) {
+  set_time_limit(120s)
+  table = drawn(level.raffle(), seed)
+  var rng = random.new(seed), pieces = copy table.pieces, other = Division(level.raffle())
+  rng.shuffle(edit pieces)
+  for piece in pieces {
+    other.serve(piece.cake, piece.plate, 1 + rng.below(level.marks))
+  }
+
+  :change(offer) = suggest(level, table) else return
+  expect offer_for(level, other).changes == offer.changes
+  expect offer_for(level, other).score() == offer.score()
+}
+
+test "each change that's made keeps its promise in one step, and they end in first prize" (
+  level: Level,
+  seed: u32?,
+) {
+  set_time_limit(120s)
+  var game = Game(seed.map(it => drawn(level.raffle(), it)) else in_a_row(level))
+  while adjusted_score(game.division) != level.best() {
+    before = copy game.division
+    offer = offer_for(level, before)
+    game.show(:change(offer))
+    game.make_the_change()
+    expect game.division.score() == offer.score() and adjusted_score(before).is_below(offer.score())
+    expect game.division.is_helped and game.suggestion is none
+    gone = offer.changes.flat_map(it => it.takes()).map(it => (it.cake, it.plate))
+    come = offer.changes.flat_map(it => it.gives()).map(it => (it.cake, it.plate))
+    expect (helpings(game.division) + gone).sorted() == (helpings(before) + come).sorted()
+    game.undo()
+    expect game.division == before
+    game.redo()
+  }
+}
+
+test "a suggestion stays through every move that leaves the table alone, and no other" {
+  var table = shared(five_for_seven, nearly_best)
+  table.serve(2, 0, 10)
+  var game = Game(table)
+  game.cut(0, 0.5)
+  game.show(suggest(:village_raffle, game.division))
+  expect game.hand is :empty and not game.history.can_undo() and not game.division.is_helped
+  game.cut(1, 0.99)
+  game.serve(0)
+  expect game.remark == :plate_too_full(0)
+  game.undo()
+  game.redo()
+  game.pick_up(0, 1)
+  expect game.offer() is not none
+  match each(0..5) {
+    0 => game.nudge(1)
+    1 => game.serve(0)
+    2 => game.put_back()
+    3 => game.adjust_cuts()
+    else => game.start_over()
+  }
+
+  expect game.suggestion is none
+  game.undo()
+  game.make_the_change()
+  expect game.division == table
+  game.show(suggest(:village_raffle, game.division))
+  game.redo()
+  expect game.suggestion is none
+}
