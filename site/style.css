@@ -11,6 +11,7 @@
   --ink: light-dark(#3d2620, #f6ebe0);
   --soft-ink: light-dark(#6b544b, #c9b8ac);
   --good: light-dark(#17693f, #86e0ac);
+  --suggested: light-dark(#4b2a9b, #c3adff);
   --bad: light-dark(#b31f3f, #ff9fb0);
 }
 

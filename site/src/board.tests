@@ -1,10 +1,8 @@
-import json
 import random
 import test_tabs { BrowserTab, css, open_tab, wait }
 import ./division { Division }
 import ./levels { Level }
-import ./page_helpers { cake, choose, place, plate, point, serve_marks, sizes }
-import ./progress { Progress }
+import ./page_helpers { cake, choose, place, plate, point, serve_marks, show, sizes }
 import ./village { Icing }
 import ./words
 
@@ -50,14 +48,6 @@ test "of nine small pieces, one shows its size, and so does each that's picked u
 
     tab.press("escape")
   }
-}
-
-fn show(tab: BrowserTab, level: Level, table: Division) {
-  var saved = Progress()
-  saved.open(level)
-  saved.record(level, table)
-  tab.store(:local, "progress", json.encode(saved))
-  tab.reload()
 }
 
 // Most plates get a thin piece of most cakes, and a few get a wide one.

@@ -23,8 +23,10 @@ pub fn Change.gives(self) -> List<Helping> {
     :leave(_) => []
     :join(piece) => [piece]
     :pass(piece, to) => [Helping { ..piece, plate: to }]
-    :trade(first, second) =>
-      [Helping { ..first, plate: second.plate }, Helping { ..second, plate: first.plate }]
+    :trade(first, second) => [
+      Helping { ..first, plate: second.plate },
+      Helping { ..second, plate: first.plate },
+    ]
   }
 }
 

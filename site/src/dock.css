@@ -7,7 +7,8 @@
   gap: 10px;
 }
 
-.tools { display: flex; gap: 6px; order: -1; }
+.tools { display: flex; gap: 6px; order: -2; }
+.asking { display: grid; order: -1; }
 .adjust { flex: 1; }
 
 .advice {
@@ -54,7 +55,7 @@
     box-shadow: 0 -4px 12px rgb(0 0 0 / 0.08);
   }
 
-  .tools { order: 0; }
+  .tools, .asking { order: 0; }
   .advice { padding: 6px 10px; font-size: 0.875rem; }
   .knife { gap: 6px; padding: 0; border: 0; background: none; }
 }

@@ -2,6 +2,7 @@
 import icons { Icon }
 import ./coach
 import ./play
+import ./suggestion_card { SuggestButton, SuggestionCard }
 import ./village
 import ./words
 
@@ -9,6 +10,7 @@ pub view Dock() {
   live advice = coach.advice(play.level, play.game)
 
   <div class="dock">
+    <SuggestionCard/>
     <p class="advice" role="status" data-tone={@advice.tone.name}>{@advice.text}</p>
     if play.game.held_cake() is some(cake) and play.game.held_size() is some(size) {
       <Knife cake={cake} size={size}/>
@@ -18,6 +20,7 @@ pub view Dock() {
         <Icon name={icons.arrow_right}/>
       </button>
     }
+    <div class="asking"><SuggestButton/></div>
     <Tools/>
   </div>
 }

@@ -25,6 +25,19 @@ pub view HelpDialog(on.close) {
         "sizes for it. That choice is the real puzzle."
       </li>
     </ol>
+    <h3>"Suggestions"</h3>
+    <p>
+      "Once every cake and every plate has a piece served, "
+      <b>"Suggest a change"</b>
+      " shows how to do better than adjusting can. A winner may leave a cake, join one, pass a piece "
+      "or trade one. If no single change helps, you get a list that works together."
+    </p>
+    <p>
+      "Looking costs nothing, and you can follow it by hand. "
+      <b>"Make the change"</b>
+      " does it for you and adjusts the cuts, but marks the table as helped until it’s next empty. "
+      "A best from that table says “with help”, until you match it or beat it without."
+    </p>
     <h3>"By keyboard"</h3>
     <p>
       "Tab to a cake or a plate, and press Enter. The arrow keys then size what you’re holding."

@@ -31,7 +31,9 @@ pub fn drawn(raffle: Raffle, seed: u32) -> Division {
   }
 
   for cake in 0..raffle.cakes {
-    if division.left_of(cake) == division.whole() { division.resize(cake, rng.below(raffle.winners), 1) }
+    if division.left_of(cake) == division.whole() {
+      division.resize(cake, rng.below(raffle.winners), 1)
+    }
   }
 
   division

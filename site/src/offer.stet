@@ -44,7 +44,9 @@ fn takes(changes: [Change], cake: Int, plate: Int) -> Bool {
 fn reshared(before: Division, changes: [Change]) -> Division {
   var rough = Division(before.raffle)
   for piece in before.pieces {
-    if not takes(changes, piece.cake, piece.plate) { add_crumb(edit rough, piece.cake, piece.plate) }
+    if not takes(changes, piece.cake, piece.plate) {
+      add_crumb(edit rough, piece.cake, piece.plate)
+    }
   }
 
   for cake in 0..before.raffle.cakes {

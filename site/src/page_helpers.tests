@@ -1,6 +1,10 @@
 // Steps for the page tests, which find the dishes by where the page has drawn them.
+import json
 import math { tau }
 import test_tabs { BrowserTab, css }
+import ./division { Division }
+import ./levels { Level }
+import ./progress { Progress }
 
 pub fn cake(name: Str) -> Text { css(".stand[aria-label^='{name} cake']") }
 
@@ -47,6 +51,19 @@ pub fn score(tab: BrowserTab) -> Text {
 
 pub fn best(tab: BrowserTab) -> List<Text> { tab.texts(css(".best span")) }
 
+pub fn prizes(tab: BrowserTab) -> List<Text> { tab.texts(css("[role=tab] .sr-only")) }
+
+pub fn suggestion(tab: BrowserTab) -> Text { tab.texts(css(".proposal :is(p, li)")).join(" ") }
+
+// Opens a raffle with this table, and nothing else saved.
+pub fn show(tab: BrowserTab, level: Level, table: Division) {
+  var saved = Progress()
+  saved.open(level)
+  saved.record(level, table)
+  tab.store(:local, "progress", json.encode(saved))
+  tab.reload()
+}
+
 // Serves each wedge by the keys. Its size is in the knife's marks, of which the village has 42.
 pub fn serve_marks(tab: BrowserTab, wedges: [(Str, Int, Str)]) {
   for (icing, marks, winner) in wedges {
@@ -57,20 +74,26 @@ pub fn serve_marks(tab: BrowserTab, wedges: [(Str, Int, Str)]) {
 }
 
 // Serves a wedge of this many marks from each cake to each of the winners who are named with it.
-pub fn share_and_adjust(tab: BrowserTab, marks: Int, sharing: [(Str, Str)]) {
+pub fn share(tab: BrowserTab, marks: Int, sharing: [(Str, Str)]) {
   for (icing, winners) in sharing {
     for winner in winners.words() { serve_marks(tab, [(icing, marks, winner)]) }
   }
+}
 
+pub fn share_and_adjust(tab: BrowserTab, marks: Int, sharing: [(Str, Str)]) {
+  share(tab, marks, sharing)
   tab.click("Adjust the cuts")
 }
 
+// The village's sharing that's worth 8/35.
+pub const nearly_best: List<(Str, Str)> = [
+  ("Cherry", "Ben Cleo Elsie Gita"), ("Lemon", "Ben Elsie Finn"), ("Mint", "Ada Ben Dev"),
+  ("Blueberry", "Cleo Dev Finn"), ("Orange", "Ada Elsie Gita"),
+]
+
 // Wins second prize in 5 for 7, with 8/35, and then first prize in 3 for 5, which stays open.
 pub fn win_twice(tab: BrowserTab) {
-  share_and_adjust(tab, 7, [
-    ("Cherry", "Ben Cleo Elsie Gita"), ("Lemon", "Ben Elsie Finn"), ("Mint", "Ada Ben Dev"),
-    ("Blueberry", "Cleo Dev Finn"), ("Orange", "Ada Elsie Gita"),
-  ])
+  share_and_adjust(tab, 7, nearly_best)
   choose(tab, "3 for 5")
   share_and_adjust(tab, 7, [
     ("Cherry", "Ada Ben Cleo"), ("Lemon", "Ada Dev Elsie"), ("Mint", "Ben Cleo Dev Elsie"),

@@ -4,6 +4,7 @@ import ./game { Game }
 import ./levels { Level }
 import ./progress { Loss, Progress }
 import ./salvage
+import ./suggest { can_suggest, suggest }
 
 const save_key = "progress"
 
@@ -25,6 +26,7 @@ tested claim not has_saved_table(@level) or @game.division == @attempt.latest
 pub live division = @game.division
 pub live score = @division.score()
 pub live prize = @score.map(size => @level.prize_for(size))
+pub live can_ask = can_suggest(@division)
 pub live progress = @saved.value
 pub live attempt = @progress.attempt(@level)
 
@@ -47,10 +49,20 @@ pub fn open(chosen: Level) {
   if chosen == @level { return }
   catch_up()
   @game.let_go()
+  @game.dismiss_suggestion()
   @set_aside[@level] = @game
   @level = chosen
   @game = @set_aside.swap_remove(chosen) else Game(@attempt.latest)
   save(opened: chosen)
+}
+
+pub fn ask() {
+  catch_up()
+  if not @can_ask { return }
+
+  // A key that's held down asks many times, and the answer would be the same.
+  suggestion = copy (@game.suggestion else suggest(@level, @division))
+  @game.show(suggestion)
 }
 
 pub fn restore_best() {

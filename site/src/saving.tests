@@ -2,7 +2,7 @@ import json
 import test_tabs { BrowserTab, css, open_blank_tab, open_tab, wait }
 import ./helpers { helped }
 import ./levels { Level }
-import ./page_helpers { best, choose, score, serve, serve_marks, sizes, win_twice }
+import ./page_helpers { best, choose, prizes, score, serve, serve_marks, sizes, win_twice }
 import ./progress { Progress }
 
 with test_tabs
@@ -20,8 +20,6 @@ fn with_huge_piece(save: Str, raffle: Str, part: Str) -> Text {
   end = at + (save[at..].find('}') else panic("a piece ends"))
   "{save[..at]}99999{save[end..]}"
 }
-
-fn prizes(tab: BrowserTab) -> List<Text> { tab.texts(css("[role=tab] .sr-only")) }
 
 fn notice(tab: BrowserTab) -> Text { tab.texts(css(".loss-notice p")).join("") }
 

@@ -1,6 +1,5 @@
 import random
 import ./changes { Change }
-import ./fraction { Fraction }
 import ./game { Game }
 import ./helpers { adjusted_score, drawn, five_for_seven, helped, in_a_row, nearly_best, shared }
 import ./sharing { Helping }

@@ -13,20 +13,20 @@ pub table Icing | color: Literal | berry: Literal {
   peach         | "#ffd3c2"      | "#e8705a"
 }
 
-pub table Winner | title: Str | skin: Literal | hair: Literal | has_long_hair: Bool {
-  ada            | "Ada"      | "#f7cfae"     | "#b4502a"     | true
-  ben            | "Ben"      | "#a8704a"     | "#2b211e"     | false
-  cleo           | "Cleo"     | "#e2ac80"     | "#33241f"     | true
-  dev            | "Dev"      | "#c68c5c"     | "#1f1b1d"     | false
-  elsie          | "Elsie"    | "#fadcc4"     | "#b9b6b8"     | true
-  finn           | "Finn"     | "#f7cfae"     | "#dba63f"     | false
-  gita           | "Gita"     | "#bb7f52"     | "#1f1b1d"     | true
-  hugo           | "Hugo"     | "#f0c09c"     | "#6b4328"     | false
-  ivy            | "Ivy"      | "#96603e"     | "#2b211e"     | true
-  joss           | "Joss"     | "#fadcc4"     | "#c8642c"     | false
-  kit            | "Kit"      | "#edc79a"     | "#26232b"     | false
-  lena           | "Lena"     | "#f7cfae"     | "#e4bd5c"     | true
-  mo             | "Mo"       | "#c68c5c"     | "#9d9a9c"     | false
+pub table Winner | title: Str | their: Str | skin: Literal | hair: Literal | has_long_hair: Bool {
+  ada            | "Ada"      | "her"      | "#f7cfae"     | "#b4502a"     | true
+  ben            | "Ben"      | "his"      | "#a8704a"     | "#2b211e"     | false
+  cleo           | "Cleo"     | "her"      | "#e2ac80"     | "#33241f"     | true
+  dev            | "Dev"      | "his"      | "#c68c5c"     | "#1f1b1d"     | false
+  elsie          | "Elsie"    | "her"      | "#fadcc4"     | "#b9b6b8"     | true
+  finn           | "Finn"     | "his"      | "#f7cfae"     | "#dba63f"     | false
+  gita           | "Gita"     | "her"      | "#bb7f52"     | "#1f1b1d"     | true
+  hugo           | "Hugo"     | "his"      | "#f0c09c"     | "#6b4328"     | false
+  ivy            | "Ivy"      | "her"      | "#96603e"     | "#2b211e"     | true
+  joss           | "Joss"     | "their"    | "#fadcc4"     | "#c8642c"     | false
+  kit            | "Kit"      | "their"    | "#edc79a"     | "#26232b"     | false
+  lena           | "Lena"     | "her"      | "#f7cfae"     | "#e4bd5c"     | true
+  mo             | "Mo"       | "their"    | "#c68c5c"     | "#9d9a9c"     | false
 }
 
 pub spec fn has_names_for(raffle: Raffle) -> Bool {

@@ -1,0 +1,46 @@
+// Puts a suggestion into words.
+import ./changes { Change }
+import ./levels { Level }
+import ./offer { Offer }
+import ./suggest { Suggestion }
+import ./village { icing, winner }
+
+// The steps are empty unless it takes several changes.
+pub data Proposal { text: Text, steps: List<Text> = [] }
+
+pub fn Proposal.new(level: Level, suggestion: Suggestion) -> Proposal {
+  target = level.best().text()
+  match suggestion {
+    :already_won => Proposal { text: "First prize is won. No change can beat {target}." }
+    :only_adjust => Proposal { text: "No change is needed. Adjust the cuts to reach {target}." }
+    :change(offer) => of_offer(offer)
+  }
+}
+
+fn of_offer(offer: Offer) -> Proposal {
+  score = offer.score().text()
+  if offer.changes is [change] {
+    return Proposal { text: "{in_words(change)}, for a score of {score}." }
+  }
+
+  Proposal {
+    text: "No single change helps. Together, these {offer.changes.size} give a score of {score}:",
+    steps: offer.changes.map(change => "{in_words(change)}."),
+  }
+}
+
+fn in_words(change: Change) -> Text {
+  match change {
+    :leave(piece) => "{winner(piece.plate).title} leaves the {icing(piece.cake).name} cake"
+    :join(piece) => "{winner(piece.plate).title} joins the {icing(piece.cake).name} cake"
+    :pass(piece, to) => {
+      giver = winner(piece.plate)
+      "{giver.title} passes {giver.their} {icing(piece.cake).name} to {winner(to).title}"
+    }
+    :trade(piece, other) => {
+      giver = winner(piece.plate)
+      wanted = "{winner(other.plate).title}’s {icing(other.cake).name}"
+      "{giver.title} trades {giver.their} {icing(piece.cake).name} for {wanted}"
+    }
+  }
+}

@@ -1,0 +1,49 @@
+// Shows what has been suggested, until it's made, dismissed or out of date.
+import icons { Icon }
+import ./play
+import ./proposal { Proposal }
+
+pub view SuggestButton() {
+  <button id="suggest" class="suggest" disabled={not play.can_ask} on.click={play.ask()}>
+    <Icon name={icons.arrow_left_right}/>
+    "Suggest a change"
+  </button>
+}
+
+pub view SuggestionCard() {
+  live proposal = play.game.suggestion.map(suggestion => Proposal(play.level, suggestion))
+
+  // A screen reader only announces what's added to a status that's already there.
+  <div class={if @proposal is none { "sr-only" } else { "suggestion" }}>
+    <div class="proposal" role="status">
+      if @proposal is some(proposal) {
+        <p>{proposal.text}</p>
+        if not proposal.steps.is_empty() {
+          // allow(a11y): a long list scrolls, which the keys can only do if it takes the focus.
+          <ul tabindex="0" aria-label="Changes">
+            for step in proposal.steps { <li>{step}</li> }
+          </ul>
+        }
+      }
+    </div>
+    if play.game.offer() is not none {
+      <button class="make primary" on.click={make_the_change()}>"Make the change"</button>
+    }
+    if @proposal is not none {
+      <button class="dismiss ghost icon" aria-label="Dismiss the suggestion" on.click={dismiss()}>
+        <Icon name={icons.x}/>
+      </button>
+    }
+  </div>
+}
+
+// Both buttons go with the card, so the focus returns to the one that asked.
+fn make_the_change() {
+  play.change(game => game.make_the_change())
+  Window.focus("suggest")
+}
+
+fn dismiss() {
+  play.change(game => game.dismiss_suggestion())
+  Window.focus("suggest")
+}
