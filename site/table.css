@@ -89,6 +89,17 @@
 
 .pinch { fill: none; stroke: #b31f3f; stroke-width: 3.5; stroke-linejoin: round; stroke-dasharray: 7 4; }
 
+/* A suggestion's marks lie on the china and the cake, which are light in dark mode too. */
+.suggested {
+  --mark: #4b2a9b;
+
+  rect { fill: var(--mark); opacity: 0.45; }
+  .taken { stroke: var(--mark); stroke-width: 4; stroke-linejoin: round; }
+  .ring { fill: none; stroke: var(--mark); stroke-width: 5; stroke-dasharray: 1.2 0.8; }
+  .sign circle { fill: var(--mark); stroke: #fff; stroke-width: 2; }
+  .sign path { stroke: #fff; stroke-width: 3.5; stroke-linecap: round; }
+}
+
 /* The table is drawn smaller on a phone, so its words are made larger. */
 @media (width < 520px) {
   .board .name { font-size: 20px; }

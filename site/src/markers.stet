@@ -1,10 +1,12 @@
 // The marks that are drawn over the cake.
-import ./geometry { Rect }
+import ./geometry { Point, Rect }
 import ./labels
-import ./layout { cake_radius }
+import ./layout { cake_radius, dish_depth, dish_radius }
+import ./offer { Offer }
 import ./play
 import ./room
 import ./scene { Wedge }
+import ./sharing { Helping }
 import ./words
 
 // Outlines the pieces that an adjustment couldn't make any larger.
@@ -14,6 +16,43 @@ pub view Pinches(wedges: [Wedge]) {
       <path class="pinch" d={wedge.sector.outline(cake_radius + 2.0)}/>
     }
   }
+}
+
+// Hatches the pieces that a suggestion would take, and rings the dishes that it concerns.
+pub view Suggested(offer: Offer, wedges: [Wedge]) {
+  live taken = offer.changes.flat_map(change => change.takes())
+  live given = offer.changes.flat_map(change => change.gives())
+
+  <g class="suggested">
+    <pattern id="hatching" width="8" height="8" patternUnits="userSpaceOnUse" patternTransform="rotate(45)">
+      <rect width="2.5" height="8"/>
+    </pattern>
+    for wedge in wedges key wedge.id() {
+      if wedge.part is :on_plate(plate) and @taken.has(Helping { cake: wedge.cake, plate }) {
+        <path class="taken" d={wedge.sector.outline(cake_radius)} fill="url(#hatching)"/>
+      }
+    }
+    for cake, center in room.places.cakes key cake {
+      if (@taken + @given).any(it => it.cake == cake) { <Ring center={center}/> }
+    }
+    for plate, center in room.places.plates key plate {
+      (loses, gains) = (@taken.any(it => it.plate == plate), @given.any(it => it.plate == plate))
+      if loses or gains { <Ring center={center}/> }
+      if loses { <Sign center={center.toward(-0.125, dish_radius + 6.0)} is_plus={false}/> }
+      if gains { <Sign center={center.toward(0.125, dish_radius + 6.0)} is_plus={true}/> }
+    }
+  </g>
+}
+
+view Ring(center: Point) {
+  <circle class="ring" cx={center.x} cy={center.y + dish_depth} r={dish_radius - 1.0} pathLength="48"/>
+}
+
+view Sign(center: Point, is_plus: Bool) {
+  <g class="sign" class.plus={is_plus} transform="translate({center.text()})">
+    <circle r="14"/>
+    <path d={if is_plus { "M-7 0h14M0-7v14" } else { "M-7 0h14" }}/>
+  </g>
 }
 
 // Shows where the knife would come down.

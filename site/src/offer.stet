@@ -27,11 +27,6 @@ pub fn Offer.score(self) -> Fraction {
   @after.division.score() else panic("an adjusted division is fair")
 }
 
-// Whether the changes give this piece or take it.
-pub fn Offer.concerns(self, cake: Int, plate: Int) -> Bool {
-  gives(@changes, cake, plate) or takes(@changes, cake, plate)
-}
-
 fn gives(changes: [Change], cake: Int, plate: Int) -> Bool {
   changes.any(change => change.gives().has(Helping { cake, plate }))
 }

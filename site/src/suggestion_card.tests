@@ -222,6 +222,68 @@ test "another tab's move ends a suggestion, and a change that's made shows there
   expect score(first) == first_prize and is_helped(first) and best(first) == ["Your best: none yet"]
 }
 
+// The dishes that these marks lie on.
+fn marked(tab: BrowserTab, marks: Str) -> Text {
+  if tab.count(css(marks)) == 0 { return "" }
+  dishes = tab.bounding_boxes(css(".board :is(.doily, .china)"))
+  names = tab.texts(css(".board .name"))
+  tab.bounding_boxes(css(marks))
+    .map(mark => {
+      (x, y) = (mark.x + mark.width / 2.0, mark.y + mark.height / 2.0)
+      distances = dishes.map(it => (it.x + it.width / 2.0 - x).hypot(it.y + it.height / 2.0 - y))
+      names[distances.find(distances.min_by(it => it) else 0.0) else panic("there are dishes")]
+    })
+    .join(" ")
+}
+
+test "the pieces that go are hatched, and their cakes and plates are ringed and signed" {
+  tab = open_tab("/")
+  tab.set_reduced_motion(true)
+  for (level, plates, pieces, rings, minus, plus) in [
+    (Level.village_raffle, helpers.nearly_best, "Ben", "Cherry Ben", "Ben", ""),
+    (
+      :village_raffle,
+      [[2, 3], [4, 5, 6], [1, 3, 5, 6], [0, 3, 4], [0, 2]],
+      "",
+      "Cherry Ben",
+      "",
+      "Ben",
+    ),
+    (
+      :whist_drive,
+      [[0, 1, 4], [2, 3], [1, 2, 3], [0, 2]],
+      "Cleo",
+      "Lemon Cleo Elsie",
+      "Cleo",
+      "Elsie",
+    ),
+    (
+      :whist_drive,
+      [[1, 4], [0, 2, 3], [0, 1, 2], [3, 4]],
+      "Ada Elsie",
+      "Cherry Lemon Ada Elsie",
+      "Ada Elsie",
+      "Ada Elsie",
+    ),
+  ] {
+    table = helpers.shared(level.raffle(), plates)
+    show(tab, level, table)
+    tab.press("s")
+    wait(1s)
+    expect marked(tab, ".taken") == pieces and marked(tab, ".ring") == rings
+    expect marked(tab, ".sign:not(.plus)") == minus and marked(tab, ".sign.plus") == plus
+  }
+
+  // Ada's lemon and Elsie's cherry are the ones that are hatched.
+  for (nth, color) in [(1, "#fbdf68"), (2, "#f59ab2")] {
+    outline = tab.attribute(css(".taken:nth-of-type({nth})"), "d") else panic("it has a shape")
+    expect tab.attribute(css(".icing[d='{outline}']"), "fill") == color
+  }
+
+  tab.click("Dismiss the suggestion")
+  expect tab.count(css(".suggested")) == 0
+}
+
 test "a tab that didn't hear of another's move can't make its old suggestion" {
   tab = with_suggestion()
   save = tab.stored(:local, "progress") else panic("there's a save")
