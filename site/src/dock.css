@@ -7,8 +7,8 @@
   gap: 10px;
 }
 
+.asking { display: flex; order: -2; }
 .tools { display: flex; gap: 6px; order: -2; }
-.asking { display: grid; order: -1; }
 .adjust { flex: 1; }
 
 .advice {
@@ -44,6 +44,11 @@
 }
 
 .choices { display: grid; grid-column: 1 / -1; grid-auto-flow: column; gap: 6px; }
+
+/* A long suggestion shrinks to fit beside the table. If it stretched the cloth, the dishes would move. */
+@media (width >= 900px) {
+  .dock:has(:global(.suggestion)) { contain: size; }
+}
 
 @media (width < 900px) {
   .dock {

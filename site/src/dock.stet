@@ -10,7 +10,6 @@ pub view Dock() {
   live advice = coach.advice(play.level, play.game)
 
   <div class="dock">
-    <SuggestionCard/>
     <p class="advice" role="status" data-tone={@advice.tone.name}>{@advice.text}</p>
     if play.game.held_cake() is some(cake) and play.game.held_size() is some(size) {
       <Knife cake={cake} size={size}/>
@@ -21,6 +20,7 @@ pub view Dock() {
       </button>
     }
     <div class="asking"><SuggestButton/></div>
+    <SuggestionCard/>
     <Tools/>
   </div>
 }

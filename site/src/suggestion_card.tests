@@ -300,3 +300,20 @@ test "How to play explains suggestions, and lists their key" {
   expect tab.has_text(css(".help"), "marks the table as helped until it’s next empty")
   expect tab.has_text(css(".shortcuts"), "Suggest a change")
 }
+
+test "the longest list moves no dish, and leaves its button and the knife in a laptop's window" {
+  tab = open_tab("/")
+  everyone = List.filled_by(13, plate => plate)
+  show(tab, :bakers_dozen, helpers.shared(Level.bakers_dozen.raffle(), List.filled(8, everyone)))
+  board = tab.bounding_box(css(".board"))
+  tab.click("Suggest a change")
+  tab.press("tab")
+  expect tab.count(css(".proposal li")) >= 13 and tab.is_focused(css(".proposal ul"))
+  tab.press("tab")
+  expect tab.is_focused("Make the change")
+  tab.press_in(cake("Mint"), "enter")
+  expect tab.bounding_box(css(".board")) == board
+  expect not tab.bounding_box(css(".proposal ul")).overlaps(tab.bounding_box("Make the change"))
+  knife = tab.bounding_box(css(".knife"))
+  expect knife.y + knife.height <= 800.0
+}
