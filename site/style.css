@@ -73,12 +73,29 @@ main { display: grid; grid-template-columns: minmax(0, 1fr); }
   .raffle { grid-template: "brief" auto "cloth" 1fr "dock" auto "score" auto / minmax(0, 1fr); }
 }
 
+/* On a phone the table comes first, so that the dock covers the brief as it grows, and no dish. */
+@media (width < 520px) {
+  .page { row-gap: 4px; padding-top: 24px; }
+  .masthead { row-gap: 2px; }
+  .opening { display: contents; }
+  .opening > * { margin-inline: 12px; }
+  .opening > [role="alert"] { grid-area: notice; }
+  .brief { grid-area: brief; margin-block: 12px; }
+
+  .raffle {
+    grid-template: "notice" auto "cloth" auto "brief" auto "score" 1fr "dock" auto / minmax(0, 1fr);
+    row-gap: 0;
+  }
+}
+
 .guidance { display: flex; margin-left: auto; }
 
 .hints, .help {
   width: min(38rem, 100vw - 24px);
 
   h2, h3 { font-family: var(--font-heading); }
+  h2:focus { outline: none; }
+  p + h3 { margin-top: 12px; }
   ol { display: grid; gap: 6px; margin-block: 12px; }
   li { margin: 0; }
   p, .cloth { margin-top: 8px; }

@@ -102,13 +102,22 @@
 
 /* The table is drawn smaller on a phone, so its words are made larger. */
 @media (width < 520px) {
+  main .cloth { padding-block: 0 3px; }
   .board .name { font-size: 20px; }
   .board .caption { font-size: 19px; }
   .size { font-size: 18px; }
   .eater { font-size: 16px; }
 }
 
-/* Here the dock lies over the bottom of the window, so a dish that takes the focus scrolls clear. */
+/* Here the dock lies over the bottom of the window, so a dish that takes the focus scrolls clear.
+   The dock is taller if its buttons take two rows, and by any suggestion. */
 @media (width < 900px) {
-  .stand, .plate { scroll-margin-bottom: 14rem; }
+  .raffle { --dock-height: 14rem; --card-height: 0rem; }
+  .raffle:has(.suggestion) { --card-height: 3.5rem; }
+  .raffle:has(.suggestion:not(.compact)) { --card-height: calc(4rem + 16svh); }
+  .stand, .plate, .scorecard button { scroll-margin-bottom: calc(var(--dock-height) + var(--card-height)); }
+}
+
+@media (width < 700px) {
+  .raffle { --dock-height: 15.25rem; }
 }

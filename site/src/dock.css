@@ -11,6 +11,18 @@
 .tools { display: flex; gap: 6px; order: -2; }
 .adjust { flex: 1; }
 
+.readout {
+  display: none;
+  flex: 1;
+  align-items: center;
+  gap: 8px;
+  color: var(--soft-ink);
+
+  span { width: min-content; line-height: 1; }
+  b { font: 700 2.1rem / 1 var(--font-heading); font-variant-numeric: lining-nums; }
+  &.scored b { color: var(--primary-text); }
+}
+
 .advice {
   padding: 10px 14px;
   border-left: 4px solid light-dark(#e5c88f, #7a6845);
@@ -54,13 +66,28 @@
   .dock {
     position: sticky;
     bottom: 0;
+    flex-flow: row wrap;
     gap: 6px;
     padding: 8px 12px;
     background: var(--paper);
     box-shadow: 0 -4px 12px rgb(0 0 0 / 0.08);
   }
 
-  .tools, .asking { order: 0; }
+  .dock > * { flex: 1 1 100%; }
+  .dock > :is(.tools, .asking) { flex-basis: 20rem; order: 0; }
+  .dock > .asking { order: 1; align-items: center; gap: 6px; }
+  .readout { display: flex; }
   .advice { padding: 6px 10px; font-size: 0.875rem; }
   .knife { gap: 6px; padding: 0; border: 0; background: none; }
+}
+
+/* At its tallest, with a finger's larger buttons, this has to clear three rows of dishes at 390 by 800. */
+@media (width < 700px) {
+  .dock { gap: 4px; padding-block: 4px 6px; }
+  .advice { padding-block: 3px; line-height: 1.3; }
+  .knife { row-gap: 4px; }
+}
+
+@media (width < 360px) {
+  .readout span { display: none; }
 }

@@ -19,10 +19,18 @@ pub view Dock() {
         <Icon name={icons.arrow_right}/>
       </button>
     }
-    <div class="asking"><SuggestButton/></div>
+    <div class="asking"><Readout/><SuggestButton/></div>
     <SuggestionCard/>
     <Tools/>
   </div>
+}
+
+// In a narrow window the scorecard is out of sight, so this repeats its figure.
+view Readout() {
+  <p class="readout" class.scored={play.score is not none} aria-hidden="true">
+    <span>"Smallest piece"</span>
+    <b>{play.smallest?.text() else "–"}</b>
+  </p>
 }
 
 view Knife(cake: Int, size: Int) {

@@ -4,7 +4,8 @@ import ./commands
 
 pub view HelpDialog(on.close) {
   <dialog.Dialog class="help" aria-label="How to play" on.close={on.close()}>
-    <h2>"How to play"</h2>
+    // With the focus on its button, a small window would open at the end of the text.
+    <h2 tabindex="-1" autofocus>"How to play"</h2>
     <p>
       "Every winner must get the same amount, with no cake left over. Your score is the size of the "
       "smallest piece. The cakes are identical under their icing."

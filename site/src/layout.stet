@@ -13,6 +13,10 @@ const row_height = 206.0
 const gap_above_plates = 14.0
 const top_margin = 14.0
 
+// A phone has room for this many dishes above its dock.
+const phone_columns = 4
+const phone_rows = 3
+
 pub data Layout { width: F64, height: F64, cakes: List<Point>, plates: List<Point> }
 
 pub fn Layout.new(raffle: Raffle, most_columns: Int) -> Layout {
@@ -26,6 +30,27 @@ pub fn Layout.new(raffle: Raffle, most_columns: Int) -> Layout {
     cakes: in_rows(raffle.cakes, cake_rows, width, top_margin),
     plates: in_rows(raffle.winners, plate_rows, width, plates_top),
   }
+}
+
+// The plates follow on from the cakes, in the same row, which may save one.
+pub fn packed(raffle: Raffle) -> Layout {
+  dishes = Int(raffle.cakes) + raffle.winners
+  rows = dishes.ceil_div(phone_columns)
+  width = F64(phone_columns) * column_width
+  centers = in_rows(dishes, rows, width, top_margin)
+  Layout {
+    width,
+    height: top_margin + F64(rows) * row_height,
+    cakes: centers[..raffle.cakes],
+    plates: centers[raffle.cakes..],
+  }
+}
+
+// Whether the table fits on a phone if it's packed, and not otherwise.
+pub fn needs_packing(raffle: Raffle) -> Bool {
+  rows_apart =
+    Int(raffle.cakes).ceil_div(phone_columns) + Int(raffle.winners).ceil_div(phone_columns)
+  rows_apart > phone_rows and Int(raffle.cakes) + raffle.winners <= phone_rows * phone_columns
 }
 
 // A table with only the plates on it.

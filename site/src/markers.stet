@@ -24,7 +24,13 @@ pub view Suggested(offer: Offer, wedges: [Wedge]) {
   live given = offer.changes.flat_map(change => change.gives())
 
   <g class="suggested">
-    <pattern id="hatching" width="8" height="8" patternUnits="userSpaceOnUse" patternTransform="rotate(45)">
+    <pattern
+      id="hatching"
+      width="8"
+      height="8"
+      patternUnits="userSpaceOnUse"
+      patternTransform="rotate(45)"
+    >
       <rect width="2.5" height="8"/>
     </pattern>
     for wedge in wedges key wedge.id() {
@@ -38,14 +44,24 @@ pub view Suggested(offer: Offer, wedges: [Wedge]) {
     for plate, center in room.places.plates key plate {
       (loses, gains) = (@taken.any(it => it.plate == plate), @given.any(it => it.plate == plate))
       if loses or gains { <Ring center={center}/> }
-      if loses { <Sign center={center.toward(-0.125, dish_radius + 6.0)} is_plus={false}/> }
-      if gains { <Sign center={center.toward(0.125, dish_radius + 6.0)} is_plus={true}/> }
+      if loses {
+        <Sign center={center.toward(-0.125, dish_radius + 6.0)} is_plus={false}/>
+      }
+      if gains {
+        <Sign center={center.toward(0.125, dish_radius + 6.0)} is_plus={true}/>
+      }
     }
   </g>
 }
 
 view Ring(center: Point) {
-  <circle class="ring" cx={center.x} cy={center.y + dish_depth} r={dish_radius - 1.0} pathLength="48"/>
+  <circle
+    class="ring"
+    cx={center.x}
+    cy={center.y + dish_depth}
+    r={dish_radius - 1.0}
+    pathLength="48"
+  />
 }
 
 view Sign(center: Point, is_plus: Bool) {

@@ -25,6 +25,7 @@ tested claim not has_saved_table(@level) or @game.division == @attempt.latest
 
 pub live division = @game.division
 pub live score = @division.score()
+pub live smallest = @division.smallest().map(crumbs => @division.fraction(crumbs))
 pub live prize = @score.map(size => @level.prize_for(size))
 pub live can_ask = can_suggest(@division)
 pub live progress = @saved.value

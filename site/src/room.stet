@@ -24,11 +24,18 @@ task follow_window {
 }
 
 live room = room_in(@window_size.0, @window_size.1)
-pub live places = layout.fitted(play.level.raffle(), @room.0, @room.1)
+live is_phone = @window_size.0 < 520
+
+pub live places = if @is_phone and layout.needs_packing(play.level.raffle()) {
+  layout.packed(play.level.raffle())
+} else {
+  layout.fitted(play.level.raffle(), @room.0, @room.1)
+}
+
 pub live scale = max(@places.scale_in(@room.0, @room.1), least_scale)
 
 // This follows table.css, which makes the table's words larger on a phone.
-pub live lettering = if @window_size.0 < 520 {
+pub live lettering = if @is_phone {
   Lettering { size: 18.0, eater: 16.0 }
 } else {
   Lettering { size: 15.0, eater: 14.0 }

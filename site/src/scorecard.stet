@@ -2,11 +2,8 @@
 import ./levels { Level, Prize }
 import ./play
 import ./rosette { Rosette }
-import ./words
 
 pub view Scorecard() {
-  live smallest = play.division.smallest().map(crumbs => words.amount(play.division, crumbs))
-
   <section class="scorecard" class.scored={play.score is not none} aria-label="Score">
     <div class="figure">
       <div>
@@ -20,7 +17,7 @@ pub view Scorecard() {
         </p>
         if play.division.is_helped { <p class="had-help">"This table has had help."</p> }
       </div>
-      <b class="smallest">{@smallest else "–"}</b>
+      <b class="smallest">{play.smallest?.text() else "–"}</b>
     </div>
     <ol class="prizes">
       for prize in Prize.all {

@@ -1,5 +1,3 @@
-.suggest { flex: 1; }
-
 .suggestion {
   display: grid;
   flex: none;
@@ -20,9 +18,25 @@ ul { margin: 4px 0 0; padding-left: 1.2em; overflow-y: auto; }
 li { margin: 0; }
 
 @media (width >= 900px) {
+  .suggest { flex: 1; }
   .suggestion:has(ul) { flex-shrink: 1; min-height: 10.5rem; }
 }
 
 @media (width < 900px) {
+  .suggestion { width: 100%; padding: 2px 0 2px 6px; font-size: 0.875rem; line-height: 1.25; }
+  .suggest :global(svg) { display: none; }
+  .make { margin: 4px 6px 2px 0; }
   ul { max-height: 16svh; }
+
+  /* With its button beside it, the card leaves the table in view. */
+  .compact {
+    grid-template: "words make dismiss" auto / minmax(0, 1fr) auto 2rem;
+    column-gap: 2px;
+    align-items: center;
+
+    .make { margin: 0; padding-inline: 8px; }
+    .dismiss { align-self: center; width: 2rem; min-width: 0; }
+    .proposal:has(ul) { display: block; max-height: 3.75em; overflow-y: auto; }
+    ul { max-height: none; }
+  }
 }

@@ -13,8 +13,11 @@ pub view SuggestButton() {
 pub view SuggestionCard() {
   live proposal = play.game.suggestion.map(suggestion => Proposal(play.level, suggestion))
 
+  // In a narrow window, a list gives way to the knife.
+  live is_compact = @proposal is some(it) and (it.steps.is_empty() or play.game.hand is not :empty)
+
   // A screen reader only announces what's added to a status that's already there.
-  <div class={if @proposal is none { "sr-only" } else { "suggestion" }}>
+  <div class={if @proposal is none { "sr-only" } else { "suggestion" }} class.compact={@is_compact}>
     <div class="proposal" role="status">
       if @proposal is some(proposal) {
         <p>{proposal.text}</p>

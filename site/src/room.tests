@@ -1,0 +1,118 @@
+import test_tabs { BrowserTab, css, open_blank_tab, wait }
+import ./helpers { five_for_seven, in_a_row, shared }
+import ./page_helpers {
+  advice, cake, nearly_best, place, plate, score, serve_marks, show, suggestion,
+}
+
+with test_tabs
+
+// A touch screen gets larger buttons, and so a taller dock.
+fn open_phone(has_touch: Bool) -> BrowserTab {
+  tab = open_blank_tab()
+  if has_touch { tab.add_touch_screen() }
+  tab.resize(390, 800)
+  tab.set_reduced_motion(true)
+  tab.visit("/")
+  tab
+}
+
+fn expect_all_in_view(tab: BrowserTab) {
+  (dock, figure) = (tab.bounding_box(css(".dock")), tab.bounding_box(css(".readout b")))
+  dishes = tab.bounding_boxes(css(".stand, .plate"))
+  expect dishes.size == 12 and tab.bounding_box(css(".page")).y == 0.0
+  for dish in dishes {
+    expect dish.y >= 0.0 and dish.y + dish.height <= dock.y
+    expect dish.x >= 0.0 and dish.x + dish.width <= 390.0
+  }
+
+  expect dock.y <= figure.y and figure.y + figure.height <= 800.0
+  expect tab.texts(css(".readout b")) == tab.texts(css(".smallest"))
+}
+
+test "on a phone, the village stays in view while each wedge is held and a change is suggested" {
+  set_time_limit(120s)
+  tab = open_phone(each(true, false))
+  board = tab.bounding_box(css(".board"))
+
+  // The table's words are drawn to its scale, which is still four dishes across the window.
+  expect board.width == 382.0
+  expect tab.attribute(css(".board"), "viewBox") == "0 0 656 632"
+  for (icing, winners) in nearly_best {
+    for winner in winners.words() {
+      tab.press_in(cake(icing), "enter")
+      tab.type("Size", "6")
+      expect_all_in_view(tab)
+      tab.press_in(plate(winner), "enter")
+    }
+  }
+
+  asking = tab.bounding_box("Suggest a change")
+  tab.tap("Suggest a change")
+  expect suggestion(tab) != "" and tab.texts(css(".readout b")) == ["1/6"]
+  expect_all_in_view(tab)
+
+  // Nothing has moved, so a second tap can't make the change by mistake.
+  expect tab.bounding_box("Suggest a change") == asking and tab.bounding_box(css(".board")) == board
+  tab.tap("Make the change")
+  expect score(tab) == "5/21: Fair shares. First prize!"
+  expect_all_in_view(tab)
+}
+
+test "on a phone, the village stays in view with a suggestion, the knife and the longest advice" {
+  set_time_limit(120s)
+  tab = open_phone(each(true, false))
+  is_list = each(false, true)
+  wordy = shared(five_for_seven, [[1, 3, 4], [0, 5, 6], [0, 1, 4, 5], [0, 2, 3, 6], [1, 2, 4]])
+  show(tab, :village_raffle, if is_list { in_a_row(:village_raffle) } else { wordy })
+  tab.press("a")
+  tab.press("s")
+  expect suggestion(tab).contains(if is_list { "No single change helps." } else { " trades " })
+  if not is_list {
+    expect_all_in_view(tab)
+    tab.press("a")
+    expect advice(tab).starts_with("These cuts are already the best")
+    expect_all_in_view(tab)
+  }
+
+  // Under a whole list, the keyboard's focus would scroll the page, and a finger doesn't.
+  if is_list {
+    (x, y) = place(tab, plate("Ben"), 0.1)
+    tab.finger_down(css(".board"), x, y)
+    tab.finger_up()
+  } else {
+    tab.press_in(plate("Elsie"), "enter")
+  }
+
+  expect_all_in_view(tab)
+  tab.press_in(cake("Orange"), "enter")
+  expect advice(tab).contains("has all been served") and tab.is_visible("Size")
+  expect tab.is_visible("Make the change")
+  expect_all_in_view(tab)
+}
+
+test "under a suggestion, the dock doesn't hide a dish that Tab has reached" {
+  set_time_limit(120s)
+  tab = open_phone(true)
+  (width, height) = each((390, 660), (600, 660), (853, 560))
+  tab.resize(width, height)
+  everyone = List.filled_by(7, plate => plate)
+  show(
+    tab,
+    :village_raffle,
+    shared(five_for_seven, each(helpers.nearly_best, List.filled(5, everyone))),
+  )
+  tab.press("s")
+  tab.focus(cake("Cherry"))
+  if each(true, false) { tab.press("enter") }
+  for _ in 0..11 {
+    tab.press("tab")
+    dish = tab.bounding_box(css(".board :focus"))
+    expect dish.y >= -1.0 and not dish.overlaps(tab.bounding_box(css(".dock")))
+  }
+}
+
+test "on a phone, How to play opens at its beginning" {
+  tab = open_phone(true)
+  tab.tap("How to play")
+  expect tab.bounding_box(css(".help h2")).y > 0.0
+}
