@@ -17,6 +17,8 @@ pub fn adjust(rough: Division) -> Adjusted fails Hopeless {
     result.division.is_fair() and is_shared_alike(result.division, rough)
   }
 
+  claim if succeeds { result.division.is_helped == rough.is_helped }
+
   // The reason that it gives is true of the new sizes.
   claim if succeeds { sets_the_score(result.squeeze, result.division) }
 
@@ -60,6 +62,7 @@ fn stretch(rough: Division, squeeze: Squeeze) -> Division {
   proved require is_small(squeeze) and squeeze.owed > 0 and squeeze.pinched > 0
   proved require has_room(rough.raffle, rough.pieces, squeeze.owed, squeeze.pinched)
   claim result.is_fair() and is_shared_alike(result, rough) and reaches(result, squeeze)
+  claim result.is_helped == rough.is_helped
 
   // With this grain, the pinched pieces' average is a whole number of crumbs.
   grain = Grain(rough.raffle.marks * squeeze.pinched)

@@ -1,5 +1,7 @@
 // The ways to change who shares which cake.
-import ./sharing { Helping, Sharing }
+
+// One winner's piece of one cake, whether or not they have it now.
+pub data Helping { cake: Int, plate: Int }
 
 pub type Change =
   | leave(Helping)
@@ -35,46 +37,4 @@ pub fn Change.concerns(self) -> List<Helping> { @takes() + @gives() }
 pub fn Change.clashes_with(self, other: Change) -> Bool {
   theirs = other.concerns()
   @concerns().any(helping => theirs.has(helping))
-}
-
-// Every change that can be made, in the order that settles ties.
-pub fn possible(sharing: Sharing) -> List<Change> {
-  var served = List<Helping>(), unserved = List<Helping>()
-  for cake in 0..sharing.raffle.cakes {
-    for plate in 0..sharing.raffle.winners {
-      helping = Helping { cake, plate }
-      if sharing.has(cake, plate) { served.push(helping) } else { unserved.push(helping) }
-    }
-  }
-
-  var passes = List<Change>(), trades = List<(Helping, Helping)>()
-  for piece in served {
-    for wanted in unserved {
-      if wanted.cake == piece.cake { passes.push(:pass(piece, wanted.plate)) }
-    }
-
-    for other in served {
-      if piece.cake < other.cake
-          and not sharing.has(piece.cake, other.plate)
-          and not sharing.has(other.cake, piece.plate) {
-        trades.push((piece, other))
-      }
-    }
-  }
-
-  trades.sort_by(((first, second)) => (first.cake, second.cake, first.plate, second.plate))
-  served.map(piece => Change.leave(piece))
-    + unserved.map(piece => Change.join(piece))
-    + passes
-    + trades.map(((first, second)) => Change.trade(first, second))
-}
-
-// The changes have to be possible, and no two may concern the same piece.
-pub fn applied(before: Sharing, changes: [Change]) -> Sharing {
-  var sharing = before
-  for change in changes {
-    for helping in change.concerns() { sharing.flip(helping) }
-  }
-
-  sharing
 }

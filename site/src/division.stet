@@ -30,6 +30,9 @@ pub type Division {
   pub readonly is_helped: Bool = false,
 }
   claim not (@is_helped and @pieces.is_empty())
+  claim every pub method except [mark_as_helped] {
+    @is_helped == (old @is_helped and not @pieces.is_empty())
+  }
   claim every piece in @pieces {
     0 <= piece.cake < @raffle.cakes and 0 <= piece.plate < @raffle.winners
   }
@@ -58,13 +61,14 @@ pub spec fn put_on(pieces: [Piece], plate: Int) -> Int {
 }
 
 pub fn Division.new(raffle: Raffle) -> Division {
-  claim result.raffle == raffle and result.pieces.is_empty()
+  claim result.raffle == raffle and result.pieces.is_empty() and not result.is_helped
 
   Division { raffle, grain: raffle.marks, pieces: [] }
 }
 
 pub fn Division.mark_as_helped(edit self) {
   require not @pieces.is_empty()
+  claim identical(self, Division { ..old self, is_helped: true })
 
   @is_helped = true
 }
@@ -297,7 +301,7 @@ pub fn Division.recut(self, grain: Grain, sizes: [Crumbs]) -> Division? {
   claim (result is not none)
     == ((every cake in 0..@raffle.cakes { cut_from(wanted, cake) <= @raffle.winners * grain })
       and (every plate in 0..@raffle.winners { put_on(wanted, plate) <= @raffle.winners * grain }))
-  claim if result is some(recut) { recut.pieces == wanted }
+  claim if result is some(recut) { recut.pieces == wanted and recut.is_helped == @is_helped }
   claim if result is some(recut) {
     is_shared_alike(recut, self)
       and recut.grain == grain

@@ -8,9 +8,8 @@ import ./adjust { adjust, is_no_better, no_better_scores_no_more, sets_the_score
 import ./division { Division, cut_from, differs_only_at, is_shared_alike }
 import ./fraction { Fraction }
 import ./knife
-import ./offer { Offer }
+import ./offer { Offer, Suggestion, beats_any_sizes, differs_by }
 import ./squeeze { Squeeze, is_squeeze_of }
-import ./suggest { Suggestion }
 
 // A wedge has been cut, but still counts as part of its cake. A piece is on a plate.
 pub type Hand = empty | wedge(cake: Int, crumbs: Int) | piece(cake: Int, plate: Int)
@@ -44,6 +43,15 @@ pub type Game {
   claim if @suggestion is some(:change(offer)) { offer.before == @division }
   // Undo and Redo bring back an earlier table, and no other move changes the raffle's numbers.
   claim every pub method except [undo, redo] { @division.raffle == old @division.raffle }
+  // Only making a suggestion marks a table as helped, and only emptying it takes the mark away.
+  // Undo, Redo and `change_to` bring a whole table, with its own mark.
+  claim every pub method except [undo, redo, change_to, make_the_change] {
+    @division.is_helped == (old @division.is_helped and not @division.pieces.is_empty())
+  }
+  // A suggestion stays until it's dismissed or the table changes.
+  claim every pub method except [show, dismiss_suggestion] {
+    @suggestion == if @division == old @division { old @suggestion } else { none }
+  }
 
 spec fn can_be_held(hand: Hand, division: Division) -> Bool {
   match hand {
@@ -325,6 +333,8 @@ pub fn Game.offer(self) -> read Offer? {
 
 pub fn Game.show(edit self, take suggestion: Suggestion) {
   require if suggestion is :change(offer) { offer.before == @division }
+  claim @suggestion == suggestion and @hand is :empty
+  claim identical(@division, old @division) and identical(@history, old @history)
 
   @let_go()
   @suggestion = suggestion
@@ -333,6 +343,16 @@ pub fn Game.show(edit self, take suggestion: Suggestion) {
 pub fn Game.dismiss_suggestion(edit self) { @suggestion = none }
 
 pub fn Game.make_the_change(edit self) {
+  claim if old @suggestion is some(:change(offer)) {
+    @division.is_fair()
+      and @division.score() == offer.score()
+      and beats_any_sizes(@division, old @division)
+      and differs_by(@division, old @division, offer.changes)
+      and @division.is_helped
+  } else {
+    identical(self, old self)
+  }
+
   after = copy (@offer() else return).after
   score_before = @division.score()
   @change_to(after.division)

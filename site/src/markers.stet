@@ -1,4 +1,5 @@
 // The marks that are drawn over the cake.
+import ./changes { Helping }
 import ./geometry { Point, Rect }
 import ./labels
 import ./layout { cake_radius, dish_depth, dish_radius }
@@ -6,7 +7,6 @@ import ./offer { Offer }
 import ./play
 import ./room
 import ./scene { Wedge }
-import ./sharing { Helping }
 import ./words
 
 // Outlines the pieces that an adjustment couldn't make any larger.

@@ -129,6 +129,11 @@ pub fn Progress.record(edit self, level: Level, division: Division) {
   // The best is only ever a division that was played.
   claim @attempt(level).best == old @attempt(level).best or @attempt(level).best == division
 
+  // A best that's shown as won without help was so before, or is this table, which had none.
+  claim if @attempt(level).best is some(best) and not @attempt(level).has_helped_best() {
+    not best.is_helped and (best == division or best == old @attempt(level).best)
+  }
+
   // The other raffles keep their tables and their bests.
   claim every other: Level { other == level or @attempt(other) == old @attempt(other) }
 

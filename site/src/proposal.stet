@@ -1,8 +1,7 @@
 // Puts a suggestion into words.
 import ./changes { Change }
 import ./levels { Level }
-import ./offer { Offer }
-import ./suggest { Suggestion }
+import ./offer { Offer, Suggestion }
 import ./village { icing, winner }
 
 // The steps are empty unless it takes several changes.

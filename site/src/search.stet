@@ -1,5 +1,5 @@
 // Finds changes that raise a sharing's worth.
-import ./changes { Change, applied, possible }
+import ./changes { Change, Helping }
 import ./sharing { Sharing }
 
 // With more winners than this, there are too many pairs of changes to try.
@@ -68,4 +68,46 @@ fn without_needless(sharing: Sharing, take list: List<Change>) -> List<Change> {
 
     if list.size == size { return list }
   }
+}
+
+// Every change that can be made, in the order that settles ties.
+fn possible(sharing: Sharing) -> List<Change> {
+  var served = List<Helping>(), unserved = List<Helping>()
+  for cake in 0..sharing.raffle.cakes {
+    for plate in 0..sharing.raffle.winners {
+      helping = Helping { cake, plate }
+      if sharing.has(cake, plate) { served.push(helping) } else { unserved.push(helping) }
+    }
+  }
+
+  var passes = List<Change>(), trades = List<(Helping, Helping)>()
+  for piece in served {
+    for wanted in unserved {
+      if wanted.cake == piece.cake { passes.push(:pass(piece, wanted.plate)) }
+    }
+
+    for other in served {
+      if piece.cake < other.cake
+          and not sharing.has(piece.cake, other.plate)
+          and not sharing.has(other.cake, piece.plate) {
+        trades.push((piece, other))
+      }
+    }
+  }
+
+  trades.sort_by(((first, second)) => (first.cake, second.cake, first.plate, second.plate))
+  served.map(piece => Change.leave(piece))
+    + unserved.map(piece => Change.join(piece))
+    + passes
+    + trades.map(((first, second)) => Change.trade(first, second))
+}
+
+// The changes have to be possible, and no two may concern the same piece.
+fn applied(before: Sharing, changes: [Change]) -> Sharing {
+  var sharing = before
+  for change in changes {
+    for helping in change.concerns() { sharing.flip(helping) }
+  }
+
+  sharing
 }

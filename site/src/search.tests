@@ -2,7 +2,6 @@ import ./division { Division }
 import ./fraction { Fraction }
 import ./helpers { adjusted_score, drawn, five_for_seven, in_a_row, nearly_best, shared }
 import ./levels { Level }
-import ./sharing { Helping }
 
 // A slow model, from the ticket's words. It makes each change on a real table, and adjusts that.
 // A Move has the pieces that go, and those that come, as (cake, plate).

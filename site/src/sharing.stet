@@ -1,9 +1,7 @@
 // Who shares which cake, without the sizes, in a form that's quick to weigh.
+import ./changes { Helping }
 import ./division { Division, Raffle }
 import ./fraction { Fraction }
-
-// One winner's piece of one cake, whether or not they have it now.
-pub data Helping { cake: Int, plate: Int }
 
 // Each cake has a bit for each plate that has a piece of it.
 pub type Sharing { pub readonly raffle: Raffle, sharers: List<u16> }

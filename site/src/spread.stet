@@ -20,6 +20,7 @@ pub fn spread(rough: Division, grain: Grain, least: Crumbs) -> Division {
   proved require has_room(rough.raffle, rough.pieces, least, grain)
   claim result.is_fair() and is_shared_alike(result, rough) and result.grain == grain
   claim every piece in result.pieces { piece.crumbs >= least }
+  claim result.is_helped == rough.is_helped
   claim never panics
   claim terminates
 
@@ -29,6 +30,7 @@ pub fn spread(rough: Division, grain: Grain, least: Crumbs) -> Division {
   loop {
     // Each route serves more of the cake, and keeps the sharing and the limits.
     invariant is_shared_alike(division, rough) and is_within_bounds(division, least)
+    invariant division.is_helped == rough.is_helped
     decreases 160_000 * division.pieces.size - served(division.pieces)
 
     proof alike_has_room(rough, division.pieces, least, grain)
@@ -145,7 +147,7 @@ fn Search.add(edit self, lead: Lead, division: Division, least: Crumbs) {
 fn follow(edit division: Division, route: Route, least: Crumbs) {
   proved require is_within_bounds(division, least) and is_open(route, division, least)
   claim is_shared_alike(division, old division) and division.grain == old division.grain
-  claim is_within_bounds(division, least)
+  claim is_within_bounds(division, least) and division.is_helped == old division.is_helped
   claim served(division.pieces) > served(old division.pieces)
   claim never panics
   claim terminates
@@ -154,7 +156,7 @@ fn follow(edit division: Division, route: Route, least: Crumbs) {
   crumbs = min(route.leads[lead].spare, division.owed(division.pieces[grows].plate))
   while route.leads[lead].swap is some(swap) {
     invariant is_shared_alike(division, old division) and division.grain == old division.grain
-    invariant is_within_bounds(division, least)
+    invariant is_within_bounds(division, least) and division.is_helped == old division.is_helped
     invariant served(division.pieces) == served(old division.pieces)
     invariant can_send(route.leads, lead, grows, crumbs, division, least)
     decreases lead

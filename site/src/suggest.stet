@@ -1,14 +1,20 @@
 // What the page suggests for a table.
 import ./division { Division }
 import ./levels { Level }
-import ./offer { Offer }
+import ./offer { Offer, Suggestion }
 import ./search { improvement }
 import ./sharing { Sharing }
 
-pub type Suggestion = already_won | only_adjust | change(Offer)
-
 // Whether every cake and every plate has a piece served.
 pub fn can_suggest(table: Division) -> Bool {
+  claim result
+    == ((every cake in 0..table.raffle.cakes {
+      any piece in table.pieces { piece.cake == cake }
+    })
+      and every plate in 0..table.raffle.winners {
+        any piece in table.pieces { piece.plate == plate }
+      })
+
   for cake in 0..table.raffle.cakes {
     if not table.pieces.any(piece => piece.cake == cake) { return false }
   }
@@ -22,6 +28,9 @@ pub fn can_suggest(table: Division) -> Bool {
 
 pub fn suggest(level: Level, table: Division) -> Suggestion {
   require table.raffle == level.raffle()
+  claim if result is :change(offer) { offer.before == table }
+  claim (result is :already_won)
+    == (table.score() is some(score) and level.prize_for(score) is :first)
 
   if table.score() is some(score) and level.prize_for(score) is :first { return :already_won }
   sharing = Sharing(table)

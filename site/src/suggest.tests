@@ -1,8 +1,7 @@
 import random
-import ./changes { Change }
+import ./changes { Change, Helping }
 import ./game { Game }
 import ./helpers { adjusted_score, drawn, five_for_seven, helped, in_a_row, nearly_best, shared }
-import ./sharing { Helping }
 
 fn offer_for(level: Level, table: Division) -> Offer {
   :change(offer) = suggest(level, table) else panic("there's a change to make")
