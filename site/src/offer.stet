@@ -76,7 +76,6 @@ fn reshared(before: Division, changes: [Change]) -> Division {
 
   var rough = Division(before.raffle)
   for at, piece in before.pieces {
-    invariant rough.raffle == before.raffle
     invariant every cake in 0..before.raffle.cakes {
       every plate in 0..before.raffle.winners {
         has_piece(rough.pieces, cake, plate)
@@ -90,8 +89,6 @@ fn reshared(before: Division, changes: [Change]) -> Division {
   }
 
   for cake in 0..before.raffle.cakes {
-    invariant is_given_up_to(rough, before, changes, cake, 0)
-
     for plate in 0..before.raffle.winners {
       invariant is_given_up_to(rough, before, changes, cake, plate)
 

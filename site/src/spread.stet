@@ -30,7 +30,6 @@ pub fn spread(rough: Division, grain: Grain, least: Crumbs) -> Division {
   loop {
     // Each route serves more of the cake, and keeps the sharing and the limits.
     invariant is_shared_alike(division, rough) and is_within_bounds(division, least)
-    invariant division.is_helped == rough.is_helped
     decreases 160_000 * division.pieces.size - served(division.pieces)
 
     proof alike_has_room(rough, division.pieces, least, grain)
