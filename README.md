@@ -5,6 +5,7 @@ The village raffle has five cakes and seven winners. Give everyone an equal shar
 1. **Cut.** Click or tap a spot on a cake. The wedge runs clockwise from the last cut to there.
 2. **Serve.** Choose a plate, or drag the wedge onto it. Pick up any piece to trim, split, move or return it.
 3. **Adjust.** Rough cuts will do. The page keeps your choice of who shares which cake, finds the best sizes for it, and says which pieces hold the score down.
+4. **Ask.** If you're stuck, the page suggests what to change on your own table.
 
 Equal shares win third prize. Beating a *sliver*, which is 1/7 of a cake when there are seven winners, wins second, and the best possible wins first. The page has hints and Undo, works by keyboard, and keeps your tables and best scores in the browser.
 
@@ -27,7 +28,7 @@ It's written in Stet, whose pages are experimental, and has only been tried in C
 - **Make the change** makes all of it and adjusts the cuts, as one step to undo, even where a plate would overflow by hand.
 - That button marks the table as *helped*, until it's next empty. The mark goes with its table through Undo, Redo, Bring it back, reloads and other tabs.
 - A helped table scores as usual, but a helped best says "with help", and so does its prize in the row of raffles. A higher score always replaces the best. An equal one does only if it's unhelped and the best is helped.
-- At 390 by 800, the village raffle's cakes, plates and smallest piece stay in view while a wedge is held or a single change is suggested.
+- At 390 by 800, the village raffle's cakes, plates and smallest piece stay in view while a wedge is held or a single change is suggested. To make room, its last cake shares a row with the first plates. On a phone, every raffle's brief is below its table, and the dock repeats the smallest piece.
 
 ## Undo and saving
 
@@ -58,8 +59,12 @@ These are about the game's rules, which the page's buttons call, and not about w
 - **Adjusting never refuses a fair division, or shrinks its smallest piece.**
 - **Adjusting finds the best sizes.** They're fair, and no fair sizes for the same pieces have a larger smallest piece. It refuses only if there are no fair sizes at all, and then leaves the table, Undo and Redo as they were.
 - **What adjusting finds is true of the table as it now is.** It finds a group of winners who eat all of some cakes. What they're still owed, divided among their other pieces, is exactly the score. No later move leaves that finding behind on a table that it doesn't fit. Putting it into words is only tested.
-- **No move panics,** on any table, however fine its crumbs, if the cake or plate that it names is there. That includes adjusting, whose search also always ends. Nor does working out the advice or recording a division, for the raffle that's open.
+- **Making a suggestion gives a fair table with exactly the promised score,** which beats any fair sizes for the sharing that was there. The winners then have the pieces that its changes give, and those that they had unless its changes take them. What the search finds is checked on every call, by adjusting it, and isn't shown unless it passes. That the search finds the right changes, and putting them into words, are only tested.
+- **A suggestion is always about the table as it now is.** Showing one empties the hand, and leaves the table, Undo and Redo alone. No move ends it unless the table changes. That another raffle or tab ends it is only tested.
+- **Making a suggestion marks the table as helped.** No cut, serve, trim or adjustment adds the mark, or takes it off a table that still has a piece. That Undo, Redo, Bring it back and saves bring each table's own mark is only tested.
+- **No move panics,** on any table, however fine its crumbs, if the cake or plate that it names is there. That includes adjusting, whose search also always ends. Nor does working out the advice or recording a division, for the raffle that's open. This covers making a suggestion, and not the search for one.
 - **Recording a division never lowers a raffle's best score or its prize,** and leaves the best at least as high as that division's score. The best is the one before or that division, and its score and prize are that division's own. The other raffles' tables and bests stay as they were. So do all of them when a raffle is opened. The page saves only after a move or on opening a raffle, and that it then saves the right thing is only tested.
+- **A best counts as won without help only if its own table had none.** A higher score replaces it, and an equal one does just when that's unhelped and the best is helped. That the page shows this is only tested.
 - **The held piece's size, and one of each plate's smallest, are given a place.** No two sizes' places overlap, and none overlaps a place kept for a name. That the search for room ends, and that the browser draws each text inside its place, are only tested.
 
 ### Checked at run time
@@ -71,6 +76,9 @@ These are about the game's rules, which the page's buttons call, and not about w
 ### Only tested
 
 - Each raffle's target is the best possible. A stored answer reaches it, and a separate search of every sharing that could beat it finds none.
+- Which changes are suggested. A slow model makes each change on a real table and adjusts it. It checks the choice of a single change on random sharings with up to nine winners, and from plates filled in a row in all ten raffles. It checks lists in all ten, and that no pair was missed with up to seven winners.
+- Asking and making the change again and again ends in first prize, and each change is one step to undo. Asking took under 50 milliseconds in Chromium, on the largest raffles' crowded tables, which was measured by hand.
+- What's in view on a phone, with a mouse and with a touch screen, in Chromium with one set of fonts.
 - Undo and Redo bring back the right tables, as compared with two plain stacks for each raffle, while another tab plays too.
 - Damage to one saved table or best costs no other, gives no score, and is named in the notice. Saves are drawn with fourteen kinds of damage in any of their parts.
 - Which taps count, on drawn runs of taps and pauses.
@@ -95,6 +103,12 @@ These are about the game's rules, which the page's buttons call, and not about w
 - Two tabs that play one raffle share its table, and each shows the other's moves. If both save within a few milliseconds, one move may be lost.
 - A frozen tab keeps its Undo if another tab changes a table and then puts it back just as it was.
 - A saved best that isn't fair counts as damaged. A sound entry for an unknown raffle stays in the save, with no notice.
+- Of the pairs of changes that help, the best is suggested. A longer list leads toward the hints' answer, with its cakes and winners swapped about to suit the table, and stops once it helps.
+- A list goes when the table changes, as any suggestion does, so following one by hand means remembering it. A long one scrolls. On a phone it may cover the last plates, and shrinks while a wedge is held.
+- Asking lets go as Escape does, so it also clears what adjusting last said. Escape doesn't dismiss a suggestion.
+- A helped prize's rosette is only an outline, and the scorecard says when the table on show has had help.
+- A saved mark that's null can't be read, and nor can one on an empty table.
+- Until it's dismissed, the notice of a damaged save pushes the table down, so on a phone the dock may cover some plates.
 - If a table's saved copy is damaged while a page that has shown it is still open, that page keeps its own copy, and saves it again.
 
 ## The code
@@ -107,16 +121,17 @@ All of it is in site/src.
 | squeeze, spread, adjust | The limit on a sharing, and the sizes that reach it |
 | tightness, no_dead_end | Proofs that those sizes are always found, which aren't built |
 | levels, progress, salvage | The raffles, their prizes, what's saved, and reading it back |
+| changes, sharing, search, suggest, offer | Finding a suggestion, and the proved check of it |
 | knife, game | Where a cut can fall, what's in the hand, and Undo |
 | geometry, layout, scene, labels, spots, motion | Where everything is drawn, and what's under the pointer |
-| village, words, reasons, coach, hints | What the page says |
+| village, words, reasons, coach, hints, proposal | What the page says |
 | play, room, pointer, commands | The page's state and its input |
 | app and the rest | The views |
 
 It uses Stet's look, icons, dialog, tabs, tooltips, shortcuts and extra/undo, and leaves these parts out:
 
 - extra/sortable orders rows in lists, and extra/gestures pans and zooms. A drag here cuts at an angle and drops on a plate in an SVG.
-- Toasts float over the page, and on a phone they'd cover the dock or the table. The advice and the notice of a damaged save have to stay during play.
+- Toasts float over the page, and on a phone they'd cover the dock or the table. The advice, a suggestion and the notice of a damaged save have to stay during play.
 - extra/data_table isn't needed, since the page has no table of rows.
 
 spread.stet has its own maximum flow, since std's doesn't claim enough to prove that the shares come out equal.
