@@ -107,6 +107,7 @@ These are about the game's rules, which the page's buttons call, and not about w
 - A list goes when the table changes, as any suggestion does, so following one by hand means remembering it. A long one scrolls. On a phone it may cover the last plates, and shrinks while a wedge is held.
 - Asking lets go as Escape does, so it also clears what adjusting last said. Escape doesn't dismiss a suggestion.
 - A helped prize's rosette is only an outline, and the scorecard says when the table on show has had help.
+- A page from before suggestions doesn't know the mark. If one is still open, or is deployed again, its next save drops every mark.
 - A saved mark that's null can't be read, and nor can one on an empty table.
 - Until it's dismissed, the notice of a damaged save pushes the table down, so on a phone the dock may cover some plates.
 - If a table's saved copy is damaged while a page that has shown it is still open, that page keeps its own copy, and saves it again.
