@@ -24,9 +24,12 @@ It's written in Stet, whose pages are experimental, and has only been tried in C
 - The suggestion is the single change that raises the worth most. Ties go to the earlier kind, then the earlier cakes, then the earlier winners. A giver is compared first, and in a trade that's the earlier cake's.
 - If no single change helps, it's a list that does. No two of its changes concern the same winner's piece of the same cake, and none can be left out. With up to seven winners, it has two whenever two will do.
 - If the worth is already the target, it says to adjust, or that first prize is won. The same sharing always gets the same suggestion, within a second.
-- It names its exact score, and marks its pieces and plates. It stays until it's dismissed, another raffle is opened, or the table changes in any tab.
-- **Make the change** makes all of it and adjusts the cuts, as one step to undo, even where a plate would overflow by hand.
-- That button marks the table as *helped*, until it's next empty. The mark goes with its table through Undo, Redo, Bring it back, reloads and other tabs.
+- It names its exact score. Its words and their order stay the same through moves, adjusting, Undo and Redo, so that it can be followed by hand.
+- A change is *done* while its winners have every piece that it gives and none that it takes, whatever the sizes. It's ticked just then, which screen readers hear. The pieces, cakes and plates of the other changes are marked on the table.
+- A suggestion goes once every change is done. It also goes on Dismiss, Start over, Bring it back, opening another raffle or a reload, and when another tab changes the table. Undo doesn't bring it back, and asking again replaces it. An answer that has no changes goes at any change to the table, too.
+- **Make the change** makes whatever is left to do and adjusts the cuts, as one step to undo, even where a plate would overflow by hand.
+- Making it must give exactly the promised score, beat adjusting alone, and change who shares only as it said. While the player's own moves rule that out, the suggestion stays with its ticks, and a note that says why takes the button's place.
+- Only that button marks the table as *helped*, until it's next empty. The mark goes with its table through Undo, Redo, Bring it back, reloads and other tabs.
 - A helped table scores as usual, but a helped best says "with help", and so does its prize in the row of raffles. A higher score always replaces the best. An equal one does only if it's unhelped and the best is helped.
 - At 390 by 800, the village raffle's cakes, plates and smallest piece stay in view while a wedge is held or a single change is suggested. To make room, its last cake shares a row with the first plates. On a phone, every raffle's brief is below its table, and the dock repeats the smallest piece.
 
@@ -104,7 +107,7 @@ These are about the game's rules, which the page's buttons call, and not about w
 - A frozen tab keeps its Undo if another tab changes a table and then puts it back just as it was.
 - A saved best that isn't fair counts as damaged. A sound entry for an unknown raffle stays in the save, with no notice.
 - Of the pairs of changes that help, the best is suggested. A longer list leads toward the hints' answer, with its cakes and winners swapped about to suit the table, and stops once it helps.
-- A list goes when the table changes, as any suggestion does, so following one by hand means remembering it. A long one scrolls. On a phone it may cover the last plates, and shrinks while a wedge is held.
+- A long list scrolls. On a phone it may cover the last plates, and shrinks while a wedge is held.
 - Asking lets go as Escape does, so it also clears what adjusting last said. Escape doesn't dismiss a suggestion.
 - A helped prize's rosette is only an outline, and the scorecard says when the table on show has had help.
 - A page from before suggestions doesn't know the mark. If one is still open, or is deployed again, its next save drops every mark.
