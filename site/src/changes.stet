@@ -1,4 +1,5 @@
 // The ways to change who shares which cake.
+import ./division { Division }
 
 // One winner's piece of one cake, whether or not they have it now.
 pub data Helping { cake: Int, plate: Int }
@@ -30,6 +31,12 @@ pub fn Change.gives(self) -> List<Helping> {
       Helping { ..second, plate: first.plate },
     ]
   }
+}
+
+// Whether its winners have every piece that it gives and none that it takes, whatever the sizes.
+pub fn Change.is_done_on(self, table: Division) -> Bool {
+  @gives().all(it => table.size_of(it.cake, it.plate) > 0)
+    and @takes().all(it => table.size_of(it.cake, it.plate) == 0)
 }
 
 pub fn Change.concerns(self) -> List<Helping> { @takes() + @gives() }

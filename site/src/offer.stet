@@ -60,6 +60,19 @@ pub fn Offer.score(self) -> Fraction {
   @after.division.score() else panic("an adjusted division is fair")
 }
 
+// The changes that aren't done on this table.
+pub fn Offer.left_on(self, table: Division) -> List<Change> {
+  @changes.filter(change => not change.is_done_on(table))
+}
+
+// The same changes, tried on the table as it now is. Those that are done make no difference. Other
+// moves may have, so this gives none unless the changes still keep their promise.
+pub fn Offer.renewed_for(self, table: Division) -> Offer? {
+  if table == @before { return self }
+  renewed = try Offer.tried(table, @changes)
+  if renewed.score() == @score() { renewed } else { none }
+}
+
 fn gives(changes: [Change], cake: Int, plate: Int) -> Bool {
   changes.any(change => change.gives().has(Helping { cake, plate }))
 }
