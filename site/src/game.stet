@@ -8,7 +8,7 @@ import ./adjust { adjust, is_no_better, no_better_scores_no_more, sets_the_score
 import ./division { Division, cut_from, differs_only_at, is_shared_alike }
 import ./fraction { Fraction }
 import ./knife
-import ./offer { Offer, Suggestion, beats_any_sizes, differs_by }
+import ./offer { Offer, Suggestion, are_done, beats_any_sizes, differs_by }
 import ./squeeze { Squeeze, is_squeeze_of }
 
 // A wedge has been cut, but still counts as part of its cake. A piece is on a plate.
@@ -40,7 +40,8 @@ pub type Game {
   // No move leaves behind what adjusting found out about an earlier table.
   claim is_true_of(@remark, @division)
   claim can_be_held(@hand, @division)
-  claim if @suggestion is some(:change(offer)) { offer.before == @division }
+  // A suggestion that's on show has something left to do.
+  claim if @suggestion is some(:change(offer)) { not are_done(offer.changes, @division) }
   // Undo and Redo bring back an earlier table, and no other move changes the raffle's numbers.
   claim every pub method except [undo, redo] { @division.raffle == old @division.raffle }
   // Only making a suggestion marks a table as helped, and only emptying it takes the mark away.
@@ -48,10 +49,20 @@ pub type Game {
   claim every pub method except [undo, redo, change_to, make_the_change] {
     @division.is_helped == (old @division.is_helped and not @division.pieces.is_empty())
   }
-  // A suggestion stays until it's dismissed or the table changes.
-  claim every pub method except [show, dismiss_suggestion] {
-    @suggestion == if @division == old @division { old @suggestion } else { none }
+  // A suggestion stays as it is until all its changes are done, or if it has none, until the table
+  // changes. No move brings one back.
+  claim every pub method except [show, dismiss_suggestion, make_the_change, start_over] {
+    @suggestion
+      == if stays(old @suggestion, old @division, @division) { old @suggestion } else { none }
   }
+
+spec fn stays(suggestion: Suggestion?, before: Division, after: Division) -> Bool {
+  if suggestion is some(:change(offer)) {
+    not are_done(offer.changes, after)
+  } else {
+    after == before
+  }
+}
 
 spec fn can_be_held(hand: Hand, division: Division) -> Bool {
   match hand {
@@ -274,8 +285,8 @@ pub fn Game.trim(edit self, crumbs: Int) {
     :piece(cake, plate) => {
       if not @is_trimming { @history.record(@division) }
       @is_trimming = true
-      @suggestion = none
       @division.resize(cake, plate, crumbs) catch _ { panic("every stop fits") }
+      @suggestion = still_open(@suggestion, @division)
     }
   }
 }
@@ -342,37 +353,52 @@ pub fn Game.show(edit self, take suggestion: Suggestion) {
 
 pub fn Game.dismiss_suggestion(edit self) { @suggestion = none }
 
+// Whether making the rest of the suggestion would keep its promise, after the moves since asking.
+pub fn Game.can_make_the_change(self) -> Bool {
+  claim if @suggestion is some(:change(offer)) and offer.before == @division { result }
+
+  @offer() is some(offer) and offer.renewed_for(@division) is not none
+}
+
 pub fn Game.make_the_change(edit self) {
-  claim if old @suggestion is some(:change(offer)) {
+  claim if old @suggestion is some(:change(offer)) and old @can_make_the_change() {
     @division.is_fair()
       and @division.score() == offer.score()
       and beats_any_sizes(@division, old @division)
       and differs_by(@division, old @division, offer.changes)
       and @division.is_helped
+      and @suggestion is none
   } else {
     identical(self, old self)
   }
 
-  after = copy (@offer() else return).after
+  offer = @offer() else return
+  after = copy (offer.renewed_for(@division) else return).after
   score_before = @division.score()
+  @dismiss_suggestion()
   @change_to(after.division)
   @remark = :adjusted(after.squeeze, score_before)
 }
 
-pub fn Game.start_over(edit self) { @change_to(Division(@division.raffle)) }
+pub fn Game.start_over(edit self) {
+  claim @suggestion is none
+
+  @dismiss_suggestion()
+  @change_to(Division(@division.raffle))
+}
 
 pub fn Game.undo(edit self) {
   @let_go()
   before = copy @division
   @history.undo(edit @division)
-  if @division != before { @suggestion = none }
+  if @division != before { @suggestion = still_open(@suggestion, @division) }
 }
 
 pub fn Game.redo(edit self) {
   @let_go()
   before = copy @division
   @history.redo(edit @division)
-  if @division != before { @suggestion = none }
+  if @division != before { @suggestion = still_open(@suggestion, @division) }
 }
 
 // What's held may not be part of the new division, so this always empties the hand.
@@ -382,8 +408,17 @@ pub fn Game.change_to(edit self, take next: Division) {
 
   @let_go()
   if next == @division { return }
-  @suggestion = none
+  @suggestion = still_open(@suggestion, next)
   @history.record(replace(edit @division, next))
+}
+
+// A suggestion outlasts a change to the table only if it has changes that aren't done there.
+fn still_open(suggestion: Suggestion?, table: Division) -> Suggestion? {
+  if suggestion is some(:change(offer)) and not are_done(offer.changes, table) {
+    suggestion
+  } else {
+    none
+  }
 }
 
 fn Game.hold(edit self, hand: Hand) {

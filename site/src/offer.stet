@@ -15,6 +15,7 @@ pub type Offer {
   claim sets_the_score(@after.squeeze, @after.division)
   claim differs_by(@after.division, @before, @changes)
   claim beats_any_sizes(@after.division, @before)
+  claim not are_done(@changes, @before)
 
 // The winners have the pieces that the changes give, and those that they had unless they're taken.
 pub spec fn differs_by(after: Division, before: Division, changes: [Change]) -> Bool {
@@ -46,6 +47,7 @@ pub spec fn beats_any_sizes(after: Division, before: Division) -> Bool {
 pub fn Offer.tried(before: Division, changes: [Change]) -> Offer? {
   claim if result is some(offer) { offer.before == before and offer.changes == changes }
 
+  if are_done(changes, before) { return none }
   var rough = reshared(before, changes) catch _ { return none }
   if rough.pieces.is_empty() { return none }
   rough.mark_as_helped()
@@ -60,6 +62,10 @@ pub fn Offer.score(self) -> Fraction {
   @after.division.score() else panic("an adjusted division is fair")
 }
 
+pub fn are_done(changes: [Change], table: Division) -> Bool {
+  changes.all(change => change.is_done_on(table))
+}
+
 // The changes that aren't done on this table.
 pub fn Offer.left_on(self, table: Division) -> List<Change> {
   @changes.filter(change => not change.is_done_on(table))
@@ -71,6 +77,11 @@ pub fn Offer.renewed_for(self, table: Division) -> Offer? {
   if table == @before { return self }
   renewed = try Offer.tried(table, @changes)
   if renewed.score() == @score() { renewed } else { none }
+}
+
+// Whether adjusting this table as it is would score at least as much as the changes promise.
+pub fn Offer.is_matched_by(self, table: Division) -> Bool {
+  not beats_adjusting(@after.division, table)
 }
 
 fn gives(changes: [Change], cake: Int, plate: Int) -> Bool {

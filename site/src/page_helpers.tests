@@ -55,6 +55,13 @@ pub fn prizes(tab: BrowserTab) -> List<Text> { tab.texts(css("[role=tab] .sr-onl
 
 pub fn suggestion(tab: BrowserTab) -> Text { tab.texts(css(".proposal :is(p, li)")).join(" ") }
 
+pub fn is_helped(tab: BrowserTab) -> Bool { tab.is_visible("This table has had help.") }
+
+// Choosing a plate goes through its pieces, so this stops at the one that's wanted.
+pub fn pick_up(tab: BrowserTab, winner: Str, nth: Int) {
+  for _ in 0..nth { tab.press_in(plate(winner), "enter") }
+}
+
 // Opens a raffle with this table, and nothing else saved.
 pub fn show(tab: BrowserTab, level: Level, table: Division) {
   var saved = Progress()

@@ -61,14 +61,17 @@ pub fn ask() {
   catch_up()
   if not @can_ask { return }
 
-  // A key that's held down asks many times, and the answer would be the same.
+  // A key that's held down asks many times, and for the same table the answer would be the same.
+  if @game.offer() is some(offer) and offer.before != @division { @game.dismiss_suggestion() }
   suggestion = copy (@game.suggestion else suggest(@level, @division))
   @game.show(suggestion)
 }
 
 pub fn restore_best() {
   catch_up()
-  if @attempt.best is some(best) { change(game => game.change_to(best)) }
+  best = @attempt.best else return
+  @game.dismiss_suggestion()
+  change(game => game.change_to(best))
 }
 
 // Writes the tables that the save doesn't have. After `catch_up`, none of those is out of date.

@@ -1,5 +1,6 @@
 // Puts a suggestion into words.
 import ./changes { Change }
+import ./division { Division }
 import ./levels { Level }
 import ./offer { Offer, Suggestion }
 import ./village { icing, winner }
@@ -26,6 +27,12 @@ fn of_offer(offer: Offer) -> Proposal {
     text: "No single change helps. Together, these {offer.changes.size} give a score of {score}:",
     steps: offer.changes.map(change => "{in_words(change)}."),
   }
+}
+
+// Says why an offer can't be made on this table. A phone has room for three short lines.
+pub fn why_withheld(offer: Offer, table: Division) -> Text {
+  if offer.is_matched_by(table) { return "Adjusting alone now does at least as well." }
+  "After your other moves, this won’t give {offer.score().text()}."
 }
 
 fn in_words(change: Change) -> Text {

@@ -74,7 +74,7 @@ test "each change that's made keeps its promise in one step, and they end in fir
   }
 }
 
-test "a suggestion stays through every move that leaves the table alone, and no other" {
+test "a suggestion stays through moves, Undo and Redo, until it's done or the table is started over" {
   var table = shared(five_for_seven, nearly_best)
   table.serve(2, 0, 10)
   var game = Game(table)
@@ -87,20 +87,43 @@ test "a suggestion stays through every move that leaves the table alone, and no 
   game.undo()
   game.redo()
   game.pick_up(0, 1)
+  asked = copy game.suggestion
   expect game.offer() is not none
-  match each(0..5) {
-    0 => game.nudge(1)
-    1 => game.serve(0)
-    2 => game.put_back()
-    3 => game.adjust_cuts()
+  game.nudge(1)
+  game.adjust_cuts()
+  game.undo()
+  game.redo()
+  expect game.suggestion == asked and game.division.is_fair()
+  adjusted = copy game.division
+  game.pick_up(0, 1)
+  match each(0..3) {
+    0 => game.serve(2)
+    1 => game.put_back()
     else => game.start_over()
   }
 
   expect game.suggestion is none
   game.undo()
   game.make_the_change()
-  expect game.division == table
+  expect game.division == adjusted and game.suggestion is none
   game.show(suggest(:village_raffle, game.division))
   game.redo()
+  expect game.suggestion is none
+}
+
+test "an answer with no changes goes at any change to the table" {
+  var game = Game(Level.elevenses.best_division())
+  game.pick_up(0, 0)
+  game.nudge(-1)
+  if each(true, false) { game.undo() }
+  game.show(suggest(:elevenses, game.division))
+  game.pick_up(1, 0)
+  expect game.suggestion is some(:only_adjust | :already_won)
+  match each(0..3) {
+    0 => game.nudge(-1)
+    1 => game.put_back()
+    else => if game.history.can_redo() { game.redo() } else { game.undo() }
+  }
+
   expect game.suggestion is none
 }

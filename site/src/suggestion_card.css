@@ -12,6 +12,7 @@
 
 .proposal { grid-area: words; display: flex; flex-direction: column; justify-content: center; }
 .make { grid-area: make; margin: 8px 6px 0 0; }
+.withheld { color: var(--suggested); font-weight: 600; }
 .dismiss { grid-area: dismiss; align-self: start; }
 
 ul { margin: 4px 0 0; padding-left: 1.2em; overflow-y: auto; }
@@ -35,6 +36,7 @@ li { margin: 0; }
     align-items: center;
 
     .make { margin: 0; padding-inline: 8px; }
+    .withheld { width: 8.75rem; padding-inline: 4px 0; line-height: 1.15; }
     .dismiss { align-self: center; width: 2rem; min-width: 0; }
     .proposal:has(ul) { display: block; max-height: 3.75em; overflow-y: auto; }
     ul { max-height: none; }

@@ -1,7 +1,8 @@
-// Shows what has been suggested, until it's made, dismissed or out of date.
+// Shows what has been suggested, and how far it has been followed.
 import icons { Icon }
+import ./offer { Offer }
 import ./play
-import ./proposal { Proposal }
+import ./proposal { Proposal, why_withheld }
 
 pub view SuggestButton() {
   <button id="suggest" class="suggest" disabled={not play.can_ask} on.click={play.ask()}>
@@ -29,15 +30,25 @@ pub view SuggestionCard() {
         }
       }
     </div>
-    if play.game.offer() is not none {
-      <button class="make primary" on.click={make_the_change()}>"Make the change"</button>
-    }
+    if play.game.offer() is some(offer) { <Making offer={offer}/> }
     if @proposal is not none {
       <button class="dismiss ghost icon" aria-label="Dismiss the suggestion" on.click={dismiss()}>
         <Icon name={icons.x}/>
       </button>
     }
   </div>
+}
+
+// If the player's own moves would break the offer's promise, a note takes the button's place.
+view Making(offer: Offer) {
+  live can_make = play.game.can_make_the_change()
+
+  if @can_make {
+    <button class="make primary" on.click={make_the_change()}>"Make the change"</button>
+  }
+  <p class={if @can_make { "sr-only" } else { "make withheld" }} role="status">
+    if not @can_make { {why_withheld(offer, play.division)} }
+  </p>
 }
 
 // Both buttons go with the card, so the focus returns to the one that asked.

@@ -2,8 +2,8 @@ import test_tabs { BrowserTab, css, open_tab, wait }
 import ./helpers
 import ./levels { Level }
 import ./page_helpers {
-  advice, best, cake, choose, in_a_row, nearly_best, plate, prizes, score, serve_marks, share,
-  share_and_adjust, show, sizes, suggestion,
+  advice, best, cake, choose, in_a_row, is_helped, nearly_best, pick_up, plate, prizes, score,
+  serve_marks, share, share_and_adjust, show, sizes, suggestion,
 }
 
 with test_tabs
@@ -14,13 +14,6 @@ const first_prize = "5/21: Fair shares. First prize!"
 fn ask_and_make(tab: BrowserTab) {
   tab.click("Suggest a change")
   tab.click("Make the change")
-}
-
-fn is_helped(tab: BrowserTab) -> Bool { tab.is_visible("This table has had help.") }
-
-// Choosing a plate goes through its pieces, so this stops at the one that's wanted.
-fn pick_up(tab: BrowserTab, winner: Str, nth: Int) {
-  for _ in 0..nth { tab.press_in(plate(winner), "enter") }
 }
 
 test "a change that's made wins with help, and the same change by hand wins without" {
@@ -174,7 +167,7 @@ fn with_suggestion() -> BrowserTab {
   tab
 }
 
-test "a suggestion stays until it's dismissed, another raffle is opened or the table changes" {
+test "a suggestion stays until it's dismissed, another raffle is opened or it's done" {
   tab = with_suggestion()
   wait(10m)
   tab.press_in(cake("Mint"), "enter")
@@ -190,6 +183,9 @@ test "a suggestion stays until it's dismissed, another raffle is opened or the t
     }
     else => {
       serve_marks(tab, [("Mint", 1, "Ada")])
+      expect suggestion(tab) == ben_leaves
+      pick_up(tab, "Ben", 1)
+      tab.click("Put it back")
       tab.click("Undo")
     }
   }
