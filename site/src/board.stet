@@ -64,7 +64,9 @@ pub view Board() {
         <Wedges wedges={@wedges.filter(wedge => not wedge.is_held)}/>
         if play.prize is not some(:first) { <Pinches wedges={@wedges}/> }
         <g class="held"><Wedges wedges={@wedges.filter(wedge => wedge.is_held)}/></g>
-        if play.game.offer() is some(offer) { <Suggested offer={offer} wedges={@wedges}/> }
+        if play.game.offer() is some(offer) {
+          <Suggested changes={offer.left_on(play.division)} wedges={@wedges}/>
+        }
         // The sizes come after the held wedge, so that it can't hide a neighbor's.
         <Sizes wedges={@wedges} places={@size_places}/>
         <g class="held"><Sizes wedges={@wedges} places={@size_places} of_held={true}/></g>

@@ -34,10 +34,14 @@ pub view HelpDialog(on.close) {
       "or trade one. If no single change helps, you get a list that works together."
     </p>
     <p>
-      "Looking costs nothing, and you can follow it by hand. "
+      "Looking costs nothing, and you can follow it by hand. It stays while you do, with a tick "
+      "beside each change that’s done, whatever the sizes. Once they’re all done, it goes."
+    </p>
+    <p>
       <b>"Make the change"</b>
-      " does it for you and adjusts the cuts, but marks the table as helped until it’s next empty. "
-      "A best from that table says “with help”, until you match it or beat it without."
+      " does what’s left and adjusts the cuts, but marks the table as helped until it’s next empty. "
+      "A best from that table says “with help”, until you match it or beat it without. The button "
+      "is there only while it would give the promised score, and beat adjusting alone."
     </p>
     <h3>"By keyboard"</h3>
     <p>

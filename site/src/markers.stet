@@ -1,9 +1,8 @@
 // The marks that are drawn over the cake.
-import ./changes { Helping }
+import ./changes { Change, Helping }
 import ./geometry { Point, Rect }
 import ./labels
 import ./layout { cake_radius, dish_depth, dish_radius }
-import ./offer { Offer }
 import ./play
 import ./room
 import ./scene { Wedge }
@@ -18,10 +17,10 @@ pub view Pinches(wedges: [Wedge]) {
   }
 }
 
-// Hatches the pieces that a suggestion would take, and rings the dishes that it concerns.
-pub view Suggested(offer: Offer, wedges: [Wedge]) {
-  live taken = offer.changes.flat_map(change => change.takes())
-  live given = offer.changes.flat_map(change => change.gives())
+// Hatches the pieces that these changes would take, and rings the dishes that they concern.
+pub view Suggested(changes: [Change], wedges: [Wedge]) {
+  live taken = changes.flat_map(change => change.takes())
+  live given = changes.flat_map(change => change.gives())
 
   <g class="suggested">
     <pattern

@@ -62,6 +62,20 @@ pub fn pick_up(tab: BrowserTab, winner: Str, nth: Int) {
   for _ in 0..nth { tab.press_in(plate(winner), "enter") }
 }
 
+// The dishes that these marks lie on.
+pub fn marked(tab: BrowserTab, marks: Str) -> Text {
+  if tab.count(css(marks)) == 0 { return "" }
+  dishes = tab.bounding_boxes(css(".board :is(.doily, .china)"))
+  names = tab.texts(css(".board .name"))
+  tab.bounding_boxes(css(marks))
+    .map(mark => {
+      (x, y) = (mark.x + mark.width / 2.0, mark.y + mark.height / 2.0)
+      distances = dishes.map(it => (it.x + it.width / 2.0 - x).hypot(it.y + it.height / 2.0 - y))
+      names[distances.find(distances.min_by(it => it) else 0.0) else panic("there are dishes")]
+    })
+    .join(" ")
+}
+
 // Opens a raffle with this table, and nothing else saved.
 pub fn show(tab: BrowserTab, level: Level, table: Division) {
   var saved = Progress()

@@ -6,18 +6,19 @@ import ./offer { Offer, Suggestion }
 import ./village { icing, winner }
 
 // The steps are empty unless it takes several changes.
-pub data Proposal { text: Text, steps: List<Text> = [] }
+pub data Proposal { text: Text, steps: List<Step> = [] }
+pub data Step { key text: Text, is_done: Bool }
 
-pub fn Proposal.new(level: Level, suggestion: Suggestion) -> Proposal {
+pub fn Proposal.new(level: Level, suggestion: Suggestion, table: Division) -> Proposal {
   target = level.best().text()
   match suggestion {
     :already_won => Proposal { text: "First prize is won. No change can beat {target}." }
     :only_adjust => Proposal { text: "No change is needed. Adjust the cuts to reach {target}." }
-    :change(offer) => of_offer(offer)
+    :change(offer) => of_offer(offer, table)
   }
 }
 
-fn of_offer(offer: Offer) -> Proposal {
+fn of_offer(offer: Offer, table: Division) -> Proposal {
   score = offer.score().text()
   if offer.changes is [change] {
     return Proposal { text: "{in_words(change)}, for a score of {score}." }
@@ -25,7 +26,10 @@ fn of_offer(offer: Offer) -> Proposal {
 
   Proposal {
     text: "No single change helps. Together, these {offer.changes.size} give a score of {score}:",
-    steps: offer.changes.map(change => "{in_words(change)}."),
+    steps: offer.changes.map(change => Step {
+      text: "{in_words(change)}.",
+      is_done: change.is_done_on(table),
+    }),
   }
 }
 

@@ -1,9 +1,9 @@
 // Following a suggestion by hand, on the page.
-import test_tabs { BrowserTab, css, open_tab }
+import test_tabs { BrowserTab, css, open_tab, wait }
 import ./helpers
 import ./page_helpers {
-  best, choose, is_helped, pick_up, plate, score, serve_marks, share, share_and_adjust, show, sizes,
-  suggestion,
+  best, choose, is_helped, marked, pick_up, plate, score, serve_marks, share, share_and_adjust,
+  show, sizes, suggestion,
 }
 
 with test_tabs
@@ -21,13 +21,35 @@ fn ask_about_the_row() -> BrowserTab {
   tab
 }
 
+// The row's list with each of its changes done, as a screen reader gets it.
+const dev_is_done = row_list.replace("Dev joins", "Done: Dev joins")
+const cleo_is_done = row_list.replace("Cleo joins", "Done: Cleo joins")
+
 fn note(tab: BrowserTab) -> Text { tab.texts(css(".withheld[role=status]")).join("") }
+
+test "a change is ticked just while it's done, and only the others are marked on the table" {
+  set_time_limit(120s)
+  tab = ask_about_the_row()
+  share(tab, 7, [("Blueberry", "Cleo")])
+  expect suggestion(tab) == cleo_is_done and marked(tab, ".ring") == "Lemon Dev"
+  expect marked(tab, ".sign") == "Dev" and tab.count(css(".proposal li:first-child svg")) == 0
+  expect tab.is_visible(css(".proposal[role=status] li:last-child svg"))
+  tab.click("Undo")
+  expect suggestion(tab) == row_list and tab.count(css(".proposal svg")) == 0
+  expect marked(tab, ".ring") == "Lemon Blueberry Cleo Dev"
+  tab.click("Redo")
+  expect suggestion(tab) == cleo_is_done
+  share(tab, 7, [("Lemon", "Dev")])
+  expect suggestion(tab) == "" and tab.count(css(".suggested")) == 0
+  tab.click("Adjust the cuts")
+  expect best(tab) == ["Your best: 5/21"] and not is_helped(tab)
+}
 
 test "a list that's begun by hand stays through adjusting, and the rest is made in one step" {
   set_time_limit(120s)
   tab = ask_about_the_row()
   share_and_adjust(tab, 7, [("Blueberry", "Cleo")])
-  expect score(tab) == "1/14: Fair shares. Third prize!" and suggestion(tab) == row_list
+  expect score(tab) == "1/14: Fair shares. Third prize!" and suggestion(tab) == cleo_is_done
   adjusted = sizes(tab)
   tab.click("Make the change")
   expect best(tab) == ["Your best: 5/21 with help"] and is_helped(tab) and suggestion(tab) == ""
@@ -66,6 +88,8 @@ test "half a trade isn't done, and making the change finishes it" {
   pick_up(tab, "Elsie", 1)
   tab.press_in(plate("Ada"), "enter")
   expect suggestion(tab) == "Elsie trades her cherry for Ada’s lemon, for a score of 3/10."
+  wait(1s)
+  expect marked(tab, ".taken") == "Ada" and marked(tab, ".ring") == "Cherry Lemon Ada Elsie"
   tab.click("Make the change")
   expect score(tab) == "3/10: Fair shares. First prize!"
   expect sharers(tab, "cherry") == "Ada Ben" and sharers(tab, "lemon") == "Cleo Dev Elsie"
@@ -86,7 +110,7 @@ test "asking again replaces a list with the suggestion for the table as it now i
   share(tab, 7, [("Mint", "Ada")])
   expect suggestion(tab)
     == "No single change helps. Together, these 3 give a score of 1/4: "
-      + "Cleo joins the cherry cake. Elsie joins the lemon cake. Ada joins the mint cake."
+      + "Cleo joins the cherry cake. Elsie joins the lemon cake. Done: Ada joins the mint cake."
   tab.press("s")
   expect suggestion(tab) == "Ben leaves the lemon cake, for a score of 1/5."
 }
@@ -95,7 +119,7 @@ test "a list goes on starting over, opening another raffle, a reload or another 
   set_time_limit(120s)
   tab = ask_about_the_row()
   share(tab, 7, [("Lemon", "Dev")])
-  expect suggestion(tab) == row_list
+  expect suggestion(tab) == dev_is_done
   match each(0..4) {
     0 => {
       tab.click("Start over")
@@ -107,7 +131,7 @@ test "a list goes on starting over, opening another raffle, a reload or another 
     else => {
       second = open_tab("/")
       pick_up(second, "Gita", 1)
-      expect suggestion(tab) == row_list
+      expect suggestion(tab) == dev_is_done
       second.click("Smaller")
     }
   }

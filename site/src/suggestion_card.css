@@ -18,6 +18,15 @@
 ul { margin: 4px 0 0; padding-left: 1.2em; overflow-y: auto; }
 li { margin: 0; }
 
+/* The tick takes the bullet's place, so the words don't move. */
+.done {
+  position: relative;
+  color: var(--good);
+  list-style: none;
+
+  :global(svg) { position: absolute; top: calc(0.5lh - 0.5em); left: -1.2em; width: 1em; height: 1em; stroke-width: 4; }
+}
+
 @media (width >= 900px) {
   .suggest { flex: 1; }
   .suggestion:has(ul) { flex-shrink: 1; min-height: 10.5rem; }

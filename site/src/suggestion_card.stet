@@ -12,7 +12,8 @@ pub view SuggestButton() {
 }
 
 pub view SuggestionCard() {
-  live proposal = play.game.suggestion.map(suggestion => Proposal(play.level, suggestion))
+  live proposal =
+    play.game.suggestion.map(suggestion => Proposal(play.level, suggestion, play.division))
 
   // In a narrow window, a list gives way to the knife.
   live is_compact = @proposal is some(it) and (it.steps.is_empty() or play.game.hand is not :empty)
@@ -25,7 +26,14 @@ pub view SuggestionCard() {
         if not proposal.steps.is_empty() {
           // allow(a11y): a long list scrolls, which the keys can only do if it takes the focus.
           <ul tabindex="0" aria-label="Changes">
-            for step in proposal.steps { <li>{step}</li> }
+            for step in proposal.steps {
+              <li class.done={step.is_done}>
+                if step.is_done {
+                  <Icon name={icons.check}/><span class="sr-only">"Done: "</span>
+                }
+                {step.text}
+              </li>
+            }
           </ul>
         }
       }

@@ -2,8 +2,8 @@ import test_tabs { BrowserTab, css, open_tab, wait }
 import ./helpers
 import ./levels { Level }
 import ./page_helpers {
-  advice, best, cake, choose, in_a_row, is_helped, nearly_best, pick_up, plate, prizes, score,
-  serve_marks, share, share_and_adjust, show, sizes, suggestion,
+  advice, best, cake, choose, in_a_row, is_helped, marked, nearly_best, pick_up, plate, prizes,
+  score, serve_marks, share, share_and_adjust, show, sizes, suggestion,
 }
 
 with test_tabs
@@ -218,20 +218,6 @@ test "another tab's move ends a suggestion, and a change that's made shows there
   expect score(first) == first_prize and is_helped(first) and best(first) == ["Your best: none yet"]
 }
 
-// The dishes that these marks lie on.
-fn marked(tab: BrowserTab, marks: Str) -> Text {
-  if tab.count(css(marks)) == 0 { return "" }
-  dishes = tab.bounding_boxes(css(".board :is(.doily, .china)"))
-  names = tab.texts(css(".board .name"))
-  tab.bounding_boxes(css(marks))
-    .map(mark => {
-      (x, y) = (mark.x + mark.width / 2.0, mark.y + mark.height / 2.0)
-      distances = dishes.map(it => (it.x + it.width / 2.0 - x).hypot(it.y + it.height / 2.0 - y))
-      names[distances.find(distances.min_by(it => it) else 0.0) else panic("there are dishes")]
-    })
-    .join(" ")
-}
-
 test "the pieces that go are hatched, and their cakes and plates are ringed and signed" {
   tab = open_tab("/")
   tab.set_reduced_motion(true)
@@ -294,6 +280,7 @@ test "How to play explains suggestions, and lists their key" {
   tab = open_tab("/")
   tab.click("How to play")
   expect tab.has_text(css(".help"), "marks the table as helped until it’s next empty")
+  expect tab.has_text(css(".help"), "with a tick beside each change that’s done")
   expect tab.has_text(css(".shortcuts"), "Suggest a change")
 }
 
