@@ -6,6 +6,9 @@ import ./page_helpers {
 
 with test_tabs
 
+// This sharing's advice and suggestion are among the longest.
+const wordy: List<List<Int>> = [[1, 3, 4], [0, 5, 6], [0, 1, 4, 5], [0, 2, 3, 6], [1, 2, 4]]
+
 // A touch screen gets larger buttons, and so a taller dock.
 fn open_phone(has_touch: Bool) -> BrowserTab {
   tab = open_blank_tab()
@@ -62,8 +65,11 @@ test "on a phone, the village stays in view with a suggestion, the knife and the
   set_time_limit(120s)
   tab = open_phone(each(true, false))
   is_list = each(false, true)
-  wordy = shared(five_for_seven, [[1, 3, 4], [0, 5, 6], [0, 1, 4, 5], [0, 2, 3, 6], [1, 2, 4]])
-  show(tab, :village_raffle, if is_list { in_a_row(:village_raffle) } else { wordy })
+  show(
+    tab,
+    :village_raffle,
+    if is_list { in_a_row(:village_raffle) } else { shared(five_for_seven, wordy) },
+  )
   tab.press("a")
   tab.press("s")
   expect suggestion(tab).contains(if is_list { "No single change helps." } else { " trades " })
@@ -87,6 +93,30 @@ test "on a phone, the village stays in view with a suggestion, the knife and the
   tab.press_in(cake("Orange"), "enter")
   expect advice(tab).contains("has all been served") and tab.is_visible("Size")
   expect tab.is_visible("Make the change")
+  expect_all_in_view(tab)
+}
+
+test "on a phone, the note that takes the place of Make the change covers no dish" {
+  set_time_limit(120s)
+  has_touch = each(true, false)
+  tab = open_phone(has_touch)
+  show(tab, :village_raffle, shared(five_for_seven, wordy))
+  tab.press("s")
+  card = tab.bounding_box(css(".suggestion"))
+  serve_marks(tab, [("Cherry", 1, "Ada"), ("Lemon", 1, "Elsie")])
+  tab.press("a")
+  tab.press("a")
+  expect tab.is_visible(css(".withheld")) and advice(tab).starts_with("These cuts are already")
+
+  // A finger's buttons leave little room to spare.
+  if has_touch {
+    expect tab.bounding_box(css(".suggestion")).height <= card.height
+  }
+
+  expect_all_in_view(tab)
+  tab.press_in(plate("Elsie"), "enter")
+  tab.press_in(cake("Orange"), "enter")
+  expect advice(tab).contains("has all been served") and tab.is_visible("Size")
   expect_all_in_view(tab)
 }
 

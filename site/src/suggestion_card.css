@@ -24,7 +24,7 @@ li { margin: 0; }
   color: var(--good);
   list-style: none;
 
-  :global(svg) { position: absolute; top: calc(0.5lh - 0.5em); left: -1.2em; width: 1em; height: 1em; stroke-width: 4; }
+  :global(svg) { position: absolute; top: calc(0.5lh - 0.5em); left: -1.2em; width: 0.9em; height: 1em; stroke-width: 4; }
 }
 
 @media (width >= 900px) {
@@ -45,7 +45,8 @@ li { margin: 0; }
     align-items: center;
 
     .make { margin: 0; padding-inline: 8px; }
-    .withheld { width: 8.75rem; padding-inline: 4px 0; line-height: 1.15; }
+    /* This is no larger than a finger's button, so the dock is never taller for it. */
+    .withheld { width: 7.5rem; padding: 0; font-weight: 400; line-height: 1; }
     .dismiss { align-self: center; width: 2rem; min-width: 0; }
     .proposal:has(ul) { display: block; max-height: 3.75em; overflow-y: auto; }
     ul { max-height: none; }
