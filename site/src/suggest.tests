@@ -127,3 +127,85 @@ test "an answer with no changes goes at any change to the table" {
 
   expect game.suggestion is none
 }
+
+// From the ticket's words, without `gives` or `takes`.
+fn model_is_done(change: Change, served: [(Int, Int)]) -> Bool {
+  match change {
+    :leave(it) => not served.has((it.cake, it.plate))
+    :join(it) => served.has((it.cake, it.plate))
+    :pass(it, to) => served.has((it.cake, to)) and not served.has((it.cake, it.plate))
+    :trade(one, other) => model_is_done(:pass(one, other.plate), served)
+      and model_is_done(:pass(other, one.plate), served)
+  }
+}
+
+// A crumb of each piece that the table would have, once these changes were finished.
+fn finished(table: Division, left: [Change]) -> Division {
+  var rough = Division(table.raffle)
+  for piece in table.pieces { rough.resize(piece.cake, piece.plate, 1) }
+  for change in left {
+    for it in change.takes() { rough.resize(it.cake, it.plate, 0) }
+    for it in change.gives() { rough.resize(it.cake, it.plate, 1) }
+  }
+
+  rough
+}
+
+// Puts that piece back, or else serves it, with a crumb from another's if its cake has none left.
+fn flip_by_hand(edit game: Game, helping: Helping) {
+  game.let_go()
+  game.pick_up(helping.cake, helping.plate)
+  if game.hand is not :empty { return game.put_back() }
+  if game.division.left_of(helping.cake) == 0 {
+    other = copy game.division.pieces.first_where(it => it.cake == helping.cake) else return
+    game.pick_up(other.cake, other.plate)
+    game.nudge(-1)
+  }
+
+  game.cut(helping.cake, 0.0)
+  game.nudge(Int.min_value())
+  game.serve(helping.plate)
+}
+
+test "whatever is done by hand, the ticks are true, there's no help, and no promise is broken" (
+  level: Level,
+  is_row: Bool,
+  seed: u32,
+) {
+  set_time_limit(120s)
+  var rng = random.new(seed)
+  var game = Game(if is_row { in_a_row(level) } else { drawn(level.raffle(), seed) })
+  :change(offer) = suggest(level, game.division) else return
+  game.show(:change(offer))
+  concerned = offer.changes.flat_map(it => it.concerns())
+  for _ in 0..12 {
+    match rng.below(10) {
+      0..=4 => flip_by_hand(edit game, concerned[rng.below(concerned.size)])
+      5 => flip_by_hand(edit game, Helping {
+        cake: rng.below(level.cakes),
+        plate: rng.below(level.winners),
+      })
+      6 => game.adjust_cuts()
+      7 | 8 => game.undo()
+      else => game.redo()
+    }
+
+    left = offer.changes.filter(it => not model_is_done(it, helpings(game.division)))
+    expect not game.division.is_helped and offer.left_on(game.division) == left
+    expect game.suggestion == if left.is_empty() { none } else { some(Suggestion.change(offer)) }
+    if left.is_empty() { return }
+    goal = finished(game.division, left)
+    is_matched = not adjusted_score(game.division).is_below(offer.score())
+    expect offer.is_matched_by(game.division) == is_matched
+    expect game.can_make_the_change() == (adjusted_score(goal) == offer.score() and not is_matched)
+    var made = copy game
+    made.make_the_change()
+    if game.can_make_the_change() {
+      expect made.division.score() == offer.score() and helpings(made.division) == helpings(goal)
+      made.undo()
+      expect made.division == game.division and made.suggestion is none
+    } else {
+      expect made == game
+    }
+  }
+}
