@@ -35,8 +35,24 @@ pub fn Change.gives(self) -> List<Helping> {
 
 // Whether its winners have every piece that it gives and none that it takes, whatever the sizes.
 pub fn Change.is_done_on(self, table: Division) -> Bool {
+  claim result == match self {
+    :leave(piece) => not is_served(table, piece.cake, piece.plate)
+    :join(piece) => is_served(table, piece.cake, piece.plate)
+    :pass(piece, to) => is_passed(table, piece, to)
+    :trade(first, second) =>
+      is_passed(table, first, second.plate) and is_passed(table, second, first.plate)
+  }
+
   @gives().all(it => table.size_of(it.cake, it.plate) > 0)
     and @takes().all(it => table.size_of(it.cake, it.plate) == 0)
+}
+
+spec fn is_served(table: Division, cake: Int, plate: Int) -> Bool {
+  any piece in table.pieces { piece.is_of(cake, plate) }
+}
+
+spec fn is_passed(table: Division, piece: Helping, to: Int) -> Bool {
+  is_served(table, piece.cake, to) and not is_served(table, piece.cake, piece.plate)
 }
 
 pub fn Change.concerns(self) -> List<Helping> { @takes() + @gives() }

@@ -63,6 +63,8 @@ pub fn Offer.score(self) -> Fraction {
 }
 
 pub fn are_done(changes: [Change], table: Division) -> Bool {
+  claim result == every change in changes { change.is_done_on(table) }
+
   changes.all(change => change.is_done_on(table))
 }
 
