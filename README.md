@@ -62,9 +62,10 @@ These are about the game's rules, which the page's buttons call, and not about w
 - **Adjusting never refuses a fair division, or shrinks its smallest piece.**
 - **Adjusting finds the best sizes.** They're fair, and no fair sizes for the same pieces have a larger smallest piece. It refuses only if there are no fair sizes at all, and then leaves the table, Undo and Redo as they were.
 - **What adjusting finds is true of the table as it now is.** It finds a group of winners who eat all of some cakes. What they're still owed, divided among their other pieces, is exactly the score. No later move leaves that finding behind on a table that it doesn't fit. Putting it into words is only tested.
-- **Making a suggestion gives a fair table with exactly the promised score,** which beats any fair sizes for the sharing that was there. The winners then have the pieces that its changes give, and those that they had unless its changes take them. What the search finds is checked on every call, by adjusting it, and isn't shown unless it passes. That the search finds the right changes, and putting them into words, are only tested.
-- **A suggestion is always about the table as it now is.** Showing one empties the hand, and leaves the table, Undo and Redo alone. No move ends it unless the table changes. That another raffle or tab ends it is only tested.
-- **Making a suggestion marks the table as helped.** No cut, serve, trim or adjustment adds the mark, or takes it off a table that still has a piece. That Undo, Redo, Bring it back and saves bring each table's own mark is only tested.
+- **Making a suggestion gives a fair table with exactly the promised score,** which beats any fair sizes for the sharing that was there just before, whatever was moved since asking. The winners then have the pieces that its changes give, and those that they had unless its changes take them. Otherwise it's refused, and nothing changes. It's never refused on the table that was asked about. What the search finds is checked on every call, by adjusting it, and so is what's left of it after other moves. That the search finds the right changes, that the rest is refused only when it would break its promise, and the wording are only tested.
+- **A change counts as done just when its winners have every piece that it gives and none that it takes.** That the ticks and the marks on the table follow this is only tested.
+- **A suggestion stays, unchanged, until every change is done,** through any move by hand, adjusting, Undo or Redo, and none of those brings one back. An answer with no changes stays until the table changes. Making it or starting over ends it. Showing one empties the hand, and leaves the table, Undo and Redo alone. That Bring it back, another raffle, a reload or another tab ends it, and that asking again replaces it, are only tested.
+- **Making a suggestion marks the table as helped.** No cut, serve, trim or adjustment adds the mark, or takes it off a table that still has a piece. So following a suggestion by hand never adds it. That Undo, Redo, Bring it back and saves bring each table's own mark is only tested.
 - **No move panics,** on any table, however fine its crumbs, if the cake or plate that it names is there. That includes adjusting, whose search also always ends. Nor does working out the advice or recording a division, for the raffle that's open. This covers making a suggestion, and not the search for one.
 - **Recording a division never lowers a raffle's best score or its prize,** and leaves the best at least as high as that division's score. The best is the one before or that division, and its score and prize are that division's own. The other raffles' tables and bests stay as they were. So do all of them when a raffle is opened. The page saves only after a move or on opening a raffle, and that it then saves the right thing is only tested.
 - **A best counts as won without help only if its own table had none.** A higher score replaces it, and an equal one does just when that's unhelped and the best is helped. That the page shows this is only tested.
@@ -81,6 +82,7 @@ These are about the game's rules, which the page's buttons call, and not about w
 - Each raffle's target is the best possible. A stored answer reaches it, and a separate search of every sharing that could beat it finds none.
 - Which changes are suggested. A slow model makes each change on a real table and adjusts it. It checks the choice of a single change on random sharings with up to nine winners, and from plates filled in a row in all ten raffles. It checks lists in all ten, and that no pair was missed with up to seven winners.
 - Asking and making the change again and again ends in first prize, and each change is one step to undo. Asking took under 50 milliseconds in Chromium, on the largest raffles' crowded tables, which was measured by hand.
+- Following a suggestion by hand. On drawn runs of moves in all ten raffles, a slow model says which changes are done, whether the suggestion stays, and whether the rest can be made. On the most crowded table, a suggestion added about 5 milliseconds to each trim, which was measured by hand.
 - What's in view on a phone, with a mouse and with a touch screen, in Chromium with one set of fonts.
 - Undo and Redo bring back the right tables, as compared with two plain stacks for each raffle, while another tab plays too.
 - Damage to one saved table or best costs no other, gives no score, and is named in the notice. Saves are drawn with fourteen kinds of damage in any of their parts.
@@ -107,6 +109,8 @@ These are about the game's rules, which the page's buttons call, and not about w
 - A frozen tab keeps its Undo if another tab changes a table and then puts it back just as it was.
 - A saved best that isn't fair counts as damaged. A sound entry for an unknown raffle stays in the save, with no notice.
 - Of the pairs of changes that help, the best is suggested. A longer list leads toward the hints' answer, with its cakes and winners swapped about to suit the table, and stops once it helps.
+- Make the change keeps the player's other moves, and never takes one back. It's withheld if they'd give any other score than the promised one, even a higher one.
+- A change that's half done keeps all its marks. A suggestion stays even if a cake or plate is emptied, when asking again has to wait.
 - A long list scrolls. On a phone it may cover the last plates, and shrinks while a wedge is held.
 - Asking lets go as Escape does, so it also clears what adjusting last said. Escape doesn't dismiss a suggestion.
 - A helped prize's rosette is only an outline, and the scorecard says when the table on show has had help.
