@@ -50,26 +50,27 @@ It's written in Stet, whose pages are experimental, and has only been tried in C
 
 ### Proved
 
-These are about the game's rules, which the page's buttons call, and not about what's drawn.
+The proofs cover the game's rules, and not the page that uses them. So these are only tested throughout: which move a click or key makes, what's drawn and said, which table Undo, Redo and Bring it back give you, and saving and loading.
 
-- **Pieces are exact.** Each is a whole number of equal crumbs, and turning that into a fraction rounds nothing and gives its lowest terms. One fraction is below another just when it's fewer crumbs of the same cake.
-- **Each cake adds up to one.** Its served pieces and the part that's left on its stand make exactly one cake, and that part is never negative.
-- **A move changes just what's held.** Serving or passing puts all of it on the chosen plate, and is refused only if that plate would hold more than a cake, which leaves the table and the hand alone. Trimming, splitting or returning a piece changes the size of no other, and a split's two parts make up the piece. Cutting, picking up and letting go leave the table alone.
+- **Pieces are exact fractions,** in lowest terms. Nothing is rounded in working out a size or comparing two.
+- **Each cake adds up to one.** Its served pieces and what's left on its stand make exactly one cake, and it never gives more than it has.
+- **A move changes just what's held.** Serving or passing puts all of it on the chosen plate. If that plate would hold more than a cake, it stays in the hand. Trimming, splitting or returning a piece changes the size of no other, and a split's two parts make up the piece. Cutting, picking up and letting go leave the table alone.
 - **Fit the share gives an exact share,** and has a size to offer whenever trimming or widening the held piece could do that.
-- **A division scores if and only if all the cake is served and every plate holds an equal share.** The score is exactly its smallest piece.
+- **A division scores just when all the cake is served and every plate holds an equal share.** The score is exactly its smallest piece.
 - **A score wins third prize just when someone has a sliver, and first just when every piece reaches the raffle's target.** A better score never wins less. That the targets are the best possible is only tested.
-- **Adjusting never changes who shares a cake.** The same plates have pieces of the same cakes, and none is added or dropped.
+- **Adjusting never changes who shares a cake.**
 - **Adjusting never refuses a fair division, or shrinks its smallest piece.**
-- **Adjusting finds the best sizes.** They're fair, and no fair sizes for the same pieces have a larger smallest piece. It refuses only if there are no fair sizes at all, and then leaves the table, Undo and Redo as they were.
-- **What adjusting finds is true of the table as it now is.** It finds a group of winners who eat all of some cakes. What they're still owed, divided among their other pieces, is exactly the score. No later move leaves that finding behind on a table that it doesn't fit. Putting it into words is only tested.
-- **Making a suggestion gives a fair table with exactly the promised score,** which beats any fair sizes for the sharing that was there just before, whatever was moved since asking. The winners then have the pieces that its changes give, and those that they had unless its changes take them. Otherwise it's refused, and nothing changes. It's never refused on the table that was asked about. What the search finds is checked on every call, by adjusting it, and so is what's left of it after other moves. That the search finds the right changes, that the rest is refused only when it would break its promise, and the wording are only tested.
-- **A change counts as done just when its winners have every piece that it gives and none that it takes.** That the ticks and the marks on the table follow this is only tested.
-- **A suggestion stays, unchanged, until every change is done,** through any move by hand, adjusting, Undo or Redo, and none of those brings one back. An answer with no changes stays until the table changes. Making it or starting over ends it. Showing one empties the hand, and leaves the table, Undo and Redo alone. That Bring it back, another raffle, a reload or another tab ends it, and that asking again replaces it, are only tested.
-- **Making a suggestion marks the table as helped.** No cut, serve, trim or adjustment adds the mark, or takes it off a table that still has a piece. So following a suggestion by hand never adds it. That Undo, Redo, Bring it back and saves bring each table's own mark is only tested.
-- **No move panics,** on any table, however fine its crumbs, if the cake or plate that it names is there. That includes adjusting, whose search also always ends. Nor does working out the advice or recording a division, for the raffle that's open. This covers making a suggestion, and not the search for one.
-- **Recording a division never lowers a raffle's best score or its prize,** and leaves the best at least as high as that division's score. The best is the one before or that division, and its score and prize are that division's own. The other raffles' tables and bests stay as they were. So do all of them when a raffle is opened. The page saves only after a move or on opening a raffle, and that it then saves the right thing is only tested.
-- **A best counts as won without help only if its own table had none.** A higher score replaces it, and an equal one does just when that's unhelped and the best is helped. That the page shows this is only tested.
-- **The held piece's size, and one of each plate's smallest, are given a place.** No two sizes' places overlap, and none overlaps a place kept for a name. That the search for room ends, and that the browser draws each text inside its place, are only tested.
+- **Adjusting finds the best sizes.** They're fair, and no fair sizes for the same sharing have a larger smallest piece. It refuses only if no sizes are fair, and then leaves the table, Undo and Redo as they were.
+- **Adjusting's reason for the score is true of the table as it now is.** The pieces that it blames have to add up to a fixed amount, and their average is exactly the score.
+- **Making a suggestion gives a fair table with exactly the promised score.** That beats adjusting alone, and who shares changes only as it said. This holds whatever you've moved since asking, because it's checked on every call, and if the check fails, nothing changes. It's never refused on the table that you asked about. That the right changes are suggested, and that they're refused later only when they must be, are only tested.
+- **A change counts as done just when its winners have every piece that it gives and none that it takes.**
+- **A suggestion stays, unchanged, until every change is done,** through any move by hand, adjusting, Undo or Redo. None of those brings one back. An answer with no changes stays until the table changes. Making the change or starting over ends a suggestion. The other ways to end or replace one are only tested.
+- **Showing a suggestion empties the hand,** and leaves the table, Undo and Redo alone.
+- **Making a suggestion marks the table as helped, and following it by hand doesn't.** No cut, serve, trim or adjustment adds the mark, or takes it off a table that still has a piece.
+- **No move panics,** on any table, and nor does working out the advice or recording a best. That relies on the checks at run time below. Adjusting always ends. This covers making a suggestion, and not the search for one.
+- **Playing never lowers a raffle's best score or its prize.** The best is a division that was played, and is at least as high as any score that's been recorded. Playing or opening one raffle leaves the others' tables and bests alone. Only a move or opening a raffle writes the save.
+- **A best counts as won without help only if its own table had none.** When scores are equal, the best is replaced only to take away its mark of help. That's proved of comparing the two tables. That the raffle then keeps the right one is only tested.
+- **The held piece's size, and one of each plate's smallest, are given a place that overlaps no other size or name.** The proof takes on trust which piece is smallest, where the names are, and the check for an overlap. Those are only tested, as is that the search for room ends and that each text fits its place.
 
 ### Checked at run time
 
