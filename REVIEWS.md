@@ -39,3 +39,39 @@ All of it was on the built page, in Chromium.
 - Double clicks and double taps on the dock's buttons, a held Enter, shortcuts while a dialog is open, mouse drags, and every raffle's hints.
 
 Two saves within a few milliseconds weren't tried, and nor were other browsers, a real phone or a screen reader.
+
+## 2027-01-09, a second look, at cf10dcc
+
+This looked at input, layout and the browser around the page. One new bug was found, on phones. The code hasn't changed since the review above, so its bug is still open.
+
+### Bug: a double tap on the suggested piece can mark the table and the best as helped
+
+1. With nothing saved, on a touch screen at 390 by 800, open 5 for 8.
+2. Serve this in sixths, in this order. Lemon: Cleo, Elsie, Gita. Mint: Ben, Dev, Elsie, Finn. Blueberry: Ada, Ben, Hugo. Orange: Finn, Gita, Hugo. Cherry: Ada, Cleo, Dev, Gita.
+3. With the page scrolled to the top, ask. The suggestion is that Gita leaves the cherry cake, for 1/4.
+4. To put it back by hand, double-tap Gita's hatched piece, which is in full view at about (254, 564). Gaps from 50 to 300 milliseconds all did the same.
+
+**The right answer** is a table that's still unhelped, with the suggestion up. The ticket says that following a suggestion by hand never marks the table as helped, and the player aimed only at the piece that the page had marked.
+
+**The page** picks the piece up at the first tap, and Make the change jumps to the spot under the finger. The second tap presses it. The table is solved, with "This table has had help", "Your best: 1/4 with help" and a helped first prize. Undo brings back the table, but the best stays helped, also after a reload, until it's matched by hand.
+
+In the same place, a double tap on Hugo's orange dismisses the suggestion. The village raffle does it too in a lower window. At 390 by 664, adjust the 8/35 sharing from the bug above, ask, and double-tap the top of Finn's lemon: the unhelped best of 8/35 is replaced by 5/21 with help. It wasn't seen in the village raffle at 390 by 800, or with a mouse.
+
+### For the owner to decide
+
+- **A browser crash loses the last minute or so, with no notice.** Win 8/35, kill the browser 20 seconds later, and open it again: "Your best: none yet". After 75 seconds, or with an ordinary quit, the win was kept. `stet doc storage` gives this limit, but README.md doesn't.
+- **A serve that slips is dropped, with no message.** Give Ada some cherry, cut some lemon, and press on Ada's cherry, moving 12 pixels before letting go. Nothing is served, and the hand is empty. It's the same by mouse and by finger.
+- **Picking up a piece can hide it.** After one tap in step 4 above, the dock covers Gita's piece and nearly all of that row of plates. README.md promises room only in the village raffle.
+- **On a small laptop, a suggestion pushes the knife out of the window.** At 1366 by 657, ask about the 8/35 sharing and pick up a piece. The slider and Put it back have to be scrolled to.
+
+### What was tried
+
+All of it was on the released page, in Chromium, with its own mouse, touch and key events.
+
+- About 7,000 random actions by mouse and by finger, in two tabs and nine window sizes from 320 by 568 to 2560 by 1300. Drags were interrupted by keys, resizing, scrolling, a second finger, another raffle and the other tab's moves. After each, the plates, score and best matched the save, no best had dropped, no drag was stuck, and no error showed.
+- What lies under the pointer just after a press on a plate or on the dock's buttons, on phones and laptops. That found the bug.
+- Shortcuts while the slider has the focus, after the focused button is disabled or goes, and with Caps Lock.
+- Dark mode, forced colors, and the hints' answer at 320 pixels wide. In all ten raffles, the sizes in the hints lie on the knife's marks.
+- Quitting and killing the browser, and clearing the site's data during play. An idle page does no work. With the processor slowed four times, adjusting and asking on the most crowded table took about half a second together.
+
+Other browsers, a real phone, a pen and a screen reader weren't tried. README.md's Proved section wasn't checked again.
