@@ -2,7 +2,9 @@ import json
 import test_tabs { BrowserTab, css, open_blank_tab, open_tab, wait }
 import ./helpers { helped }
 import ./levels { Level }
-import ./page_helpers { best, choose, prizes, score, serve, serve_marks, sizes, win_twice }
+import ./page_helpers {
+  best, choose, nearly_best, prizes, score, serve, serve_marks, share_and_adjust, sizes, win_twice,
+}
 import ./progress { Progress }
 
 with test_tabs
@@ -169,4 +171,55 @@ test "the longest notice names all ten raffles, and covers nothing" {
 
   serve(tab, "Cherry", 0.25, "Ada")
   expect not tab.overflows_horizontally(css("html")) and tab.texts(css(".eater")) == ["Ada"]
+}
+
+const failure = "Your changes couldn't be saved on this device."
+
+fn expect_second_prize(tab: BrowserTab) {
+  expect score(tab) == "8/35: Fair shares. Second prize!" and best(tab) == ["Your best: 8/35"]
+  expect prizes(tab) == [", Second prize"]
+}
+
+test "a tab goes on saving after one failed save, though another tab has saved since" {
+  set_time_limit(120s)
+  (tab, other) = (open_tab("/"), open_tab("/"))
+  tab.set_storage_full(true)
+  serve_marks(tab, [("Cherry", 7, "Ada")])
+  expect tab.has_text(css("body"), failure)
+  tab.set_storage_full(false)
+  tab.click("Dismiss")
+  choose(other, "3 for 5")
+  other.close()
+  tab.click("Start over")
+  share_and_adjust(tab, 7, nearly_best)
+  tab.reload()
+  choose(tab, "5 for 7")
+  expect_second_prize(tab)
+}
+
+test "the next save that works keeps a missed table and best, and another tab's table too" {
+  set_time_limit(120s)
+  (tab, other) = (open_tab("/"), open_tab("/"))
+  tab.set_storage_full(true)
+  share_and_adjust(tab, 7, nearly_best)
+  tab.set_storage_full(false)
+  choose(other, "3 for 5")
+  serve_marks(other, [("Lemon", 10, "Ben")])
+  choose(tab, "4 for 5")
+  expect not tab.has_text(css("body"), failure)
+  tab.reload()
+  choose(tab, "5 for 7")
+  expect_second_prize(tab)
+  choose(tab, "3 for 5")
+  expect sizes(tab) == "1/4" and tab.texts(css(".eater")) == ["Ben"]
+}
+
+test "a reload loses nothing that was missed, once there's room" {
+  set_time_limit(120s)
+  tab = open_tab("/")
+  tab.set_storage_full(true)
+  share_and_adjust(tab, 7, nearly_best)
+  tab.set_storage_full(false)
+  tab.reload()
+  expect_second_prize(tab)
 }
