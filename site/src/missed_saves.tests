@@ -1,0 +1,149 @@
+// Two tabs play while storage fills and empties, and are compared with a plain model of the save.
+import json
+import random
+import test_tabs { BrowserTab, css, open_tab }
+import ./division { Division }
+import ./fraction { Fraction }
+import ./game { Game }
+import ./helpers { shared }
+import ./levels { Level }
+import ./page_helpers { best, cake, plate }
+import ./progress { Progress }
+import ./village
+import ./words
+
+with test_tabs
+
+type Move = adjust | put_back(plate: Int) | serve(cake: Int, plate: Int)
+type Step = move(Move) | open_the_other_raffle | reload | fill_or_make_room
+
+fn drawn_step(edit rng: random.Rng) -> Step {
+  match rng.below(20) {
+    0..=5 => :move(:adjust)
+    6..=9 => :move(:put_back(rng.below(5)))
+    10..=11 => :move(:serve(rng.below(3), rng.below(5)))
+    12..=14 => :open_the_other_raffle
+    15 => :reload
+    else => :fill_or_make_room
+  }
+}
+
+// Makes the move on the page, and returns the table that it should leave.
+fn make(tab: BrowserTab, table: Division, move: Move) -> Division {
+  var game = Game(table)
+  match move {
+    :adjust => {
+      tab.press("a")
+      game.adjust_cuts()
+    }
+    :put_back(from) => {
+      tab.press_in(plate(village.winner(from).title), "enter")
+      tab.press("backspace")
+      game.choose_plate(from)
+      game.put_back()
+    }
+    :serve(from, to) => {
+      tab.press_in(cake(words.capitalized(village.icing(from).name)), "enter")
+      tab.press_in(plate(village.winner(to).title), "enter")
+      tab.press("escape")
+      game.choose_cake(from, none)
+      game.choose_plate(to)
+    }
+  }
+
+  game.division
+}
+
+// One raffle, as it's saved or as a tab has it.
+data Kept { table: Division, best: Fraction? = none }
+
+fn higher(one: Fraction?, other: Fraction?) -> Fraction? {
+  (some(first), some(second)) = (one, other) else return if one is none { other } else { one }
+  if first.is_below(second) { second } else { first }
+}
+
+data Player { tab: BrowserTab, shown: Int = 0, raffles: List<Kept> }
+
+// The save gets all that this tab has. The other tab takes up each table that has changed.
+fn write(edit saved: List<Kept>, writer: [Kept], edit other: List<Kept>) {
+  for at, kept in writer {
+    if kept.table != saved[at].table { other[at].table = kept.table }
+    other[at].best = higher(other[at].best, kept.best)
+    saved[at] = kept
+  }
+}
+
+fn open(tab: BrowserTab, raffle: Int) {
+  tab.press_in(css("[role=tab]:nth-child({raffle + 1})"), "enter")
+}
+
+test "whatever failed before, a save that has room keeps every table and best" {
+  set_time_limit(5m)
+
+  // Everyone shares every cake, so the scores can rise for a long time.
+  var first = Progress()
+  var saved = Level.all[..2].map(level => Kept {
+    table: shared(level.raffle(), List.filled(level.cakes, [0, 1, 2, 3, 4])),
+  })
+
+  for at, kept in saved { first.record(Level.all[at], kept.table) }
+  first.open(Level.all[0])
+  var players = List.filled_by(2, _ => Player { tab: open_tab("/"), raffles: saved })
+  players[0].tab.store(:local, "progress", json.encode(first))
+  for player in players {
+    player.tab.set_reduced_motion(true)
+    player.tab.reload()
+  }
+
+  var rng = random.new(each(1, 2)), is_full = false
+  for _ in 0..90 {
+    at = rng.below(2)
+    Player { tab, shown, raffles } = copy players[at]
+    var saves = true
+    step = drawn_step(edit rng)
+    match step {
+      :move(move) => {
+        table = make(tab, raffles[shown].table, move)
+        players[at].raffles[shown] = Kept {
+          table,
+          best: higher(raffles[shown].best, table.score()),
+        }
+
+        saves = table != raffles[shown].table
+      }
+      :open_the_other_raffle => {
+        players[at].shown = 1 - shown
+        open(tab, 1 - shown)
+      }
+      :reload => {
+        tab.reload()
+        open(tab, shown)
+      }
+      :fill_or_make_room => {
+        is_full = not is_full
+        tab.set_storage_full(is_full)
+        saves = false
+      }
+    }
+
+    if saves and not is_full {
+      write(edit saved, copy players[at].raffles, edit players[1 - at].raffles)
+    }
+
+    if step is :reload { players[at].raffles = saved }
+    stored = json.decode<Progress>(tab.stored(:local, "progress") else panic("there's a save"))
+    for number, kept in saved {
+      attempt = stored.attempt(Level.all[number])
+      expect Kept { table: attempt.latest, best: attempt.best_score() } == kept
+    }
+
+    for player in players {
+      kept = player.raffles[player.shown]
+      expect best(player.tab) == ["Your best: {kept.best?.text() else "none yet"}"]
+      for number in 0..5 {
+        name = village.winner(number).title
+        expect player.tab.name_of(plate(name)) == words.plate_label(kept.table, number)
+      }
+    }
+  }
+}
