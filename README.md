@@ -37,6 +37,9 @@ It's written in Stet, whose pages are experimental, and has only been tried in C
 
 - Each raffle has its own Undo and Redo, which act only while it's on show. Changing raffle is no step to undo, and empties the hand.
 - A reload ends them all. Another tab's change to a table ends that raffle's, whether or not it's on show.
+- Whenever there's room, every move is saved, whatever failed before. The next save that works also keeps the tables and bests that were missed, though a table that another tab has changed since stays as that tab left it. After a failure, reloading or closing the page tries once more.
+- Once the message about a failed save is dismissed, it may not come again until a save has worked.
+- A browser crash can lose about the last minute of play.
 - In a save, each table, each best and the open raffle stand or fall separately. A table or best that breaks a division's rules, or has another raffle's numbers, is left out and never patched. An unknown open raffle gives the village raffle, and text that can't be parsed gives a fresh start.
 - A table or best with no mark of help is unhelped, as in older saves. One whose mark can't be read is left out.
 - If anything is left out, a notice names the raffles that lost something, and stays until it's dismissed. The next save keeps the old text under `progress.unread`, if there's room.
@@ -68,7 +71,8 @@ The proofs cover the game's rules, and not the page that uses them. So these are
 - **Showing a suggestion empties the hand,** and leaves the table, Undo and Redo alone.
 - **Making a suggestion marks the table as helped, and following it by hand doesn't.** No cut, serve, trim or adjustment adds the mark, or takes it off a table that still has a piece.
 - **No move panics,** on any table, and nor does working out the advice or recording a best. That relies on the checks at run time below. Adjusting always ends. This covers making a suggestion, and not the search for one.
-- **Playing never lowers a raffle's best score or its prize.** The best is a division that was played, and is at least as high as any score that's been recorded. Playing or opening one raffle leaves the others' tables and bests alone. Only a move or opening a raffle writes the save.
+- **Playing never lowers a raffle's best score or its prize.** The best is a division that was played, and is at least as high as any score that's been recorded. Playing or opening one raffle leaves the others' tables and bests alone. Only a move, opening a raffle or leaving the page writes the save.
+- **A raffle's missed best outlasts another tab's save, and so does its table, unless that tab has changed it.** That's proved of putting one raffle's two copies together. Reading the newer save, and writing the result, are only tested.
 - **A best counts as won without help only if its own table had none.** When scores are equal, the best is replaced only to take away its mark of help. That's proved of comparing the two tables. That the raffle then keeps the right one is only tested.
 - **The held piece's size, and one of each plate's smallest, are given a place that overlaps no other size or name.** The proof takes on trust which piece is smallest, where the names are, and the check for an overlap. Those are only tested, as is that the search for room ends and that each text fits its place.
 
@@ -88,7 +92,7 @@ The proofs cover the game's rules, and not the page that uses them. So these are
 - Undo and Redo bring back the right tables, as compared with two plain stacks for each raffle, while another tab plays too.
 - Damage to one saved table or best costs no other, gives no score, and is named in the notice. Saves are drawn with fourteen kinds of damage in any of their parts.
 - Which taps count, on drawn runs of taps and pauses.
-- The table on show is the one that's saved, so no tab's move erases another's.
+- The table on show is the one that's saved, or is waiting to be, so no tab's move erases another's. On drawn moves in two tabs, while storage fills and empties, the save and both pages are compared with a plain model.
 - Where the knife stops, apart from at what's held, at all that's left and at the size that fits a share. Also which move a choice of cake or plate makes, and the order of the pieces after it.
 - Which piece is picked up, how far a nudge goes, when a piece can be split, and that letting go empties the hand and Start over clears the table.
 - Which of several equally good sets of sizes adjusting picks. On random sharings of all ten raffles, it's the one that std's maximum flow gives.
@@ -118,7 +122,7 @@ The proofs cover the game's rules, and not the page that uses them. So these are
 - A page from before suggestions doesn't know the mark. If one is still open, or is deployed again, its next save drops every mark.
 - A saved mark that's null can't be read, and nor can one on an empty table.
 - Until it's dismissed, the notice of a damaged save pushes the table down, so on a phone the dock may cover some plates.
-- If a table's saved copy is damaged while a page that has shown it is still open, that page keeps its own copy, and saves it again.
+- If a table's saved copy is damaged or erased while a page that has shown it is still open, that page keeps its own copy, and saves it again.
 
 ## The code
 
@@ -134,7 +138,7 @@ All of it is in site/src.
 | knife, game | Where a cut can fall, what's in the hand, and Undo |
 | geometry, layout, scene, labels, spots, motion | Where everything is drawn, and what's under the pointer |
 | village, words, reasons, coach, hints, proposal | What the page says |
-| play, room, pointer, commands | The page's state and its input |
+| play, save, room, pointer, commands | The page's state and its input |
 | app and the rest | The views |
 
 It uses Stet's look, icons, dialog, tabs, tooltips, shortcuts and extra/undo, and leaves these parts out:

@@ -13,7 +13,7 @@ import ./scorecard { Scorecard }
 import ./sprinkles { Sprinkles }
 
 // Nothing else can overwrite the saved tables and bests.
-claim never uses Storage.set except [play.change, play.open]
+claim never uses Storage.set except [play.change, play.open, play.save_what_was_missed]
 
 view Page() {
   <div class="page" on.keydown={commands.press(event)}>

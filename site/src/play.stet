@@ -2,17 +2,14 @@
 import storage
 import ./game { Game }
 import ./levels { Level }
-import ./progress { Loss, Progress }
-import ./salvage
+import ./progress { Loss }
+import ./save
 import ./suggest { can_suggest, suggest }
 
-const save_key = "progress"
+live other_tabs = storage.watch(save.key, on.outside_change: catch_up())
 
-live saved =
-  storage.slot(save_key, Progress(), from_text: salvage.read, on.outside_change: follow_saved())
-
-pub var level: Level = @saved.value.level
-pub var game: Game = Game(@saved.value.attempt(@level).latest)
+pub var level: Level = save.progress.level
+pub var game: Game = Game(save.progress.attempt(@level).latest)
 
 // The other raffles that have been on show, each with its own Undo and Redo.
 var set_aside = Map<Level, Game>()
@@ -21,20 +18,19 @@ var set_aside = Map<Level, Game>()
 tested claim @game.division.raffle == @level.raffle()
 
 // A move saves the whole table, so one that's made on any other table would erase the saved one.
-tested claim not has_saved_table(@level) or @game.division == @attempt.latest
+tested claim @game.division == @attempt.latest
 
 pub live division = @game.division
 pub live score = @division.score()
 pub live smallest = @division.smallest().map(crumbs => @division.fraction(crumbs))
 pub live prize = @score.map(size => @level.prize_for(size))
 pub live can_ask = can_suggest(@division)
-pub live progress = @saved.value
+pub live progress = save.progress
 pub live attempt = @progress.attempt(@level)
 
-// What the save in the browser lacks. The next save mends that, but the notice stays.
-live losses: List<Loss> = if @saved.is_unreadable { [:every_raffle] } else { @progress.losses }
-var noticed: List<Loss> = @losses
-pub var in_notice: List<Loss> = @losses
+// The notice stays after the save has been mended.
+var noticed: List<Loss> = save.losses
+pub var in_notice: List<Loss> = save.losses
 
 pub fn dismiss_notice() { @in_notice.clear() }
 
@@ -43,7 +39,9 @@ pub fn change(step: fn(edit Game)) {
   catch_up()
   before = copy @game.division
   step(edit @game)
-  if @game.division != before { save() }
+  if @game.division == before { return }
+  save.write(it => it.record(@level, @division))
+  notice_losses()
 }
 
 pub fn open(chosen: Level) {
@@ -54,7 +52,8 @@ pub fn open(chosen: Level) {
   @set_aside[@level] = @game
   @level = chosen
   @game = @set_aside.swap_remove(chosen) else Game(@attempt.latest)
-  save(opened: chosen)
+  save.write(it => it.open(chosen))
+  notice_losses()
 }
 
 pub fn ask() {
@@ -74,52 +73,36 @@ pub fn restore_best() {
   change(game => game.change_to(best))
 }
 
-// Writes the tables that the save doesn't have. After `catch_up`, none of those is out of date.
-fn save(opened: Level? = none) {
-  tables = @set_aside.map((raffle, kept) => (raffle, kept.division)) + [(@level, @game.division)]
-  unsaved = tables.filter(((raffle, table)) => table != @progress.attempt(raffle).latest)
-
-  // The slot does this itself only for a text of which nothing could be read.
-  if not @progress.losses.is_empty() and Storage.get(:local, save_key) is some(damaged) {
-    _ = Storage.set(:local, "{save_key}.unread", damaged)
+// There may be room by the time that the page is reloaded or closed.
+task save_on_leaving {
+  loop {
+    await Window.wait_for(["pagehide"])
+    save_what_was_missed()
   }
-
-  @saved.change(it => {
-    it.forget_losses()
-    for (raffle, table) in unsaved { it.record(raffle, table) }
-    if opened is some(raffle) { it.open(raffle) }
-  })
-
-  notice_losses()
 }
 
-// A tab that was frozen, or in the back/forward cache, may not have heard what the others saved.
-fn catch_up() {
-  @saved.read_again()
-  follow_saved()
+pub fn save_what_was_missed() {
+  if not save.has_failed { return }
+  catch_up()
+  save.write(_ => {})
 }
 
 // Takes up the tables that another tab has changed. Their Undo starts afresh, or it would erase
-// that tab's work.
-fn follow_saved() {
+// that tab's work. A tab that was frozen, or in the back/forward cache, may not have heard of them,
+// so every move begins with this.
+fn catch_up() {
+  save.read_again(@set_aside.keys() + [@level])
   if is_out_of_date(@level, @game) { @game = Game(@attempt.latest) }
   @set_aside.retain((raffle, kept) => not is_out_of_date(raffle, kept))
   notice_losses()
 }
 
 fn notice_losses() {
-  if @losses == @noticed { return }
-  @noticed = @losses
-  @in_notice.extend(@losses)
+  if save.losses == @noticed { return }
+  @noticed = save.losses
+  @in_notice.extend(save.losses)
 }
 
-// If no saved table can be read, the one here is the only copy, so it stays.
 fn is_out_of_date(raffle: Level, played: Game) -> Bool {
-  has_saved_table(raffle) and @progress.attempt(raffle).latest != played.division
-}
-
-fn has_saved_table(raffle: Level) -> Bool {
-  @saved.found is some(found)
-    and not found.losses.has(:table(raffle))
-    and not found.losses.has(:every_raffle)
+  @progress.attempt(raffle).latest != played.division
 }

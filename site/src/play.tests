@@ -3,6 +3,7 @@ import random
 import test_tabs { BrowserTab, css, open_tab }
 import ./division { Division }
 import ./page_helpers { best, choose, plate, serve_marks, sizes, win_twice }
+import ./progress { Progress }
 import ./village
 import ./words
 

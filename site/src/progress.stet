@@ -150,6 +150,41 @@ pub fn Progress.record(edit self, level: Level, division: Division) {
   @attempts[level.name] = attempt
 }
 
+// Adds what a tab has played of a raffle, and hasn't saved, to a save that's newer than the one
+// that it knew. `own` is the `known` save with that play in it.
+pub fn Progress.keep_missed(edit self, level: Level, known: Progress, own: Progress) {
+  spec theirs = old @attempt(level).latest
+
+  // A table that another tab has changed stays as that tab left it, and otherwise it's this tab's.
+  claim @attempt(level).latest
+    == if old @has_table(level) and theirs != known.attempt(level).latest {
+      theirs
+    } else {
+      own.attempt(level).latest
+    }
+
+  // Whichever table stays, a best that the save has missed isn't lost.
+  claim own.attempt(level).best == known.attempt(level).best
+    or is_at_least(@attempt(level).best_score(), own.attempt(level).best_score())
+
+  claim every other: Level { other == level or @attempt(other) == old @attempt(other) }
+
+  (saved, before, played) = (@attempt(level), known.attempt(level), own.attempt(level))
+  table = if @has_table(level) and saved.latest != before.latest {
+    saved.latest
+  } else {
+    played.latest
+  }
+
+  if played.best is some(best) and played.best != before.best { @record(level, best) }
+  if table != @attempt(level).latest { @record(level, table) }
+}
+
+// A table that's damaged, or has been erased with the site's data, is no move of another tab's.
+fn Progress.has_table(self, level: Level) -> Bool {
+  @attempts.has(level.name) and not @losses.has(:table(level))
+}
+
 // Any score is better than none.
 spec fn is_at_least(score: Fraction?, floor: Fraction?) -> Bool {
   if floor is some(low) {

@@ -223,3 +223,32 @@ test "a reload loses nothing that was missed, once there's room" {
   tab.reload()
   expect_second_prize(tab)
 }
+
+test "a missed table gives way to another tab's, but its best is kept" {
+  set_time_limit(120s)
+  tab = open_tab("/")
+  tab.set_storage_full(true)
+  share_and_adjust(tab, 7, nearly_best)
+  tab.set_storage_full(false)
+  other = open_tab("/", browser: "other")
+  serve_marks(other, [("Lemon", 7, "Ben")])
+  tab.store(:local, "progress", save_in(other), is_heard: each(true, false))
+  choose(tab, "3 for 5")
+  tab.reload()
+  choose(tab, "5 for 7")
+  expect tab.texts(css(".eater")) == ["Ben"] and best(tab) == ["Your best: 8/35"]
+}
+
+test "a missed table is kept if room is made by erasing the save, and another tab saves first" {
+  tab = open_tab("/")
+  serve_marks(tab, [("Cherry", 7, "Ada")])
+  tab.set_storage_full(true)
+  serve_marks(tab, [("Lemon", 14, "Ben")])
+  tab.set_storage_full(false)
+  is_heard = each(true, false)
+  tab.store(:local, "progress", none, is_heard: is_heard)
+  tab.store(:local, "progress", `{"level":"elevenses"}`, is_heard: is_heard)
+  tab.reload()
+  choose(tab, "5 for 7")
+  expect sizes(tab) == "1/6 1/3"
+}
