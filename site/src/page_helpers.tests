@@ -1,10 +1,20 @@
 // Steps for the page tests, which find the dishes by where the page has drawn them.
 import json
 import math { tau }
-import test_tabs { BrowserTab, css }
+import test_tabs { BrowserTab, css, open_blank_tab }
 import ./division { Division }
 import ./levels { Level }
 import ./progress { Progress }
+
+// A touch screen gets larger buttons, and so a taller dock.
+pub fn open_window(width: Int, height: Int, has_touch: Bool) -> BrowserTab {
+  tab = open_blank_tab()
+  if has_touch { tab.add_touch_screen() }
+  tab.resize(width, height)
+  tab.set_reduced_motion(true)
+  tab.visit("/")
+  tab
+}
 
 pub fn cake(name: Str) -> Text { css(".stand[aria-label^='{name} cake']") }
 

@@ -1,7 +1,7 @@
-import test_tabs { BrowserTab, css, open_blank_tab, wait }
+import test_tabs { BrowserTab, css, wait }
 import ./helpers { five_for_seven, in_a_row, shared }
 import ./page_helpers {
-  advice, cake, nearly_best, place, plate, score, serve_marks, show, suggestion,
+  advice, cake, nearly_best, open_window, place, plate, score, serve_marks, show, suggestion,
 }
 
 with test_tabs
@@ -9,15 +9,7 @@ with test_tabs
 // This sharing's advice and suggestion are among the longest.
 const wordy: List<List<Int>> = [[1, 3, 4], [0, 5, 6], [0, 1, 4, 5], [0, 2, 3, 6], [1, 2, 4]]
 
-// A touch screen gets larger buttons, and so a taller dock.
-fn open_phone(has_touch: Bool) -> BrowserTab {
-  tab = open_blank_tab()
-  if has_touch { tab.add_touch_screen() }
-  tab.resize(390, 800)
-  tab.set_reduced_motion(true)
-  tab.visit("/")
-  tab
-}
+fn open_phone(has_touch: Bool) -> BrowserTab { open_window(390, 800, has_touch) }
 
 fn expect_all_in_view(tab: BrowserTab) {
   (dock, figure) = (tab.bounding_box(css(".dock")), tab.bounding_box(css(".readout b")))
