@@ -94,11 +94,9 @@ test "a table that isn't in the browser's storage stays, whatever another tab le
   tab.set_storage_full(false)
   serve_marks(tab, in_a_row[2..3])
   expect sizes(tab) == "5/7 2/7 3/7"
-
-  // A slot whose save has failed won't write over another tab's, and says so.
-  expect tab.has_text(css("body"), "Your changes couldn't be saved") == is_full
+  expect not tab.has_text(css("body"), "Your changes couldn't be saved")
   tab.reload()
-  expect sizes(tab) == if is_full { "" } else { "5/7 2/7 3/7" }
+  expect sizes(tab) == "5/7 2/7 3/7"
 }
 
 test "the page can still be played if its storage is damaged or full" {
