@@ -46,6 +46,7 @@ It's written in Stet, whose pages are experimental, and has only been tried in C
 
 ## Taps, keys and sizes
 
+- A second tap or click on the same spot, within 400 milliseconds, never presses a button that wasn't there at the first. Quick taps on one button all count, and a tap elsewhere counts at once.
 - After a tap serves a plate, that plate ignores taps for 400 milliseconds. Taps anywhere else count at once. A held Enter or Space on a cake or plate counts once, and the arrow keys repeat.
 - No size overlaps another, or a name or caption. That includes the one on the knife's tag. Sizes that don't fit on their wedges are left out, apart from the held piece's and one of each plate's smallest, which move to the nearest free place. Screen readers get every size.
 
@@ -91,7 +92,7 @@ The proofs cover the game's rules, and not the page that uses them. So these are
 - What's in view on a phone, with a mouse and with a touch screen, in Chromium with one set of fonts.
 - Undo and Redo bring back the right tables, as compared with two plain stacks for each raffle, while another tab plays too.
 - Damage to one saved table or best costs no other, gives no score, and is named in the notice. Saves are drawn with fourteen kinds of damage in any of their parts.
-- Which taps count, on drawn runs of taps and pauses.
+- Which taps count, on drawn runs of taps and pauses, and on double taps and clicks wherever a narrow window's dock moves its controls.
 - The table on show is the one that's saved, or is waiting to be, so no tab's move erases another's. On drawn moves in two tabs, while storage fills and empties, the save and both pages are compared with a plain model.
 - Where the knife stops, apart from at what's held, at all that's left and at the size that fits a share. Also which move a choice of cake or plate makes, and the order of the pieces after it.
 - Which piece is picked up, how far a nudge goes, when a piece can be split, and that letting go empties the hand and Start over clears the table.
@@ -107,6 +108,7 @@ The proofs cover the game's rules, and not the page that uses them. So these are
 - A plate may hold too much, but never more than a whole cake.
 - An amount in the advice may be more than one cake, and is written like 8/7.
 - A press that slides off its dish, with no cake to drag, does nothing.
+- For a double tap, the same spot is within 24 pixels, and the time runs from the end of the first tap. The slider and the table count as buttons. A button whose words change, as Another hint's do, is still the same one.
 - The knife stops at marks round the cake, and at whatever a plate is still owed. Every target can be cut by hand.
 - Adjusting also works on a division that isn't fair yet, and then it may shrink any piece.
 - The cakes' icing only tells them apart. Every raffle is open from the start, and looking at an answer neither scores nor costs anything.
@@ -138,7 +140,7 @@ All of it is in site/src.
 | knife, game | Where a cut can fall, what's in the hand, and Undo |
 | geometry, layout, scene, labels, spots, motion | Where everything is drawn, and what's under the pointer |
 | village, words, reasons, coach, hints, proposal | What the page says |
-| play, save, room, pointer, commands | The page's state and its input |
+| play, save, room, pointer, second_tap, commands | The page's state and its input |
 | app and the rest | The views |
 
 It uses Stet's look, icons, dialog, tabs, tooltips, shortcuts and extra/undo, and leaves these parts out:

@@ -10,13 +10,14 @@ import ./ladder { Ladder }
 import ./loss_notice { LossNotice }
 import ./play
 import ./scorecard { Scorecard }
+import ./second_tap
 import ./sprinkles { Sprinkles }
 
 // Nothing else can overwrite the saved tables and bests.
 claim never uses Storage.set except [play.change, play.open, play.save_what_was_missed]
 
 view Page() {
-  <div class="page" on.keydown={commands.press(event)}>
+  <div class="page" on.mount={second_tap.listen()} on.keydown={commands.press(event)}>
     <header class="masthead">
       <h1>"Nobody Gets a " <em>"Sliver"</em></h1>
       <Ladder/>

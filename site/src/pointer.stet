@@ -4,6 +4,7 @@ import ./levels { Level }
 import ./play
 import ./room
 import ./scene
+import ./second_tap { double_tap_time }
 import ./spots { Spot, spot_at }
 
 // A finger has no position between touches, so this is only ever a mouse's or a pen's.
@@ -38,9 +39,7 @@ var next_click = Click.unpressed
 pub live owns_next_click = @next_click is not :unpressed
 
 // The second half of a double tap would pick up what the first had just served, and a tap has no
-// click count. So a plate that a tap has served takes no more taps for this long.
-const double_tap_time = 400ms
-
+// click count. So a plate that a tap has served takes no more taps for a moment.
 var served_by_tap_at = Map<(Level, Int), MonotonicTime>()
 
 pub fn down(event: PointerEvent) {

@@ -2,17 +2,28 @@ import random
 import test_tabs { BoundingBox, BrowserTab, css, wait }
 import ./helpers { five_for_seven, shared }
 import ./page_helpers {
-  best, is_helped, pick_up, show, nearly_best, open_window, share, share_and_adjust, sizes,
-  suggestion,
+  best, is_helped, serve_marks, pick_up, show, nearly_best, open_window, share, share_and_adjust,
+  sizes, suggestion,
 }
 
 with test_tabs
 
+type Device = mouse | finger
+
 // The point is in pixels, from the window's top left corner.
-fn tap_at(tab: BrowserTab, x: F64, y: F64) {
-  tab.finger_down(css("html"), x, y - tab.bounding_box(css("html")).y)
-  tab.finger_up()
+fn press_at(tab: BrowserTab, device: Device, x: F64, y: F64, within: Str = "html") {
+  box = tab.bounding_box(css(within))
+  if device is :finger {
+    tab.finger_down(css(within), x - box.x, y - box.y)
+    return tab.finger_up()
+  }
+
+  tab.point_at(css(within), x - box.x, y - box.y)
+  tab.pointer_down()
+  tab.pointer_up()
 }
+
+fn tap_at(tab: BrowserTab, x: F64, y: F64) { press_at(tab, :finger, x, y) }
 
 fn double_tap_at(tab: BrowserTab, x: F64, y: F64, gap: Duration) {
   tap_at(tab, x, y)
@@ -60,15 +71,6 @@ test "a double tap on a piece just above the dock leaves the best unhelped" {
   ask_from_the_top(tab)
   double_tap_at(tab, 255.0, 402.0, 100ms)
   expect best(tab) == ["Your best: 8/35"] and tab.texts(css(".held .size")) == ["17/35"]
-}
-
-type Device = mouse | finger
-
-fn press_at(tab: BrowserTab, device: Device, x: F64, y: F64) {
-  if device is :finger { return tap_at(tab, x, y) }
-  tab.point_at(css("html"), x, y - tab.bounding_box(css("html")).y)
-  tab.pointer_down()
-  tab.pointer_up()
 }
 
 fn covers(box: BoundingBox, x: F64, y: F64) -> Bool {
@@ -123,4 +125,68 @@ test "wherever it lands, a second tap or click never presses what wasn't there a
   }
 
   expect arrivals >= 4
+}
+
+fn middle_of(box: BoundingBox) -> (F64, F64) { (box.x + box.width / 2.0, box.y + box.height / 2.0) }
+
+fn held(tab: BrowserTab) -> Text { tab.texts(css(".held .size")).join("") }
+
+test "quick presses on one button all count, and so does one just over the gap to the next" {
+  device = each(Device.all)
+  tab = open_window(390, 800, device is :finger)
+  serve_marks(tab, [("Cherry", 7, "Ada"), ("Lemon", 7, "Ben"), ("Mint", 7, "Cleo")])
+  (undo, redo) = (tab.bounding_box("Undo"), tab.bounding_box("Redo"))
+  for _ in 0..3 {
+    press_at(tab, device, undo.x + undo.width - 3.0, middle_of(undo).1)
+  }
+
+  expect sizes(tab) == ""
+  press_at(tab, device, redo.x + 3.0, middle_of(redo).1)
+  expect sizes(tab) == "1/6"
+}
+
+fn with_suggestion(device: Device) -> BrowserTab {
+  tab = open_window(390, 664, device is :finger)
+  show(tab, :village_raffle, shared(five_for_seven, helpers.nearly_best))
+  tab.press("a")
+  tab.press("s")
+  tab
+}
+
+test "a button that moves in ignores that spot for 400 ms, but not the keys or a tap elsewhere" {
+  set_time_limit(120s)
+  tab = with_suggestion(:finger)
+  tap_at(tab, 255.0, 402.0)
+  for _ in 0..3 {
+    wait(130ms)
+    tap_at(tab, 262.0, 408.0)
+  }
+
+  expect held(tab) == "17/35" and not is_helped(tab)
+  match each(0..3) {
+    0 => tab.press_in("Make the change", "enter")
+    1 => tap_at(tab, 310.0, 408.0)
+    else => {
+      wait(20ms)
+      tap_at(tab, 262.0, 408.0)
+    }
+  }
+
+  expect is_helped(tab)
+}
+
+test "a double press that closes a dialog doesn't press the button behind it" {
+  set_time_limit(120s)
+  device = each(Device.all)
+  tab = with_suggestion(device)
+  (x, y) = middle_of(tab.bounding_box("Make the change"))
+  tab.press_in("Hint", "enter")
+  expect not covers(tab.bounding_box(css(".hints")), x, y)
+  press_at(tab, device, x, y, within: ".hints")
+  expect not tab.is_visible(css(".hints"))
+  press_at(tab, device, x, y + 2.0)
+  expect not is_helped(tab)
+  wait(500ms)
+  press_at(tab, device, x, y)
+  expect is_helped(tab)
 }
