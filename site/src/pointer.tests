@@ -3,7 +3,9 @@ import test_tabs { BrowserTab, css, open_tab, wait }
 import ./division { Division }
 import ./game { Game }
 import ./helpers { five_for_seven }
-import ./page_helpers { cake, click_on, place, plate, point, serve, serve_marks, sizes }
+import ./page_helpers {
+  cake, click_on, open_window, place, plate, point, serve, serve_marks, sizes,
+}
 import ./words
 
 with test_tabs
@@ -328,4 +330,35 @@ test "a held arrow key goes on sizing the wedge" {
   click_on(tab, cake("Cherry"), turn: 0.167)
   hold_key(tab, cake("Cherry"), "right", 5)
   expect held(tab) == "13/42"
+}
+
+// Presses at the first of these points of the drawing, and moves through the rest.
+fn press_along(tab: BrowserTab, device: Device, path: [(F64, F64)]) {
+  board = css(".board")
+  for step, (x, y) in path {
+    match device {
+      :mouse => {
+        tab.point_at(board, x, y)
+        if step == 0 { tab.pointer_down() }
+      }
+      :finger => if step == 0 { tab.finger_down(board, x, y) } else { tab.finger_move(board, x, y) }
+    }
+  }
+
+  if device is :mouse { tab.pointer_up() } else { tab.finger_up() }
+}
+
+test "a serve that slips on the plate's own piece still serves, and that piece can be dragged off" {
+  device = each(Device.all)
+  tab = open_window(1280, 800, device is :finger)
+  serve_marks(tab, [("Cherry", 7, "Ada")])
+  click_on(tab, cake("Lemon"), turn: 0.167)
+  (x, y) = place(tab, plate("Ada"), 0.08)
+  units_a_pixel = 150.0 / tab.bounding_box("{plate("Ada")} .china").width
+  press_along(tab, device, [(x, y), (x, y + each(12.0, 20.0) * units_a_pixel)])
+  expect tab.name_of(plate("Ada")) == "Ada’s plate, 1/6 cherry and 1/6 lemon, needs 8/21"
+  click_on(tab, cake("Mint"), turn: 0.167)
+  press_along(tab, device, [(x, y), place(tab, plate("Ben"), 0.1)])
+  expect tab.name_of(plate("Ben")) == "Ben’s plate, 1/6 cherry, needs 23/42"
+  expect tab.name_of(cake("Mint")) == "Mint cake, whole"
 }
