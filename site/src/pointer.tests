@@ -1,10 +1,11 @@
+import math { tau }
 import random
 import test_tabs { BrowserTab, css, open_tab, wait }
 import ./division { Division }
 import ./game { Game }
 import ./helpers { five_for_seven }
 import ./page_helpers {
-  cake, click_on, open_window, place, plate, point, serve, serve_marks, sizes,
+  advice, cake, click_on, open_window, pick_up, place, plate, point, serve, serve_marks, sizes,
 }
 import ./words
 
@@ -361,4 +362,41 @@ test "a serve that slips on the plate's own piece still serves, and that piece c
   press_along(tab, device, [(x, y), place(tab, plate("Ben"), 0.1)])
   expect tab.name_of(plate("Ben")) == "Ben’s plate, 1/6 cherry, needs 23/42"
   expect tab.name_of(cake("Mint")) == "Mint cake, whole"
+}
+
+// A point on the plate, which may be on a piece, on the china or on the name below.
+fn drawn_point(edit rng: random.Rng, middle: (F64, F64)) -> (F64, F64) {
+  (x, y) = middle
+  if rng.below(5) == 0 { return (x + 60.0 * rng.float() - 30.0, y + 100.0) }
+  (angle, distance) = (tau * rng.float(), 65.0 * rng.float())
+  (x + distance * angle.sin(), y + distance * angle.cos())
+}
+
+test "with something to serve, any press that stays on its plate does what a click does" {
+  set_time_limit(5m)
+  (device, width) = each((Device.mouse, 1280), (Device.finger, 1280), (Device.finger, 390))
+  tab = open_window(width, 800, device is :finger)
+
+  // Ada has a piece, Ben has none, and Cleo has no room.
+  serve_marks(tab, [("Cherry", 21, "Ada"), ("Mint", 40, "Cleo"), ("Orange", 7, "Dev")])
+  table = tab.stored(:local, "progress")
+  var rng = random.new(1)
+  for winner in ["Ada", "Ben", "Cleo"] {
+    middle = (place(tab, plate(winner), 0.0).0, place(tab, plate(winner), 0.25).1)
+    for holds_wedge in [true, false, true, false] {
+      path = List.filled_by(2 + rng.below(2), _ => drawn_point(edit rng, middle))
+      outcomes = [1, path.size].map(points => {
+        if holds_wedge { tab.press_in(cake("Lemon"), "enter") } else { pick_up(tab, "Dev", 1) }
+        wait(1s)
+        press_along(tab, device, path[..points])
+        saved = tab.stored(:local, "progress")
+        outcome = (saved, held(tab), advice(tab), tab.bounding_box(css(".board")))
+        tab.press(if saved == table { "escape" } else { "ctrl+z" })
+        outcome
+      })
+
+      expect (outcomes[0].0 == table) == (winner == "Cleo")
+      expect outcomes[1] == outcomes[0]
+    }
+  }
 }
