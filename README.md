@@ -48,6 +48,7 @@ It's written in Stet, whose pages are experimental, and has only been tried in C
 
 - A second tap or click on the same spot, within 400 milliseconds, never presses a button that wasn't there at the first. Quick taps on one button all count, and a tap elsewhere counts at once.
 - After a tap serves a plate, that plate ignores taps for 400 milliseconds. Taps anywhere else count at once. A held Enter or Space on a cake or plate counts once, and the arrow keys repeat.
+- With a wedge or another plate's piece in hand, a press that never leaves the plate where it began does what a click there does, by mouse or finger. Once it leaves, it drags the piece that it began on. If there was none, a finger scrolls the page, and serves nothing.
 - No size overlaps another, or a name or caption. That includes the one on the knife's tag. Sizes that don't fit on their wedges are left out, apart from the held piece's and one of each plate's smallest, which move to the nearest free place. Screen readers get every size.
 
 ## The rules that it keeps
@@ -92,7 +93,7 @@ The proofs cover the game's rules, and not the page that uses them. So these are
 - What's in view on a phone, with a mouse and with a touch screen, in Chromium with one set of fonts.
 - Undo and Redo bring back the right tables, as compared with two plain stacks for each raffle, while another tab plays too.
 - Damage to one saved table or best costs no other, gives no score, and is named in the notice. Saves are drawn with fourteen kinds of damage in any of their parts.
-- Which taps count, on drawn runs of taps and pauses, and on double taps and clicks wherever a narrow window's dock moves its controls.
+- Which taps count, on drawn runs of taps and pauses, and on double taps and clicks wherever a narrow window's dock moves its controls. Serves that slip are drawn too, and compared with a click.
 - The table on show is the one that's saved, or is waiting to be, so no tab's move erases another's. On drawn moves in two tabs, while storage fills and empties, the save and both pages are compared with a plain model.
 - Where the knife stops, apart from at what's held, at all that's left and at the size that fits a share. Also which move a choice of cake or plate makes, and the order of the pieces after it.
 - Which piece is picked up, how far a nudge goes, when a piece can be split, and that letting go empties the hand and Start over clears the table.

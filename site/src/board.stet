@@ -53,7 +53,7 @@ pub view Board() {
       on.pointermove={pointer.move(event)}
       on.pointerup={pointer.up(event)}
       on.pointercancel={pointer.cancel(event)}
-      on.touchmove={if pointer.is_on_cake() { event.prevent_default() }}
+      on.touchmove={if pointer.holds_page_still() { event.prevent_default() }}
       on.touchend={pointer.end_touch(event)}
       on.pointerleave={pointer.leave()}
       on.click={pointer.click(event)}

@@ -183,13 +183,21 @@ pub fn Game.choose_cake(edit self, cake: Int, turn: F64?) {
   if @hand is :piece(held, _) and held == cake { @put_back() } else { @cut(cake, turn) }
 }
 
+// Whether what's held is a wedge, or another plate's piece.
+pub fn Game.has_cake_for(self, plate: Int) -> Bool {
+  match @hand {
+    :empty => false
+    :wedge(_, _) => true
+    :piece(_, from) => from != plate
+  }
+}
+
 // Serves what's held, if that's from somewhere else. Otherwise this picks up the plate's piece of
 // `pointed_cake`, or failing that, each of its pieces in turn.
 pub fn Game.choose_plate(edit self, plate: Int, pointed_cake: Int? = none) {
   require 0 <= plate < @division.raffle.winners
 
-  is_here = @hand is :piece(_, from) and from == plate
-  if @hand is not :empty and not is_here { return @serve(plate) }
+  if @has_cake_for(plate) { return @serve(plate) }
   if pointed_cake is some(cake) {
     return if @hand == :piece(cake, plate) { @let_go() } else { @pick_up(cake, plate) }
   }

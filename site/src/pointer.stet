@@ -53,6 +53,7 @@ pub fn move(event: PointerEvent) {
   if @press is not some(press) or press.id != event.id or press.has_slipped { return }
   if @dragged_to is none {
     if press.from.distance_to(point) < drag_distance * units_a_pixel(event) { return }
+    if is_serving(press) and spot_of(point).is_same_dish(spot_of(press.from)) { return }
     if not grab(spot_of(press.from)) {
       @press = Press { ..press, has_slipped: true }
       return
@@ -82,12 +83,17 @@ pub fn cancel(event: PointerEvent) {
   @dragged_to = none
 }
 
-// A finger that comes down on cake drags it, and anywhere else it scrolls the page. Browsers don't
-// reliably apply touch-action to the parts of an SVG, so the board asks this at each touchmove.
-pub fn is_on_cake() -> Bool {
+// Such a press is still a click, however far it moves, until it leaves its plate.
+fn is_serving(press: Press) -> Bool {
+  spot_of(press.from) is :plate(plate, _) and play.game.has_cake_for(plate)
+}
+
+// A finger scrolls the page, unless it came down on cake or is serving. Browsers don't reliably
+// apply touch-action to the parts of an SVG, so the board asks this at each touchmove.
+pub fn holds_page_still() -> Bool {
   @press is some(press)
     and not press.has_slipped
-    and spot_of(press.from) is (:cake(_, _) | :plate(_, some(_)))
+    and (is_serving(press) or spot_of(press.from) is (:cake(_, _) | :plate(_, some(_))))
 }
 
 pub fn leave() { @resting_at = none }

@@ -185,9 +185,7 @@ test "however a press ends, it serves its own plate or none, and the next click 
   tab.fire_event(cake("Mint"), "click")
   press_and_end(tab, device, ending)
 
-  // A finger that slides is scrolling, but a mouse may slip a little and still click.
-  is_click = ending is :in_place or (ending is :on_same_dish and device is :mouse)
-  served: List<Text> = if is_click { ["Ben"] } else { [] }
+  served: List<Text> = if ending is (:in_place | :on_same_dish) { ["Ben"] } else { [] }
   expect tab.texts(css(".eater")) == served
 
   tab.fire_event(cake("Orange"), "click")
