@@ -3,7 +3,8 @@ import test_tabs { BrowserTab, css, open_blank_tab, open_tab, wait }
 import ./helpers { helped }
 import ./levels { Level }
 import ./page_helpers {
-  best, choose, nearly_best, prizes, score, serve, serve_marks, share_and_adjust, sizes, win_twice,
+  best, choose, nearly_best, prizes, score, serve, serve_marks, share, share_and_adjust, sizes,
+  win_twice,
 }
 import ./progress { Progress }
 
@@ -251,4 +252,27 @@ test "a missed table is kept if room is made by erasing the save, and another ta
   tab.reload()
   choose(tab, "5 for 7")
   expect sizes(tab) == "1/6 1/3"
+}
+
+fn with_no_grain_in_best(save: Str) -> Text {
+  (before, some(best)) = save.cut_text(`"best":`) else panic("it has a best")
+  (raffle, some(rest)) = best.cut_text(`"grain":`) else panic("a best has a grain")
+  "{before}\"best\":{raffle}\"grain\":0{rest[(rest.find(',') else panic("more follows"))..]}"
+}
+
+test "a winning table takes the place of a damaged best, whether or not it's on show" {
+  set_time_limit(120s)
+  tab = open_tab("/")
+  share(tab, 7, [("Cherry", "Cleo Elsie Gita")])
+  share_and_adjust(tab, 7, nearly_best[1..])
+  if each(false, true) { choose(tab, "3 for 5") }
+  tab.store(:local, "progress", with_no_grain_in_best(save_in(tab)), is_heard: false)
+  tab.reload()
+  expect notice(tab) == "{left_out}: your best for the village raffle."
+  expect prizes(tab) == [", First prize"]
+  choose(tab, "5 for 7")
+  expect best(tab) == ["Your best: 5/21"]
+  tab.click("Start over")
+  tab.reload()
+  expect best(tab) == ["Your best: 5/21"] and sizes(tab) == ""
 }
