@@ -88,6 +88,9 @@ pub fn Progress.attempt(self, level: Level) -> Attempt {
   claim result.latest.raffle == level.raffle()
   claim if result.best is some(best) { best.raffle == level.raffle() }
 
+  // Whatever was saved, the best is never below the score of the table.
+  claim is_at_least(result.best_score(), result.latest.score())
+
   raffle = level.raffle()
   if @attempts.get(level.name) is some(saved)
       and saved.latest.raffle == raffle
