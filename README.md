@@ -41,6 +41,7 @@ It's written in Stet, whose pages are experimental, and has only been tried in C
 - Once the message about a failed save is dismissed, it may not come again until a save has worked.
 - A browser crash can lose about the last minute of play.
 - In a save, each table, each best and the open raffle stand or fall separately. A table or best that breaks a division's rules, or has another raffle's numbers, is left out and never patched. An unknown open raffle gives the village raffle, and text that can't be parsed gives a fresh start.
+- When a saved best is left out and that raffle's saved table is sound and fair, the table becomes the best, with its own mark of help, whether or not the raffle is on show. The notice still names the lost best.
 - A table or best with no mark of help is unhelped, as in older saves. One whose mark can't be read is left out.
 - If anything is left out, a notice names the raffles that lost something, and stays until it's dismissed. The next save keeps the old text under `progress.unread`, if there's room.
 
@@ -74,6 +75,7 @@ The proofs cover the game's rules, and not the page that uses them. So these are
 - **Making a suggestion marks the table as helped, and following it by hand doesn't.** No cut, serve, trim or adjustment adds the mark, or takes it off a table that still has a piece.
 - **No move panics,** on any table, and nor does working out the advice or recording a best. That relies on the checks at run time below. Adjusting always ends. This covers making a suggestion, and not the search for one.
 - **Playing never lowers a raffle's best score or its prize.** The best is a division that was played, and is at least as high as any score that's been recorded. Playing or opening one raffle leaves the others' tables and bests alone. Only a move, opening a raffle or leaving the page writes the save.
+- **A raffle's best is never below the score of its table,** whatever was saved. That this is the table on show is only tested.
 - **A raffle's missed best outlasts another tab's save, and so does its table, unless that tab has changed it.** That's proved of putting one raffle's two copies together. Reading the newer save, and writing the result, are only tested.
 - **A best counts as won without help only if its own table had none.** When scores are equal, the best is replaced only to take away its mark of help. That's proved of comparing the two tables. That the raffle then keeps the right one is only tested.
 - **The held piece's size, and one of each plate's smallest, are given a place that overlaps no other size or name.** The proof takes on trust which piece is smallest, where the names are, and the check for an overlap. Those are only tested, as is that the search for room ends and that each text fits its place.
@@ -115,7 +117,7 @@ The proofs cover the game's rules, and not the page that uses them. So these are
 - The cakes' icing only tells them apart. Every raffle is open from the start, and looking at an answer neither scores nor costs anything.
 - Two tabs that play one raffle share its table, and each shows the other's moves. If both save within a few milliseconds, one move may be lost.
 - A frozen tab keeps its Undo if another tab changes a table and then puts it back just as it was.
-- A saved best that isn't fair counts as damaged. A sound entry for an unknown raffle stays in the save, with no notice.
+- A saved best that isn't fair counts as damaged. One that's missing, or below its table's score, gives way to that table with no notice. A sound entry for an unknown raffle stays in the save, with no notice.
 - Of the pairs of changes that help, the best is suggested. A longer list leads toward the hints' answer, with its cakes and winners swapped about to suit the table, and stops once it helps.
 - Make the change keeps the player's other moves, and never takes one back. It's withheld if they'd give any other score than the promised one, even a higher one.
 - A change that's half done keeps all its marks. A suggestion stays even if a cake or plate is emptied, when asking again has to wait.

@@ -95,7 +95,10 @@ pub fn Progress.attempt(self, level: Level) -> Attempt {
   if @attempts.get(level.name) is some(saved)
       and saved.latest.raffle == raffle
       and (saved.best?.raffle else raffle) == raffle {
-    return saved
+    // The saved best may have been left out, and then a fair table takes its place.
+    var attempt = saved
+    attempt.record(saved.latest)
+    return attempt
   }
 
   Attempt { latest: Division(raffle) }
@@ -180,7 +183,9 @@ pub fn Progress.keep_missed(edit self, level: Level, known: Progress, own: Progr
   }
 
   if played.best is some(best) and played.best != before.best { @record(level, best) }
+  spec kept = @attempt(level).best_score()
   if table != @attempt(level).latest { @record(level, table) }
+  proof is_at_least_chains(@attempt(level).best_score(), kept, played.best_score())
 }
 
 // A table that's damaged, or has been erased with the site's data, is no move of another tab's.
@@ -193,6 +198,10 @@ spec fn is_at_least(score: Fraction?, floor: Fraction?) -> Bool {
   if floor is some(low) {
     score is some(high) and high.top * low.bottom >= low.top * high.bottom
   }
+}
+
+proof fn is_at_least_chains(high: Fraction?, middle: Fraction?, low: Fraction?) {
+  claim if is_at_least(high, middle) and is_at_least(middle, low) { is_at_least(high, low) }
 }
 
 proof fn keeps_the_prize(level: Level, before: Fraction?, after: Fraction?) {

@@ -1,4 +1,4 @@
-import ./helpers { helped }
+import ./helpers { helped, in_a_row }
 
 fn salvaged(text: Str) -> Progress { read(text) else panic("it's a JSON object") }
 
@@ -105,12 +105,20 @@ test "a sound save is read as it is, with or without bests" (
 
 fn with_entry(name: Str, entry: Str) -> Text { "\{\"attempts\":\{\"{name}\":{entry}}}" }
 
-test "a best that isn't fair is reported, and a fair table doesn't take its place" {
+test "a best that isn't fair is reported, and a fair table takes its place" {
   fair = Level.elevenses.best_division()
   entry = json.encode(Attempt { latest: fair, best: one_piece(:elevenses) })
   found = salvaged(with_entry("elevenses", entry))
-  expect found.attempt(:elevenses) == Attempt { latest: fair }
+  expect found.attempt(:elevenses) == Attempt { latest: fair, best: fair }
   expect found.losses == [Loss.best(:elevenses)]
+}
+
+test "a fair table is the best if the save has none, or a lower one, and nothing is reported" {
+  fair = Level.elevenses.best_division()
+  entry = json.encode(Attempt { latest: fair, best: each(none, some(in_a_row(:elevenses))) })
+  found = salvaged(with_entry("elevenses", entry))
+  expect found.attempt(:elevenses) == Attempt { latest: fair, best: fair }
+  expect found.losses.is_empty()
 }
 
 test "a mark of help that can't be read costs just its own table or best" {
@@ -119,7 +127,7 @@ test "a mark of help that can't be read costs just its own table or best" {
   mark = each("null", "0", "1", `"true"`, `""`, "[]", `{}`, `true,"is_helped":false`)
   bad = sound.replace(`"is_helped":true`, "\"is_helped\":{mark}")
   no_best = salvaged(with_entry("elevenses", "\{\"latest\":{sound},\"best\":{bad}}"))
-  expect no_best.attempt(:elevenses) == Attempt { latest: fair }
+  expect no_best.attempt(:elevenses) == Attempt { latest: fair, best: fair }
   expect no_best.losses == [Loss.best(:elevenses)]
   no_table = salvaged(with_entry("elevenses", "\{\"latest\":{bad},\"best\":{sound}}"))
   expect no_table.attempt(:elevenses) == Attempt { latest: Division(fair.raffle), best: fair }

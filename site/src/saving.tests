@@ -3,8 +3,8 @@ import test_tabs { BrowserTab, css, open_blank_tab, open_tab, wait }
 import ./helpers { helped }
 import ./levels { Level }
 import ./page_helpers {
-  best, choose, nearly_best, prizes, score, serve, serve_marks, share, share_and_adjust, sizes,
-  win_twice,
+  best, choose, nearly_best, prizes, score, serve, serve_marks, share, share_and_adjust, show,
+  sizes, win_twice,
 }
 import ./progress { Progress }
 
@@ -275,4 +275,16 @@ test "a winning table takes the place of a damaged best, whether or not it's on 
   tab.click("Start over")
   tab.reload()
   expect best(tab) == ["Your best: 5/21"] and sizes(tab) == ""
+}
+
+test "a winning table that's on show stays the best, whatever becomes of the save" {
+  tab = open_tab("/")
+  show(tab, :village_raffle, Level.village_raffle.best_division())
+  no_best = with_no_grain_in_best(save_in(tab))
+  neither = with_huge_piece(no_best, "village_raffle", "latest")
+  tab.store(:local, "progress", each<Text?>(some(no_best), some(neither), some(`{`), none))
+  expect score(tab) == "5/21: Fair shares. First prize!" and best(tab) == ["Your best: 5/21"]
+  tab.click("Start over")
+  tab.reload()
+  expect best(tab) == ["Your best: 5/21"]
 }

@@ -215,7 +215,8 @@ test "another tab's move ends a suggestion, and a change that's made shows there
   first.store(:local, "progress", "{table}\"best\":{mark}", is_heard: false)
   first.reload()
   expect first.has_text(css(".loss-notice"), "left out: your best for the village raffle.")
-  expect score(first) == first_prize and is_helped(first) and best(first) == ["Your best: none yet"]
+  expect score(first) == first_prize and is_helped(first)
+  expect best(first) == ["Your best: 5/21 with help"]
 }
 
 test "the pieces that go are hatched, and their cakes and plates are ringed and signed" {
