@@ -1,7 +1,8 @@
-import test_tabs { BrowserTab, css, wait }
+import test_tabs { BoundingBox, BrowserTab, css, wait }
 import ./helpers { five_for_seven, in_a_row, shared }
 import ./page_helpers {
-  advice, cake, nearly_best, open_window, place, plate, score, serve_marks, show, suggestion,
+  advice, cake, nearly_best, open_window, pick_up, place, plate, score, serve_marks, share,
+  share_and_adjust, show, suggestion,
 }
 
 with test_tabs
@@ -137,4 +138,44 @@ test "on a phone, How to play opens at its beginning" {
   tab = open_phone(true)
   tab.tap("How to play")
   expect tab.bounding_box(css(".help h2")).y > 0.0
+}
+
+// A laptop, and a tablet.
+fn open_low_window(has_touch: Bool) -> BrowserTab {
+  if has_touch { open_window(1280, 800, true) } else { open_window(1366, 657, false) }
+}
+
+fn bottom(box: BoundingBox) -> F64 { box.y + box.height }
+
+fn expect_knife_and_suggestion(tab: BrowserTab, height: F64) {
+  (knife, sentence) = (tab.bounding_box(css(".knife")), tab.bounding_box(css(".proposal p")))
+  expect tab.bounding_box(css(".page")).y == 0.0 and bottom(knife) <= height
+  expect sentence.y >= 0.0 and bottom(sentence) <= knife.y
+  if tab.count(css(".proposal ul")) == 0 { return }
+  first = tab.bounding_box(css(".proposal li:first-child"))
+  expect bottom(first) <= min(bottom(tab.bounding_box(css(".proposal ul"))), knife.y)
+}
+
+test "on a small laptop, the knife stays in the window with a suggestion" {
+  set_time_limit(120s)
+  tab = open_low_window(false)
+  share_and_adjust(tab, 7, nearly_best)
+  tab.click("Suggest a change")
+  pick_up(tab, "Finn", 1)
+  expect suggestion(tab) == "Ben leaves the cherry cake, for a score of 5/21."
+  expect_knife_and_suggestion(tab, 657.0)
+}
+
+test "on a small laptop or a tablet, the knife stays in the window with a list's first change" {
+  set_time_limit(120s)
+  has_touch = each(false, true)
+  tab = open_low_window(has_touch)
+  share(tab, 7, [
+    ("Cherry", "Ada Ben"), ("Lemon", "Ben Cleo"), ("Mint", "Cleo Dev Elsie"),
+    ("Blueberry", "Elsie Finn"), ("Orange", "Finn Gita"),
+  ])
+  tab.click("Suggest a change")
+  tab.press_in(cake("Lemon"), "enter")
+  expect tab.texts(css(".proposal li"))[0] == "Dev joins the lemon cake."
+  expect_knife_and_suggestion(tab, if has_touch { 800.0 } else { 657.0 })
 }
