@@ -86,10 +86,11 @@ pub fn marked(tab: BrowserTab, marks: Str) -> Text {
     .join(" ")
 }
 
-// Opens a raffle with this table, and nothing else saved.
-pub fn show(tab: BrowserTab, level: Level, table: Division) {
+// Opens a raffle with this table, and nothing else saved but any best.
+pub fn show(tab: BrowserTab, level: Level, table: Division, best: Division? = none) {
   var saved = Progress()
   saved.open(level)
+  if best is some(earlier) { saved.record(level, earlier) }
   saved.record(level, table)
   tab.store(:local, "progress", json.encode(saved))
   tab.reload()

@@ -1,5 +1,6 @@
 import test_tabs { BoundingBox, BrowserTab, css, wait }
-import ./helpers { five_for_seven, in_a_row, shared }
+import ./helpers { drawn, five_for_seven, helped, in_a_row, shared }
+import ./levels { Level }
 import ./page_helpers {
   advice, cake, nearly_best, open_window, pick_up, place, plate, score, serve_marks, share,
   share_and_adjust, show, suggestion,
@@ -178,4 +179,29 @@ test "on a small laptop or a tablet, the knife stays in the window with a list's
   tab.press_in(cake("Lemon"), "enter")
   expect tab.texts(css(".proposal li"))[0] == "Dev joins the lemon cake."
   expect_knife_and_suggestion(tab, if has_touch { 800.0 } else { 657.0 })
+}
+
+test "in a low window, every raffle's knife fits with its suggestion, and nothing moves for them" {
+  set_time_limit(5m)
+  has_touch = each(false, true)
+  tab = open_low_window(has_touch)
+  staying = css(".board, .suggest, .tools, .scorecard")
+  for level in Level.all {
+    for table in [in_a_row(level), drawn(level.raffle(), u32(Int(level)))] {
+      // The scorecard is at its tallest with a mark of help and a best to bring back.
+      show(tab, level, helped(table), best: level.best_division())
+      tab.press("a")
+      before = tab.bounding_boxes(staying)
+      tab.press("s")
+
+      // On a table that has been adjusted, this gives the longest advice that goes with the knife.
+      pick_up(tab, "Ada", 1)
+      first = table.pieces.first_where(piece => piece.plate == 0)?.cake
+      tab.press_in(cake(if first == 0 { "Lemon" } else { "Cherry" }), "enter")
+      expect_knife_and_suggestion(tab, if has_touch { 800.0 } else { 657.0 })
+      expect tab.bounding_boxes(staying) == before
+      knife = tab.bounding_box(css(".knife"))
+      expect tab.bounding_boxes(css(".advice, .suggestion")).all(box => not box.overlaps(knife))
+    }
+  }
 }
