@@ -32,6 +32,7 @@ It's written in Stet, whose pages are experimental, and has only been tried in C
 - Only that button marks the table as *helped*, until it's next empty. The mark goes with its table through Undo, Redo, Bring it back, reloads and other tabs.
 - A helped table scores as usual, but a helped best says "with help", and so does its prize in the row of raffles. A higher score always replaces the best. An equal one does only if it's unhelped and the best is helped.
 - At 390 by 800, the village raffle's cakes, plates and smallest piece stay in view while a wedge is held or a single change is suggested. To make room, its last cake shares a row with the first plates. On a phone, every raffle's brief is below its table, and the dock repeats the smallest piece.
+- At 1366 by 657 and at 1280 by 800, with a mouse or a touch screen, the whole knife, a suggestion's sentence and a list's first change are in view together, in every raffle. The rest of a list may scroll.
 
 ## Undo and saving
 
@@ -92,7 +93,7 @@ The proofs cover the game's rules, and not the page that uses them. So these are
 - Which changes are suggested. A slow model makes each change on a real table and adjusts it. It checks the choice of a single change on random sharings with up to nine winners, and from plates filled in a row in all ten raffles. It checks lists in all ten, and that no pair was missed with up to seven winners.
 - Asking and making the change again and again ends in first prize, and each change is one step to undo. Asking took under 50 milliseconds in Chromium, on the largest raffles' crowded tables, which was measured by hand.
 - Following a suggestion by hand. On drawn runs of moves in all ten raffles, a slow model says which changes are done, whether the suggestion stays, and whether the rest can be made. On the most crowded table, a suggestion added about 5 milliseconds to each trim, which was measured by hand.
-- What's in view on a phone, with a mouse and with a touch screen, in Chromium with one set of fonts.
+- What's in view on a phone, a small laptop and a tablet, with a mouse and with a touch screen, in Chromium with one set of fonts.
 - Undo and Redo bring back the right tables, as compared with two plain stacks for each raffle, while another tab plays too.
 - Damage to one saved table or best costs no other, gives no score, and is named in the notice. Saves are drawn with fourteen kinds of damage in any of their parts.
 - Which taps count, on drawn runs of taps and pauses, and on double taps and clicks wherever a narrow window's dock moves its controls. Serves that slip are drawn too, and compared with a click.
@@ -122,11 +123,12 @@ The proofs cover the game's rules, and not the page that uses them. So these are
 - Make the change keeps the player's other moves, and never takes one back. It's withheld if they'd give any other score than the promised one, even a higher one.
 - A change that's half done keeps all its marks. A suggestion stays even if a cake or plate is emptied, when asking again has to wait.
 - A long list scrolls. On a phone it may cover the last plates, and shrinks while a wedge is held.
+- In a window under 900 pixels high, the panel beside the table is always set closer, so that nothing moves when a suggestion comes. On a touch screen under 720, the advice goes below the knife while a suggestion is up, and may have to be scrolled to.
 - Asking lets go as Escape does, so it also clears what adjusting last said. Escape doesn't dismiss a suggestion.
 - A helped prize's rosette is only an outline, and the scorecard says when the table on show has had help.
 - A page from before suggestions doesn't know the mark. If one is still open, or is deployed again, its next save drops every mark.
 - A saved mark that's null can't be read, and nor can one on an empty table.
-- Until it's dismissed, the notice of a damaged save pushes the table down, so on a phone the dock may cover some plates.
+- Until it's dismissed, the notice of a damaged save pushes the table down, so on a phone the dock may cover some plates. Beside the table it pushes the panel down, and so may push the knife out of a low window.
 - If a table's saved copy is damaged or erased while a page that has shown it is still open, that page keeps its own copy, and saves it again.
 
 ## The code

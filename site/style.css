@@ -1,5 +1,6 @@
 @import "stet/look";
 @import "./table.css";
+@import "./low_window.css";
 
 @palette { color: #c2274d; gray: warm }
 

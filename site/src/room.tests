@@ -183,8 +183,8 @@ test "on a small laptop or a tablet, the knife stays in the window with a list's
 
 test "in a low window, every raffle's knife fits with its suggestion, and nothing moves for them" {
   set_time_limit(5m)
-  has_touch = each(false, true)
-  tab = open_low_window(has_touch)
+  (width, height) = each((1366, 657), (1280, 800))
+  tab = open_window(width, height, each(false, true))
   staying = css(".board, .suggest, .tools, .scorecard")
   for level in Level.all {
     for table in [in_a_row(level), drawn(level.raffle(), u32(Int(level)))] {
@@ -198,7 +198,7 @@ test "in a low window, every raffle's knife fits with its suggestion, and nothin
       pick_up(tab, "Ada", 1)
       first = table.pieces.first_where(piece => piece.plate == 0)?.cake
       tab.press_in(cake(if first == 0 { "Lemon" } else { "Cherry" }), "enter")
-      expect_knife_and_suggestion(tab, if has_touch { 800.0 } else { 657.0 })
+      expect_knife_and_suggestion(tab, F64(height))
       expect tab.bounding_boxes(staying) == before
       knife = tab.bounding_box(css(".knife"))
       expect tab.bounding_boxes(css(".advice, .suggestion")).all(box => not box.overlaps(knife))
