@@ -25,6 +25,7 @@ var just_before: List<Tap> = []
 // A click that comes from the keyboard has a `detail` of 0.
 pub fn listen() {
   window.on_pointerdown(event => begin(event), capture: true)
+  window.on_touchstart(event => screen(event), capture: true, passive: false)
   window.on_mousedown(event => screen(event), capture: true)
   window.on_click(event => if event.detail > 0 { screen(event) }, capture: true)
   window.on_pointerup(_ => end(), capture: true)

@@ -2,8 +2,8 @@ import random
 import test_tabs { BoundingBox, BrowserTab, css, wait }
 import ./helpers { five_for_seven, shared }
 import ./page_helpers {
-  best, is_helped, serve_marks, pick_up, show, nearly_best, open_window, share, share_and_adjust,
-  sizes, suggestion,
+  best, cake, is_helped, serve_marks, pick_up, show, nearly_best, open_window, share,
+  share_and_adjust, sizes, suggestion,
 }
 
 with test_tabs
@@ -189,4 +189,20 @@ test "a double press that closes a dialog doesn't press the button behind it" {
   wait(500ms)
   press_at(tab, device, x, y)
   expect is_helped(tab)
+}
+
+test "a second press doesn't move a slider that has come since the first" {
+  device = each(Device.all)
+  tab = open_window(390, 800, device is :finger)
+  tab.press_in(cake("Cherry"), "enter")
+  slider = tab.bounding_box("Size")
+  (x, y) = (slider.x + slider.width - 3.0, middle_of(slider).1)
+  tab.press("escape")
+  press_at(tab, device, x, y)
+  tab.press_in(cake("Cherry"), "enter")
+  press_at(tab, device, x, y)
+  expect held(tab) == "1/2"
+  wait(500ms)
+  press_at(tab, device, x, y)
+  expect held(tab) == "1"
 }
