@@ -240,6 +240,18 @@ test "a missed table gives way to another tab's, but its best is kept" {
   expect tab.texts(css(".eater")) == ["Ben"] and best(tab) == ["Your best: 8/35"]
 }
 
+test "a missed best of a raffle that isn't on show outlasts all of another tab's moves there" {
+  set_time_limit(120s)
+  (tab, other) = (open_tab("/"), open_tab("/"))
+  tab.set_storage_full(true)
+  share_and_adjust(tab, 7, nearly_best)
+  choose(tab, "3 for 5")
+  tab.set_storage_full(false)
+  serve_marks(other, [("Lemon", 7, "Ben"), ("Mint", 7, "Cleo")])
+  choose(tab, "5 for 7")
+  expect other.texts(css(".eater")) == ["Ben", "Cleo"] and best(other) == ["Your best: 8/35"]
+}
+
 test "a missed table is kept if room is made by erasing the save, and another tab saves first" {
   tab = open_tab("/")
   serve_marks(tab, [("Cherry", 7, "Ada")])
