@@ -156,9 +156,26 @@ pub fn Progress.record(edit self, level: Level, division: Division) {
   @attempts[level.name] = attempt
 }
 
-// Adds what a tab has played of a raffle, and hasn't saved, to a save that's newer than the one
-// that it knew. `own` is the `known` save with that play in it.
-pub fn Progress.keep_missed(edit self, level: Level, known: Progress, own: Progress) {
+// Adds what a tab has played, and hasn't saved, to a save that's newer than the one that it knew.
+// `own` is the `known` save with that play in it. The raffles that it has `shown` also keep their
+// tables if the newer save has lost them.
+pub fn Progress.keep_missed(edit self, known: Progress, own: Progress, shown: [Level]) {
+  claim every level: Level { keeps_missed_best(self, level, known, own) }
+
+  if @level == known.level { @open(own.level) }
+  for at, level in Level.all {
+    invariant every done in Level.all[..at] { keeps_missed_best(self, done, known, own) }
+
+    if shown.has(level) { @keep_missed_in(level, known, own) }
+  }
+}
+
+spec fn keeps_missed_best(save: Progress, level: Level, known: Progress, own: Progress) -> Bool {
+  own.attempt(level).best == known.attempt(level).best
+    or is_at_least(save.attempt(level).best_score(), own.attempt(level).best_score())
+}
+
+fn Progress.keep_missed_in(edit self, level: Level, known: Progress, own: Progress) {
   spec theirs = old @attempt(level).latest
 
   // A table that another tab has changed stays as that tab left it, and otherwise it's this tab's.
@@ -170,8 +187,7 @@ pub fn Progress.keep_missed(edit self, level: Level, known: Progress, own: Progr
     }
 
   // Whichever table stays, a best that the save has missed isn't lost.
-  claim own.attempt(level).best == known.attempt(level).best
-    or is_at_least(@attempt(level).best_score(), own.attempt(level).best_score())
+  claim keeps_missed_best(self, level, known, own)
 
   claim every other: Level { other == level or @attempt(other) == old @attempt(other) }
 

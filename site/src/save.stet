@@ -25,7 +25,7 @@ pub live losses: List<Loss> = if @found is some(found) { found.losses } else { [
 
 fn progress_in(text: Str?) -> Progress? { salvage.read(text else return Progress()) }
 
-// Takes up what other tabs have saved. Only a raffle that has been `shown` can have missed a save.
+// Takes up what other tabs have saved.
 pub fn read_again(shown: [Level]) {
   latest = Storage.get(:local, key)
   if latest == @text { return }
@@ -33,8 +33,7 @@ pub fn read_again(shown: [Level]) {
   @found = progress_in(latest)
   newest = @found else return
   var all = newest
-  if newest.level == @known.level { all.open(@progress.level) }
-  for raffle in shown { all.keep_missed(raffle, known: @known, own: @progress) }
+  all.keep_missed(known: @known, own: @progress, shown: shown)
   @known = newest
   @progress = all
 }
