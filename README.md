@@ -77,7 +77,7 @@ The proofs cover the game's rules, and not the page that uses them. So these are
 - **No move panics,** on any table, and nor does working out the advice or recording a best. That relies on the checks at run time below. Adjusting always ends. This covers making a suggestion, and not the search for one.
 - **Playing never lowers a raffle's best score or its prize.** The best is a division that was played, and is at least as high as any score that's been recorded. Playing or opening one raffle leaves the others' tables and bests alone. Only a move, opening a raffle or leaving the page writes the save.
 - **A raffle's best is never below the score of its table,** whatever was saved. That this is the table on show is only tested.
-- **A raffle's missed best outlasts another tab's save, and so does its table, unless that tab has changed it.** That's proved of putting one raffle's two copies together. Reading the newer save, and writing the result, are only tested.
+- **Taking up another tab's save loses none of its bests, and none that this tab has failed to save.** Putting a raffle's two copies together keeps this tab's table, unless the other has changed it. Which raffles' tables get that, reading the newer save and writing the result are only tested.
 - **A best counts as won without help only if its own table had none.** When scores are equal, the best is replaced only to take away its mark of help. That's proved of comparing the two tables. That the raffle then keeps the right one is only tested.
 - **The held piece's size, and one of each plate's smallest, are given a place that overlaps no other size or name.** The proof takes on trust which piece is smallest, where the names are, and the check for an overlap. Those are only tested, as is that the search for room ends and that each text fits its place.
 

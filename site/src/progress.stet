@@ -165,8 +165,13 @@ pub fn Progress.keep_missed(edit self, known: Progress, own: Progress, shown: [L
   if @level == known.level { @open(own.level) }
   for at, level in Level.all {
     invariant every done in Level.all[..at] { keeps_missed_best(self, done, known, own) }
+    invariant every raffle: Level {
+      is_at_least(@attempt(raffle).best_score(), old @attempt(raffle).best_score())
+    }
 
-    if shown.has(level) { @keep_missed_in(level, known, own) }
+    if shown.has(level) or own.attempt(level).best != known.attempt(level).best {
+      @keep_missed_in(level, known, own)
+    }
   }
 }
 
