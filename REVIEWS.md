@@ -1,5 +1,7 @@
 # Reviews
 
+Both bugs below have since been fixed, as have the damaged best, the serve that slips and the knife on a small laptop. The owner accepts the rest.
+
 ## 2027-01-09, at bbf59d5
 
 One bug was found, in saving. None was found in cutting, scoring, adjusting or suggestions.
