@@ -115,6 +115,7 @@ test "a size keeps off the names while its wedge is aimed, cut, dragged or glidi
     expect_no_overlaps(tab)
   }
 
+  tab.press("escape")
   point(tab, plate("Ada"), 0.2)
   tab.pointer_down()
   (x, y) = place(tab, plate("Ada"), 0.5)
