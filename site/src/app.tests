@@ -57,6 +57,16 @@ test "a wedge can be cut, sized and served by keys alone" {
   expect tab.count(css(".face[data-mood=pleased]")) == 1
 }
 
+test "the Up and Down arrows size a wedge too" {
+  tab = open_tab("/")
+  tab.press_in(cake("Cherry"), "enter")
+  expect sizes(tab) == "1/2"
+  for (key, size) in [("up", "11/21"), ("up", "23/42"), ("down", "11/21")] {
+    tab.press(key)
+    expect sizes(tab) == size
+  }
+}
+
 test "a plate that's one mark short or one mark over doesn't look even" {
   tab = open_tab("/")
   serve_marks(tab, [("Cherry", 29, "Ada"), ("Lemon", 30, "Ben"), ("Mint", 31, "Cleo")])
@@ -70,6 +80,16 @@ test "a winner who's handed a sliver looks it" {
   serve(tab, "Mint", 0.167, "Ben")
   expect tab.attribute("{plate("Ada")} .face", "data-mood") == "slighted"
   expect tab.attribute("{plate("Ben")} .face", "data-mood") == "waiting"
+}
+
+test "a winner with too much is startled, unless some of it is a sliver" {
+  tab = open_tab("/")
+  serve_marks(tab, [("Cherry", 21, "Ada"), ("Lemon", 14, "Ada")])
+  expect tab.texts("{plate("Ada")} .caption") == ["5/42 too much"]
+  expect tab.attribute("{plate("Ada")} .face", "data-mood") == "startled"
+  serve_marks(tab, [("Mint", 6, "Ada")])
+  expect tab.texts("{plate("Ada")} .caption") == ["11/42 too much"]
+  expect tab.attribute("{plate("Ada")} .face", "data-mood") == "slighted"
 }
 
 test "wedges are drawn joined up on their plate, each as wide as its size" {

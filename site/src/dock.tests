@@ -1,7 +1,7 @@
 import test_tabs { BrowserTab, css, open_tab }
 import ./page_helpers {
-  advice, best_by_hand, cake, choose, click_on, in_a_row, plate, score, serve, serve_marks,
-  share_and_adjust, sizes,
+  advice, best_by_hand, cake, choose, click_on, in_a_row, nearly_best, pick_up, plate, score, serve,
+  serve_marks, share_and_adjust, sizes,
 }
 
 with test_tabs
@@ -33,6 +33,18 @@ test "a piece on a plate is trimmed to fit the share, and its cake gets the rest
   expect tab.is_disabled("Fit the share")
   tab.press("backspace")
   expect sizes(tab) == "1/2"
+}
+
+test "the advice says how to begin, how good a fair table is, and what to do with a held piece" {
+  set_time_limit(120s)
+  tab = open_tab("/")
+  expect advice(tab)
+    == "Choose a spot on a cake to cut a wedge, and then choose a plate to put it on."
+  share_and_adjust(tab, 7, nearly_best)
+  tab.press("escape")
+  expect advice(tab) == "That’s fair, and every piece is at least 8/35. There’s a better way yet."
+  pick_up(tab, "Ada", 1)
+  expect advice(tab) == "Choose another plate for this piece, or change it here."
 }
 
 test "each mistake gets a sentence, and changes nothing" {

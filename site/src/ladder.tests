@@ -1,6 +1,8 @@
 import test_tabs { BrowserTab, css, open_blank_tab, open_tab }
+import ./helpers
 import ./page_helpers {
-  best, best_by_hand, cake, choose, click_on, in_a_row, plate, score, serve, serve_marks, sizes,
+  best, best_by_hand, cake, choose, click_on, in_a_row, plate, score, serve, serve_marks,
+  serve_pieces, sizes,
 }
 
 with test_tabs
@@ -16,6 +18,18 @@ test "a fair division brings the offer of harder numbers" {
   expect tab.texts(css(".prizes span:last-child")) == ["Equal shares", "Above 1/8", "Reach 1/4"]
   expect best(tab) == ["Your best: none yet"] and tab.is_disabled("Undo")
   expect tab.texts(css("[role=tab] .sr-only")) == [", Third prize"]
+}
+
+test "harder numbers are offered up to the last raffle, and not after it" {
+  set_time_limit(120s)
+  tab = open_tab("/")
+  choose(tab, "9 for 11")
+  serve_pieces(tab, helpers.in_a_row(:harvest_supper).pieces)
+  expect score(tab) == "1/11: Fair shares. Third prize!"
+  tab.click("Harder numbers: 8 cakes for 13")
+  serve_pieces(tab, helpers.in_a_row(:bakers_dozen).pieces)
+  expect score(tab) == "1/13: Fair shares. Third prize!"
+  expect not tab.has_text(css(".dock"), "Harder numbers")
 }
 
 test "each raffle keeps its own table, even after a reload, but not what was held" {

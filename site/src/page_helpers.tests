@@ -2,9 +2,11 @@
 import json
 import math { tau }
 import test_tabs { BrowserTab, css, open_blank_tab }
-import ./division { Division }
+import ./division { Division, Piece }
 import ./levels { Level }
 import ./progress { Progress }
+import ./village
+import ./words
 
 // A touch screen gets larger buttons, and so a taller dock.
 pub fn open_window(width: Int, height: Int, has_touch: Bool) -> BrowserTab {
@@ -102,6 +104,14 @@ pub fn serve_marks(tab: BrowserTab, wedges: [(Str, Int, Str)]) {
     tab.press_in(cake(icing), "enter")
     tab.type("Size", "{marks - 1}")
     tab.press_in(plate(winner), "enter")
+  }
+}
+
+// Serves pieces of a table that hasn't been adjusted, where a crumb is one of the knife's marks.
+pub fn serve_pieces(tab: BrowserTab, pieces: [Piece]) {
+  for piece in pieces {
+    icing = words.capitalized(village.icing(piece.cake).name)
+    serve_marks(tab, [(icing, piece.crumbs, village.winner(piece.plate).title)])
   }
 }
 

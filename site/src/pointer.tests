@@ -119,6 +119,38 @@ test "a click cuts just the wedge that was shown, even close to halfway between 
   }
 }
 
+test "a right click cuts nothing, and the knife's tag goes when the pointer leaves the table" {
+  tab = open_tab("/")
+  point(tab, cake("Lemon"), 0.333)
+  expect tab.texts(css(".aim")) == ["1/3"] and not tab.is_visible("Cut me")
+  tab.right_click(cake("Lemon"))
+  expect sizes(tab) == "" and tab.count(css(".aim")) == 1
+  tab.hover(css("h1"))
+  expect tab.count(css(".aim")) == 0 and tab.is_visible("Cut me")
+}
+
+test "a double click on a piece picks it up, and it stays in the hand" {
+  tab = open_tab("/")
+
+  // The piece is wide enough to be under the middle of the plate and its name, which is clicked.
+  serve(tab, "Cherry", 0.714, "Ada")
+  wait(1s)
+  tab.double_click(plate("Ada"))
+  expect held(tab) == "5/7"
+}
+
+test "two quick taps on a piece pick it up, and then let it go" {
+  tab = open_window(1280, 800, true)
+  tap(tab, cake("Cherry"), 0.167)
+  tap(tab, plate("Ada"), 0.1)
+  wait(1s)
+  tap(tab, plate("Ada"), 0.1)
+  expect held(tab) == "1/6"
+  wait(100ms)
+  tap(tab, plate("Ada"), 0.1)
+  expect held(tab) == "" and sizes(tab) == "1/6"
+}
+
 test "a double click on a plate serves the wedge, and doesn't pick it up again" {
   tab = open_tab("/")
   click_on(tab, cake("Mint"), turn: 0.5)

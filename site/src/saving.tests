@@ -181,6 +181,22 @@ fn expect_second_prize(tab: BrowserTab) {
   expect prizes(tab) == [", Second prize"]
 }
 
+test "a damaged save that can't be mended at first is mended once there's room" {
+  damaged = `{"attempts":{"barn_dance":7}}`
+  tab = open_with(damaged)
+  tab.set_storage_full(true)
+  serve_marks(tab, [("Cherry", 7, "Ada")])
+  expect tab.has_text(css("body"), failure) and save_in(tab) == damaged
+  tab.set_storage_full(false)
+  serve_marks(tab, [("Lemon", 7, "Ben")])
+  expect not tab.has_text(css("body"), failure)
+  expect notice(tab) == "{left_out}: your table for the barn dance."
+  expect tab.stored(:local, "progress.unread") == damaged
+  tab.reload()
+  expect sizes(tab) == "1/6 1/6" and tab.texts(css(".eater")) == ["Ada", "Ben"]
+  expect notice(tab) == ""
+}
+
 test "a tab goes on saving after one failed save, though another tab has saved since" {
   set_time_limit(120s)
   (tab, other) = (open_tab("/"), open_tab("/"))

@@ -107,6 +107,21 @@ test "a trade is suggested, whatever the order and sizes of the pieces" {
   expect suggestion(tab) == "Elsie trades her cherry for Ada’s lemon, for a score of 3/10."
 }
 
+test "a suggestion calls Joss's piece theirs" {
+  set_time_limit(120s)
+  tab = open_tab("/")
+  choose(tab, "5 for 11")
+  share(tab, 11, [
+    ("Cherry", "Ada Ben Dev Joss Kit"),
+    ("Lemon", "Ada Cleo Dev Kit"),
+    ("Mint", "Finn Gita Hugo Ivy"),
+    ("Blueberry", "Ben Cleo Elsie Finn"),
+    ("Orange", "Elsie Gita Hugo Ivy Joss"),
+  ])
+  tab.press("s")
+  expect suggestion(tab) == "Joss trades their cherry for Cleo’s lemon, for a score of 13/66."
+}
+
 test "nothing is suggested until every cake is begun, and then even a hopeless table is mended" {
   set_time_limit(120s)
   tab = open_tab("/")
