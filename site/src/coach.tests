@@ -1,6 +1,7 @@
 // These read the advice as a player would, and check each thing that it says against the table.
 import random
 import ./division { Piece }
+import ./helpers { pick_up_any }
 import ./layout { Layout }
 import ./scene
 import ./words
@@ -142,11 +143,6 @@ test "with one crumb left over, the advice doesn't say that all the cake is serv
 }
 
 type Move = serve(u8, u8) | pass(u8, u8) | nudge(u8, i8) | split(u8) | put_back(u8) | undo | redo
-
-fn pick_up_any(edit game: Game, number: Int) {
-  piece = copy game.division.pieces.get(number % max(game.division.pieces.size, 1)) else return
-  game.pick_up(piece.cake, piece.plate)
-}
 
 // This works out all that the page says about the table, which panics if an amount is out of range.
 fn describe(level: Level, game: Game) -> Text {

@@ -1,7 +1,8 @@
 import test_tabs { BrowserTab, css, open_tab }
+import ./helpers { nearly_best, sharing_of, village_row }
 import ./page_helpers {
-  advice, best_by_hand, cake, choose, click_on, in_a_row, nearly_best, pick_up, plate, score, serve,
-  serve_marks, share_and_adjust, sizes,
+  advice, best_by_hand, cake, choose, click_on, pick_up, plate, score, serve, serve_marks,
+  serve_pieces, share_and_adjust, sizes,
 }
 
 with test_tabs
@@ -113,7 +114,7 @@ test "adjusting a fair division makes its smallest piece grow, and says what sto
 test "adjusting what can't be improved changes nothing, and adds no step to undo" {
   set_time_limit(120s)
   tab = open_tab("/")
-  serve_marks(tab, in_a_row)
+  serve_pieces(tab, village_row.pieces)
   before = sizes(tab)
   tab.click("Adjust the cuts")
   expect advice(tab).starts_with("These cuts are already the best for this sharing.")
@@ -125,7 +126,7 @@ test "adjusting what can't be improved changes nothing, and adds no step to undo
 test "adjusting too early says what's missing" {
   set_time_limit(120s)
   tab = open_tab("/")
-  serve_marks(tab, in_a_row[..10])
+  serve_pieces(tab, village_row.pieces[..10])
   before = sizes(tab)
   tab.click("Adjust the cuts")
   expect advice(tab) == "No sizes can make this fair. There’s nothing yet for Gita."
@@ -145,7 +146,7 @@ test "a piece is split to bring in another winner, unless it's as thin as the kn
   expect sizes(tab) == "1/3 1/42" and tab.is_disabled("Split it")
 }
 
-fn adjust_sharing(numbers: Str, marks: Int, sharing: [(Str, Str)]) -> BrowserTab {
+fn adjust_sharing(numbers: Str, marks: Int, sharing: [(Text, Text)]) -> BrowserTab {
   tab = open_tab("/")
   choose(tab, numbers)
   share_and_adjust(tab, marks, sharing)
@@ -154,10 +155,7 @@ fn adjust_sharing(numbers: Str, marks: Int, sharing: [(Str, Str)]) -> BrowserTab
 
 test "a group that needs more than a cake is explained, and again if nothing can be improved" {
   set_time_limit(120s)
-  tab = adjust_sharing("5 for 7", 7, [
-    ("Cherry", "Ben Cleo Elsie Gita"), ("Lemon", "Ben Elsie Finn"), ("Mint", "Ada Ben Dev"),
-    ("Blueberry", "Cleo Dev Finn"), ("Orange", "Ada Elsie Gita"),
-  ])
+  tab = adjust_sharing("5 for 7", 7, nearly_best)
   expect score(tab) == "8/35: Fair shares. Second prize!"
   expect tab.is_visible("Harder numbers: 5 cakes for 8") and tab.count(css(".pinch")) == 5
   expect advice(tab)
@@ -207,10 +205,7 @@ test "in 3 for 5, what a winner leaves of two cakes can be more than one" {
 
 test "what a winner leaves of one cake is explained" {
   set_time_limit(120s)
-  tab = adjust_sharing("5 for 7", 7, [
-    ("Cherry", "Ada Ben"), ("Lemon", "Ben Cleo"), ("Mint", "Cleo Dev Elsie"),
-    ("Blueberry", "Elsie Finn"), ("Orange", "Finn Gita"),
-  ])
+  tab = adjust_sharing("5 for 7", 7, sharing_of(village_row))
   expect score(tab) == "1/7: Fair shares. Third prize!"
   expect advice(tab)
     == "Now it’s fair, with a smallest piece of 1/7. Dev eats only from the mint cake, which leaves just 2/7, in 2 pieces. To do better, change who shares."

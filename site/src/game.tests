@@ -1,4 +1,4 @@
-import ./helpers { helped, shared, three_for_five }
+import ./helpers { helped, pick_up_any, shared, three_for_five }
 import ./levels { Level }
 
 // A cake has 20 crumbs here, and a share is 12.
@@ -186,12 +186,6 @@ fn Stacks.note(edit self, table: Division) {
   if table == @now { return }
   @past.push(replace(edit @now, table))
   @future.clear()
-}
-
-fn pick_up_any(edit game: Game, number: Int) {
-  game.let_go()
-  piece = copy game.division.pieces.get(number % max(game.division.pieces.size, 1)) else return
-  game.pick_up(piece.cake, piece.plate)
 }
 
 // A best division has been adjusted, so these moves begin on finer crumbs than the knife's marks.

@@ -1,8 +1,12 @@
+// Tables and moves for any test. The steps that need a page are in page_helpers.tests.
 import random
 import ./adjust { adjust }
 import ./division { Division, Raffle }
 import ./fraction { Fraction }
+import ./game { Game }
 import ./levels { Level }
+import ./village { Icing, Winner }
+import ./words
 
 pub const three_for_five = Raffle { cakes: 3, winners: 5, marks: 4 }
 pub const five_for_seven = Raffle { cakes: 5, winners: 7, marks: 6 }
@@ -15,6 +19,32 @@ pub fn shared(raffle: Raffle, plates_of_cakes: [List<Int>]) -> Division {
   }
 
   division
+}
+
+// Gives one crumb of each cake to each of the winners who are named with it.
+pub fn shared_by_name(raffle: Raffle, sharing: [(Text, Text)]) -> Division {
+  var division = Division(raffle)
+  for (icing, winners) in sharing {
+    cake = Icing.from_name(icing.lower_ascii()) else panic("{icing} isn't a cake")
+    for name in winners.words() {
+      winner = Winner.from_name(name.lower_ascii()) else panic("{name} isn't a winner")
+      division.resize(Int(cake), Int(winner), 1)
+    }
+  }
+
+  division
+}
+
+pub fn cake_name(cake: Int) -> Text { words.capitalized(village.icing(cake).name) }
+
+pub fn winner_name(plate: Int) -> Text { village.winner(plate).title }
+
+// Names the winners who share each of the table's cakes.
+pub fn sharing_of(table: Division) -> List<(Text, Text)> {
+  List.filled_by(table.raffle.cakes, cake => {
+    pieces = table.pieces.filter(piece => piece.cake == cake)
+    (cake_name(cake), pieces.map(piece => winner_name(piece.plate)).join(" "))
+  })
 }
 
 pub fn helped(take division: Division) -> Division {
@@ -45,9 +75,6 @@ pub fn adjusted_score(rough: Division) -> Fraction {
   adjusted.division.score() else panic("it's fair")
 }
 
-// The village's sharing that's worth 8/35.
-pub const nearly_best: List<List<Int>> = [[1, 2, 4, 6], [1, 4, 5], [0, 1, 3], [2, 3, 5], [0, 4, 6]]
-
 // Fills one plate after another, which scores a sliver.
 pub fn in_a_row(level: Level) -> Division {
   var division = Division(level.raffle())
@@ -58,4 +85,35 @@ pub fn in_a_row(level: Level) -> Division {
   }
 
   division
+}
+
+pub const village_row: Division = in_a_row(:village_raffle)
+
+// The village's sharing that's worth 8/35.
+pub const nearly_best: List<(Text, Text)> = [
+  ("Cherry", "Ben Cleo Elsie Gita"), ("Lemon", "Ben Elsie Finn"), ("Mint", "Ada Ben Dev"),
+  ("Blueberry", "Cleo Dev Finn"), ("Orange", "Ada Elsie Gita"),
+]
+
+// The same, once Ben has left the cherry cake. It's worth the target of 5/21.
+pub const first_prize_sharing: List<(Text, Text)> =
+  [("Cherry", "Cleo Elsie Gita")] + nearly_best[1..]
+
+// In 4 for 5, the suggestion for this is that Cleo passes her lemon to Elsie.
+pub const wants_a_pass: List<(Text, Text)> = [
+  ("Cherry", "Ada Ben Elsie"), ("Lemon", "Cleo Dev"), ("Mint", "Ben Cleo Dev"),
+  ("Blueberry", "Ada Cleo"),
+]
+
+// In 4 for 5, the suggestion for this is that Elsie trades her cherry for Ada's lemon.
+pub const wants_a_trade: List<(Text, Text)> = [
+  ("Cherry", "Ben Elsie"), ("Lemon", "Ada Cleo Dev"), ("Mint", "Ada Ben Cleo"),
+  ("Blueberry", "Dev Elsie"),
+]
+
+// Any number stands for a piece, if the table has one.
+pub fn pick_up_any(edit game: Game, number: Int) {
+  game.let_go()
+  piece = copy game.division.pieces.get(number % max(game.division.pieces.size, 1)) else return
+  game.pick_up(piece.cake, piece.plate)
 }

@@ -1,8 +1,7 @@
 import test_tabs { BrowserTab, css, open_blank_tab, open_tab }
-import ./helpers
+import ./helpers { in_a_row, village_row }
 import ./page_helpers {
-  best, best_by_hand, cake, choose, click_on, in_a_row, plate, score, serve, serve_marks,
-  serve_pieces, sizes,
+  best, best_by_hand, cake, choose, click_on, plate, score, serve, serve_marks, serve_pieces, sizes,
 }
 
 with test_tabs
@@ -10,9 +9,9 @@ with test_tabs
 test "a fair division brings the offer of harder numbers" {
   set_time_limit(120s)
   tab = open_tab("/")
-  serve_marks(tab, in_a_row[..10])
+  serve_pieces(tab, village_row.pieces[..10])
   expect not tab.is_visible("Harder numbers: 5 cakes for 8")
-  serve_marks(tab, in_a_row[10..])
+  serve_pieces(tab, village_row.pieces[10..])
   tab.click("Harder numbers: 5 cakes for 8")
   expect tab.texts(css(".plate .caption")) == List.filled(8, "needs 5/8")
   expect tab.texts(css(".prizes span:last-child")) == ["Equal shares", "Above 1/8", "Reach 1/4"]
@@ -24,10 +23,10 @@ test "harder numbers are offered up to the last raffle, and not after it" {
   set_time_limit(120s)
   tab = open_tab("/")
   choose(tab, "9 for 11")
-  serve_pieces(tab, helpers.in_a_row(:harvest_supper).pieces)
+  serve_pieces(tab, in_a_row(:harvest_supper).pieces)
   expect score(tab) == "1/11: Fair shares. Third prize!"
   tab.click("Harder numbers: 8 cakes for 13")
-  serve_pieces(tab, helpers.in_a_row(:bakers_dozen).pieces)
+  serve_pieces(tab, in_a_row(:bakers_dozen).pieces)
   expect score(tab) == "1/13: Fair shares. Third prize!"
   expect not tab.has_text(css(".dock"), "Harder numbers")
 }
@@ -50,7 +49,7 @@ test "a worse division doesn't replace the best, which can be brought back" {
   tab = open_tab("/")
   serve_marks(tab, best_by_hand)
   tab.click("Start over")
-  serve_marks(tab, in_a_row)
+  serve_pieces(tab, village_row.pieces)
   tab.reload()
   expect best(tab) == ["Your best: 5/21"] and score(tab) == "1/7: Fair shares. Third prize!"
   tab.click("Bring it back")
@@ -84,14 +83,14 @@ test "one tab's moves don't erase the prize that another has won" {
   (first, second) = (open_tab("/"), open_tab("/"))
   serve_marks(first, best_by_hand)
   second.click("Start over")
-  serve_marks(second, in_a_row)
+  serve_pieces(second, village_row.pieces)
   first.reload()
   expect best(first) == ["Your best: 5/21"] and best(second) == ["Your best: 5/21"]
 }
 
 test "a move in a tab that was left open doesn't erase the table that another has made" {
   (forgotten, other) = (open_tab("/"), open_tab("/"))
-  serve_marks(other, in_a_row[..3])
+  serve_pieces(other, village_row.pieces[..3])
   other.close()
   serve_marks(forgotten, [("Orange", 21, "Gita")])
   forgotten.reload()
@@ -103,10 +102,10 @@ test "a table that isn't in the browser's storage stays, whatever another tab le
   (is_full, left_there) =
     each<(Bool, Text?)>((true, some("\{\}")), (false, some("damaged")), (false, none))
   tab.set_storage_full(is_full)
-  serve_marks(tab, in_a_row[..2])
+  serve_pieces(tab, village_row.pieces[..2])
   tab.store(:local, "progress", left_there)
   tab.set_storage_full(false)
-  serve_marks(tab, in_a_row[2..3])
+  serve_pieces(tab, village_row.pieces[2..3])
   expect sizes(tab) == "5/7 2/7 3/7"
   expect not tab.has_text(css("body"), "Your changes couldn't be saved")
   tab.reload()
@@ -119,7 +118,7 @@ test "the page can still be played if its storage is damaged or full" {
   tab.store(:local, "progress", `{"level":"village_raffle","attempts":{"village_raffle":7}}`)
   tab.visit("/")
   tab.set_storage_full(true)
-  serve_marks(tab, in_a_row)
+  serve_pieces(tab, village_row.pieces)
   expect score(tab) == "1/7: Fair shares. Third prize!"
 }
 

@@ -1,3 +1,5 @@
+import ./helpers { in_a_row }
+
 test "each level's best can be reached, with cuts that are on the knife's marks" {
   level = each(Level.all)
   division = level.best_division()
@@ -8,14 +10,7 @@ test "each level's best can be reached, with cuts that are on the knife's marks"
 
 test "filling one plate after another leaves a sliver, and wins third prize" {
   level = each(Level.all)
-  var division = Division(level.raffle())
-  for plate in 0..level.winners {
-    for cake in 0..level.cakes {
-      division.resize(cake, plate, min(division.left_of(cake), division.owed(plate)))
-    }
-  }
-
-  expect division.score() == level.sliver()
+  expect in_a_row(level).score() == level.sliver()
   expect level.prize_for(level.sliver()) == :third
 }
 

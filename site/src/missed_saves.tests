@@ -5,9 +5,9 @@ import test_tabs { BrowserTab, css, open_tab }
 import ./division { Division }
 import ./fraction { Fraction }
 import ./game { Game }
-import ./helpers { shared }
+import ./helpers { cake_name, shared, winner_name }
 import ./levels { Level }
-import ./page_helpers { best, cake, plate }
+import ./page_helpers { best, cake, plate, serve }
 import ./progress { Progress }
 import ./village
 import ./words
@@ -37,14 +37,14 @@ fn make(tab: BrowserTab, table: Division, move: Move) -> Division {
       game.adjust_cuts()
     }
     :put_back(from) => {
-      tab.press_in(plate(village.winner(from).title), "enter")
+      tab.press_in(plate(winner_name(from)), "enter")
       tab.press("backspace")
       game.choose_plate(from)
       game.put_back()
     }
     :serve(from, to) => {
-      tab.press_in(cake(words.capitalized(village.icing(from).name)), "enter")
-      tab.press_in(plate(village.winner(to).title), "enter")
+      tab.press_in(cake(cake_name(from)), "enter")
+      tab.press_in(plate(winner_name(to)), "enter")
       tab.press("escape")
       game.choose_cake(from, none)
       game.choose_plate(to)
@@ -141,7 +141,7 @@ test "whatever failed before, a save that has room keeps every table and best" {
       kept = player.raffles[player.shown]
       expect best(player.tab) == ["Your best: {kept.best?.text() else "none yet"}"]
       for number in 0..5 {
-        name = village.winner(number).title
+        name = winner_name(number)
         expect player.tab.name_of(plate(name)) == words.plate_label(kept.table, number)
       }
     }

@@ -1,11 +1,12 @@
-import ./helpers { adjusted_score, five_for_seven, in_a_row, nearly_best, shared }
+import ./helpers {
+  adjusted_score, five_for_seven, nearly_best, shared, shared_by_name, village_row,
+}
 
 const dev_joins_lemon = Change.join(Helping { cake: 1, plate: 3 })
 const cleo_joins_blueberry = Change.join(Helping { cake: 3, plate: 2 })
 
 fn row_offer() -> Offer {
-  Offer.tried(in_a_row(:village_raffle), [dev_joins_lemon, cleo_joins_blueberry])
-    else panic("they help")
+  Offer.tried(village_row, [dev_joins_lemon, cleo_joins_blueberry]) else panic("they help")
 }
 
 test "an offer that's partly done is renewed with the same score" {
@@ -23,8 +24,9 @@ test "an offer isn't renewed if other moves have spoiled its score, or all its f
 
 // On the 8/35 table, Ben leaves the cherry cake for 5/21.
 fn ben_leaves() -> Offer {
-  Offer.tried(shared(five_for_seven, nearly_best), [Change.leave(Helping { cake: 0, plate: 1 })])
-    else panic("it helps")
+  Offer.tried(shared_by_name(five_for_seven, nearly_best), [
+    Change.leave(Helping { cake: 0, plate: 1 }),
+  ]) else panic("it helps")
 }
 
 test "another move that leaves the score alone is kept when an offer is renewed" {

@@ -3,10 +3,9 @@ import json
 import math { tau }
 import test_tabs { BrowserTab, css, open_blank_tab }
 import ./division { Division, Piece }
+import ./helpers { cake_name, nearly_best, winner_name }
 import ./levels { Level }
 import ./progress { Progress }
-import ./village
-import ./words
 
 // A touch screen gets larger buttons, and so a taller dock.
 pub fn open_window(width: Int, height: Int, has_touch: Bool) -> BrowserTab {
@@ -110,28 +109,21 @@ pub fn serve_marks(tab: BrowserTab, wedges: [(Str, Int, Str)]) {
 // Serves pieces of a table that hasn't been adjusted, where a crumb is one of the knife's marks.
 pub fn serve_pieces(tab: BrowserTab, pieces: [Piece]) {
   for piece in pieces {
-    icing = words.capitalized(village.icing(piece.cake).name)
-    serve_marks(tab, [(icing, piece.crumbs, village.winner(piece.plate).title)])
+    serve_marks(tab, [(cake_name(piece.cake), piece.crumbs, winner_name(piece.plate))])
   }
 }
 
 // Serves a wedge of this many marks from each cake to each of the winners who are named with it.
-pub fn share(tab: BrowserTab, marks: Int, sharing: [(Str, Str)]) {
+pub fn share(tab: BrowserTab, marks: Int, sharing: [(Text, Text)]) {
   for (icing, winners) in sharing {
     for winner in winners.words() { serve_marks(tab, [(icing, marks, winner)]) }
   }
 }
 
-pub fn share_and_adjust(tab: BrowserTab, marks: Int, sharing: [(Str, Str)]) {
+pub fn share_and_adjust(tab: BrowserTab, marks: Int, sharing: [(Text, Text)]) {
   share(tab, marks, sharing)
   tab.click("Adjust the cuts")
 }
-
-// The village's sharing that's worth 8/35.
-pub const nearly_best: List<(Str, Str)> = [
-  ("Cherry", "Ben Cleo Elsie Gita"), ("Lemon", "Ben Elsie Finn"), ("Mint", "Ada Ben Dev"),
-  ("Blueberry", "Cleo Dev Finn"), ("Orange", "Ada Elsie Gita"),
-]
 
 // Wins second prize in 5 for 7, with 8/35, and then first prize in 3 for 5, which stays open.
 pub fn win_twice(tab: BrowserTab) {
@@ -141,15 +133,6 @@ pub fn win_twice(tab: BrowserTab) {
     ("Cherry", "Ada Ben Cleo"), ("Lemon", "Ada Dev Elsie"), ("Mint", "Ben Cleo Dev Elsie"),
   ])
 }
-
-// This fills the village's plates one after another.
-pub const in_a_row: List<(Str, Int, Str)> = [
-  ("Cherry", 30, "Ada"), ("Cherry", 12, "Ben"),
-  ("Lemon", 18, "Ben"), ("Lemon", 24, "Cleo"),
-  ("Mint", 6, "Cleo"), ("Mint", 30, "Dev"), ("Mint", 6, "Elsie"),
-  ("Blueberry", 24, "Elsie"), ("Blueberry", 18, "Finn"),
-  ("Orange", 12, "Finn"), ("Orange", 30, "Gita"),
-]
 
 // In this best division, Gita has three pieces of 5/21.
 pub const best_by_hand: List<(Str, Int, Str)> = [

@@ -2,9 +2,9 @@ import json
 import random
 import test_tabs { BrowserTab, css, open_tab }
 import ./division { Division }
-import ./page_helpers { best, choose, plate, serve_marks, sizes, win_twice }
+import ./helpers { cake_name, winner_name }
+import ./page_helpers { best, choose, plate, serve, serve_marks, sizes, win_twice }
 import ./progress { Progress }
-import ./village
 import ./words
 
 with test_tabs
@@ -48,8 +48,7 @@ test "whichever tab serves it, no wedge is lost, and Undo takes back only this t
   for step in drawn_steps(each(1, 2)) {
     match step {
       :serve(from, to) => {
-        icing = words.capitalized(village.icing(from).name)
-        serve_marks(tab, [(icing, 1, village.winner(to).title)])
+        serve_marks(tab, [(cake_name(from), 1, winner_name(to))])
         past[shown].push(tables[shown])
         future[shown].clear()
         tables[shown].serve(from, to, 1)
@@ -95,7 +94,7 @@ test "whichever tab serves it, no wedge is lost, and Undo takes back only this t
     expect tab.is_disabled("Undo") == past[shown].is_empty()
     expect tab.is_disabled("Redo") == future[shown].is_empty()
     for at in 0..5 {
-      expect tab.name_of(plate(village.winner(at).title)) == words.plate_label(tables[shown], at)
+      expect tab.name_of(plate(winner_name(at))) == words.plate_label(tables[shown], at)
     }
   }
 }

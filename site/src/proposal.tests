@@ -1,6 +1,9 @@
 // Following a suggestion by hand, on the page.
 import test_tabs { BrowserTab, css, open_tab, wait }
-import ./helpers
+import ./helpers {
+  first_prize_sharing, five_for_seven, nearly_best, shared_by_name, sharing_of, village_row,
+  wants_a_pass, wants_a_trade,
+}
 import ./page_helpers {
   best, choose, is_helped, marked, pick_up, plate, score, serve_marks, share, share_and_adjust,
   show, sizes, suggestion,
@@ -13,10 +16,7 @@ const row_list = "No single change helps. Together, these 2 give a score of 5/21
 
 fn ask_about_the_row() -> BrowserTab {
   tab = open_tab("/")
-  share(tab, 7, [
-    ("Cherry", "Ada Ben"), ("Lemon", "Ben Cleo"), ("Mint", "Cleo Dev Elsie"),
-    ("Blueberry", "Elsie Finn"), ("Orange", "Finn Gita"),
-  ])
+  share(tab, 7, sharing_of(village_row))
   tab.click("Suggest a change")
   tab
 }
@@ -61,10 +61,7 @@ test "a piece can be trimmed to make room, and passed as suggested, without help
   set_time_limit(120s)
   tab = open_tab("/")
   choose(tab, "4 for 5")
-  share_and_adjust(tab, 7, [
-    ("Cherry", "Ada Ben Elsie"), ("Lemon", "Cleo Dev"), ("Mint", "Ben Cleo Dev"),
-    ("Blueberry", "Ada Cleo"),
-  ])
+  share_and_adjust(tab, 7, wants_a_pass)
   tab.press("s")
   pick_up(tab, "Cleo", 1)
   tab.type("Size", "7")
@@ -80,10 +77,7 @@ test "half a trade isn't done, and making the change finishes it" {
   set_time_limit(120s)
   tab = open_tab("/")
   choose(tab, "4 for 5")
-  share(tab, 7, [
-    ("Cherry", "Ben Elsie"), ("Lemon", "Ada Cleo Dev"), ("Mint", "Ada Ben Cleo"),
-    ("Blueberry", "Dev Elsie"),
-  ])
+  share(tab, 7, wants_a_trade)
   tab.press("s")
   pick_up(tab, "Elsie", 1)
   tab.press_in(plate("Ada"), "enter")
@@ -141,7 +135,7 @@ test "a list goes on starting over, opening another raffle, a reload or another 
 
 test "bringing back the best ends a list, though none of it is done there" {
   tab = open_tab("/")
-  show(tab, :village_raffle, helpers.in_a_row(:village_raffle))
+  show(tab, :village_raffle, village_row)
   pick_up(tab, "Ada", 1)
   tab.click("Smaller")
   tab.press("s")
@@ -155,8 +149,7 @@ test "bringing back the best ends a list, though none of it is done there" {
 test "an answer that says only to adjust goes at a trim" {
   set_time_limit(120s)
   tab = open_tab("/")
-  share(tab, 7, [("Cherry", "Cleo Elsie Gita")])
-  share(tab, 7, page_helpers.nearly_best[1..])
+  share(tab, 7, first_prize_sharing)
   tab.press("s")
   pick_up(tab, "Ada", 1)
   expect suggestion(tab) == "No change is needed. Adjust the cuts to reach 5/21."
@@ -185,7 +178,7 @@ test "while other moves spoil its score, a list stays but can't be made" {
 
 test "a suggestion can't be made once the player has found another way as good" {
   tab = open_tab("/")
-  show(tab, :village_raffle, helpers.shared(helpers.five_for_seven, helpers.nearly_best))
+  show(tab, :village_raffle, shared_by_name(five_for_seven, nearly_best))
   tab.press("s")
   serve_marks(tab, [("Lemon", 7, "Cleo")])
   expect suggestion(tab) == "Ben leaves the cherry cake, for a score of 5/21."

@@ -1,9 +1,12 @@
 import test_tabs { BoundingBox, BrowserTab, css, wait }
-import ./helpers { drawn, five_for_seven, helped, in_a_row, shared }
+import ./helpers {
+  drawn, five_for_seven, helped, in_a_row, nearly_best, shared, shared_by_name, sharing_of,
+  village_row,
+}
 import ./levels { Level }
 import ./page_helpers {
-  advice, cake, nearly_best, open_window, pick_up, place, plate, score, serve_marks, share,
-  share_and_adjust, show, suggestion,
+  advice, cake, open_window, pick_up, place, plate, score, serve_marks, share, share_and_adjust,
+  show, suggestion,
 }
 
 with test_tabs
@@ -59,11 +62,7 @@ test "on a phone, the village stays in view with a suggestion, the knife and the
   set_time_limit(120s)
   tab = open_phone(each(true, false))
   is_list = each(false, true)
-  show(
-    tab,
-    :village_raffle,
-    if is_list { in_a_row(:village_raffle) } else { shared(five_for_seven, wordy) },
-  )
+  show(tab, :village_raffle, if is_list { village_row } else { shared(five_for_seven, wordy) })
   tab.press("a")
   tab.press("s")
   expect suggestion(tab).contains(if is_list { "No single change helps." } else { " trades " })
@@ -123,7 +122,10 @@ test "under a suggestion, the dock doesn't hide a dish that Tab has reached" {
   show(
     tab,
     :village_raffle,
-    shared(five_for_seven, each(helpers.nearly_best, List.filled(5, everyone))),
+    each(
+      shared_by_name(five_for_seven, nearly_best),
+      shared(five_for_seven, List.filled(5, everyone)),
+    ),
   )
   tab.press("s")
   tab.focus(cake("Cherry"))
@@ -171,10 +173,7 @@ test "on a small laptop or a tablet, the knife stays in the window with a list's
   set_time_limit(120s)
   has_touch = each(false, true)
   tab = open_low_window(has_touch)
-  share(tab, 7, [
-    ("Cherry", "Ada Ben"), ("Lemon", "Ben Cleo"), ("Mint", "Cleo Dev Elsie"),
-    ("Blueberry", "Elsie Finn"), ("Orange", "Finn Gita"),
-  ])
+  share(tab, 7, sharing_of(village_row))
   tab.click("Suggest a change")
   tab.press_in(cake("Lemon"), "enter")
   expect tab.texts(css(".proposal li"))[0] == "Dev joins the lemon cake."

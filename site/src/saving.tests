@@ -1,10 +1,9 @@
 import json
 import test_tabs { BrowserTab, css, open_blank_tab, open_tab, wait }
-import ./helpers { helped }
+import ./helpers { first_prize_sharing, helped, nearly_best }
 import ./levels { Level }
 import ./page_helpers {
-  best, choose, nearly_best, prizes, score, serve, serve_marks, share, share_and_adjust, show,
-  sizes, win_twice,
+  best, choose, prizes, score, serve, serve_marks, share_and_adjust, show, sizes, win_twice,
 }
 import ./progress { Progress }
 
@@ -291,8 +290,7 @@ fn with_no_grain_in_best(save: Str) -> Text {
 test "a winning table takes the place of a damaged best, whether or not it's on show" {
   set_time_limit(120s)
   tab = open_tab("/")
-  share(tab, 7, [("Cherry", "Cleo Elsie Gita")])
-  share_and_adjust(tab, 7, nearly_best[1..])
+  share_and_adjust(tab, 7, first_prize_sharing)
   if each(false, true) { choose(tab, "3 for 5") }
   tab.store(:local, "progress", with_no_grain_in_best(save_in(tab)), is_heard: false)
   tab.reload()

@@ -1,5 +1,6 @@
 import test_tabs { css, open_tab }
-import ./page_helpers { advice, best_by_hand, in_a_row, plate, score, serve_marks }
+import ./helpers { village_row }
+import ./page_helpers { advice, best_by_hand, plate, score, serve_marks, serve_pieces }
 
 with test_tabs
 
@@ -7,10 +8,10 @@ test "filling the plates in a row scores a seventh, once the last is full" {
   set_time_limit(120s)
   tab = open_tab("/")
   expect score(tab) == "–: No score until shares are equal"
-  serve_marks(tab, in_a_row[..10])
+  serve_pieces(tab, village_row.pieces[..10])
   expect score(tab) == "1/7: No score until shares are equal"
   expect tab.count(css(".reached, .sprinkles")) == 0
-  serve_marks(tab, in_a_row[10..])
+  serve_pieces(tab, village_row.pieces[10..])
   expect score(tab) == "1/7: Fair shares. Third prize!"
   expect tab.texts(css(".reached span:last-child")) == ["Equal shares"]
   expect advice(tab) == "That’s fair, but someone has a sliver of 1/7. Can you spare them?"

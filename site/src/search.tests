@@ -1,6 +1,8 @@
 import ./division { Division }
 import ./fraction { Fraction }
-import ./helpers { adjusted_score, drawn, five_for_seven, in_a_row, nearly_best, shared }
+import ./helpers {
+  adjusted_score, drawn, five_for_seven, in_a_row, nearly_best, shared, shared_by_name, village_row,
+}
 import ./levels { Level }
 
 // A slow model, from the ticket's words. It makes each change on a real table, and adjusts that.
@@ -75,7 +77,7 @@ test "in every raffle, the changes are those that the rules allow, in the order 
 }
 
 test "ten of the 8/35 sharing's 140 changes help, and they tie" {
-  table = shared(five_for_seven, nearly_best)
+  table = shared_by_name(five_for_seven, nearly_best)
   scores = moves_on(table).map(move => score_after(table, [move]))
   expect scores.size == 140
   expect scores.filter(score => Fraction(8, 35).is_below(score)) == List.filled(10, Fraction(5, 21))
@@ -175,7 +177,7 @@ test "filled in a row, 5 for 7 needs two changes and 3 for 5 needs three" {
 }
 
 test "of the pairs that help, the best is given, though Dev and Ada joining would do" {
-  table = in_crumbs(Sharing(in_a_row(:village_raffle)))
+  table = in_crumbs(Sharing(village_row))
   joins = [Change.join(Helping { cake: 0, plate: 3 }), Change.join(Helping { cake: 3, plate: 0 })]
   expect_sound_list(table, joins)
   expect applied(Sharing(table), joins).worth() == Fraction(3, 14)

@@ -1,9 +1,9 @@
 import random
 import test_tabs { BoundingBox, BrowserTab, css, wait }
-import ./helpers { five_for_seven, shared }
+import ./helpers { five_for_seven, nearly_best, shared_by_name }
 import ./page_helpers {
-  best, cake, is_helped, serve_marks, pick_up, show, nearly_best, open_window, share,
-  share_and_adjust, sizes, suggestion,
+  best, cake, is_helped, open_window, pick_up, serve_marks, share, share_and_adjust, show, sizes,
+  suggestion,
 }
 
 with test_tabs
@@ -96,7 +96,7 @@ test "wherever it lands, a second tap or click never presses what wasn't there a
   (device, width, height) =
     each((Device.finger, 390, 664), (Device.finger, 340, 580), (Device.mouse, 390, 664))
   tab = open_window(width, height, device is :finger)
-  show(tab, :village_raffle, shared(five_for_seven, helpers.nearly_best))
+  show(tab, :village_raffle, shared_by_name(five_for_seven, nearly_best))
   tab.press("a")
   table = tab.stored(:local, "progress")
   var rng = random.new(1), arrivals = 0
@@ -147,7 +147,7 @@ test "quick presses on one button all count, and so does one just over the gap t
 
 fn with_suggestion(device: Device) -> BrowserTab {
   tab = open_window(390, 664, device is :finger)
-  show(tab, :village_raffle, shared(five_for_seven, helpers.nearly_best))
+  show(tab, :village_raffle, shared_by_name(five_for_seven, nearly_best))
   tab.press("a")
   tab.press("s")
   tab

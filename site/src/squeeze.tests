@@ -1,4 +1,4 @@
-import ./helpers { five_for_seven, shared, three_for_five }
+import ./helpers { shared, three_for_five, village_row }
 
 test "a cake in four pieces pinches them to a quarter" {
   squeeze = tightest(shared(three_for_five, [[0, 1, 2, 3], [0, 1, 4], [2, 3, 4]]))
@@ -7,7 +7,7 @@ test "a cake in four pieces pinches them to a quarter" {
 }
 
 test "cutting in a row leaves a seventh" {
-  squeeze = tightest(shared(five_for_seven, [[0, 1], [1, 2], [2, 3, 4], [4, 5], [5, 6]]))
+  squeeze = tightest(village_row)
   expect not squeeze.is_hopeless()
   expect squeeze.owed == squeeze.pinched
 }

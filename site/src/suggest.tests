@@ -1,7 +1,9 @@
 import random
 import ./changes { Change, Helping }
 import ./game { Game }
-import ./helpers { adjusted_score, drawn, five_for_seven, helped, in_a_row, nearly_best, shared }
+import ./helpers {
+  adjusted_score, drawn, five_for_seven, helped, in_a_row, nearly_best, shared, shared_by_name,
+}
 
 fn offer_for(level: Level, table: Division) -> Offer {
   :change(offer) = suggest(level, table) else panic("there's a change to make")
@@ -29,7 +31,7 @@ test "a sharing that's worth the target needs adjusting, or has won" {
 }
 
 test "changes that don't beat adjusting alone aren't offered" {
-  table = shared(five_for_seven, nearly_best)
+  table = shared_by_name(five_for_seven, nearly_best)
   expect Offer.tried(table, []) is none
   expect Offer.tried(table, [Change.join(Helping { cake: 0, plate: 0 })]) is none
   expect Offer.tried(table, [Change.leave(Helping { cake: 0, plate: 1 })]) is not none
@@ -75,7 +77,7 @@ test "each change that's made keeps its promise in one step, and they end in fir
 }
 
 test "a suggestion stays through moves, Undo and Redo, until it's done or the table is started over" {
-  var table = shared(five_for_seven, nearly_best)
+  var table = shared_by_name(five_for_seven, nearly_best)
   table.serve(2, 0, 10)
   var game = Game(table)
   game.cut(0, 0.5)

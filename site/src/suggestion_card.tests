@@ -1,9 +1,12 @@
 import test_tabs { BrowserTab, css, open_tab, wait }
-import ./helpers
+import ./helpers {
+  first_prize_sharing, five_for_seven, in_a_row, nearly_best, shared, shared_by_name, village_row,
+  wants_a_pass, wants_a_trade,
+}
 import ./levels { Level }
 import ./page_helpers {
-  advice, best, cake, choose, in_a_row, is_helped, marked, nearly_best, pick_up, plate, prizes,
-  score, serve_marks, share, share_and_adjust, show, sizes, suggestion,
+  advice, best, cake, choose, is_helped, marked, pick_up, plate, prizes, score, serve_marks,
+  serve_pieces, share, share_and_adjust, show, sizes, suggestion,
 }
 
 with test_tabs
@@ -62,8 +65,7 @@ test "help goes with its table through Undo, Redo, a reload and Bring it back" {
   tab.click("Adjust the cuts")
   expect score(tab) == first_prize and best(tab) == ["Your best: 5/21 with help"]
   tab.click("Start over")
-  share(tab, 7, [("Cherry", "Cleo Elsie Gita")])
-  share(tab, 7, nearly_best[1..])
+  share(tab, 7, first_prize_sharing)
   tab.click("Suggest a change")
   expect suggestion(tab) == "No change is needed. Adjust the cuts to reach 5/21."
   expect not tab.is_visible("Make the change")
@@ -75,10 +77,7 @@ test "a pass that would overflow a plate by hand can still be made" {
   set_time_limit(120s)
   tab = open_tab("/")
   choose(tab, "4 for 5")
-  share_and_adjust(tab, 7, [
-    ("Cherry", "Ada Ben Elsie"), ("Lemon", "Cleo Dev"), ("Mint", "Ben Cleo Dev"),
-    ("Blueberry", "Ada Cleo"),
-  ])
+  share_and_adjust(tab, 7, wants_a_pass)
   expect score(tab) == "1/10: Fair shares. Third prize!"
   tab.press("s")
   pick_up(tab, "Cleo", 1)
@@ -94,10 +93,7 @@ test "a trade is suggested, whatever the order and sizes of the pieces" {
   tab = open_tab("/")
   choose(tab, "4 for 5")
   if each(true, false) {
-    share(tab, 7, [
-      ("Cherry", "Ben Elsie"), ("Lemon", "Ada Cleo Dev"), ("Mint", "Ada Ben Cleo"),
-      ("Blueberry", "Dev Elsie"),
-    ])
+    share(tab, 7, wants_a_trade)
   } else {
     share(tab, 13, [("Blueberry", "Elsie Dev"), ("Mint", "Cleo Ada Ben")])
     share(tab, 2, [("Lemon", "Dev Cleo Ada"), ("Cherry", "Elsie Ben")])
@@ -146,7 +142,7 @@ test "nothing is suggested until every cake is begun, and then even a hopeless t
 test "if no single change helps, the page says so and lists some that do" {
   set_time_limit(120s)
   tab = open_tab("/")
-  serve_marks(tab, in_a_row)
+  serve_pieces(tab, village_row.pieces)
   tab.press("s")
   expect tab.texts(css(".proposal :is(p, li)")) == [
     "No single change helps. Together, these 2 give a score of 5/21:",
@@ -163,7 +159,7 @@ test "in every raffle, making each suggestion gives its score, and ends in first
   set_time_limit(120s)
   tab = open_tab("/")
   level = each(Level.all)
-  show(tab, level, helpers.in_a_row(level))
+  show(tab, level, in_a_row(level))
   while not score(tab).ends_with("First prize!") {
     before = tab.texts(css(".smallest"))[0]
     tab.press("s")
@@ -177,7 +173,7 @@ test "in every raffle, making each suggestion gives its score, and ends in first
 
 fn with_suggestion() -> BrowserTab {
   tab = open_tab("/")
-  show(tab, :village_raffle, helpers.shared(helpers.five_for_seven, helpers.nearly_best))
+  show(tab, :village_raffle, shared_by_name(five_for_seven, nearly_best))
   tab.press("s")
   tab
 }
@@ -237,34 +233,25 @@ test "another tab's move ends a suggestion, and a change that's made shows there
 test "the pieces that go are hatched, and their cakes and plates are ringed and signed" {
   tab = open_tab("/")
   tab.set_reduced_motion(true)
-  for (level, plates, pieces, rings, minus, plus) in [
-    (Level.village_raffle, helpers.nearly_best, "Ben", "Cherry Ben", "Ben", ""),
+  hopeless: List<(Text, Text)> = [
+    ("Cherry", "Cleo Dev"), ("Lemon", "Elsie Finn Gita"), ("Mint", "Ben Dev Finn Gita"),
+    ("Blueberry", "Ada Dev Elsie"), ("Orange", "Ada Cleo"),
+  ]
+
+  for (level, sharing, pieces, rings, minus, plus) in [
+    (Level.village_raffle, nearly_best, "Ben", "Cherry Ben", "Ben", ""),
+    (Level.village_raffle, hopeless, "", "Cherry Ben", "", "Ben"),
+    (Level.whist_drive, wants_a_pass, "Cleo", "Lemon Cleo Elsie", "Cleo", "Elsie"),
     (
-      :village_raffle,
-      [[2, 3], [4, 5, 6], [1, 3, 5, 6], [0, 3, 4], [0, 2]],
-      "",
-      "Cherry Ben",
-      "",
-      "Ben",
-    ),
-    (
-      :whist_drive,
-      [[0, 1, 4], [2, 3], [1, 2, 3], [0, 2]],
-      "Cleo",
-      "Lemon Cleo Elsie",
-      "Cleo",
-      "Elsie",
-    ),
-    (
-      :whist_drive,
-      [[1, 4], [0, 2, 3], [0, 1, 2], [3, 4]],
+      Level.whist_drive,
+      wants_a_trade,
       "Ada Elsie",
       "Cherry Lemon Ada Elsie",
       "Ada Elsie",
       "Ada Elsie",
     ),
   ] {
-    table = helpers.shared(level.raffle(), plates)
+    table = shared_by_name(level.raffle(), sharing)
     show(tab, level, table)
     tab.press("s")
     wait(1s)
@@ -303,7 +290,7 @@ test "How to play explains suggestions, and lists their key" {
 test "the longest list moves no dish, and leaves its button and the knife in a laptop's window" {
   tab = open_tab("/")
   everyone = List.filled_by(13, plate => plate)
-  show(tab, :bakers_dozen, helpers.shared(Level.bakers_dozen.raffle(), List.filled(8, everyone)))
+  show(tab, :bakers_dozen, shared(Level.bakers_dozen.raffle(), List.filled(8, everyone)))
   board = tab.bounding_box(css(".board"))
   tab.click("Suggest a change")
   tab.press("tab")
