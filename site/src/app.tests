@@ -1,5 +1,7 @@
 import test_tabs { css, open_tab, wait }
-import ./page_helpers { cake, click_on, place, plate, point, serve, serve_marks, sizes }
+import ./page_helpers {
+  cake, click_on, open_raffle, place, plate, point, serve, serve_marks, sizes,
+}
 
 with test_tabs
 
@@ -116,7 +118,7 @@ test "a cake's caption leaves out the wedge that's being held" {
 
 test "the hardest raffle fits a small phone, and a laptop without scrolling" {
   tab = open_tab("/")
-  tab.click(css("[role=tab]", showing: "8 for 13"))
+  open_raffle(tab, "8 for 13")
   serve(tab, "Lemon", 0.5, "Mo")
   click_on(tab, plate("Mo"))
   table = tab.bounding_box(css(".cloth"))
@@ -171,7 +173,7 @@ test "every dish that Tab reaches is in full view, in a window of any shape" {
   set_time_limit(120s)
   tab = open_tab("/")
   (width, height) = each((320, 560), (390, 660), (740, 340), (853, 480), (1280, 500))
-  tab.click(css("[role=tab]", showing: "8 for 13"))
+  open_raffle(tab, "8 for 13")
   tab.resize(width, height)
 
   // The dock is at its tallest with the knife out, and the longest advice that goes with it.

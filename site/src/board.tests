@@ -2,7 +2,7 @@ import random
 import test_tabs { BrowserTab, css, open_tab, wait }
 import ./division { Division }
 import ./levels { Level }
-import ./page_helpers { cake, choose, place, plate, point, serve_marks, show, sizes }
+import ./page_helpers { cake, open_raffle, place, plate, point, serve_marks, show, sizes }
 import ./village { Icing }
 import ./words
 
@@ -29,7 +29,7 @@ test "the sizes of two thin pieces don't overlap" {
 test "of nine small pieces, one shows its size, and so does each that's picked up" {
   set_time_limit(120s)
   tab = open_tab("/")
-  choose(tab, "9 for 11")
+  open_raffle(tab, "9 for 11")
   tab.resize(each(1280, 390), 800)
   tab.set_reduced_motion(true)
   for icing in Icing.all.map(it => words.capitalized(it.name)) {

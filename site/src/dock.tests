@@ -1,7 +1,7 @@
 import test_tabs { BrowserTab, css, open_tab }
 import ./helpers { nearly_best, sharing_of, village_row }
 import ./page_helpers {
-  advice, best_by_hand, cake, choose, click_on, pick_up, plate, score, serve, serve_marks,
+  advice, best_by_hand, cake, click_on, open_raffle, pick_up, plate, score, serve, serve_marks,
   serve_pieces, share_and_adjust, sizes,
 }
 
@@ -148,7 +148,7 @@ test "a piece is split to bring in another winner, unless it's as thin as the kn
 
 fn adjust_sharing(numbers: Str, marks: Int, sharing: [(Text, Text)]) -> BrowserTab {
   tab = open_tab("/")
-  choose(tab, numbers)
+  open_raffle(tab, numbers)
   share_and_adjust(tab, marks, sharing)
   tab
 }

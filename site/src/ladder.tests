@@ -1,7 +1,8 @@
 import test_tabs { BrowserTab, css, open_blank_tab, open_tab }
 import ./helpers { in_a_row, village_row }
 import ./page_helpers {
-  best, best_by_hand, cake, choose, click_on, plate, score, serve, serve_marks, serve_pieces, sizes,
+  best, best_by_hand, cake, click_on, open_raffle, open_window, plate, put_save, score, serve,
+  serve_marks, serve_pieces, sizes,
 }
 
 with test_tabs
@@ -22,7 +23,7 @@ test "a fair division brings the offer of harder numbers" {
 test "harder numbers are offered up to the last raffle, and not after it" {
   set_time_limit(120s)
   tab = open_tab("/")
-  choose(tab, "9 for 11")
+  open_raffle(tab, "9 for 11")
   serve_pieces(tab, in_a_row(:harvest_supper).pieces)
   expect score(tab) == "1/11: Fair shares. Third prize!"
   tab.click("Harder numbers: 8 cakes for 13")
@@ -31,16 +32,24 @@ test "harder numbers are offered up to the last raffle, and not after it" {
   expect not tab.has_text(css(".dock"), "Harder numbers")
 }
 
+test "a raffle can be opened by a key or a tap, as well as by a click" {
+  tab = open_window(390, 800, true)
+  tab.press_in(css("[role=tab]:nth-child(1)"), "enter")
+  expect tab.texts(css("h2")) == ["Elevenses"]
+  tab.tap(css("[role=tab]:nth-child(4)"))
+  expect tab.texts(css("h2")) == ["The bell ringers’ tea"]
+}
+
 test "each raffle keeps its own table, even after a reload, but not what was held" {
   tab = open_tab("/")
   serve(tab, "Mint", 0.333, "Gita")
   click_on(tab, cake("Orange"))
-  choose(tab, "3 for 5")
+  open_raffle(tab, "3 for 5")
   expect sizes(tab) == ""
   serve(tab, "Cherry", 0.25, "Ada")
   tab.reload()
   expect tab.texts(css("h2")) == ["Elevenses"] and sizes(tab) == "1/4"
-  choose(tab, "5 for 7")
+  open_raffle(tab, "5 for 7")
   expect sizes(tab) == "1/3"
 }
 
@@ -103,7 +112,7 @@ test "a table that isn't in the browser's storage stays, whatever another tab le
     each<(Bool, Text?)>((true, some("\{\}")), (false, some("damaged")), (false, none))
   tab.set_storage_full(is_full)
   serve_pieces(tab, village_row.pieces[..2])
-  tab.store(:local, "progress", left_there)
+  put_save(tab, left_there)
   tab.set_storage_full(false)
   serve_pieces(tab, village_row.pieces[2..3])
   expect sizes(tab) == "5/7 2/7 3/7"
@@ -115,7 +124,7 @@ test "a table that isn't in the browser's storage stays, whatever another tab le
 test "the page can still be played if its storage is damaged or full" {
   set_time_limit(120s)
   tab = open_blank_tab()
-  tab.store(:local, "progress", `{"level":"village_raffle","attempts":{"village_raffle":7}}`)
+  put_save(tab, `{"level":"village_raffle","attempts":{"village_raffle":7}}`)
   tab.visit("/")
   tab.set_storage_full(true)
   serve_pieces(tab, village_row.pieces)
@@ -129,7 +138,8 @@ test "every raffle has its own numbers, and an answer that shows the target" {
     (3, 5, "1/4"), (4, 5, "3/10"), (5, 7, "5/21"), (5, 8, "1/4"), (5, 9, "2/9"),
     (7, 9, "5/18"), (7, 10, "7/30"), (5, 11, "13/66"), (9, 11, "13/44"), (8, 13, "1/4"),
   ] {
-    choose(tab, "{cakes} for {winners}")
+    open_raffle(tab, "{cakes} for {winners}")
+    expect tab.has_text(css("[role=tab][aria-selected=true]"), "{cakes} for {winners}")
     expect tab.count(css(".stand")) == cakes
     expect tab.texts(css(".plate .caption")) == List.filled(winners, "needs {cakes}/{winners}")
     expect tab.is_visible("Reach {target}")

@@ -7,7 +7,7 @@ import ./fraction { Fraction }
 import ./game { Game }
 import ./helpers { cake_name, shared, winner_name }
 import ./levels { Level }
-import ./page_helpers { best, cake, plate, serve }
+import ./page_helpers { best, cake, numbers_of, open_raffle, plate, put_save, save_in, serve }
 import ./progress { Progress }
 import ./village
 import ./words
@@ -73,10 +73,6 @@ fn write(edit saved: List<Kept>, writer: [Kept], edit other: List<Kept>) {
   }
 }
 
-fn open(tab: BrowserTab, raffle: Int) {
-  tab.press_in(css("[role=tab]:nth-child({raffle + 1})"), "enter")
-}
-
 test "whatever failed before, a save that has room keeps every table and best" {
   set_time_limit(5m)
 
@@ -89,7 +85,7 @@ test "whatever failed before, a save that has room keeps every table and best" {
   for at, kept in saved { first.record(Level.all[at], kept.table) }
   first.open(Level.all[0])
   var players = List.filled_by(2, _ => Player { tab: open_tab("/"), raffles: saved })
-  players[0].tab.store(:local, "progress", json.encode(first))
+  put_save(players[0].tab, json.encode(first))
   for player in players {
     player.tab.set_reduced_motion(true)
     player.tab.reload()
@@ -113,11 +109,11 @@ test "whatever failed before, a save that has room keeps every table and best" {
       }
       :open_the_other_raffle => {
         players[at].shown = 1 - shown
-        open(tab, 1 - shown)
+        open_raffle(tab, numbers_of(Level.all[1 - shown]))
       }
       :reload => {
         tab.reload()
-        open(tab, shown)
+        open_raffle(tab, numbers_of(Level.all[shown]))
       }
       :fill_or_make_room => {
         is_full = not is_full
@@ -131,7 +127,7 @@ test "whatever failed before, a save that has room keeps every table and best" {
     }
 
     if step is :reload { players[at].raffles = saved }
-    stored = json.decode<Progress>(tab.stored(:local, "progress") else panic("there's a save"))
+    stored = json.decode<Progress>(save_in(tab))
     for number, kept in saved {
       attempt = stored.attempt(Level.all[number])
       expect Kept { table: attempt.latest, best: attempt.best_score() } == kept

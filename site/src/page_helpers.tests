@@ -49,7 +49,13 @@ pub fn serve(tab: BrowserTab, icing: Str, turn: F64, winner: Str) {
   click_on(tab, plate(winner))
 }
 
-pub fn choose(tab: BrowserTab, numbers: Str) { tab.click(css("[role=tab]", showing: numbers)) }
+pub fn numbers_of(level: Level) -> Text { "{level.cakes} for {level.winners}" }
+
+// A phone breaks a raffle's label over three lines, so this goes by its place in the row.
+pub fn open_raffle(tab: BrowserTab, numbers: Str) {
+  at = Level.all.find_where(it => numbers_of(it) == numbers) else panic("{numbers} isn't a raffle")
+  tab.click(css("[role=tab]:nth-child({at + 1})"))
+}
 
 pub fn sizes(tab: BrowserTab) -> Text { tab.texts(css("main .size")).join(" ") }
 
@@ -87,13 +93,36 @@ pub fn marked(tab: BrowserTab, marks: Str) -> Text {
     .join(" ")
 }
 
+// Players' saves are under this key. It isn't taken from save.stet, so that a change there is
+// caught.
+const save_key = "progress"
+
+pub fn any_save_in(tab: BrowserTab) -> Text? { tab.stored(:local, save_key) }
+
+pub fn save_in(tab: BrowserTab) -> Text { any_save_in(tab) else panic("there's a save") }
+
+// The text of a damaged save, once it has been put aside.
+pub fn unread_in(tab: BrowserTab) -> Text? { tab.stored(:local, "{save_key}.unread") }
+
+// Saves as another tab would. A tab that's frozen, or in the back/forward cache, doesn't hear it.
+pub fn put_save(tab: BrowserTab, text: Str?, is_heard: Bool = true) {
+  tab.store(:local, save_key, text, is_heard: is_heard)
+}
+
+pub fn open_with_save(save: Str?) -> BrowserTab {
+  tab = open_blank_tab()
+  put_save(tab, save)
+  tab.visit("/")
+  tab
+}
+
 // Opens a raffle with this table, and nothing else saved but any best.
 pub fn show(tab: BrowserTab, level: Level, table: Division, best: Division? = none) {
   var saved = Progress()
   saved.open(level)
   if best is some(earlier) { saved.record(level, earlier) }
   saved.record(level, table)
-  tab.store(:local, "progress", json.encode(saved))
+  put_save(tab, json.encode(saved))
   tab.reload()
 }
 
@@ -128,7 +157,7 @@ pub fn share_and_adjust(tab: BrowserTab, marks: Int, sharing: [(Text, Text)]) {
 // Wins second prize in 5 for 7, with 8/35, and then first prize in 3 for 5, which stays open.
 pub fn win_twice(tab: BrowserTab) {
   share_and_adjust(tab, 7, nearly_best)
-  choose(tab, "3 for 5")
+  open_raffle(tab, "3 for 5")
   share_and_adjust(tab, 7, [
     ("Cherry", "Ada Ben Cleo"), ("Lemon", "Ada Dev Elsie"), ("Mint", "Ben Cleo Dev Elsie"),
   ])

@@ -3,7 +3,9 @@ import random
 import test_tabs { BrowserTab, css, open_tab }
 import ./division { Division }
 import ./helpers { cake_name, winner_name }
-import ./page_helpers { best, choose, plate, serve, serve_marks, sizes, win_twice }
+import ./page_helpers {
+  any_save_in, best, numbers_of, open_raffle, plate, put_save, serve, serve_marks, sizes, win_twice,
+}
 import ./progress { Progress }
 import ./words
 
@@ -31,18 +33,12 @@ fn drawn_steps(seed: u32) -> List<Step> {
   })
 }
 
-fn stored(tab: BrowserTab) -> Progress {
-  json.decode<Progress>(tab.stored(:local, "progress") else "\{\}")
-}
-
-fn choose_raffle(tab: BrowserTab, chosen: Level) {
-  tab.press_in(css("[role=tab]:nth-child({Int(chosen) + 1})"), "enter")
-}
+fn stored(tab: BrowserTab) -> Progress { json.decode<Progress>(any_save_in(tab) else "\{\}") }
 
 test "whichever tab serves it, no wedge is lost, and Undo takes back only this tab's own" {
   set_time_limit(120s)
   tab = open_tab("/")
-  choose_raffle(tab, Level.all[0])
+  open_raffle(tab, numbers_of(Level.all[0]))
   var tables = Level.all[..2].map(it => Division(it.raffle())), shown = 0
   var past = [List<Division>(), List<Division>()], future = copy past, has_heard_all = true
   for step in drawn_steps(each(1, 2)) {
@@ -58,7 +54,7 @@ test "whichever tab serves it, no wedge is lost, and Undo takes back only this t
         tables[raffle].serve(from, to, 1)
         var theirs = stored(tab)
         theirs.record(Level.all[raffle], tables[raffle])
-        tab.store(:local, "progress", json.encode(theirs), is_heard: is_heard)
+        put_save(tab, json.encode(theirs), is_heard: is_heard)
         past[raffle].clear()
         future[raffle].clear()
         has_heard_all = is_heard
@@ -76,7 +72,7 @@ test "whichever tab serves it, no wedge is lost, and Undo takes back only this t
         }
       }
       :open(raffle) => {
-        choose_raffle(tab, Level.all[raffle])
+        open_raffle(tab, numbers_of(Level.all[raffle]))
         shown = raffle
       }
       :reload => {
@@ -103,17 +99,17 @@ test "each raffle keeps its own Undo and Redo while another is on show" {
   tab = open_tab("/")
   serve_marks(tab, [("Cherry", 7, "Ada"), ("Cherry", 7, "Ben"), ("Lemon", 7, "Cleo")])
   tab.click("Start over")
-  choose(tab, "3 for 5")
+  open_raffle(tab, "3 for 5")
   expect tab.is_disabled("Undo")
   serve_marks(tab, [("Cherry", 10, "Ada")])
-  choose(tab, "5 for 7")
+  open_raffle(tab, "5 for 7")
   tab.click("Undo")
   expect sizes(tab) == "1/6 1/6 1/6"
   tab.click("Undo")
   expect tab.texts(css(".eater")) == ["Ada", "Ben"]
-  choose(tab, "3 for 5")
+  open_raffle(tab, "3 for 5")
   expect sizes(tab) == "1/4" and tab.is_disabled("Redo")
-  choose(tab, "5 for 7")
+  open_raffle(tab, "5 for 7")
   tab.click("Redo")
   expect tab.name_of(plate("Cleo")) == "Cleo’s plate, 1/6 lemon, needs 23/42"
 }
@@ -122,12 +118,12 @@ test "bringing back the best can be undone after a look at another raffle" {
   set_time_limit(120s)
   tab = open_tab("/")
   win_twice(tab)
-  choose(tab, "5 for 7")
+  open_raffle(tab, "5 for 7")
   tab.click("Start over")
   serve_marks(tab, [("Cherry", 7, "Ada")])
   tab.click("Bring it back")
-  choose(tab, "4 for 5")
-  choose(tab, "5 for 7")
+  open_raffle(tab, "4 for 5")
+  open_raffle(tab, "5 for 7")
   tab.click("Undo")
   expect sizes(tab) == "1/6" and best(tab) == ["Your best: 8/35"]
 }
@@ -135,14 +131,14 @@ test "bringing back the best can be undone after a look at another raffle" {
 test "another tab's move ends Undo for that raffle alone, though it isn't on show" {
   first = open_tab("/")
   serve_marks(first, [("Cherry", 7, "Ada")])
-  choose(first, "3 for 5")
+  open_raffle(first, "3 for 5")
   serve_marks(first, [("Cherry", 10, "Ada")])
   second = open_tab("/")
-  choose(second, "5 for 7")
+  open_raffle(second, "5 for 7")
   serve_marks(second, [("Lemon", 7, "Ben")])
-  choose(first, "5 for 7")
+  open_raffle(first, "5 for 7")
   expect sizes(first) == "1/6 1/6" and first.is_disabled("Undo")
-  choose(first, "3 for 5")
+  open_raffle(first, "3 for 5")
   first.click("Undo")
   expect sizes(first) == "" and sizes(second) == "1/6 1/6"
 }
@@ -152,8 +148,8 @@ test "changing raffle lets go of a piece, and its trims are still one step to un
   serve_marks(tab, [("Cherry", 7, "Ada")])
   tab.press_in(plate("Ada"), "enter")
   for _ in 0..2 { tab.press("right") }
-  choose(tab, "3 for 5")
-  choose(tab, "5 for 7")
+  open_raffle(tab, "3 for 5")
+  open_raffle(tab, "5 for 7")
   expect sizes(tab) == "3/14" and tab.count(css(".held .icing")) == 0
   tab.click("Undo")
   expect sizes(tab) == "1/6"
@@ -164,9 +160,9 @@ test "a raffle that isn't on show keeps its table and Undo if storage is full or
   is_full = each(true, false)
   tab.set_storage_full(is_full)
   serve_marks(tab, [("Cherry", 7, "Ada"), ("Lemon", 14, "Ben")])
-  choose(tab, "3 for 5")
-  if not is_full { tab.store(:local, "progress", none) }
-  choose(tab, "5 for 7")
+  open_raffle(tab, "3 for 5")
+  if not is_full { put_save(tab, none) }
+  open_raffle(tab, "5 for 7")
   expect sizes(tab) == "1/6 1/3"
   tab.press("ctrl+z")
   expect sizes(tab) == "1/6"

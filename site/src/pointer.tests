@@ -5,7 +5,8 @@ import ./division { Division }
 import ./game { Game }
 import ./helpers { five_for_seven }
 import ./page_helpers {
-  advice, cake, click_on, open_window, pick_up, place, plate, point, serve, serve_marks, sizes,
+  advice, any_save_in, cake, click_on, open_raffle, open_window, pick_up, place, plate, point,
+  serve, serve_marks, sizes,
 }
 import ./words
 
@@ -323,7 +324,7 @@ test "the 400 ms run from the tap that served, and not from one that was ignored
 test "a tap counts at once on a plate that refused the last, or on another raffle's plate" {
   tab = open_tab("/")
   serve_marks(tab, [("Mint", 7, "Ada")])
-  page_helpers.choose(tab, "3 for 5")
+  open_raffle(tab, "3 for 5")
   serve_marks(tab, [("Mint", 30, "Ada")])
   for turn in [0.5, 0.25] {
     tap(tab, cake("Cherry"), turn)
@@ -331,7 +332,7 @@ test "a tap counts at once on a plate that refused the last, or on another raffl
   }
 
   expect sizes(tab) == "3/4 1/4" and held(tab) == ""
-  page_helpers.choose(tab, "5 for 7")
+  open_raffle(tab, "5 for 7")
   tap(tab, plate("Ada"), 0.1)
   expect held(tab) == "1/6"
 }
@@ -409,7 +410,7 @@ test "with something to serve, any press that stays on its plate does what a cli
 
   // Ada has a piece, Ben has none, and Cleo has no room.
   serve_marks(tab, [("Cherry", 21, "Ada"), ("Mint", 40, "Cleo"), ("Orange", 7, "Dev")])
-  table = tab.stored(:local, "progress")
+  table = any_save_in(tab)
   var rng = random.new(1)
   for winner in ["Ada", "Ben", "Cleo"] {
     middle = (place(tab, plate(winner), 0.0).0, place(tab, plate(winner), 0.25).1)
@@ -419,7 +420,7 @@ test "with something to serve, any press that stays on its plate does what a cli
         if holds_wedge { tab.press_in(cake("Lemon"), "enter") } else { pick_up(tab, "Dev", 1) }
         wait(1s)
         press_along(tab, device, path[..points])
-        saved = tab.stored(:local, "progress")
+        saved = any_save_in(tab)
         outcome = (saved, held(tab), advice(tab), tab.bounding_box(css(".board")))
         tab.press(if saved == table { "escape" } else { "ctrl+z" })
         outcome

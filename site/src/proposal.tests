@@ -5,7 +5,7 @@ import ./helpers {
   wants_a_pass, wants_a_trade,
 }
 import ./page_helpers {
-  best, choose, is_helped, marked, pick_up, plate, score, serve_marks, share, share_and_adjust,
+  best, is_helped, marked, open_raffle, pick_up, plate, score, serve_marks, share, share_and_adjust,
   show, sizes, suggestion,
 }
 
@@ -60,7 +60,7 @@ test "a list that's begun by hand stays through adjusting, and the rest is made 
 test "a piece can be trimmed to make room, and passed as suggested, without help" {
   set_time_limit(120s)
   tab = open_tab("/")
-  choose(tab, "4 for 5")
+  open_raffle(tab, "4 for 5")
   share_and_adjust(tab, 7, wants_a_pass)
   tab.press("s")
   pick_up(tab, "Cleo", 1)
@@ -76,7 +76,7 @@ test "a piece can be trimmed to make room, and passed as suggested, without help
 test "half a trade isn't done, and making the change finishes it" {
   set_time_limit(120s)
   tab = open_tab("/")
-  choose(tab, "4 for 5")
+  open_raffle(tab, "4 for 5")
   share(tab, 7, wants_a_trade)
   tab.press("s")
   pick_up(tab, "Elsie", 1)
@@ -98,7 +98,7 @@ fn sharers(tab: BrowserTab, icing: Str) -> Text {
 test "asking again replaces a list with the suggestion for the table as it now is" {
   set_time_limit(120s)
   tab = open_tab("/")
-  choose(tab, "3 for 5")
+  open_raffle(tab, "3 for 5")
   share(tab, 7, [("Cherry", "Ada Ben"), ("Lemon", "Ben Cleo Dev"), ("Mint", "Dev Elsie")])
   tab.press("s")
   share(tab, 7, [("Mint", "Ada")])
@@ -120,7 +120,7 @@ test "a list goes on starting over, opening another raffle, a reload or another 
       expect suggestion(tab) == ""
       tab.click("Undo")
     }
-    1 => for numbers in ["3 for 5", "5 for 7"] { choose(tab, numbers) }
+    1 => for numbers in ["3 for 5", "5 for 7"] { open_raffle(tab, numbers) }
     2 => tab.reload()
     else => {
       second = open_tab("/")

@@ -2,8 +2,8 @@ import random
 import test_tabs { BoundingBox, BrowserTab, css, wait }
 import ./helpers { five_for_seven, nearly_best, shared_by_name }
 import ./page_helpers {
-  best, cake, is_helped, open_window, pick_up, serve_marks, share, share_and_adjust, show, sizes,
-  suggestion,
+  any_save_in, best, cake, is_helped, open_raffle, open_window, pick_up, put_save, serve_marks,
+  share, share_and_adjust, show, sizes, suggestion,
 }
 
 with test_tabs
@@ -40,13 +40,13 @@ fn ask_from_the_top(tab: BrowserTab) {
 test "a double tap on a piece neither makes the change nor dismisses it" {
   set_time_limit(120s)
   tab = open_window(390, 800, true)
-  tab.tap(css("[role=tab]:nth-child(4)"))
+  open_raffle(tab, "5 for 8")
   share(tab, 8, [
     ("Lemon", "Cleo Elsie Gita"), ("Mint", "Ben Dev Elsie Finn"), ("Blueberry", "Ada Ben Hugo"),
     ("Orange", "Finn Gita Hugo"), ("Cherry", "Ada Cleo Dev Gita"),
   ])
   ask_from_the_top(tab)
-  saved = tab.stored(:local, "progress")
+  saved = any_save_in(tab)
 
   // These are on Gita's cherry, and on Hugo's orange.
   for (x, y) in [(254.0, 564.0), (362.0, 555.0)] {
@@ -55,7 +55,7 @@ test "a double tap on a piece neither makes the change nor dismisses it" {
       double_tap_at(tab, x, y, gap)
       expect suggestion(tab) == "Gita leaves the cherry cake, for a score of 1/4."
       expect not is_helped(tab) and best(tab) == ["Your best: none yet"]
-      expect tab.is_visible("Size") and tab.stored(:local, "progress") == saved
+      expect tab.is_visible("Size") and any_save_in(tab) == saved
       wait(500ms)
     }
   }
@@ -89,7 +89,7 @@ fn control_at(tab: BrowserTab, x: F64, y: F64) -> Text? {
   "{tab.texts(controls)[at]} {boxes[at].width}"
 }
 
-fn state(tab: BrowserTab) -> (Text, Text?) { (tab.screen(), tab.stored(:local, "progress")) }
+fn state(tab: BrowserTab) -> (Text, Text?) { (tab.screen(), any_save_in(tab)) }
 
 test "wherever it lands, a second tap or click never presses what wasn't there at the first" {
   set_time_limit(5m)
@@ -98,11 +98,11 @@ test "wherever it lands, a second tap or click never presses what wasn't there a
   tab = open_window(width, height, device is :finger)
   show(tab, :village_raffle, shared_by_name(five_for_seven, nearly_best))
   tab.press("a")
-  table = tab.stored(:local, "progress")
+  table = any_save_in(tab)
   var rng = random.new(1), arrivals = 0
   for _ in 0..24 {
-    if tab.stored(:local, "progress") != table {
-      tab.store(:local, "progress", table)
+    if any_save_in(tab) != table {
+      put_save(tab, table)
       tab.reload()
     }
 

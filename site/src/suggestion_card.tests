@@ -5,8 +5,8 @@ import ./helpers {
 }
 import ./levels { Level }
 import ./page_helpers {
-  advice, best, cake, choose, is_helped, marked, pick_up, plate, prizes, score, serve_marks,
-  serve_pieces, share, share_and_adjust, show, sizes, suggestion,
+  advice, any_save_in, best, cake, is_helped, marked, open_raffle, pick_up, plate, prizes, put_save,
+  save_in, score, serve_marks, serve_pieces, share, share_and_adjust, show, sizes, suggestion,
 }
 
 with test_tabs
@@ -23,10 +23,10 @@ test "a change that's made wins with help, and the same change by hand wins with
   set_time_limit(120s)
   tab = open_tab("/")
   share_and_adjust(tab, 7, nearly_best)
-  (adjusted, saved) = (sizes(tab), tab.stored(:local, "progress"))
+  (adjusted, saved) = (sizes(tab), any_save_in(tab))
   tab.click("Suggest a change")
   expect suggestion(tab) == ben_leaves and tab.has_text(css(".proposal[role=status]"), ben_leaves)
-  expect sizes(tab) == adjusted and tab.stored(:local, "progress") == saved
+  expect sizes(tab) == adjusted and any_save_in(tab) == saved
   expect best(tab) == ["Your best: 8/35"] and not is_helped(tab)
   tab.click("Make the change")
   expect score(tab) == first_prize and suggestion(tab) == "" and tab.is_focused("Suggest a change")
@@ -76,7 +76,7 @@ test "help goes with its table through Undo, Redo, a reload and Bring it back" {
 test "a pass that would overflow a plate by hand can still be made" {
   set_time_limit(120s)
   tab = open_tab("/")
-  choose(tab, "4 for 5")
+  open_raffle(tab, "4 for 5")
   share_and_adjust(tab, 7, wants_a_pass)
   expect score(tab) == "1/10: Fair shares. Third prize!"
   tab.press("s")
@@ -91,7 +91,7 @@ test "a pass that would overflow a plate by hand can still be made" {
 test "a trade is suggested, whatever the order and sizes of the pieces" {
   set_time_limit(120s)
   tab = open_tab("/")
-  choose(tab, "4 for 5")
+  open_raffle(tab, "4 for 5")
   if each(true, false) {
     share(tab, 7, wants_a_trade)
   } else {
@@ -106,7 +106,7 @@ test "a trade is suggested, whatever the order and sizes of the pieces" {
 test "a suggestion calls Joss's piece theirs" {
   set_time_limit(120s)
   tab = open_tab("/")
-  choose(tab, "5 for 11")
+  open_raffle(tab, "5 for 11")
   share(tab, 11, [
     ("Cherry", "Ada Ben Dev Joss Kit"),
     ("Lemon", "Ada Cleo Dev Kit"),
@@ -184,12 +184,12 @@ test "a suggestion stays until it's dismissed, another raffle is opened or it's 
   tab.press_in(cake("Mint"), "enter")
   tab.press("escape")
   tab.press("ctrl+z")
-  choose(tab, "5 for 7")
+  open_raffle(tab, "5 for 7")
   expect suggestion(tab) == ben_leaves
   match each(0..3) {
     0 => tab.click("Dismiss the suggestion")
     1 => for numbers in ["3 for 5", "5 for 7"] {
-      choose(tab, numbers)
+      open_raffle(tab, numbers)
       expect suggestion(tab) == ""
     }
     else => {
@@ -220,10 +220,10 @@ test "another tab's move ends a suggestion, and a change that's made shows there
   second.close()
 
   // The best is saved after its table.
-  save = first.stored(:local, "progress") else panic("there's a save")
+  save = save_in(first)
   (table, some(rest)) = save.cut_text(`"best":`) else panic("it has a best")
   mark = rest.replace(`"is_helped":true`, `"is_helped":"yes"`)
-  first.store(:local, "progress", "{table}\"best\":{mark}", is_heard: false)
+  put_save(first, "{table}\"best\":{mark}", is_heard: false)
   first.reload()
   expect first.has_text(css(".loss-notice"), "left out: your best for the village raffle.")
   expect score(first) == first_prize and is_helped(first)
@@ -271,11 +271,11 @@ test "the pieces that go are hatched, and their cakes and plates are ringed and 
 
 test "a tab that didn't hear of another's move can't make its old suggestion" {
   tab = with_suggestion()
-  save = tab.stored(:local, "progress") else panic("there's a save")
+  save = save_in(tab)
   theirs = save.replace(`"crumbs":1`, `"crumbs":7`)
-  tab.store(:local, "progress", theirs, is_heard: false)
+  put_save(tab, theirs, is_heard: false)
   tab.click("Make the change")
-  expect suggestion(tab) == "" and tab.stored(:local, "progress") == theirs
+  expect suggestion(tab) == "" and any_save_in(tab) == theirs
   expect score(tab) == "1/6: No score until shares are equal"
 }
 
