@@ -2,7 +2,7 @@ import random
 import test_tabs { BrowserTab, css, open_tab, wait }
 import ./division { Division }
 import ./levels { Level }
-import ./page_helpers { cake, open_raffle, place, plate, point, serve_marks, show, sizes }
+import ./page_helpers { cake, held, open_raffle, place, plate, point, serve_marks, show, sizes }
 import ./village { Icing }
 import ./words
 
@@ -122,7 +122,7 @@ test "a size keeps off the names while its wedge is aimed, cut, dragged or glidi
   for step in 0..12 {
     tab.point_at(css(".board"), x + F64(step) * 8.0, y + F64(step) * 12.0)
     wait(100ms)
-    expect tab.texts(css(".held .size")) == ["17/42"]
+    expect held(tab) == "17/42"
     expect_no_overlaps(tab)
   }
 }

@@ -37,10 +37,39 @@ pub fn point(tab: BrowserTab, dish: Str, turn: F64) {
   tab.point_at(css(".board"), x, y)
 }
 
-pub fn click_on(tab: BrowserTab, dish: Str, turn: F64 = 0.1) {
-  point(tab, dish, turn)
+pub type Device = mouse | finger
+
+// A point of the table is in the drawing's units, and one of any other element is in pixels.
+pub fn put_down(tab: BrowserTab, device: Device, at: (F64, F64), within: Str = ".board") {
+  if device is :finger { return tab.finger_down(css(within), at.0, at.1) }
+  tab.point_at(css(within), at.0, at.1)
   tab.pointer_down()
-  tab.pointer_up()
+}
+
+pub fn move_to(tab: BrowserTab, device: Device, at: (F64, F64), within: Str = ".board") {
+  match device {
+    :mouse => tab.point_at(css(within), at.0, at.1)
+    :finger => tab.finger_move(css(within), at.0, at.1)
+  }
+}
+
+pub fn lift(tab: BrowserTab, device: Device) {
+  if device is :mouse { tab.pointer_up() } else { tab.finger_up() }
+}
+
+// Presses at the first of these points, moves through the rest, and lets go.
+pub fn press_along(tab: BrowserTab, device: Device, path: [(F64, F64)], within: Str = ".board") {
+  put_down(tab, device, path[0], within: within)
+  for at in path[1..] { move_to(tab, device, at, within: within) }
+  lift(tab, device)
+}
+
+pub fn click_on(tab: BrowserTab, dish: Str, turn: F64 = 0.1) {
+  press_along(tab, :mouse, [place(tab, dish, turn)])
+}
+
+pub fn tap_on(tab: BrowserTab, dish: Str, turn: F64) {
+  press_along(tab, :finger, [place(tab, dish, turn)])
 }
 
 // Cuts a cake at `turn`, and serves that wedge.
@@ -58,6 +87,8 @@ pub fn open_raffle(tab: BrowserTab, numbers: Str) {
 }
 
 pub fn sizes(tab: BrowserTab) -> Text { tab.texts(css("main .size")).join(" ") }
+
+pub fn held(tab: BrowserTab) -> Text { tab.texts(css(".held .size")).join("") }
 
 pub fn advice(tab: BrowserTab) -> Text { tab.texts(css(".advice")).join("") }
 

@@ -5,32 +5,15 @@ import ./division { Division }
 import ./game { Game }
 import ./helpers { five_for_seven }
 import ./page_helpers {
-  advice, any_save_in, cake, click_on, open_raffle, open_window, pick_up, place, plate, point,
-  serve, serve_marks, sizes,
+  Device, advice, any_save_in, cake, click_on, held, lift, move_to, open_raffle, open_window,
+  pick_up, place, plate, point, press_along, put_down, serve, serve_marks, sizes, tap_on,
 }
 import ./words
 
 with test_tabs
 
-fn start_drag(tab: BrowserTab, from: Str, turn: F64, to: Str) {
-  point(tab, from, turn)
-  tab.pointer_down()
-  point(tab, to, 0.1)
-}
-
 fn drag(tab: BrowserTab, from: Str, turn: F64, to: Str) {
-  start_drag(tab, from, turn, to)
-  tab.pointer_up()
-}
-
-fn touch(tab: BrowserTab, dish: Str, turn: F64, finger: Int = 1) {
-  (x, y) = place(tab, dish, turn)
-  tab.finger_down(css(".board"), x, y, finger: finger)
-}
-
-fn slide(tab: BrowserTab, dish: Str) {
-  (x, y) = place(tab, dish, 0.1)
-  tab.finger_move(css(".board"), x, y)
+  press_along(tab, :mouse, [place(tab, from, turn), place(tab, to, 0.1)])
 }
 
 test "one drag cuts a wedge and serves it, and leaves nothing held" {
@@ -63,7 +46,8 @@ test "a drag moves the piece that's pressed, and not one that was held before" {
 test "Escape or Undo in the middle of a drag leaves nothing to drop" {
   tab = open_tab("/")
   serve(tab, "Mint", 0.5, "Ada")
-  start_drag(tab, plate("Ada"), 0.2, plate("Ben"))
+  put_down(tab, :mouse, place(tab, plate("Ada"), 0.2))
+  move_to(tab, :mouse, place(tab, plate("Ben"), 0.1))
   tab.press(each("escape", "ctrl+z"))
   tab.pointer_up()
   expect tab.name_of(plate("Ben")) == "Ben’s plate, empty, needs 5/7"
@@ -73,9 +57,10 @@ test "Escape or Undo in the middle of a drag leaves nothing to drop" {
 test "a finger drags a wedge on a phone, and a second finger doesn't steal it" {
   tab = open_tab("/")
   tab.resize(390, 900)
-  touch(tab, cake("Cherry"), 0.5)
-  slide(tab, plate("Ben"))
-  touch(tab, cake("Lemon"), 0.2, finger: 2)
+  put_down(tab, :finger, place(tab, cake("Cherry"), 0.5))
+  move_to(tab, :finger, place(tab, plate("Ben"), 0.1))
+  (x, y) = place(tab, cake("Lemon"), 0.2)
+  tab.finger_down(css(".board"), x, y, finger: 2)
   tab.finger_up(finger: 2)
   tab.finger_up()
   expect tab.name_of(plate("Ben")) == "Ben’s plate, 1/2 cherry, needs 3/14" and sizes(tab) == "1/2"
@@ -83,26 +68,22 @@ test "a finger drags a wedge on a phone, and a second finger doesn't steal it" {
 
 test "an interrupted drag serves nothing, and a tap can finish it" {
   tab = open_tab("/")
-  touch(tab, cake("Cherry"), 0.5)
-  slide(tab, plate("Ben"))
+  put_down(tab, :finger, place(tab, cake("Cherry"), 0.5))
+  move_to(tab, :finger, place(tab, plate("Ben"), 0.1))
   tab.cancel_touch()
   expect tab.name_of(plate("Ben")) == "Ben’s plate, empty, needs 5/7"
-  touch(tab, plate("Dev"), 0.1)
-  tab.finger_up()
+  tap_on(tab, plate("Dev"), 0.1)
   expect tab.name_of(plate("Dev")) == "Dev’s plate, 1/2 cherry, needs 3/14"
 }
 
 test "a finger scrolls from an empty plate, and the wedge stays in the hand" {
   tab = open_tab("/")
   tab.resize(390, 700)
-  touch(tab, cake("Cherry"), 0.5)
-  tab.finger_up()
+  tap_on(tab, cake("Cherry"), 0.5)
   top = tab.bounding_box(css("h1")).y
-  touch(tab, plate("Ben"), 0.0)
-  slide(tab, cake("Lemon"))
-  tab.finger_up()
+  press_along(tab, :finger, [place(tab, plate("Ben"), 0.0), place(tab, cake("Lemon"), 0.1)])
   expect tab.bounding_box(css("h1")).y < top
-  expect tab.texts(css(".held .size")) == ["1/2"] and tab.count(css(".eater")) == 0
+  expect held(tab) == "1/2" and tab.count(css(".eater")) == 0
 }
 
 test "a click cuts just the wedge that was shown, even close to halfway between two marks" {
@@ -142,13 +123,13 @@ test "a double click on a piece picks it up, and it stays in the hand" {
 
 test "two quick taps on a piece pick it up, and then let it go" {
   tab = open_window(1280, 800, true)
-  tap(tab, cake("Cherry"), 0.167)
-  tap(tab, plate("Ada"), 0.1)
+  tap_on(tab, cake("Cherry"), 0.167)
+  tap_on(tab, plate("Ada"), 0.1)
   wait(1s)
-  tap(tab, plate("Ada"), 0.1)
+  tap_on(tab, plate("Ada"), 0.1)
   expect held(tab) == "1/6"
   wait(100ms)
-  tap(tab, plate("Ada"), 0.1)
+  tap_on(tab, plate("Ada"), 0.1)
   expect held(tab) == "" and sizes(tab) == "1/6"
 }
 
@@ -163,12 +144,9 @@ test "a tap that trembles still serves the held wedge, and doesn't drag the piec
   tab = open_tab("/")
   tab.resize(390, 900)
   serve(tab, "Mint", 0.5, "Ada")
-  touch(tab, cake("Lemon"), 0.215)
-  tab.finger_up()
+  tap_on(tab, cake("Lemon"), 0.215)
   (x, y) = place(tab, plate("Ada"), 0.25)
-  touch(tab, plate("Ada"), 0.25)
-  tab.finger_move(css(".board"), x, y + 13.0)
-  tab.finger_up()
+  press_along(tab, :finger, [(x, y), (x, y + 13.0)])
   expect tab.name_of(plate("Ada")) == "Ada’s plate, 1/2 mint and 3/14 lemon, has 5/7 ✓"
   expect tab.count(css(".held .icing")) == 0
 }
@@ -177,9 +155,7 @@ test "after a finger has scrolled from one plate, a screen reader's click serves
   tab = open_tab("/")
   tab.resize(390, 700)
   tab.fire_event(cake("Mint"), "click")
-  touch(tab, plate("Ben"), 0.0)
-  slide(tab, cake("Lemon"))
-  tab.finger_up()
+  press_along(tab, :finger, [place(tab, plate("Ben"), 0.0), place(tab, cake("Lemon"), 0.1)])
   tab.fire_event(plate("Dev"), "click")
   expect tab.texts(css(".eater")) == ["Dev"]
 }
@@ -188,27 +164,23 @@ test "a mouse that's pressed on a plate and let go somewhere else serves nothing
   tab = open_tab("/")
   click_on(tab, cake("Mint"), turn: 0.5)
   drag(tab, plate("Ada"), 0.2, plate("Gita"))
-  expect tab.count(css(".eater")) == 0 and tab.texts(css(".held .size")) == ["1/2"]
+  expect tab.count(css(".eater")) == 0 and held(tab) == "1/2"
 }
 
-type Device = mouse | finger
 type Ending = in_place | on_same_dish | elsewhere | interrupted
 
 // Presses on Ben's empty plate, where there's nothing to drag.
 fn press_and_end(tab: BrowserTab, device: Device, ending: Ending) {
-  if device is :mouse {
-    point(tab, plate("Ben"), 0.0)
-    tab.pointer_down()
-    if ending is :on_same_dish { point(tab, plate("Ben"), 0.1) }
-    if ending is :elsewhere { point(tab, cake("Lemon"), 0.1) }
-    if ending is :interrupted { tab.point_at(css(".board"), -5.0, -5.0) }
-    return tab.pointer_up()
+  put_down(tab, device, place(tab, plate("Ben"), 0.0))
+  match ending {
+    :in_place => {}
+    :on_same_dish => move_to(tab, device, place(tab, plate("Ben"), 0.1))
+    :elsewhere => move_to(tab, device, place(tab, cake("Lemon"), 0.1))
+    :interrupted if device is :finger => return tab.cancel_touch()
+    :interrupted => move_to(tab, device, (-5.0, -5.0))
   }
 
-  touch(tab, plate("Ben"), 0.0)
-  if ending is :on_same_dish { slide(tab, plate("Ben")) }
-  if ending is :elsewhere { slide(tab, cake("Lemon")) }
-  if ending is :interrupted { tab.cancel_touch() } else { tab.finger_up() }
+  lift(tab, device)
 }
 
 test "however a press ends, it serves its own plate or none, and the next click starts afresh" {
@@ -237,25 +209,18 @@ test "a pen's tap counts, though its click is prevented" {
   expect tab.count(css(".held .icing")) == 0
 }
 
-fn tap(tab: BrowserTab, dish: Str, turn: F64) {
-  touch(tab, dish, turn)
-  tab.finger_up()
-}
-
-fn held(tab: BrowserTab) -> Text { tab.texts(css(".held .size")).join("") }
-
 test "a double tap serves once, and the next wedge can be cut and served at once" {
   tab = open_tab("/")
-  tap(tab, cake("Cherry"), 0.167)
-  tap(tab, plate("Ada"), 0.1)
+  tap_on(tab, cake("Cherry"), 0.167)
+  tap_on(tab, plate("Ada"), 0.1)
   wait(100ms)
-  tap(tab, plate("Ada"), 0.1)
+  tap_on(tab, plate("Ada"), 0.1)
   expect held(tab) == ""
-  tap(tab, cake("Cherry"), 0.333)
-  tap(tab, plate("Ben"), 0.1)
+  tap_on(tab, cake("Cherry"), 0.333)
+  tap_on(tab, plate("Ben"), 0.1)
   expect sizes(tab) == "1/6 1/6" and tab.texts(css(".eater")) == ["Ada", "Ben"]
   wait(1s)
-  tap(tab, plate("Ben"), 0.1)
+  tap_on(tab, plate("Ben"), 0.1)
   expect held(tab) == "1/6"
 }
 
@@ -288,11 +253,11 @@ test "every tap counts, unless a tap has served that plate in the last 400 ms" {
     at = rng.below(2)
     if rng.below(3) == 0 {
       turn = F64(45 - expected.division.left_of(at)) / 42.0
-      tap(tab, cake(icings[at]), turn)
+      tap_on(tab, cake(icings[at]), turn)
       expected.choose_cake(at, turn)
     } else {
       // This is on the plate's first piece, if it has one.
-      tap(tab, plate(winners[at]), 0.03)
+      tap_on(tab, plate(winners[at]), 0.03)
       if now - served_at[at] >= 400 {
         before = copy expected.division
         first = before.pieces.first_where(piece => piece.plate == at)
@@ -311,13 +276,13 @@ test "every tap counts, unless a tap has served that plate in the last 400 ms" {
 
 test "the 400 ms run from the tap that served, and not from one that was ignored" {
   tab = open_tab("/")
-  tap(tab, cake("Cherry"), 0.167)
-  tap(tab, plate("Ada"), 0.1)
+  tap_on(tab, cake("Cherry"), 0.167)
+  tap_on(tab, plate("Ada"), 0.1)
   wait(380ms)
-  tap(tab, plate("Ada"), 0.1)
+  tap_on(tab, plate("Ada"), 0.1)
   expect held(tab) == ""
   wait(30ms)
-  tap(tab, plate("Ada"), 0.1)
+  tap_on(tab, plate("Ada"), 0.1)
   expect held(tab) == "1/6"
 }
 
@@ -327,13 +292,13 @@ test "a tap counts at once on a plate that refused the last, or on another raffl
   open_raffle(tab, "3 for 5")
   serve_marks(tab, [("Mint", 30, "Ada")])
   for turn in [0.5, 0.25] {
-    tap(tab, cake("Cherry"), turn)
-    tap(tab, plate("Ada"), 0.1)
+    tap_on(tab, cake("Cherry"), turn)
+    tap_on(tab, plate("Ada"), 0.1)
   }
 
   expect sizes(tab) == "3/4 1/4" and held(tab) == ""
   open_raffle(tab, "5 for 7")
-  tap(tab, plate("Ada"), 0.1)
+  tap_on(tab, plate("Ada"), 0.1)
   expect held(tab) == "1/6"
 }
 
@@ -362,22 +327,6 @@ test "a held arrow key goes on sizing the wedge" {
   click_on(tab, cake("Cherry"), turn: 0.167)
   hold_key(tab, cake("Cherry"), "right", 5)
   expect held(tab) == "13/42"
-}
-
-// Presses at the first of these points of the drawing, and moves through the rest.
-fn press_along(tab: BrowserTab, device: Device, path: [(F64, F64)]) {
-  board = css(".board")
-  for step, (x, y) in path {
-    match device {
-      :mouse => {
-        tab.point_at(board, x, y)
-        if step == 0 { tab.pointer_down() }
-      }
-      :finger => if step == 0 { tab.finger_down(board, x, y) } else { tab.finger_move(board, x, y) }
-    }
-  }
-
-  if device is :mouse { tab.pointer_up() } else { tab.finger_up() }
 }
 
 test "a serve that slips on the plate's own piece still serves, and that piece can be dragged off" {

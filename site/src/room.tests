@@ -5,8 +5,8 @@ import ./helpers {
 }
 import ./levels { Level }
 import ./page_helpers {
-  advice, cake, open_window, pick_up, place, plate, score, serve_marks, share, share_and_adjust,
-  show, suggestion,
+  advice, cake, open_window, pick_up, plate, score, serve_marks, share, share_and_adjust, show,
+  suggestion, tap_on,
 }
 
 with test_tabs
@@ -74,13 +74,7 @@ test "on a phone, the village stays in view with a suggestion, the knife and the
   }
 
   // Under a whole list, the keyboard's focus would scroll the page, and a finger doesn't.
-  if is_list {
-    (x, y) = place(tab, plate("Ben"), 0.1)
-    tab.finger_down(css(".board"), x, y)
-    tab.finger_up()
-  } else {
-    tab.press_in(plate("Elsie"), "enter")
-  }
+  if is_list { tap_on(tab, plate("Ben"), 0.1) } else { tab.press_in(plate("Elsie"), "enter") }
 
   expect_all_in_view(tab)
   tab.press_in(cake("Orange"), "enter")

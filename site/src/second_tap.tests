@@ -2,25 +2,16 @@ import random
 import test_tabs { BoundingBox, BrowserTab, css, wait }
 import ./helpers { five_for_seven, nearly_best, shared_by_name }
 import ./page_helpers {
-  any_save_in, best, cake, is_helped, open_raffle, open_window, pick_up, put_save, serve_marks,
-  share, share_and_adjust, show, sizes, suggestion,
+  Device, any_save_in, best, cake, held, is_helped, open_raffle, open_window, pick_up, press_along,
+  put_save, serve_marks, share, share_and_adjust, show, sizes, suggestion,
 }
 
 with test_tabs
 
-type Device = mouse | finger
-
 // The point is in pixels, from the window's top left corner.
 fn press_at(tab: BrowserTab, device: Device, x: F64, y: F64, within: Str = "html") {
   box = tab.bounding_box(css(within))
-  if device is :finger {
-    tab.finger_down(css(within), x - box.x, y - box.y)
-    return tab.finger_up()
-  }
-
-  tab.point_at(css(within), x - box.x, y - box.y)
-  tab.pointer_down()
-  tab.pointer_up()
+  press_along(tab, device, [(x - box.x, y - box.y)], within: within)
 }
 
 fn tap_at(tab: BrowserTab, x: F64, y: F64) { press_at(tab, :finger, x, y) }
@@ -70,7 +61,7 @@ test "a double tap on a piece just above the dock leaves the best unhelped" {
   share_and_adjust(tab, 7, nearly_best)
   ask_from_the_top(tab)
   double_tap_at(tab, 255.0, 402.0, 100ms)
-  expect best(tab) == ["Your best: 8/35"] and tab.texts(css(".held .size")) == ["17/35"]
+  expect best(tab) == ["Your best: 8/35"] and held(tab) == "17/35"
 }
 
 fn covers(box: BoundingBox, x: F64, y: F64) -> Bool {
@@ -128,8 +119,6 @@ test "wherever it lands, a second tap or click never presses what wasn't there a
 }
 
 fn middle_of(box: BoundingBox) -> (F64, F64) { (box.x + box.width / 2.0, box.y + box.height / 2.0) }
-
-fn held(tab: BrowserTab) -> Text { tab.texts(css(".held .size")).join("") }
 
 test "quick presses on one button all count, and so does one just over the gap to the next" {
   device = each(Device.all)
