@@ -91,7 +91,7 @@ test "every best division shows all its sizes, on the table and as the answer" {
   tab.resize(each(1280, 390), 800)
   tab.set_reduced_motion(true)
   for level in Level.all {
-    table = level.best_division()
+    table = level.answer()
     show(tab, level, table)
     for button in ["Hint", "Another hint", "Another hint", "Show the answer"] { tab.click(button) }
     for drawing in ["main", ".answer"] {

@@ -1,18 +1,18 @@
 // The ways to change who shares which cake.
 import ./division { Division }
 
-// One winner's piece of one cake, whether or not they have it now.
-pub data Helping { cake: Int, plate: Int }
+// Names one winner's piece of one cake, whether or not they have it now.
+pub data PieceId { cake: Int, plate: Int }
 
 pub type Change =
-  | leave(Helping)
-  | join(Helping)
-  | pass(Helping, to: Int)
+  | leave(PieceId)
+  | join(PieceId)
+  | pass(PieceId, to: Int)
   // The first is of the earlier cake.
-  | trade(Helping, Helping)
+  | trade(PieceId, PieceId)
 
 // The pieces that their winners give up.
-pub fn Change.takes(self) -> List<Helping> {
+pub fn Change.takes(self) -> List<PieceId> {
   match self {
     :leave(piece) | :pass(piece, _) => [piece]
     :join(_) => []
@@ -21,14 +21,14 @@ pub fn Change.takes(self) -> List<Helping> {
 }
 
 // The pieces that winners get.
-pub fn Change.gives(self) -> List<Helping> {
+pub fn Change.gives(self) -> List<PieceId> {
   match self {
     :leave(_) => []
     :join(piece) => [piece]
-    :pass(piece, to) => [Helping { ..piece, plate: to }]
+    :pass(piece, to) => [PieceId { ..piece, plate: to }]
     :trade(first, second) => [
-      Helping { ..first, plate: second.plate },
-      Helping { ..second, plate: first.plate },
+      PieceId { ..first, plate: second.plate },
+      PieceId { ..second, plate: first.plate },
     ]
   }
 }
@@ -51,13 +51,13 @@ spec fn is_served(table: Division, cake: Int, plate: Int) -> Bool {
   any piece in table.pieces { piece.is_of(cake, plate) }
 }
 
-spec fn is_passed(table: Division, piece: Helping, to: Int) -> Bool {
+spec fn is_passed(table: Division, piece: PieceId, to: Int) -> Bool {
   is_served(table, piece.cake, to) and not is_served(table, piece.cake, piece.plate)
 }
 
-pub fn Change.concerns(self) -> List<Helping> { @takes() + @gives() }
+pub fn Change.concerns(self) -> List<PieceId> { @takes() + @gives() }
 
 pub fn Change.clashes_with(self, other: Change) -> Bool {
   theirs = other.concerns()
-  @concerns().any(helping => theirs.has(helping))
+  @concerns().any(piece => theirs.has(piece))
 }

@@ -1,7 +1,7 @@
 import ./helpers { shared, three_for_five }
 
 test "of all the ways for two winners to share two cakes, a change is done on just these" {
-  (ada_cherry, ben_lemon) = (Helping { cake: 0, plate: 0 }, Helping { cake: 1, plate: 1 })
+  (ada_cherry, ben_lemon) = (PieceId { cake: 0, plate: 0 }, PieceId { cake: 1, plate: 1 })
   sharers: List<List<Int>> = [[], [0], [1], [0, 1]]
   for cherry in sharers {
     for lemon in sharers {

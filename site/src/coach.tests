@@ -91,7 +91,7 @@ fn adjust_and_expect_true_advice(level: Level, edit game: Game) {
     return expect_true_refusal(reason, game.division)
   }
 
-  if score == level.best() {
+  if score == level.target() {
     expect said == "Nobody gets a sliver! No way of cutting these cakes can beat {score.text()}."
     return
   }
@@ -121,7 +121,7 @@ test "in every raffle, adjusting any sharing ends with advice that's true of the
 
 test "the advice is true of a best sharing, and of one where everyone shares every cake" {
   level = each(Level.all)
-  var game = Game(level.best_division())
+  var game = Game(level.answer())
   adjust_and_expect_true_advice(level, edit game)
 
   var division = Division(level.raffle())
@@ -134,7 +134,7 @@ test "the advice is true of a best sharing, and of one where everyone shares eve
 }
 
 test "with one crumb left over, the advice doesn't say that all the cake is served" {
-  var division = Level.elevenses.best_division()
+  var division = Level.elevenses.answer()
   first = copy division.pieces[0]
   division.resize(first.cake, first.plate, first.crumbs - 1)
   expect advice(:elevenses, Game(division)).text.starts_with("Rough cuts will do.")

@@ -56,9 +56,6 @@ pub fn Fraction.text(self) -> Text {
   if @bottom == 1 { "{@top}" } else { "{@top}/{@bottom}" }
 }
 
-// This rounds, so it's only for drawing.
-pub fn Fraction.to_float(self) -> F64 { F64(@top) / F64(@bottom) }
-
 expect Fraction(10, 42).text() == "5/21"
 expect Fraction(42, 42).text() == "1" and Fraction(0, 42).text() == "0"
 expect Fraction(3, 14).is_below(Fraction(5, 21)) and not Fraction(5, 21).is_below(Fraction(3, 14))

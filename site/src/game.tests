@@ -105,7 +105,7 @@ test "an adjustment that's refused leaves the table, Undo and Redo as they were"
 }
 
 test "a table stays helped through every move, until it's empty" {
-  var game = Game(helped(Level.elevenses.best_division()))
+  var game = Game(helped(Level.elevenses.answer()))
   game.pick_up(0, 0)
   game.split()
   game.serve(1)
@@ -194,7 +194,7 @@ test "in every raffle, Undo and Redo bring back the same tables as two plain sta
   turns: List<Turn>,
 ) {
   set_time_limit(120s)
-  var game = Game(level.best_division()), stacks = Stacks { now: game.division }
+  var game = Game(level.answer()), stacks = Stacks { now: game.division }
   for turn in turns {
     match turn {
       :serve(cake, part, plate) => {

@@ -1,4 +1,4 @@
-// Gives the hints one at a time, and then a picture of a best division. Looking at that picture
+// Gives the hints one at a time, and then a picture of the answer. Looking at that picture
 // leaves the table alone, so it scores nothing.
 import widgets/dialog
 import ./dishes { Plate }
@@ -14,17 +14,17 @@ import ./words
 
 pub view HintDialog(level: Level, on.close) {
   var given = 1
-  live best = level.best_division()
-  live all = hints(@best)
+  live answer = level.answer()
+  live all = hints(@answer)
 
   <dialog.Dialog class="hints" aria-label="Hints" on.close={on.close()}>
-    <h2>"How to reach {level.best().text()}"</h2>
+    <h2>"How to reach {level.target().text()}"</h2>
     <ol aria-live="polite">
       for at, hint in @all key at {
         if at < @given { <li>{hint}</li> }
       }
     </ol>
-    if @given > @all.size { <Answer best={@best}/> }
+    if @given > @all.size { <Answer answer={@answer}/> }
     <footer>
       if @given <= @all.size {
         <button on.click={@given += 1}>
@@ -36,11 +36,11 @@ pub view HintDialog(level: Level, on.close) {
   </dialog.Dialog>
 }
 
-view Answer(best: Division) {
-  live places = layout.of_plates(best.raffle, if best.raffle.winners > 8 { 5 } else { 4 })
-  live spoken = List.filled_by(best.raffle.winners, plate => words.plate_label(best, plate))
-  live wedges = scene.wedges(best, :empty, @places)
-  live names = labels.names(best, @places, room.lettering)
+view Answer(answer: Division) {
+  live places = layout.of_plates(answer.raffle, if answer.raffle.winners > 8 { 5 } else { 4 })
+  live spoken = List.filled_by(answer.raffle.winners, plate => words.plate_label(answer, plate))
+  live wedges = scene.wedges(answer, :empty, @places)
+  live names = labels.names(answer, @places, room.lettering)
 
   <div class="cloth">
     <svg
@@ -50,7 +50,7 @@ view Answer(best: Division) {
       aria-label={@spoken.join(". ")}
     >
       for plate in 0..@places.plates.size {
-        <Plate division={best} layout={@places} plate={plate}/>
+        <Plate division={answer} layout={@places} plate={plate}/>
       }
       <Wedges wedges={@wedges}/>
       <Sizes wedges={@wedges} places={labels.place(@wedges, @names, room.lettering)}/>

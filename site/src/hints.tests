@@ -3,7 +3,7 @@ import ./levels { Level }
 import ./page_helpers { score, serve, sizes }
 
 test "the hints describe the best division" {
-  expect hints(Level.elevenses.best_division()) == [
+  expect hints(Level.elevenses.answer()) == [
     "One best way cuts 2 cakes into 3 pieces and 1 cake into 4 pieces.",
     "In it, 5 winners get 2 pieces.",
     "Its pieces are 4 × 1/4, 2 × 3/10 and 4 × 7/20.",

@@ -4,8 +4,8 @@ import ./adjust { adjust }
 import ./division { Count, Division, Raffle }
 import ./fraction { Bottom, Fraction, Top, fewer_crumbs_are_below, is_exactly }
 
-// The best possible smallest piece is top/bottom. The marks are chosen so that the knife can cut
-// it.
+// The target, top/bottom, is the highest score possible. The marks are chosen so that the knife can
+// cut it.
 pub table Level | title: Str | cakes: Count | winners: Count | marks: Count | top: Top
     | bottom: Bottom {
   elevenses      | "Elevenses"             | 3 | 5  | 8 | 1  | 4
@@ -22,8 +22,8 @@ pub table Level | title: Str | cakes: Count | winners: Count | marks: Count | to
 
 pub Level is Json
 
-// Each word is a winner, and its digits are the cakes that they share in a best division.
-table best_sharing(level: Level) -> Str {
+// Each word is a winner, and its digits are the cakes that they share in the answer.
+table answer_sharing(level: Level) -> Str {
   :elevenses      => "01 02 02 12 12"
   :whist_drive    => "01 03 12 13 23"
   :village_raffle => "0 04 1 12 23 234 34"
@@ -40,7 +40,7 @@ pub fn Level.raffle(self) -> Raffle { Raffle { cakes: @cakes, winners: @winners,
 
 pub fn Level.next(self) -> Level? { Level.all.get(Int(self) + 1) }
 
-pub fn Level.best(self) -> Fraction {
+pub fn Level.target(self) -> Fraction {
   claim is_exactly(result, @top, @bottom)
 
   Fraction(@top, @bottom)
@@ -53,15 +53,16 @@ pub fn Level.sliver(self) -> Fraction {
   Fraction(1, @winners)
 }
 
-pub fn Level.best_division(self) -> Division {
+// A division that reaches the target, which the hints show.
+pub fn Level.answer(self) -> Division {
   var rough = Division(@raffle())
-  for plate, cakes in best_sharing(self).words().list() {
+  for plate, cakes in answer_sharing(self).words().list() {
     for digit in cakes.bytes {
       rough.resize(Int(digit - '0'), plate, 1) catch _ { panic("there's always room for a crumb") }
     }
   }
 
-  (adjust(rough) catch _ { panic("each best sharing can be made fair") }).division
+  (adjust(rough) catch _ { panic("each answer's sharing can be made fair") }).division
 }
 
 pub table Prize | title: Str     | place: Str {
@@ -75,7 +76,7 @@ pub fn Level.prize_for(self, score: Fraction) -> Prize {
   claim (result is :third) == (score.top * @winners <= score.bottom)
   claim never panics
 
-  if not score.is_below(@best()) { return :first }
+  if not score.is_below(@target()) { return :first }
   if @sliver().is_below(score) { :second } else { :third }
 }
 

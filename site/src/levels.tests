@@ -1,9 +1,9 @@
 import ./helpers { in_a_row }
 
-test "each level's best can be reached, with cuts that are on the knife's marks" {
+test "each level's target can be reached, with cuts that are on the knife's marks" {
   level = each(Level.all)
-  division = level.best_division()
-  expect division.score() == level.best()
+  division = level.answer()
+  expect division.score() == level.target()
   crumbs_a_mark = division.grain / level.marks
   expect division.pieces.all(piece => piece.crumbs % crumbs_a_mark == 0)
 }
@@ -14,14 +14,14 @@ test "filling one plate after another leaves a sliver, and wins third prize" {
   expect level.prize_for(level.sliver()) == :third
 }
 
-test "anything above a sliver wins second prize, and only the best wins first" {
+test "anything above a sliver wins second prize, and only the target wins first" {
   expect Level.village_raffle.prize_for(Fraction(1, 42)) == :third
   expect Level.village_raffle.prize_for(Fraction(1, 6)) == :second
   expect Level.village_raffle.prize_for(Fraction(4, 17)) == :second
   expect Level.village_raffle.prize_for(Fraction(5, 21)) == :first
 }
 
-test "in every raffle, the prizes change just above a sliver and just at the best" {
+test "in every raffle, the prizes change just above a sliver and just at the target" {
   level = each(Level.all)
   expect level.prize_for(Fraction(999, 1000 * level.winners)) == :third
   expect level.prize_for(Fraction { top: 3, bottom: 3 * level.winners }) == :third
@@ -30,16 +30,16 @@ test "in every raffle, the prizes change just above a sliver and just at the bes
   expect level.prize_for(Fraction { top: 3 * level.top, bottom: 3 * level.bottom }) == :first
 }
 
-test "no sharing beats a level's best" {
+test "no sharing beats a level's target" {
   level = each(Level.all)
 
   // Three larger pieces would be more than a share, so the search gives each winner one or two.
   expect 3 * level.top * level.winners >= level.cakes * level.bottom
-  expect not can_beat(level, level.best())
+  expect not can_beat(level, level.target())
 }
 
 test "the search does find a sharing that beats a shade less" {
-  // The other two levels' best divisions give someone three pieces.
+  // The other two levels' answers give someone three pieces.
   level = each(Level.all.filter(level => level is not (:village_raffle | :barn_dance)))
   expect can_beat(level, Fraction(level.top * 1000 - 1, level.bottom * 1000))
 }

@@ -1,5 +1,5 @@
 // The marks that are drawn over the cake.
-import ./changes { Change, Helping }
+import ./changes { Change, PieceId }
 import ./geometry { Point, Rect }
 import ./labels
 import ./layout { cake_radius, dish_depth, dish_radius }
@@ -33,7 +33,7 @@ pub view Suggested(changes: [Change], wedges: [Wedge]) {
       <rect width="2.5" height="8"/>
     </pattern>
     for wedge in wedges key wedge.id() {
-      if wedge.part is :on_plate(plate) and @taken.has(Helping { cake: wedge.cake, plate }) {
+      if wedge.part is :on_plate(plate) and @taken.has(PieceId { cake: wedge.cake, plate }) {
         <path class="taken" d={wedge.sector.outline(cake_radius)} fill="url(#hatching)"/>
       }
     }

@@ -1,6 +1,6 @@
 // Changes that are ready to be made. Whatever proposed them, they've been tried by adjusting.
 import ./adjust { Adjusted, adjust, sets_the_score }
-import ./changes { Change, Helping }
+import ./changes { Change, PieceId }
 import ./division { Division, Piece, is_shared_alike }
 import ./fraction { Fraction }
 
@@ -87,11 +87,11 @@ pub fn Offer.is_matched_by(self, table: Division) -> Bool {
 }
 
 fn gives(changes: [Change], cake: Int, plate: Int) -> Bool {
-  changes.any(change => change.gives().has(Helping { cake, plate }))
+  changes.any(change => change.gives().has(PieceId { cake, plate }))
 }
 
 fn takes(changes: [Change], cake: Int, plate: Int) -> Bool {
-  changes.any(change => change.takes().has(Helping { cake, plate }))
+  changes.any(change => change.takes().has(PieceId { cake, plate }))
 }
 
 // Every piece is a single crumb, so no plate can overflow. Those that stay keep their order.

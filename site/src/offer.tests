@@ -2,8 +2,8 @@ import ./helpers {
   adjusted_score, five_for_seven, nearly_best, shared, shared_by_name, village_row,
 }
 
-const dev_joins_lemon = Change.join(Helping { cake: 1, plate: 3 })
-const cleo_joins_blueberry = Change.join(Helping { cake: 3, plate: 2 })
+const dev_joins_lemon = Change.join(PieceId { cake: 1, plate: 3 })
+const cleo_joins_blueberry = Change.join(PieceId { cake: 3, plate: 2 })
 
 fn row_offer() -> Offer {
   Offer.tried(village_row, [dev_joins_lemon, cleo_joins_blueberry]) else panic("they help")
@@ -25,7 +25,7 @@ test "an offer isn't renewed if other moves have spoiled its score, or all its f
 // On the 8/35 table, Ben leaves the cherry cake for 5/21.
 fn ben_leaves() -> Offer {
   Offer.tried(shared_by_name(five_for_seven, nearly_best), [
-    Change.leave(Helping { cake: 0, plate: 1 }),
+    Change.leave(PieceId { cake: 0, plate: 1 }),
   ]) else panic("it helps")
 }
 

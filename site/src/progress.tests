@@ -3,7 +3,7 @@ import ./helpers { helped, in_a_row }
 
 test "the best division outlasts later ones, and belongs to its own level" {
   var progress = Progress {}
-  progress.record(:elevenses, Level.elevenses.best_division())
+  progress.record(:elevenses, Level.elevenses.answer())
   progress.record(:elevenses, Division(Level.elevenses.raffle()))
   expect progress.attempt(:elevenses).latest.pieces.is_empty()
   expect progress.attempt(:elevenses).best_score() == Fraction(1, 4)
@@ -12,7 +12,7 @@ test "the best division outlasts later ones, and belongs to its own level" {
 }
 
 test "a division of other numbers wins nothing" {
-  easy = Level.elevenses.best_division()
+  easy = Level.elevenses.answer()
   var progress = Progress {}
   progress.attempts["bakers_dozen"] = Attempt {
     latest: each(copy easy, Division(Level.bakers_dozen.raffle())),
@@ -24,7 +24,7 @@ test "a division of other numbers wins nothing" {
 }
 
 test "a higher score replaces the best, and an equal one only if it alone had no help" {
-  (low, high) = (in_a_row(:elevenses), Level.elevenses.best_division())
+  (low, high) = (in_a_row(:elevenses), Level.elevenses.answer())
   finer =
     high.recut(high.grain * 2, high.pieces.map(it => Crumbs(it.crumbs * 2))) else panic("it fits")
   for (best, played, replaces) in [
@@ -46,7 +46,7 @@ test "each raffle keeps its latest table and its best, through any records and r
   records: List<(FirstLevel, Table)>,
 ) {
   var progress = Progress {}, latest = [Table.empty; 3], best = [Table.empty; 3]
-  tables = Level.all[..3].map(it => [Division(it.raffle()), in_a_row(it), it.best_division()])
+  tables = Level.all[..3].map(it => [Division(it.raffle()), in_a_row(it), it.answer()])
   for (at, table) in records {
     progress.record(Level.all[at], tables[at][Int(table)])
     progress = json.decode<Progress>(json.encode(progress))
@@ -59,7 +59,7 @@ test "each raffle keeps its latest table and its best, through any records and r
     expect (progress.attempt(level).best_score(), progress.prize(level)) == match best[at] {
       :empty => (none, none)
       :slivers => (some(level.sliver()), some(Prize.third))
-      :best => (some(level.best()), some(Prize.first))
+      :best => (some(level.target()), some(Prize.first))
     }
   }
 }

@@ -10,7 +10,7 @@ pub data Proposal { text: Text, steps: List<Step> = [] }
 pub data Step { key text: Text, is_done: Bool }
 
 pub fn Proposal.new(level: Level, suggestion: Suggestion, table: Division) -> Proposal {
-  target = level.best().text()
+  target = level.target().text()
   match suggestion {
     :already_won => Proposal { text: "First prize is won. No change can beat {target}." }
     :only_adjust => Proposal { text: "No change is needed. Adjust the cuts to reach {target}." }

@@ -182,7 +182,7 @@ test "in a low window, every raffle's knife fits with its suggestion, and nothin
   for level in Level.all {
     for table in [in_a_row(level), drawn(level.raffle(), u32(Int(level)))] {
       // The scorecard is at its tallest with a mark of help and a best to bring back.
-      show(tab, level, helped(table), best: level.best_division())
+      show(tab, level, helped(table), best: level.answer())
       tab.press("a")
       before = tab.bounding_boxes(staying)
       tab.press("s")

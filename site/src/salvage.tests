@@ -39,9 +39,9 @@ fn damaged(level: Level, damage: Damage) -> Text {
     :cake_overdrawn => "{piece(0, 0, "{whole}")},{piece(0, 1, "1")}"
     :plate_overfull => "{piece(0, 0, "{whole}")},{piece(1, 0, "1")}"
     :repeated_name => piece(0, 0, `1,"crumbs":2`)
-    :other_raffle => return json.encode((level.next() else :elevenses).best_division())
+    :other_raffle => return json.encode((level.next() else :elevenses).answer())
     :other_marks => {
-      return json.encode(level.best_division()).replace("\"marks\":{level.marks}", `"marks":1`)
+      return json.encode(level.answer()).replace("\"marks\":{level.marks}", `"marks":1`)
     }
     :number => return "7"
     :deep_lists => return "[".repeat(200) + "]".repeat(200)
@@ -63,8 +63,7 @@ test "whichever tables and bests are damaged, just those are left out, and each 
   set_time_limit(120s)
   var entries = Level.all.map(level => {
     table = bad_tables.get(level).map(it => damaged(level, it)) else json.encode(one_piece(level))
-    best =
-      bad_bests.get(level).map(it => damaged(level, it)) else json.encode(level.best_division())
+    best = bad_bests.get(level).map(it => damaged(level, it)) else json.encode(level.answer())
     "\"{level.name}\":\{\"latest\":{table},\"best\":{best}}"
   })
 
@@ -77,7 +76,7 @@ test "whichever tables and bests are damaged, just those are left out, and each 
   for level in Level.all {
     expect found.attempt(level) == Attempt {
       latest: if bad_tables.has(level) { Division(level.raffle()) } else { one_piece(level) },
-      best: if bad_bests.has(level) { none } else { level.best_division() },
+      best: if bad_bests.has(level) { none } else { level.answer() },
     }
 
     expect found.losses.has(:table(level)) == bad_tables.has(level)
@@ -97,7 +96,7 @@ test "a sound save is read as it is, with or without bests" (
   var saved = Progress()
   saved.open(open)
   for (level, is_won) in played {
-    saved.record(level, if is_won { level.best_division() } else { one_piece(level) })
+    saved.record(level, if is_won { level.answer() } else { one_piece(level) })
   }
 
   expect read(json.encode(saved)) == saved
@@ -106,7 +105,7 @@ test "a sound save is read as it is, with or without bests" (
 fn with_entry(name: Str, entry: Str) -> Text { "\{\"attempts\":\{\"{name}\":{entry}}}" }
 
 test "a best that isn't fair is reported, and a fair table takes its place" {
-  fair = Level.elevenses.best_division()
+  fair = Level.elevenses.answer()
   entry = json.encode(Attempt { latest: fair, best: one_piece(:elevenses) })
   found = salvaged(with_entry("elevenses", entry))
   expect found.attempt(:elevenses) == Attempt { latest: fair, best: fair }
@@ -114,7 +113,7 @@ test "a best that isn't fair is reported, and a fair table takes its place" {
 }
 
 test "a fair table is the best if the save has none, or a lower one, and nothing is reported" {
-  fair = Level.elevenses.best_division()
+  fair = Level.elevenses.answer()
   entry = json.encode(Attempt { latest: fair, best: each(none, some(in_a_row(:elevenses))) })
   found = salvaged(with_entry("elevenses", entry))
   expect found.attempt(:elevenses) == Attempt { latest: fair, best: fair }
@@ -122,7 +121,7 @@ test "a fair table is the best if the save has none, or a lower one, and nothing
 }
 
 test "a mark of help that can't be read costs just its own table or best" {
-  fair = helped(Level.elevenses.best_division())
+  fair = helped(Level.elevenses.answer())
   sound = json.encode(fair)
   mark = each("null", "0", "1", `"true"`, `""`, "[]", `{}`, `true,"is_helped":false`)
   bad = sound.replace(`"is_helped":true`, "\"is_helped\":{mark}")
@@ -135,7 +134,7 @@ test "a mark of help that can't be read costs just its own table or best" {
 }
 
 test "a table and a best with no mark are unhelped, and nothing is reported" {
-  fair = Level.elevenses.best_division()
+  fair = Level.elevenses.answer()
   entry = json.encode(Attempt { latest: fair, best: fair }).replace(`,"is_helped":false`, "")
   found = salvaged(with_entry("elevenses", entry))
   expect not entry.contains("helped") and found.losses.is_empty()

@@ -113,8 +113,8 @@ test "with nothing saved, there's no notice" { expect notice(open_with_save(none
 
 test "a helped best and its prize say so, and its mark comes back with it" {
   var saved = Progress()
-  saved.record(:elevenses, Level.elevenses.best_division())
-  saved.record(:village_raffle, helped(Level.village_raffle.best_division()))
+  saved.record(:elevenses, Level.elevenses.answer())
+  saved.record(:village_raffle, helped(Level.village_raffle.answer()))
   tab = open_with_save(json.encode(saved))
   expect score(tab) == "5/21: Fair shares. First prize!" and notice(tab) == ""
   expect prizes(tab) == [", First prize", ", First prize with help"]
@@ -297,7 +297,7 @@ test "a winning table takes the place of a damaged best, whether or not it's on 
 
 test "a winning table that's on show stays the best, whatever becomes of the save" {
   tab = open_tab("/")
-  show(tab, :village_raffle, Level.village_raffle.best_division())
+  show(tab, :village_raffle, Level.village_raffle.answer())
   no_best = with_no_grain_in_best(save_in(tab))
   neither = with_huge_piece(no_best, "village_raffle", "latest")
   put_save(tab, each<Text?>(some(no_best), some(neither), some(`{`), none))

@@ -54,6 +54,6 @@ fn what_wins(level: Level, prize: Prize) -> Text {
   match prize {
     :third => "Equal shares"
     :second => "Above {level.sliver().text()}"
-    :first => "Reach {level.best().text()}"
+    :first => "Reach {level.target().text()}"
   }
 }

@@ -1,5 +1,5 @@
 // Finds changes that raise a sharing's worth.
-import ./changes { Change, Helping }
+import ./changes { Change, PieceId }
 import ./sharing { Sharing }
 
 // With more winners than this, there are too many pairs of changes to try.
@@ -72,15 +72,15 @@ fn without_needless(sharing: Sharing, take list: List<Change>) -> List<Change> {
 
 // Every change that can be made, in the order that settles ties.
 fn possible(sharing: Sharing) -> List<Change> {
-  var served = List<Helping>(), unserved = List<Helping>()
+  var served = List<PieceId>(), unserved = List<PieceId>()
   for cake in 0..sharing.raffle.cakes {
     for plate in 0..sharing.raffle.winners {
-      helping = Helping { cake, plate }
-      if sharing.has(cake, plate) { served.push(helping) } else { unserved.push(helping) }
+      piece = PieceId { cake, plate }
+      if sharing.has(cake, plate) { served.push(piece) } else { unserved.push(piece) }
     }
   }
 
-  var passes = List<Change>(), trades = List<(Helping, Helping)>()
+  var passes = List<Change>(), trades = List<(PieceId, PieceId)>()
   for piece in served {
     for wanted in unserved {
       if wanted.cake == piece.cake { passes.push(:pass(piece, wanted.plate)) }
@@ -106,7 +106,7 @@ fn possible(sharing: Sharing) -> List<Change> {
 fn applied(before: Sharing, changes: [Change]) -> Sharing {
   var sharing = before
   for change in changes {
-    for helping in change.concerns() { sharing.flip(helping) }
+    for piece in change.concerns() { sharing.flip(piece) }
   }
 
   sharing

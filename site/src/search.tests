@@ -5,7 +5,7 @@ import ./helpers {
 }
 import ./levels { Level }
 
-// A slow model, from the ticket's words. It makes each change on a real table, and adjusts that.
+// A slow model, from README.md's rules. It makes each change on a real table, and adjusts that.
 // A Move has the pieces that go, and those that come, as (cake, plate).
 data Move { change: Change, gone: List<(Int, Int)> = [], come: List<(Int, Int)> = [] }
 
@@ -14,7 +14,7 @@ fn moves_on(table: Division) -> List<Move> {
   var found = List<((Int, Int, Int, Int, Int), Move)>()
   for cake in 0..table.raffle.cakes {
     for plate in 0..table.raffle.winners {
-      piece = Helping { cake, plate }
+      piece = PieceId { cake, plate }
       here = (cake, plate)
       if table.size_of(cake, plate) == 0 {
         found.push(((2, cake, 0, plate, 0), Move { change: :join(piece), come: [here] }))
@@ -32,7 +32,7 @@ fn moves_on(table: Division) -> List<Move> {
             (
               (4, cake, later, plate, to),
               Move {
-                change: :trade(piece, Helping { cake: later, plate: to }),
+                change: :trade(piece, PieceId { cake: later, plate: to }),
                 gone: [here, (later, to)],
                 come: [(cake, to), (later, plate)],
               },
@@ -81,7 +81,7 @@ test "ten of the 8/35 sharing's 140 changes help, and they tie" {
   scores = moves_on(table).map(move => score_after(table, [move]))
   expect scores.size == 140
   expect scores.filter(score => Fraction(8, 35).is_below(score)) == List.filled(10, Fraction(5, 21))
-  expect best_single(Sharing(table)) == [Change.leave(Helping { cake: 0, plate: 1 })].list()
+  expect best_single(Sharing(table)) == [Change.leave(PieceId { cake: 0, plate: 1 })].list()
 }
 
 test "the best single change is the model's" (seed: u32) {
@@ -124,8 +124,8 @@ fn in_crumbs(sharing: Sharing) -> Division {
 // large raffle, so it only does that if `is_thorough`.
 fn expect_sound_climb(level: Level, start: Division, is_thorough: Bool) {
   var table = in_crumbs(Sharing(start))
-  while adjusted_score(table) != level.best() {
-    list = improvement(Sharing(table), Sharing(level.best_division()))
+  while adjusted_score(table) != level.target() {
+    list = improvement(Sharing(table), Sharing(level.answer()))
     if is_thorough {
       expect model_single(table) == if list.size == 1 { some(list[0]) } else { none }
     }
@@ -171,14 +171,14 @@ test "filled in a row, 5 for 7 needs two changes and 3 for 5 needs three" {
     (Level.elevenses, 3, Fraction(1, 4)),
   ] {
     sharing = Sharing(in_a_row(level))
-    list = improvement(sharing, Sharing(level.best_division()))
+    list = improvement(sharing, Sharing(level.answer()))
     expect list.size == size and applied(sharing, list).worth() == worth
   }
 }
 
 test "of the pairs that help, the best is given, though Dev and Ada joining would do" {
   table = in_crumbs(Sharing(village_row))
-  joins = [Change.join(Helping { cake: 0, plate: 3 }), Change.join(Helping { cake: 3, plate: 0 })]
+  joins = [Change.join(PieceId { cake: 0, plate: 3 }), Change.join(PieceId { cake: 3, plate: 0 })]
   expect_sound_list(table, joins)
   expect applied(Sharing(table), joins).worth() == Fraction(3, 14)
   expect best_pair(Sharing(table)).map(it => applied(Sharing(table), it).worth()) == Fraction(5, 21)

@@ -1,5 +1,5 @@
 // Who shares which cake, without the sizes, in a form that's quick to weigh.
-import ./changes { Helping }
+import ./changes { PieceId }
 import ./division { Division, Raffle }
 import ./fraction { Fraction }
 
@@ -13,7 +13,7 @@ pub fn Sharing.new(division: Division) -> Sharing {
   }
 
   for piece in division.pieces {
-    sharing.flip(Helping { cake: piece.cake, plate: piece.plate })
+    sharing.flip(PieceId { cake: piece.cake, plate: piece.plate })
   }
 
   sharing
@@ -22,7 +22,7 @@ pub fn Sharing.new(division: Division) -> Sharing {
 pub fn Sharing.has(self, cake: Int, plate: Int) -> Bool { @sharers[cake] & bit(plate) != 0 }
 
 // Gives the winner that piece, or takes it away if they have it.
-pub fn Sharing.flip(edit self, helping: Helping) { @sharers[helping.cake] ^= bit(helping.plate) }
+pub fn Sharing.flip(edit self, piece: PieceId) { @sharers[piece.cake] ^= bit(piece.plate) }
 
 fn bit(plate: Int) -> u16 { u16(1) << plate }
 
@@ -74,13 +74,13 @@ data Group { plates: u16, owed: Int, pinched: Int }
 // This tries the same groups as `squeeze.tightest`, but builds each from a smaller one and keeps no
 // reasons, since a suggestion weighs thousands of sharings.
 pub fn Sharing.worth(self) -> Fraction {
-  helpings =
+  piece_counts =
     List.filled_by(@raffle.winners, plate => @sharers.count(plates => plates & bit(plate) != 0))
-  var owed: Int = @raffle.cakes, pinched = helpings.max() else panic("a raffle has winners")
+  var owed: Int = @raffle.cakes, pinched = piece_counts.max() else panic("a raffle has winners")
   var groups: List<Group> = [Group { plates: 0, owed: 0, pinched: 0 }]
   for plates in @sharers {
     for at in 0..groups.size {
-      group = groups[at].with_cake(plates, helpings, @raffle)
+      group = groups[at].with_cake(plates, piece_counts, @raffle)
       if group.owed < 0 { return Fraction(0, 1) }
       if group.owed * pinched < owed * group.pinched {
         (owed, pinched) = (group.owed, group.pinched)
@@ -93,12 +93,12 @@ pub fn Sharing.worth(self) -> Fraction {
   Fraction(owed, pinched * @raffle.winners)
 }
 
-fn Group.with_cake(self, sharers: u16, helpings: [Int], raffle: Raffle) -> Group {
+fn Group.with_cake(self, sharers: u16, piece_counts: [Int], raffle: Raffle) -> Group {
   var owed = @owed - raffle.winners, pinched = @pinched - sharers.count_ones()
   var newcomers = sharers & ~@plates
   while newcomers != 0 {
     owed += raffle.cakes
-    pinched += helpings[newcomers.trailing_zeros()]
+    pinched += piece_counts[newcomers.trailing_zeros()]
     newcomers &= newcomers - 1
   }
 

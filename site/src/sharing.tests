@@ -11,7 +11,7 @@ test "in every raffle, a sharing is worth what adjusting scores" (seed: u32) {
 
 test "a best sharing is worth its raffle's target" {
   level = each(Level.all)
-  expect Sharing(level.best_division()).worth() == level.best()
+  expect Sharing(level.answer()).worth() == level.target()
 }
 
 test "a sharing that leaves out a cake or a winner, or needs a piece of nothing, is worth nothing" {

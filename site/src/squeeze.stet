@@ -6,7 +6,7 @@
 // sets the best size of the smallest piece, by the max-flow min-cut theorem.
 import ./division { Division, Piece, Raffle, cut_from, has_few_pieces, put_on }
 import ./tightness {
-  candidates_are_enough, helpings, holds_cakes, holds_plate, is_as_tight, picked, sharers,
+  candidates_are_enough, holds_cakes, holds_plate, is_as_tight, picked, piece_count, sharers,
 }
 
 pub data Squeeze {
@@ -101,7 +101,8 @@ pub fn tightest(division: Division) -> Squeeze {
 fn of_plate(division: Division, plate: Int) -> Squeeze {
   proved require 0 <= plate < division.raffle.winners
   claim is_squeeze_of(result, division.raffle, division.pieces)
-  claim result.owed == division.raffle.cakes and result.pinched == helpings(division.pieces, plate)
+  claim result.owed == division.raffle.cakes
+    and result.pinched == piece_count(division.pieces, plate)
 
   cakes = List.filled(division.raffle.cakes, false)
   measure(division, cakes, List.filled_by(division.raffle.winners, other => other == plate))

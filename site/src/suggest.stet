@@ -34,7 +34,7 @@ pub fn suggest(level: Level, table: Division) -> Suggestion {
 
   if table.score() is some(score) and level.prize_for(score) is :first { return :already_won }
   sharing = Sharing(table)
-  if not sharing.worth().is_below(level.best()) { return :only_adjust }
-  changes = improvement(sharing, Sharing(level.best_division()))
+  if not sharing.worth().is_below(level.target()) { return :only_adjust }
+  changes = improvement(sharing, Sharing(level.answer()))
   :change(Offer.tried(table, changes) else panic("the search only gives changes that help"))
 }

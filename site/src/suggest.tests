@@ -1,5 +1,5 @@
 import random
-import ./changes { Change, Helping }
+import ./changes { Change, PieceId }
 import ./game { Game }
 import ./helpers {
   adjusted_score, drawn, five_for_seven, helped, in_a_row, nearly_best, shared, shared_by_name,
@@ -10,7 +10,7 @@ fn offer_for(level: Level, table: Division) -> Offer {
   offer
 }
 
-fn helpings(table: Division) -> List<(Int, Int)> {
+fn served_on(table: Division) -> List<(Int, Int)> {
   table.pieces.map(piece => (piece.cake, piece.plate)).sorted()
 }
 
@@ -24,17 +24,17 @@ test "there's a suggestion just when every cake and every plate has a piece" {
 
 test "a sharing that's worth the target needs adjusting, or has won" {
   level = each(Level.all)
-  best = level.best_division()
-  rough = best.recut(best.grain, List.filled(best.pieces.size, 1)) else panic("crumbs fit")
-  expect suggest(level, best) is :already_won and suggest(level, helped(best)) is :already_won
+  answer = level.answer()
+  rough = answer.recut(answer.grain, List.filled(answer.pieces.size, 1)) else panic("crumbs fit")
+  expect suggest(level, answer) is :already_won and suggest(level, helped(answer)) is :already_won
   expect suggest(level, rough) is :only_adjust
 }
 
 test "changes that don't beat adjusting alone aren't offered" {
   table = shared_by_name(five_for_seven, nearly_best)
   expect Offer.tried(table, []) is none
-  expect Offer.tried(table, [Change.join(Helping { cake: 0, plate: 0 })]) is none
-  expect Offer.tried(table, [Change.leave(Helping { cake: 0, plate: 1 })]) is not none
+  expect Offer.tried(table, [Change.join(PieceId { cake: 0, plate: 0 })]) is none
+  expect Offer.tried(table, [Change.leave(PieceId { cake: 0, plate: 1 })]) is not none
 }
 
 test "the order and sizes of the pieces make no difference to the suggestion" (
@@ -60,7 +60,7 @@ test "each change that's made keeps its promise in one step, and they end in fir
 ) {
   set_time_limit(120s)
   var game = Game(seed.map(it => drawn(level.raffle(), it)) else in_a_row(level))
-  while adjusted_score(game.division) != level.best() {
+  while adjusted_score(game.division) != level.target() {
     before = copy game.division
     offer = offer_for(level, before)
     game.show(:change(offer))
@@ -69,7 +69,7 @@ test "each change that's made keeps its promise in one step, and they end in fir
     expect game.division.is_helped and game.suggestion is none
     gone = offer.changes.flat_map(it => it.takes()).map(it => (it.cake, it.plate))
     come = offer.changes.flat_map(it => it.gives()).map(it => (it.cake, it.plate))
-    expect (helpings(game.division) + gone).sorted() == (helpings(before) + come).sorted()
+    expect (served_on(game.division) + gone).sorted() == (served_on(before) + come).sorted()
     game.undo()
     expect game.division == before
     game.redo()
@@ -114,7 +114,7 @@ test "a suggestion stays through moves, Undo and Redo, until it's done or the ta
 }
 
 test "an answer with no changes goes at any change to the table" {
-  var game = Game(Level.elevenses.best_division())
+  var game = Game(Level.elevenses.answer())
   game.pick_up(0, 0)
   game.nudge(-1)
   if each(true, false) { game.undo() }
@@ -130,7 +130,7 @@ test "an answer with no changes goes at any change to the table" {
   expect game.suggestion is none
 }
 
-// From the ticket's words, without `gives` or `takes`.
+// From README.md's rule for when a change is done, without `gives` or `takes`.
 fn model_is_done(change: Change, served: [(Int, Int)]) -> Bool {
   match change {
     :leave(it) => not served.has((it.cake, it.plate))
@@ -154,19 +154,19 @@ fn finished(table: Division, left: [Change]) -> Division {
 }
 
 // Puts that piece back, or else serves it, with a crumb from another's if its cake has none left.
-fn flip_by_hand(edit game: Game, helping: Helping) {
+fn flip_by_hand(edit game: Game, piece: PieceId) {
   game.let_go()
-  game.pick_up(helping.cake, helping.plate)
+  game.pick_up(piece.cake, piece.plate)
   if game.hand is not :empty { return game.put_back() }
-  if game.division.left_of(helping.cake) == 0 {
-    other = copy game.division.pieces.first_where(it => it.cake == helping.cake) else return
+  if game.division.left_of(piece.cake) == 0 {
+    other = copy game.division.pieces.first_where(it => it.cake == piece.cake) else return
     game.pick_up(other.cake, other.plate)
     game.nudge(-1)
   }
 
-  game.cut(helping.cake, 0.0)
+  game.cut(piece.cake, 0.0)
   game.nudge(Int.min_value())
-  game.serve(helping.plate)
+  game.serve(piece.plate)
 }
 
 test "whatever is done by hand, the ticks are true, there's no help, and no promise is broken" (
@@ -183,7 +183,7 @@ test "whatever is done by hand, the ticks are true, there's no help, and no prom
   for _ in 0..12 {
     match rng.below(10) {
       0..=4 => flip_by_hand(edit game, concerned[rng.below(concerned.size)])
-      5 => flip_by_hand(edit game, Helping {
+      5 => flip_by_hand(edit game, PieceId {
         cake: rng.below(level.cakes),
         plate: rng.below(level.winners),
       })
@@ -192,7 +192,7 @@ test "whatever is done by hand, the ticks are true, there's no help, and no prom
       else => game.redo()
     }
 
-    left = offer.changes.filter(it => not model_is_done(it, helpings(game.division)))
+    left = offer.changes.filter(it => not model_is_done(it, served_on(game.division)))
     expect not game.division.is_helped and offer.left_on(game.division) == left
     expect game.suggestion == if left.is_empty() { none } else { some(Suggestion.change(offer)) }
     if left.is_empty() { return }
@@ -203,7 +203,7 @@ test "whatever is done by hand, the ticks are true, there's no help, and no prom
     var made = copy game
     made.make_the_change()
     if game.can_make_the_change() {
-      expect made.division.score() == offer.score() and helpings(made.division) == helpings(goal)
+      expect made.division.score() == offer.score() and served_on(made.division) == served_on(goal)
       made.undo()
       expect made.division == game.division and made.suggestion is none
     } else {

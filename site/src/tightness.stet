@@ -10,13 +10,13 @@ pub spec fn is_as_tight(squeeze: Squeeze, owed: Int, pinched: Int) -> Bool {
         or (squeeze.pinched > 0 and squeeze.owed * pinched <= owed * squeeze.pinched)))
 }
 
-pub spec fn helpings(pieces: [Piece], plate: Int) -> Int {
+pub spec fn piece_count(pieces: [Piece], plate: Int) -> Int {
   pieces.count(piece => piece.plate == plate)
 }
 
 // The squeeze is at least as tight as that of this plate alone.
 pub spec fn holds_plate(squeeze: Squeeze, division: Division, plate: Int) -> Bool {
-  is_as_tight(squeeze, division.raffle.cakes, helpings(division.pieces, plate))
+  is_as_tight(squeeze, division.raffle.cakes, piece_count(division.pieces, plate))
 }
 
 // The plates that have a piece of any of these cakes.
@@ -103,7 +103,7 @@ proof fn holds_any_group(best: Squeeze, division: Division, cakes: [Bool], plate
 }
 
 proof fn holds_plates(pieces: [Piece], plates: [Bool], least: Int, share: Int) {
-  require every plate in 0..plates.size { least * helpings(pieces, plate) <= share }
+  require every plate in 0..plates.size { least * piece_count(pieces, plate) <= share }
   claim least * pieces.count(piece => is_in(plates, piece.plate)) <= members(plates) * share
 
   if plates.size > 0 {
@@ -111,7 +111,7 @@ proof fn holds_plates(pieces: [Piece], plates: [Bool], least: Int, share: Int) {
     holds_plates(pieces, plates[..last], least, share)
     prove pieces.count(piece => is_in(plates, piece.plate))
       == pieces.count(piece => is_in(plates[..last], piece.plate))
-        + (if plates[last] { helpings(pieces, last) } else { 0 })
+        + (if plates[last] { piece_count(pieces, last) } else { 0 })
   }
 }
 
