@@ -291,10 +291,10 @@ pub fn Game.trim(edit self, crumbs: Int) {
     :empty => {}
     :wedge(cake, _) => @hand = :wedge(cake, crumbs)
     :piece(cake, plate) => {
-      if not @is_trimming { @history.record(@division) }
+      var next = @division
+      next.resize(cake, plate, crumbs) catch _ { panic("every stop fits") }
+      @set_table(next, is_new_step: not @is_trimming)
       @is_trimming = true
-      @division.resize(cake, plate, crumbs) catch _ { panic("every stop fits") }
-      @suggestion = still_open(@suggestion, @division)
     }
   }
 }
@@ -350,6 +350,11 @@ pub fn Game.offer(self) -> read Offer? {
   if @suggestion is some(:change(offer)) { offer } else { none }
 }
 
+// The suggestion that's on show, unless it was for an earlier table.
+pub fn Game.fresh_suggestion(self) -> Suggestion? {
+  if @offer() is some(offer) and offer.before != @division { none } else { @suggestion }
+}
+
 pub fn Game.show(edit self, take suggestion: Suggestion) {
   require if suggestion is :change(offer) { offer.before == @division }
   claim @suggestion == suggestion and @hand is :empty
@@ -395,18 +400,21 @@ pub fn Game.start_over(edit self) {
   @change_to(Division(@division.raffle))
 }
 
-pub fn Game.undo(edit self) {
-  @let_go()
-  before = copy @division
-  @history.undo(edit @division)
-  if @division != before { @suggestion = still_open(@suggestion, @division) }
-}
+pub fn Game.undo(edit self) { @retrace(:back) }
 
-pub fn Game.redo(edit self) {
+pub fn Game.redo(edit self) { @retrace(:forward) }
+
+type Direction = back | forward
+
+fn Game.retrace(edit self, direction: Direction) {
   @let_go()
-  before = copy @division
-  @history.redo(edit @division)
-  if @division != before { @suggestion = still_open(@suggestion, @division) }
+  var next = @division
+  match direction {
+    :back => @history.undo(edit next)
+    :forward => @history.redo(edit next)
+  }
+
+  @set_table(next, is_new_step: false)
 }
 
 // What's held may not be part of the new division, so this always empties the hand.
@@ -415,18 +423,18 @@ pub fn Game.change_to(edit self, take next: Division) {
   claim identical(@division, next) and @hand is :empty
 
   @let_go()
-  if next == @division { return }
-  @suggestion = still_open(@suggestion, next)
-  @history.record(replace(edit @division, next))
+  @set_table(next)
 }
 
-// A suggestion outlasts a change to the table only if it has changes that aren't done there.
-fn still_open(suggestion: Suggestion?, table: Division) -> Suggestion? {
-  if suggestion is some(:change(offer)) and not are_done(offer.changes, table) {
-    suggestion
-  } else {
-    none
-  }
+// Every change to the table is made here, so no move has to remember Undo or the suggestion.
+fn Game.set_table(edit self, take next: Division, is_new_step: Bool = true) {
+  proved require can_be_held(@hand, next) and @remark is :nothing
+
+  if next == @division { return }
+  has_more_to_do = @offer() is some(offer) and not are_done(offer.changes, next)
+  if not has_more_to_do { @suggestion = none }
+  before = replace(edit @division, next)
+  if is_new_step { @history.record(before) }
 }
 
 fn Game.hold(edit self, hand: Hand) {

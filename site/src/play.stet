@@ -61,9 +61,7 @@ pub fn ask() {
   if not @can_ask { return }
 
   // A key that's held down asks many times, and for the same table the answer would be the same.
-  if @game.offer() is some(offer) and offer.before != @division { @game.dismiss_suggestion() }
-  suggestion = copy (@game.suggestion else suggest(@level, @division))
-  @game.show(suggestion)
+  @game.show(@game.fresh_suggestion() else suggest(@level, @division))
 }
 
 pub fn restore_best() {
