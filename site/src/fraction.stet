@@ -46,10 +46,17 @@ pub proof fn fewer_crumbs_are_below(
   claim one.is_below(other) == (crumbs < other_crumbs)
 }
 
-// A score that's at least another is at least all that the other is, so a best can't creep down.
-pub proof fn is_in_order(low: Fraction, middle: Fraction, high: Fraction) {
-  claim not (low.is_below(high) and high.is_below(low))
-  claim if high.is_below(low) { high.is_below(middle) or middle.is_below(low) }
+// Compares two scores. Any score is better than none.
+pub spec fn is_at_least(score: Fraction?, floor: Fraction?) -> Bool {
+  if floor is some(low) {
+    score is some(high) and high.top * low.bottom >= low.top * high.bottom
+  }
+}
+
+// Any two scores can be ranked, and the ranking chains, so a best can't creep down.
+pub proof fn is_in_order(high: Fraction?, middle: Fraction?, low: Fraction?) {
+  claim is_at_least(high, low) or is_at_least(low, high)
+  claim if is_at_least(high, middle) and is_at_least(middle, low) { is_at_least(high, low) }
 }
 
 pub fn Fraction.text(self) -> Text {

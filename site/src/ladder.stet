@@ -2,6 +2,7 @@
 import widgets/tabs
 import ./levels { Level }
 import ./play
+import ./ranking { had_help }
 import ./rosette { Rosette }
 
 pub view Ladder() {
@@ -16,7 +17,7 @@ pub view Ladder() {
     view label(level) {
       <span class="numbers"><b>{level.cakes}</b><small>" for "</small><b>{level.winners}</b></span>
       if play.progress.prize(level) is some(prize) {
-        is_helped = play.progress.attempt(level).has_helped_best()
+        is_helped = had_help(play.progress.best(level))
         <Rosette prize={prize} is_helped={is_helped} width="20"/>
         <span class="sr-only">", {prize.title}{if is_helped { " with help" } else { "" }}"</span>
       }

@@ -2,7 +2,7 @@
 import json { Json }
 import ./adjust { adjust }
 import ./division { Count, Division, Raffle }
-import ./fraction { Bottom, Fraction, Top, fewer_crumbs_are_below, is_exactly }
+import ./fraction { Bottom, Fraction, Top, fewer_crumbs_are_below, is_at_least, is_exactly }
 
 // The target, top/bottom, is the highest score possible. The marks are chosen so that the knife can
 // cut it.
@@ -81,9 +81,11 @@ pub fn Level.prize_for(self, score: Fraction) -> Prize {
 }
 
 // Doing better never costs a prize.
-pub proof fn better_scores_win_no_less(level: Level, worse: Fraction, better: Fraction) {
-  require not better.is_below(worse)
-  claim Int(level.prize_for(better)) >= Int(level.prize_for(worse))
+pub proof fn better_scores_win_no_less(level: Level, worse: Fraction?, better: Fraction?) {
+  require is_at_least(better, worse)
+  claim if worse is some(low) and better is some(high) {
+    Int(level.prize_for(high)) >= Int(level.prize_for(low))
+  }
 }
 
 // What a prize says about the pieces on the plates. A sliver is one grain.

@@ -129,8 +129,8 @@ test "whatever failed before, a save that has room keeps every table and best" {
     if step is :reload { players[at].raffles = saved }
     stored = json.decode<Progress>(save_in(tab))
     for number, kept in saved {
-      attempt = stored.attempt(Level.all[number])
-      expect Kept { table: attempt.latest, best: attempt.best_score() } == kept
+      level = Level.all[number]
+      expect Kept { table: stored.table(level), best: stored.best_score(level) } == kept
     }
 
     for player in players {

@@ -9,7 +9,7 @@ import ./suggest { can_suggest, suggest }
 live other_tabs = storage.watch(save.key, on.outside_change: catch_up())
 
 pub var level: Level = save.progress.level
-pub var game: Game = Game(save.progress.attempt(@level).latest)
+pub var game: Game = Game(save.progress.table(@level))
 
 // The other raffles that have been on show, each with its own Undo and Redo.
 var set_aside = Map<Level, Game>()
@@ -18,7 +18,7 @@ var set_aside = Map<Level, Game>()
 tested claim @game.division.raffle == @level.raffle()
 
 // A move saves the whole table, so one that's made on any other table would erase the saved one.
-tested claim @game.division == @attempt.latest
+tested claim @game.division == @progress.table(@level)
 
 pub live division = @game.division
 pub live score = @division.score()
@@ -26,7 +26,7 @@ pub live smallest = @division.smallest().map(crumbs => @division.fraction(crumbs
 pub live prize = @score.map(size => @level.prize_for(size))
 pub live can_ask = can_suggest(@division)
 pub live progress = save.progress
-pub live attempt = @progress.attempt(@level)
+pub live best = @progress.best(@level)
 
 // The notice stays after the save has been mended.
 var noticed: List<Loss> = save.losses
@@ -51,7 +51,7 @@ pub fn open(chosen: Level) {
   @game.dismiss_suggestion()
   @set_aside[@level] = @game
   @level = chosen
-  @game = @set_aside.swap_remove(chosen) else Game(@attempt.latest)
+  @game = @set_aside.swap_remove(chosen) else Game(@progress.table(@level))
   save.write(it => it.open(chosen))
   notice_losses()
 }
@@ -66,9 +66,9 @@ pub fn ask() {
 
 pub fn restore_best() {
   catch_up()
-  best = @attempt.best else return
+  table = copy (@best else return)
   @game.dismiss_suggestion()
-  change(game => game.change_to(best))
+  change(game => game.change_to(table))
 }
 
 // There may be room by the time that the page is reloaded or closed.
@@ -90,7 +90,7 @@ pub fn save_what_was_missed() {
 // so every move begins with this.
 fn catch_up() {
   save.read_again(@set_aside.keys() + [@level])
-  if is_out_of_date(@level, @game) { @game = Game(@attempt.latest) }
+  if is_out_of_date(@level, @game) { @game = Game(@progress.table(@level)) }
   @set_aside.retain((raffle, kept) => not is_out_of_date(raffle, kept))
   notice_losses()
 }
@@ -102,5 +102,5 @@ fn notice_losses() {
 }
 
 fn is_out_of_date(raffle: Level, played: Game) -> Bool {
-  @progress.attempt(raffle).latest != played.division
+  @progress.table(raffle) != played.division
 }

@@ -82,9 +82,7 @@ test "whichever tab serves it, no wedge is lost, and Undo takes back only this t
       }
     }
 
-    for raffle, table in tables {
-      expect stored(tab).attempt(Level.all[raffle]).latest == table
-    }
+    for raffle, table in tables { expect stored(tab).table(Level.all[raffle]) == table }
 
     if not has_heard_all { continue }
     expect tab.is_disabled("Undo") == past[shown].is_empty()

@@ -1,58 +1,13 @@
 // What's kept between visits: each raffle's table as it was left, and the best division of it.
 import json { Json }
 import ./division { Division }
-import ./fraction { Fraction, is_exactly }
-import ./levels { Level, Prize }
+import ./fraction { Fraction, is_at_least, is_in_order }
+import ./levels { Level, Prize, better_scores_win_no_less }
+import ./ranking { better_of, had_help, score_of }
 
-// The best is kept as a division and not as a number, so every score that's shown is worked out by
-// the rules, even after a reload.
+// What's saved of one raffle.
 pub data Attempt { latest: Division, best: Division? = none }
 pub Attempt is Json
-
-pub fn Attempt.best_score(self) -> Fraction? {
-  // The claims below all go by this, so it has to be the smallest piece that was really served.
-  claim if @best is some(best) and best.is_fair() {
-    result is some(size) and is_exactly(size, best.smallest() else 0, best.whole())
-  } else {
-    result is none
-  }
-
-  (try @best).score()
-}
-
-pub fn Attempt.has_helped_best(self) -> Bool { @best is some(best) and best.is_helped }
-
-pub fn Attempt.record(edit self, division: Division) {
-  claim @latest == division
-
-  // The best is only ever a division that was played.
-  claim @best == old @best or @best == division
-
-  // A best score is never lost or lowered, and a new score never goes unnoticed.
-  claim if old @best_score() is some(before) {
-    @best_score() is some(after) and not after.is_below(before)
-  }
-
-  claim if division.score() is some(score) {
-    @best_score() is some(after) and not after.is_below(score)
-  }
-
-  // A higher score replaces the best, and an equal one does only to take away its mark of help.
-  claim if old @best_score() is some(before) and division.score() is some(score) {
-    is_equal = score.top * before.bottom == before.top * score.bottom
-    replaces =
-      before.is_below(score) or (is_equal and old @has_helped_best() and not division.is_helped)
-    @best == if replaces { some(division) } else { old @best }
-  }
-
-  @latest = division
-  score = division.score() else return
-  if @best_score() is some(best) and not best.is_below(score) {
-    if score.is_below(best) or division.is_helped or not @has_helped_best() { return }
-  }
-
-  @best = division
-}
 
 // A part of a save that couldn't be read, and was left out.
 pub type Loss = table(Level) | best(Level) | open_raffle | unknown_raffle | every_raffle
@@ -66,9 +21,7 @@ pub type Progress {
 }
   // Only this module can change the attempts, and none of its methods lowers any raffle's best.
   claim every method {
-    every raffle: Level {
-      is_at_least(@attempt(raffle).best_score(), old @attempt(raffle).best_score())
-    }
+    every raffle: Level { is_at_least(@best_score(raffle), old @best_score(raffle)) }
   }
 
 pub Progress is Json { skip losses }
@@ -84,34 +37,45 @@ pub fn Progress.from_parts(
 }
 
 // An attempt that was saved with other numbers, as by another version of the page, is ignored.
-pub fn Progress.attempt(self, level: Level) -> Attempt {
-  claim result.latest.raffle == level.raffle()
-  claim if result.best is some(best) { best.raffle == level.raffle() }
-
-  // Whatever was saved, the best is never below the score of the table.
-  claim is_at_least(result.best_score(), result.latest.score())
-
+fn Progress.attempt(self, level: Level) -> Attempt {
   raffle = level.raffle()
   if @attempts.get(level.name) is some(saved)
       and saved.latest.raffle == raffle
       and (saved.best?.raffle else raffle) == raffle {
-    // The saved best may have been left out, and then a fair table takes its place.
-    var attempt = saved
-    attempt.record(saved.latest)
-    return attempt
+    return saved
   }
 
   Attempt { latest: Division(raffle) }
 }
 
+// The raffle's table as it was left.
+pub fn Progress.table(self, level: Level) -> Division {
+  claim result.raffle == level.raffle()
+
+  @attempt(level).latest
+}
+
+// The saved best may have been left out as damaged, so the table is counted too.
+pub fn Progress.best(self, level: Level) -> Division? {
+  claim if result is some(best) { best.raffle == level.raffle() }
+
+  // Whatever was saved, the best is never below the score of the table.
+  claim is_at_least(score_of(result), @table(level).score())
+
+  saved = @attempt(level)
+  better_of(saved.best, saved.latest)
+}
+
+pub fn Progress.best_score(self, level: Level) -> Fraction? { score_of(@best(level)) }
+
 pub fn Progress.prize(self, level: Level) -> Prize? {
   // No prize is shown that the raffle's best division didn't win, and none that it won is left out.
-  claim match @attempt(level).best_score() {
+  claim match @best_score(level) {
     some(score) => result == level.prize_for(score)
     none => result is none
   }
 
-  level.prize_for(try @attempt(level).best_score())
+  level.prize_for(try @best_score(level))
 }
 
 pub fn Progress.forget_losses(edit self) { @losses.clear() }
@@ -126,22 +90,24 @@ pub fn Progress.open(edit self, level: Level) {
 pub fn Progress.record(edit self, level: Level, division: Division) {
   // A division of other numbers would have the raffle's whole attempt ignored, and its best lost.
   require division.raffle == level.raffle()
-  claim @attempt(level).latest == division and @level == old @level
+  claim @table(level) == division and @level == old @level
 
   // The raffle's best is never lost or lowered, and a new score never goes unnoticed.
-  claim is_at_least(@attempt(level).best_score(), old @attempt(level).best_score())
-  claim is_at_least(@attempt(level).best_score(), division.score())
+  claim is_at_least(@best_score(level), old @best_score(level))
+  claim is_at_least(@best_score(level), division.score())
 
   // The best is only ever a division that was played.
-  claim @attempt(level).best == old @attempt(level).best or @attempt(level).best == division
+  claim @best(level) == old @best(level) or @best(level) == division
 
   // A best that's shown as won without help was so before, or is this table, which had none.
-  claim if @attempt(level).best is some(best) and not @attempt(level).has_helped_best() {
-    not best.is_helped and (best == division or best == old @attempt(level).best)
+  claim if @best(level) is some(best) and not had_help(@best(level)) {
+    not best.is_helped and (best == division or best == old @best(level))
   }
 
   // The other raffles keep their tables and their bests.
-  claim every other: Level { other == level or @attempt(other) == old @attempt(other) }
+  claim every other: Level {
+    other == level or (@table(other) == old @table(other) and @best(other) == old @best(other))
+  }
 
   // Nobody ever loses a prize.
   claim if old @prize(level) is some(before) {
@@ -150,10 +116,9 @@ pub fn Progress.record(edit self, level: Level, division: Division) {
 
   claim never panics
 
-  var attempt = @attempt(level)
-  attempt.record(division)
-  proof keeps_the_prize(level, @attempt(level).best_score(), attempt.best_score())
-  @attempts[level.name] = attempt
+  best = better_of(@best(level), division)
+  proof better_scores_win_no_less(level, @best_score(level), score_of(best))
+  @attempts[level.name] = Attempt { latest: division, best }
 }
 
 // Adds what a tab has played, and hasn't saved, to a save that's newer than the one that it knew.
@@ -165,69 +130,45 @@ pub fn Progress.keep_missed(edit self, known: Progress, own: Progress, shown: [L
   if @level == known.level { @open(own.level) }
   for at, level in Level.all {
     invariant every done in Level.all[..at] { keeps_missed_best(self, done, known, own) }
-    invariant every raffle: Level {
-      is_at_least(@attempt(raffle).best_score(), old @attempt(raffle).best_score())
-    }
+    invariant every raffle: Level { is_at_least(@best_score(raffle), old @best_score(raffle)) }
 
-    if shown.has(level) or own.attempt(level).best != known.attempt(level).best {
+    if shown.has(level) or own.best(level) != known.best(level) {
       @keep_missed_in(level, known, own)
     }
   }
 }
 
 spec fn keeps_missed_best(save: Progress, level: Level, known: Progress, own: Progress) -> Bool {
-  own.attempt(level).best == known.attempt(level).best
-    or is_at_least(save.attempt(level).best_score(), own.attempt(level).best_score())
+  own.best(level) == known.best(level) or is_at_least(save.best_score(level), own.best_score(level))
 }
 
 fn Progress.keep_missed_in(edit self, level: Level, known: Progress, own: Progress) {
-  spec theirs = old @attempt(level).latest
+  spec theirs = old @table(level)
 
   // A table that another tab has changed stays as that tab left it, and otherwise it's this tab's.
-  claim @attempt(level).latest
-    == if old @has_table(level) and theirs != known.attempt(level).latest {
+  claim @table(level)
+    == if old @has_table(level) and theirs != known.table(level) {
       theirs
     } else {
-      own.attempt(level).latest
+      own.table(level)
     }
 
   // Whichever table stays, a best that the save has missed isn't lost.
   claim keeps_missed_best(self, level, known, own)
 
-  claim every other: Level { other == level or @attempt(other) == old @attempt(other) }
-
-  (saved, before, played) = (@attempt(level), known.attempt(level), own.attempt(level))
-  table = if @has_table(level) and saved.latest != before.latest {
-    saved.latest
-  } else {
-    played.latest
+  claim every other: Level {
+    other == level or (@table(other) == old @table(other) and @best(other) == old @best(other))
   }
 
-  if played.best is some(best) and played.best != before.best { @record(level, best) }
-  spec kept = @attempt(level).best_score()
-  if table != @attempt(level).latest { @record(level, table) }
-  proof is_at_least_chains(@attempt(level).best_score(), kept, played.best_score())
+  is_changed = @has_table(level) and @table(level) != known.table(level)
+  table = if is_changed { @table(level) } else { own.table(level) }
+  if own.best(level) is some(best) and known.best(level) != best { @record(level, best) }
+  spec kept = @best_score(level)
+  if table != @table(level) { @record(level, table) }
+  proof is_in_order(@best_score(level), kept, own.best_score(level))
 }
 
 // A table that's damaged, or has been erased with the site's data, is no move of another tab's.
 fn Progress.has_table(self, level: Level) -> Bool {
   @attempts.has(level.name) and not @losses.has(:table(level))
-}
-
-// Any score is better than none.
-spec fn is_at_least(score: Fraction?, floor: Fraction?) -> Bool {
-  if floor is some(low) {
-    score is some(high) and high.top * low.bottom >= low.top * high.bottom
-  }
-}
-
-proof fn is_at_least_chains(high: Fraction?, middle: Fraction?, low: Fraction?) {
-  claim if is_at_least(high, middle) and is_at_least(middle, low) { is_at_least(high, low) }
-}
-
-proof fn keeps_the_prize(level: Level, before: Fraction?, after: Fraction?) {
-  require is_at_least(after, before)
-  claim if before is some(low) and after is some(high) {
-    Int(level.prize_for(high)) >= Int(level.prize_for(low))
-  }
 }

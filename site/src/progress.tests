@@ -1,12 +1,11 @@
-import ./division { Crumbs }
-import ./helpers { helped, in_a_row }
+import ./helpers { in_a_row }
 
 test "the best division outlasts later ones, and belongs to its own level" {
   var progress = Progress {}
   progress.record(:elevenses, Level.elevenses.answer())
   progress.record(:elevenses, Division(Level.elevenses.raffle()))
-  expect progress.attempt(:elevenses).latest.pieces.is_empty()
-  expect progress.attempt(:elevenses).best_score() == Fraction(1, 4)
+  expect progress.table(:elevenses).pieces.is_empty()
+  expect progress.best_score(:elevenses) == Fraction(1, 4)
   expect progress.prize(:elevenses) == Prize.first and progress.prize(:whist_drive) is none
   expect json.try_decode<Progress>(json.encode(progress)) == progress
 }
@@ -20,23 +19,7 @@ test "a division of other numbers wins nothing" {
   }
 
   expect progress.prize(:bakers_dozen) is none
-  expect progress.attempt(:bakers_dozen).latest.raffle.winners == 13
-}
-
-test "a higher score replaces the best, and an equal one only if it alone had no help" {
-  (low, high) = (in_a_row(:elevenses), Level.elevenses.answer())
-  finer =
-    high.recut(high.grain * 2, high.pieces.map(it => Crumbs(it.crumbs * 2))) else panic("it fits")
-  for (best, played, replaces) in [
-    (low, helped(high), true), (helped(low), helped(high), true), (helped(low), high, true),
-    (helped(high), low, false), (high, helped(low), false),
-    (helped(high), finer, true), (high, helped(finer), false),
-    (high, finer, false), (helped(high), helped(finer), false),
-  ] {
-    var attempt = Attempt { latest: best, best }
-    attempt.record(played)
-    expect attempt.best == if replaces { played } else { best }
-  }
+  expect progress.table(:bakers_dozen).raffle.winners == 13
 }
 
 type Table = empty | slivers | best
@@ -55,8 +38,8 @@ test "each raffle keeps its latest table and its best, through any records and r
   }
 
   for at, level in Level.all[..3] {
-    expect progress.attempt(level).latest == tables[at][Int(latest[at])]
-    expect (progress.attempt(level).best_score(), progress.prize(level)) == match best[at] {
+    expect progress.table(level) == tables[at][Int(latest[at])]
+    expect (progress.best_score(level), progress.prize(level)) == match best[at] {
       :empty => (none, none)
       :slivers => (some(level.sliver()), some(Prize.third))
       :best => (some(level.target()), some(Prize.first))
@@ -73,8 +56,8 @@ test "what was saved by an earlier version is still read" {
     .replace("LATEST", table.replace("PIECES", pieces[0]))
     .replace("BEST", table.replace("PIECES", pieces.join(",")))
   progress = json.decode<Progress>(saved)
-  expect progress.level == :whist_drive and progress.attempt(:elevenses).latest.portion(0) == 12
-  expect progress.attempt(:elevenses).best_score() == Fraction(1, 5)
-  expect not progress.attempt(:elevenses).latest.is_helped
-  expect not progress.attempt(:elevenses).has_helped_best()
+  expect progress.level == :whist_drive and progress.table(:elevenses).portion(0) == 12
+  expect progress.best_score(:elevenses) == Fraction(1, 5)
+  expect not progress.table(:elevenses).is_helped
+  expect not had_help(progress.best(:elevenses))
 }

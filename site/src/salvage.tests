@@ -2,6 +2,10 @@ import ./helpers { helped, in_a_row }
 
 fn salvaged(text: Str) -> Progress { read(text) else panic("it's a JSON object") }
 
+fn table_and_best(found: Progress, level: Level) -> Attempt {
+  Attempt { latest: found.table(level), best: found.best(level) }
+}
+
 fn one_piece(level: Level) -> Division {
   var division = Division(level.raffle())
   division.serve(1, 2, 7)
@@ -74,7 +78,7 @@ test "whichever tables and bests are damaged, just those are left out, and each 
   expect found.losses.has(:open_raffle) == (open is none)
   expect found.losses.has(:unknown_raffle) == has_stray_entry
   for level in Level.all {
-    expect found.attempt(level) == Attempt {
+    expect table_and_best(found, level) == Attempt {
       latest: if bad_tables.has(level) { Division(level.raffle()) } else { one_piece(level) },
       best: if bad_bests.has(level) { none } else { level.answer() },
     }
@@ -108,7 +112,7 @@ test "a best that isn't fair is reported, and a fair table takes its place" {
   fair = Level.elevenses.answer()
   entry = json.encode(Attempt { latest: fair, best: one_piece(:elevenses) })
   found = salvaged(with_entry("elevenses", entry))
-  expect found.attempt(:elevenses) == Attempt { latest: fair, best: fair }
+  expect table_and_best(found, :elevenses) == Attempt { latest: fair, best: fair }
   expect found.losses == [Loss.best(:elevenses)]
 }
 
@@ -116,7 +120,7 @@ test "a fair table is the best if the save has none, or a lower one, and nothing
   fair = Level.elevenses.answer()
   entry = json.encode(Attempt { latest: fair, best: each(none, some(in_a_row(:elevenses))) })
   found = salvaged(with_entry("elevenses", entry))
-  expect found.attempt(:elevenses) == Attempt { latest: fair, best: fair }
+  expect table_and_best(found, :elevenses) == Attempt { latest: fair, best: fair }
   expect found.losses.is_empty()
 }
 
@@ -126,10 +130,11 @@ test "a mark of help that can't be read costs just its own table or best" {
   mark = each("null", "0", "1", `"true"`, `""`, "[]", `{}`, `true,"is_helped":false`)
   bad = sound.replace(`"is_helped":true`, "\"is_helped\":{mark}")
   no_best = salvaged(with_entry("elevenses", "\{\"latest\":{sound},\"best\":{bad}}"))
-  expect no_best.attempt(:elevenses) == Attempt { latest: fair, best: fair }
+  expect table_and_best(no_best, :elevenses) == Attempt { latest: fair, best: fair }
   expect no_best.losses == [Loss.best(:elevenses)]
   no_table = salvaged(with_entry("elevenses", "\{\"latest\":{bad},\"best\":{sound}}"))
-  expect no_table.attempt(:elevenses) == Attempt { latest: Division(fair.raffle), best: fair }
+  expect table_and_best(no_table, :elevenses)
+    == Attempt { latest: Division(fair.raffle), best: fair }
   expect no_table.losses == [Loss.table(:elevenses)]
 }
 
@@ -138,7 +143,7 @@ test "a table and a best with no mark are unhelped, and nothing is reported" {
   entry = json.encode(Attempt { latest: fair, best: fair }).replace(`,"is_helped":false`, "")
   found = salvaged(with_entry("elevenses", entry))
   expect not entry.contains("helped") and found.losses.is_empty()
-  expect found.attempt(:elevenses) == Attempt { latest: fair, best: fair }
+  expect table_and_best(found, :elevenses) == Attempt { latest: fair, best: fair }
 }
 
 test "a known raffle's entry that has no table is reported under its name" {
@@ -150,7 +155,7 @@ test "a sound entry for an unknown raffle is saved again as it was" {
   entry = json.encode(Attempt { latest: one_piece(:elevenses) })
   kept = salvaged(with_entry("tombola", entry))
   expect json.encode(kept).contains("\"tombola\":{entry}")
-  expect kept.losses.is_empty() and kept.attempt(:elevenses).latest.pieces.is_empty()
+  expect kept.losses.is_empty() and kept.table(:elevenses).pieces.is_empty()
 }
 
 test "the open raffle stands, though no entry can be read" {

@@ -1,6 +1,7 @@
 // The score, and the prizes that it wins.
 import ./levels { Level, Prize }
 import ./play
+import ./ranking { had_help, score_of }
 import ./rosette { Rosette }
 
 pub view Scorecard() {
@@ -35,11 +36,11 @@ pub view Scorecard() {
 
 view BestSoFar() {
   <p class="best">
-    if play.attempt.best_score() is some(best) {
+    if score_of(play.best) is some(best) {
       <span>
         "Your best: "
         <b>{best.text()}</b>
-        if play.attempt.has_helped_best() { " with help" }
+        if had_help(play.best) { " with help" }
       </span>
       if play.score != best {
         <button class="link" on.click={play.restore_best()}>"Bring it back"</button>
