@@ -1,15 +1,15 @@
 // Says what had to be left out of a damaged save.
 import icons { Icon }
 import ./levels { Level }
-import ./play
-import ./progress { Loss }
+import ./salvage { Loss }
+import ./save
 import ./words
 
 pub view LossNotice() {
-  if not play.in_notice.is_empty() {
+  if not save.notice.is_empty() {
     <div class="loss-notice alert warning" role="alert">
-      <p>{sentence(play.in_notice)}</p>
-      <button class="ghost icon" aria-label="Dismiss" on.click={play.dismiss_notice()}>
+      <p>{sentence(save.notice)}</p>
+      <button class="ghost icon" aria-label="Dismiss" on.click={save.dismiss_notice()}>
         <Icon name={icons.x}/>
       </button>
     </div>

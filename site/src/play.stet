@@ -1,9 +1,8 @@
-// The page's state: the raffle that's on the table, and what has been saved.
+// The page's state: the raffle that's on the table, and those that have been set aside.
 import storage
 import ./game { Game }
 import ./levels { Level }
-import ./progress { Loss }
-import ./save
+import ./save { Update }
 import ./suggest { can_suggest, suggest }
 
 live other_tabs = storage.watch(save.key, on.outside_change: catch_up())
@@ -28,32 +27,25 @@ pub live can_ask = can_suggest(@division)
 pub live progress = save.progress
 pub live best = @progress.best(@level)
 
-// The notice stays after the save has been mended.
-var noticed: List<Loss> = save.losses
-pub var in_notice: List<Loss> = save.losses
-
-pub fn dismiss_notice() { @in_notice.clear() }
-
 // Every move goes through here, so that none is left unsaved.
-pub fn change(step: fn(edit Game)) {
-  catch_up()
-  before = copy @game.division
-  step(edit @game)
-  if @game.division == before { return }
-  save.write(it => it.record(@level, @division))
-  notice_losses()
+pub fn change(move: fn(edit Game)) {
+  play_and_save(() => {
+    before = copy @game.division
+    move(edit @game)
+    if @game.division == before { :nothing } else { :table(@level, @division) }
+  })
 }
 
 pub fn open(chosen: Level) {
   if chosen == @level { return }
-  catch_up()
-  @game.let_go()
-  @game.dismiss_suggestion()
-  @set_aside[@level] = @game
-  @level = chosen
-  @game = @set_aside.swap_remove(chosen) else Game(@progress.table(@level))
-  save.write(it => it.open(chosen))
-  notice_losses()
+  play_and_save(() => {
+    @game.let_go()
+    @game.dismiss_suggestion()
+    @set_aside[@level] = @game
+    @level = chosen
+    @game = @set_aside.swap_remove(chosen) else Game(@progress.table(chosen))
+    :open_raffle(chosen)
+  })
 }
 
 pub fn ask() {
@@ -80,27 +72,27 @@ task save_on_leaving {
 }
 
 pub fn save_what_was_missed() {
-  if not save.has_failed { return }
-  catch_up()
-  save.write(_ => {})
+  if save.has_failed { play_and_save(() => :only_what_was_missed) }
 }
 
-// Takes up the tables that another tab has changed. Their Undo starts afresh, or it would erase
-// that tab's work. A tab that was frozen, or in the back/forward cache, may not have heard of them,
-// so every move begins with this.
+// A tab that was frozen, or in the back/forward cache, may not have heard what another has saved.
+// So every step begins by catching up.
+fn play_and_save(step: fn() -> Update) {
+  save.update(shown(), () => {
+    restart_changed_games()
+    step()
+  })
+}
+
 fn catch_up() {
-  save.read_again(@set_aside.keys() + [@level])
-  if is_out_of_date(@level, @game) { @game = Game(@progress.table(@level)) }
-  @set_aside.retain((raffle, kept) => not is_out_of_date(raffle, kept))
-  notice_losses()
+  save.read_again(shown())
+  restart_changed_games()
 }
 
-fn notice_losses() {
-  if save.losses == @noticed { return }
-  @noticed = save.losses
-  @in_notice.extend(save.losses)
-}
+fn shown() -> List<Level> { @set_aside.keys() + [@level] }
 
-fn is_out_of_date(raffle: Level, played: Game) -> Bool {
-  @progress.table(raffle) != played.division
+// Where another tab has changed the table, Undo starts afresh, or it would erase that tab's work.
+fn restart_changed_games() {
+  if @game.division != @progress.table(@level) { @game = Game(@progress.table(@level)) }
+  @set_aside.retain((raffle, kept) => kept.division == @progress.table(raffle))
 }

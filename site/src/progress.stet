@@ -1,7 +1,7 @@
 // What's kept between visits: each raffle's table as it was left, and the best division of it.
 import json { Json }
 import ./division { Division }
-import ./fraction { Fraction, is_at_least, is_in_order }
+import ./fraction { Fraction, is_at_least }
 import ./levels { Level, Prize, better_scores_win_no_less }
 import ./ranking { better_of, had_help, score_of }
 
@@ -9,32 +9,25 @@ import ./ranking { better_of, had_help, score_of }
 pub data Attempt { latest: Division, best: Division? = none }
 pub Attempt is Json
 
-// A part of a save that couldn't be read, and was left out.
-pub type Loss = table(Level) | best(Level) | open_raffle | unknown_raffle | every_raffle
-
 // The attempts are keyed by their levels' names.
 pub type Progress {
   pub readonly level: Level = :village_raffle,
   attempts: Map<Text, Attempt> = Map(),
-  // These are about the text that this was read from, and aren't saved.
-  pub readonly losses: List<Loss> = [],
 }
   // Only this module can change the attempts, and none of its methods lowers any raffle's best.
   claim every method {
     every raffle: Level { is_at_least(@best_score(raffle), old @best_score(raffle)) }
   }
 
-pub Progress is Json { skip losses }
+pub Progress is Json
 
 pub fn Progress.new() -> Progress { Progress {} }
 
-pub fn Progress.from_parts(
-  level: Level,
-  take attempts: Map<Text, Attempt>,
-  take losses: List<Loss>,
-) -> Progress {
-  Progress { level, attempts, losses }
+pub fn Progress.from_parts(level: Level, take attempts: Map<Text, Attempt>) -> Progress {
+  Progress { level, attempts }
 }
+
+pub fn Progress.has_played(self, level: Level) -> Bool { @attempts.has(level.name) }
 
 // An attempt that was saved with other numbers, as by another version of the page, is ignored.
 fn Progress.attempt(self, level: Level) -> Attempt {
@@ -78,8 +71,6 @@ pub fn Progress.prize(self, level: Level) -> Prize? {
   level.prize_for(try @best_score(level))
 }
 
-pub fn Progress.forget_losses(edit self) { @losses.clear() }
-
 // The next visit begins with this raffle.
 pub fn Progress.open(edit self, level: Level) {
   claim identical(self, Progress { ..old self, level })
@@ -119,56 +110,4 @@ pub fn Progress.record(edit self, level: Level, division: Division) {
   best = better_of(@best(level), division)
   proof better_scores_win_no_less(level, @best_score(level), score_of(best))
   @attempts[level.name] = Attempt { latest: division, best }
-}
-
-// Adds what a tab has played, and hasn't saved, to a save that's newer than the one that it knew.
-// `own` is the `known` save with that play in it. The raffles that it has `shown` also keep their
-// tables if the newer save has lost them.
-pub fn Progress.keep_missed(edit self, known: Progress, own: Progress, shown: [Level]) {
-  claim every level: Level { keeps_missed_best(self, level, known, own) }
-
-  if @level == known.level { @open(own.level) }
-  for at, level in Level.all {
-    invariant every done in Level.all[..at] { keeps_missed_best(self, done, known, own) }
-    invariant every raffle: Level { is_at_least(@best_score(raffle), old @best_score(raffle)) }
-
-    if shown.has(level) or own.best(level) != known.best(level) {
-      @keep_missed_in(level, known, own)
-    }
-  }
-}
-
-spec fn keeps_missed_best(save: Progress, level: Level, known: Progress, own: Progress) -> Bool {
-  own.best(level) == known.best(level) or is_at_least(save.best_score(level), own.best_score(level))
-}
-
-fn Progress.keep_missed_in(edit self, level: Level, known: Progress, own: Progress) {
-  spec theirs = old @table(level)
-
-  // A table that another tab has changed stays as that tab left it, and otherwise it's this tab's.
-  claim @table(level)
-    == if old @has_table(level) and theirs != known.table(level) {
-      theirs
-    } else {
-      own.table(level)
-    }
-
-  // Whichever table stays, a best that the save has missed isn't lost.
-  claim keeps_missed_best(self, level, known, own)
-
-  claim every other: Level {
-    other == level or (@table(other) == old @table(other) and @best(other) == old @best(other))
-  }
-
-  is_changed = @has_table(level) and @table(level) != known.table(level)
-  table = if is_changed { @table(level) } else { own.table(level) }
-  if own.best(level) is some(best) and known.best(level) != best { @record(level, best) }
-  spec kept = @best_score(level)
-  if table != @table(level) { @record(level, table) }
-  proof is_in_order(@best_score(level), kept, own.best_score(level))
-}
-
-// A table that's damaged, or has been erased with the site's data, is no move of another tab's.
-fn Progress.has_table(self, level: Level) -> Bool {
-  @attempts.has(level.name) and not @losses.has(:table(level))
 }

@@ -2,21 +2,33 @@
 import json
 import ./division { Division }
 import ./levels { Level }
-import ./progress { Attempt, Loss, Progress }
+import ./progress { Attempt, Progress }
+
+// A part of a save that couldn't be read, and was left out.
+pub type Loss = table(Level) | best(Level) | open_raffle | unknown_raffle | every_raffle
+
+// What could be read of a save, and what couldn't.
+pub data Salvaged { progress: Progress = Progress(), losses: List<Loss> = [] }
+
+// Whether the raffle's table is one that was saved, and not an empty one in its place.
+pub fn Salvaged.has_table(self, level: Level) -> Bool {
+  @progress.has_played(level) and not @losses.has(:table(level))
+}
 
 // Gives none if the text isn't a JSON object at all.
-pub fn read(text: Str) -> Progress? {
+pub fn read(text: Str) -> Salvaged? {
   // Without these, a repeated name or a deep value in one table would spoil the whole text.
   options = json.Options { allow_duplicates: true, keep_deeper_raw: true }
   save = json.parse_with(text, options) catch _ { return none }
   if save.root().as_object() is none { return none }
   kept = read_parts(save.root())
+  if not kept.losses.is_empty() { return kept }
 
   // A sound save is decoded as a whole, which is what has `stet check` guard its layout.
-  if kept.losses.is_empty() { json.try_decode<Progress>(text) else kept } else { kept }
+  Salvaged { progress: json.try_decode<Progress>(text) else kept.progress }
 }
 
-fn read_parts(save: json.Node) -> Progress {
+fn read_parts(save: json.Node) -> Salvaged {
   var attempts = Map<Text, Attempt>(), losses = List<Loss>()
   entries = save.at("attempts")
   if save.get("attempts") is not none and entries.as_object() is none { losses.push(:every_raffle) }
@@ -41,7 +53,7 @@ fn read_parts(save: json.Node) -> Progress {
 
   open = json.try_decode<Level>(save.at("level").json())
   if open is none and save.get("level") is not none { losses.push(:open_raffle) }
-  Progress.from_parts(open else :village_raffle, attempts, losses)
+  Salvaged { progress: Progress.from_parts(open else :village_raffle, attempts), losses }
 }
 
 fn division_in(part: json.Node, level: Level) -> Division? {

@@ -1,9 +1,9 @@
 import ./helpers { helped, in_a_row }
 
-fn salvaged(text: Str) -> Progress { read(text) else panic("it's a JSON object") }
+fn salvaged(text: Str) -> Salvaged { read(text) else panic("it's a JSON object") }
 
-fn table_and_best(found: Progress, level: Level) -> Attempt {
-  Attempt { latest: found.table(level), best: found.best(level) }
+fn table_and_best(found: Salvaged, level: Level) -> Attempt {
+  Attempt { latest: found.progress.table(level), best: found.progress.best(level) }
 }
 
 fn one_piece(level: Level) -> Division {
@@ -73,8 +73,8 @@ test "whichever tables and bests are damaged, just those are left out, and each 
 
   if has_stray_entry { entries.insert(3, `"tombola":7`) }
   text = "\{\"level\":\"{open?.name else "tombola"}\",\"attempts\":\{{entries.join(",")}}}"
-  var found = salvaged(text)
-  expect found.level == (open else :village_raffle)
+  found = salvaged(text)
+  expect found.progress.level == (open else :village_raffle)
   expect found.losses.has(:open_raffle) == (open is none)
   expect found.losses.has(:unknown_raffle) == has_stray_entry
   for level in Level.all {
@@ -88,8 +88,7 @@ test "whichever tables and bests are damaged, just those are left out, and each 
   }
 
   // What was kept can be saved, and then nothing more is lost.
-  found.forget_losses()
-  expect read(json.encode(found)) == found
+  expect read(json.encode(found.progress)) == Salvaged { progress: found.progress }
 }
 
 test "a sound save is read as it is, with or without bests" (
@@ -103,7 +102,7 @@ test "a sound save is read as it is, with or without bests" (
     saved.record(level, if is_won { level.answer() } else { one_piece(level) })
   }
 
-  expect read(json.encode(saved)) == saved
+  expect read(json.encode(saved)) == Salvaged { progress: saved }
 }
 
 fn with_entry(name: Str, entry: Str) -> Text { "\{\"attempts\":\{\"{name}\":{entry}}}" }
@@ -154,13 +153,14 @@ test "a known raffle's entry that has no table is reported under its name" {
 test "a sound entry for an unknown raffle is saved again as it was" {
   entry = json.encode(Attempt { latest: one_piece(:elevenses) })
   kept = salvaged(with_entry("tombola", entry))
-  expect json.encode(kept).contains("\"tombola\":{entry}")
-  expect kept.losses.is_empty() and kept.table(:elevenses).pieces.is_empty()
+  expect json.encode(kept.progress).contains("\"tombola\":{entry}")
+  expect kept.losses.is_empty() and kept.progress.table(:elevenses).pieces.is_empty()
 }
 
 test "the open raffle stands, though no entry can be read" {
   found = salvaged("\{\"level\":\"barn_dance\",\"attempts\":{each("7", "null", "[]")}}")
-  expect found == Progress.from_parts(:barn_dance, Map(), [:every_raffle])
+  expect found
+    == Salvaged { progress: Progress.from_parts(:barn_dance, Map()), losses: [:every_raffle] }
 }
 
 test "nothing is read from text that isn't a JSON object" {

@@ -1,54 +1,78 @@
-// The save in the browser, and whatever this tab has played that hasn't reached it yet.
+// The save in the browser, which other tabs write too, and which may be damaged or have no room.
 import storage
+import ./division { Division }
 import ./levels { Level }
-import ./progress { Loss, Progress }
-import ./salvage
+import ./merge { merged }
+import ./progress { Progress }
+import ./salvage { Loss, Salvaged }
 
 pub const key = "progress"
 
 // This only writes, and says so if it can't. After a failure, a slot doesn't take up what other
 // tabs save, and its `change` won't replace that, so the reading is done here.
-live slot = storage.slot(key, Progress(), from_text: salvage.read)
+live writer = storage.slot(key, Progress(), from_text: progress_in)
 
-pub live has_failed = @slot.has_failed
+pub live has_failed = @writer.has_failed
 
-// The save as this tab last read or wrote it. `found` is none if nothing in the text can be read.
-var text = Storage.get(:local, key)
-var found = progress_in(@text)
-var known: Progress = @found else Progress()
+// The save as this tab last read or wrote it. A text of which nothing can be read takes nothing
+// away, so `found` is then still what the one before it had.
+data Seen { text: Text?, found: Salvaged, is_unreadable: Bool = false }
 
-// That save, with all that it has missed.
-pub var progress: Progress = @known
-
-// What had to be left out of the text. The next save that works mends that.
-pub live losses: List<Loss> = if @found is some(found) { found.losses } else { [:every_raffle] }
-
-fn progress_in(text: Str?) -> Progress? { salvage.read(text else return Progress()) }
-
-// Takes up what other tabs have saved.
-pub fn read_again(shown: [Level]) {
-  latest = Storage.get(:local, key)
-  if latest == @text { return }
-  @text = latest
-  @found = progress_in(latest)
-  newest = @found else return
-  var all = newest
-  all.keep_missed(known: @known, own: @progress, shown: shown)
-  @known = newest
-  @progress = all
+fn Seen.losses(self) -> List<Loss> {
+  if @is_unreadable { [:every_raffle] } else { @found.losses }
 }
 
-// Makes a change, and tries to write all of the progress. `read_again` has to come first.
-pub fn write(change: fn(edit Progress)) {
-  change(edit @progress)
-  @progress.forget_losses()
-  @slot.set(@progress)
-  if @slot.has_failed { return }
+var seen = seen_in(Storage.get(:local, key), Salvaged {})
 
-  // The slot does this itself only for a text of which nothing could be read. It comes second, so
+// What the page shows: that save, with all that it has missed.
+pub var progress: Progress = @seen.found.progress
+
+// The losses that the player is being told of. They stay after the save has been mended.
+pub var notice: List<Loss> = @seen.losses()
+
+pub fn dismiss_notice() { @notice.clear() }
+
+// What a step of play leaves to be saved.
+pub type Update = nothing | table(Level, Division) | open_raffle(Level) | only_what_was_missed
+
+// This is the only way to write. It reads before the step is played, or the write could erase what
+// another tab has saved.
+pub fn update(shown: [Level], step: fn() -> Update) {
+  read_again(shown)
+  match step() {
+    :nothing => return
+    :table(level, division) => @progress.record(level, division)
+    :open_raffle(level) => @progress.open(level)
+    :only_what_was_missed => {}
+  }
+
+  @writer.set(@progress)
+  if @writer.has_failed { return }
+
+  // The writer does this itself only for a text of which nothing could be read. It comes second, so
   // that it doesn't take the room that the save needs.
-  if not @known.losses.is_empty() { _ = Storage.set(:local, "{key}.unread", @text) }
-  @text = Storage.get(:local, key)
-  @found = @progress
-  @known = @progress
+  if not @seen.found.losses.is_empty() { _ = Storage.set(:local, "{key}.unread", @seen.text) }
+  @seen = Seen { text: Storage.get(:local, key), found: Salvaged { progress: @progress } }
 }
+
+// Takes up what other tabs have saved. `shown` has the raffles that this tab has a game of.
+pub fn read_again(shown: [Level]) {
+  text = Storage.get(:local, key)
+  if text == @seen.text { return }
+  earlier = replace(edit @seen, seen_in(text, @seen.found))
+  if @seen.losses() != earlier.losses() { @notice.extend(@seen.losses()) }
+  if @seen.is_unreadable { return }
+  @progress = merged(@seen.found, known: earlier.found.progress, own: @progress, shown: shown)
+}
+
+fn seen_in(take text: Text?, found_before: Salvaged) -> Seen {
+  match read(text) {
+    some(found) => Seen { text, found }
+    none => Seen { text, found: found_before, is_unreadable: true }
+  }
+}
+
+// Having no save is no loss.
+fn read(text: Str?) -> Salvaged? { salvage.read(text else return Salvaged {}) }
+
+fn progress_in(text: Str) -> Progress? { salvage.read(text)?.progress }

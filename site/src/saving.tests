@@ -138,6 +138,14 @@ test "text that can't be parsed gives a fresh start and a notice, until a move i
   expect unread_in(tab) == `{`
 }
 
+test "a second text that can't be parsed doesn't replace the one that was kept aside" {
+  tab = open_with_save(`{`)
+  serve_marks(tab, [("Cherry", 7, "Ada")])
+  put_save(tab, "[")
+  serve_marks(tab, [("Lemon", 7, "Ben")])
+  expect unread_in(tab) == `{`
+}
+
 test "the notice stays until it's dismissed, and only new damage brings it back" {
   damaged = `{"attempts":{"barn_dance":7}}`
   tab = open_with_save(damaged)
