@@ -103,6 +103,11 @@ pub fn prizes(tab: BrowserTab) -> List<Text> { tab.texts(css("[role=tab] .sr-onl
 
 pub fn suggestion(tab: BrowserTab) -> Text { tab.texts(css(".proposal :is(p, li)")).join(" ") }
 
+pub fn notice(tab: BrowserTab) -> Text { tab.texts(css(".loss-notice p")).join("") }
+
+// How the notice begins, unless nothing could be read.
+pub const left_out = "Some of your saved game couldn’t be read, and was left out"
+
 pub fn is_helped(tab: BrowserTab) -> Bool { tab.is_visible("This table has had help.") }
 
 // Choosing a plate goes through its pieces, so this stops at the one that's wanted.

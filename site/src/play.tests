@@ -1,3 +1,4 @@
+// Each raffle's Undo and Redo, on the page.
 import json
 import random
 import test_tabs { BrowserTab, css, open_tab }
@@ -150,18 +151,5 @@ test "changing raffle lets go of a piece, and its trims are still one step to un
   open_raffle(tab, "5 for 7")
   expect sizes(tab) == "3/14" and tab.count(css(".held .icing")) == 0
   tab.click("Undo")
-  expect sizes(tab) == "1/6"
-}
-
-test "a raffle that isn't on show keeps its table and Undo if storage is full or emptied" {
-  tab = open_tab("/")
-  is_full = each(true, false)
-  tab.set_storage_full(is_full)
-  serve_marks(tab, [("Cherry", 7, "Ada"), ("Lemon", 14, "Ben")])
-  open_raffle(tab, "3 for 5")
-  if not is_full { put_save(tab, none) }
-  open_raffle(tab, "5 for 7")
-  expect sizes(tab) == "1/6 1/3"
-  tab.press("ctrl+z")
   expect sizes(tab) == "1/6"
 }

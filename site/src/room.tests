@@ -1,4 +1,4 @@
-import test_tabs { BoundingBox, BrowserTab, css, wait }
+import test_tabs { BoundingBox, BrowserTab, css }
 import ./helpers {
   drawn, five_for_seven, helped, in_a_row, nearly_best, shared, shared_by_name, sharing_of,
   village_row,

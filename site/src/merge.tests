@@ -1,19 +1,83 @@
-// Two tabs play while storage fills and empties, and are compared with a plain model of the save.
+// Two tabs that share one save.
 import json
 import random
 import test_tabs { BrowserTab, css, open_tab }
 import ./division { Division }
 import ./fraction { Fraction }
 import ./game { Game }
-import ./helpers { cake_name, shared, winner_name }
+import ./helpers { cake_name, nearly_best, shared, village_row, winner_name }
 import ./levels { Level }
-import ./page_helpers { best, cake, numbers_of, open_raffle, plate, put_save, save_in, serve }
+import ./page_helpers {
+  best, best_by_hand, cake, numbers_of, open_raffle, plate, put_save, save_in, serve_marks,
+  serve_pieces, share_and_adjust, sizes,
+}
 import ./progress { Progress }
-import ./village
 import ./words
 
 with test_tabs
 
+test "one tab's moves don't erase the prize that another has won" {
+  set_time_limit(120s)
+  (first, second) = (open_tab("/"), open_tab("/"))
+  serve_marks(first, best_by_hand)
+  second.click("Start over")
+  serve_pieces(second, village_row.pieces)
+  first.reload()
+  expect best(first) == ["Your best: 5/21"] and best(second) == ["Your best: 5/21"]
+}
+
+test "a move in a tab that was left open doesn't erase the table that another has made" {
+  (forgotten, other) = (open_tab("/"), open_tab("/"))
+  serve_pieces(other, village_row.pieces[..3])
+  other.close()
+  serve_marks(forgotten, [("Orange", 21, "Gita")])
+  forgotten.reload()
+  expect sizes(forgotten) == "5/7 2/7 3/7 1/2"
+}
+
+test "a missed table gives way to another tab's, but its best is kept" {
+  set_time_limit(120s)
+  tab = open_tab("/")
+  tab.set_storage_full(true)
+  share_and_adjust(tab, 7, nearly_best)
+  tab.set_storage_full(false)
+  other = open_tab("/", browser: "other")
+  serve_marks(other, [("Lemon", 7, "Ben")])
+  put_save(tab, save_in(other), is_heard: each(true, false))
+  open_raffle(tab, "3 for 5")
+  tab.reload()
+  open_raffle(tab, "5 for 7")
+  expect tab.texts(css(".eater")) == ["Ben"] and best(tab) == ["Your best: 8/35"]
+}
+
+test "a missed best of a raffle that isn't on show outlasts all of another tab's moves there" {
+  set_time_limit(120s)
+  (tab, other) = (open_tab("/"), open_tab("/"))
+  tab.set_storage_full(true)
+  share_and_adjust(tab, 7, nearly_best)
+  open_raffle(tab, "3 for 5")
+  tab.set_storage_full(false)
+  serve_marks(other, [("Lemon", 7, "Ben"), ("Mint", 7, "Cleo")])
+  open_raffle(tab, "5 for 7")
+  expect other.texts(css(".eater")) == ["Ben", "Cleo"] and best(other) == ["Your best: 8/35"]
+}
+
+test "a missed table is kept if room is made by erasing the save, and another tab saves first" {
+  tab = open_tab("/")
+  serve_marks(tab, [("Cherry", 7, "Ada")])
+  tab.set_storage_full(true)
+  serve_marks(tab, [("Lemon", 14, "Ben")])
+  tab.set_storage_full(false)
+  is_heard = each(true, false)
+  put_save(tab, none, is_heard: is_heard)
+  put_save(tab, `{"level":"elevenses"}`, is_heard: is_heard)
+  tab.reload()
+  open_raffle(tab, "5 for 7")
+  expect sizes(tab) == "1/6 1/3"
+}
+
+// In the rest of this file, two tabs play while storage fills and empties, and are compared with a
+// plain model of the save.
 type Move = adjust | put_back(plate: Int) | serve(cake: Int, plate: Int)
 type Step = move(Move) | open_the_other_raffle | reload | fill_or_make_room
 

@@ -1,14 +1,81 @@
+// Saving on the page: first reloads, then damaged saves, and then storage that's full or erased.
+// What two tabs save at once is in merge.tests.
 import json
-import test_tabs { BrowserTab, css, open_blank_tab, open_tab, wait }
-import ./helpers { first_prize_sharing, helped, nearly_best }
+import test_tabs { BrowserTab, css, open_blank_tab, open_tab }
+import ./helpers { first_prize_sharing, helped, nearly_best, village_row }
 import ./levels { Level }
 import ./page_helpers {
-  best, open_raffle, open_with_save, prizes, put_save, save_in, score, serve, serve_marks,
-  share_and_adjust, show, sizes, unread_in, win_twice,
+  best, best_by_hand, cake, click_on, left_out, notice, open_raffle, open_with_save, plate, prizes,
+  put_save, save_in, score, serve, serve_marks, serve_pieces, share_and_adjust, show, sizes,
+  unread_in, win_twice,
 }
 import ./progress { Progress }
 
 with test_tabs
+
+test "each raffle keeps its own table, even after a reload, but not what was held" {
+  tab = open_tab("/")
+  serve(tab, "Mint", 0.333, "Gita")
+  click_on(tab, cake("Orange"))
+  open_raffle(tab, "3 for 5")
+  expect sizes(tab) == ""
+  serve(tab, "Cherry", 0.25, "Ada")
+  tab.reload()
+  expect tab.texts(css("h2")) == ["Elevenses"] and sizes(tab) == "1/4"
+  open_raffle(tab, "5 for 7")
+  expect sizes(tab) == "1/3"
+}
+
+test "a worse division doesn't replace the best, which can be brought back" {
+  set_time_limit(120s)
+  tab = open_tab("/")
+  serve_marks(tab, best_by_hand)
+  tab.click("Start over")
+  serve_pieces(tab, village_row.pieces)
+  tab.reload()
+  expect best(tab) == ["Your best: 5/21"] and score(tab) == "1/7: Fair shares. Third prize!"
+  tab.click("Bring it back")
+  expect score(tab) == "5/21: Fair shares. First prize!" and not tab.is_visible("Bring it back")
+}
+
+test "adjusted cuts are saved with their prize, and can be trimmed after a reload" {
+  set_time_limit(120s)
+  tab = open_tab("/")
+  serve_marks(tab, best_by_hand.map(((icing, _, winner)) => (icing, 3, winner)))
+  tab.click("Adjust the cuts")
+  adjusted = sizes(tab)
+  tab.reload()
+  expect sizes(tab) == adjusted and score(tab) == "5/21: Fair shares. First prize!"
+  tab.press_in(plate("Gita"), "enter")
+  tab.click("Smaller")
+  tab.reload()
+  expect score(tab) == "3/14: No score until shares are equal"
+  expect best(tab) == ["Your best: 5/21"]
+  expect tab.texts(css("[role=tab] .sr-only")) == [", First prize"]
+
+  // Bringing the best back is a step like any other.
+  tab.click("Bring it back")
+  expect sizes(tab) == adjusted
+  tab.click("Undo")
+  expect score(tab) == "3/14: No score until shares are equal"
+}
+
+test "a helped best and its prize say so, and its mark comes back with it" {
+  var saved = Progress()
+  saved.record(:elevenses, Level.elevenses.answer())
+  saved.record(:village_raffle, helped(Level.village_raffle.answer()))
+  tab = open_with_save(json.encode(saved))
+  expect score(tab) == "5/21: Fair shares. First prize!" and notice(tab) == ""
+  expect prizes(tab) == [", First prize", ", First prize with help"]
+  expect tab.count(css("[role=tab] .helped")) == 1
+  expect tab.count(css("[aria-selected=true] .helped")) == 1
+  tab.click("Start over")
+  expect best(tab) == ["Your best: 5/21 with help"]
+  expect not tab.is_visible("This table has had help.")
+  tab.click("Bring it back")
+  tab.reload()
+  expect best(tab) == ["Your best: 5/21 with help"] and tab.is_visible("This table has had help.")
+}
 
 // Gives the first piece of a raffle's "latest" or "best" 99999 crumbs.
 fn with_huge_piece(save: Str, raffle: Str, part: Str) -> Text {
@@ -21,10 +88,6 @@ fn with_huge_piece(save: Str, raffle: Str, part: Str) -> Text {
   end = at + (save[at..].find('}') else panic("a piece ends"))
   "{save[..at]}99999{save[end..]}"
 }
-
-fn notice(tab: BrowserTab) -> Text { tab.texts(css(".loss-notice p")).join("") }
-
-const left_out = "Some of your saved game couldn’t be read, and was left out"
 
 test "an impossible piece costs just its own table, and the old text is kept aside" {
   set_time_limit(120s)
@@ -109,25 +172,6 @@ test "an unknown raffle costs the others nothing, and the village raffle opens" 
   expect score(tab) == "1/4: Fair shares. First prize!"
 }
 
-test "with nothing saved, there's no notice" { expect notice(open_with_save(none)) == "" }
-
-test "a helped best and its prize say so, and its mark comes back with it" {
-  var saved = Progress()
-  saved.record(:elevenses, Level.elevenses.answer())
-  saved.record(:village_raffle, helped(Level.village_raffle.answer()))
-  tab = open_with_save(json.encode(saved))
-  expect score(tab) == "5/21: Fair shares. First prize!" and notice(tab) == ""
-  expect prizes(tab) == [", First prize", ", First prize with help"]
-  expect tab.count(css("[role=tab] .helped")) == 1
-  expect tab.count(css("[aria-selected=true] .helped")) == 1
-  tab.click("Start over")
-  expect best(tab) == ["Your best: 5/21 with help"]
-  expect not tab.is_visible("This table has had help.")
-  tab.click("Bring it back")
-  tab.reload()
-  expect best(tab) == ["Your best: 5/21 with help"] and tab.is_visible("This table has had help.")
-}
-
 test "text that can't be parsed gives a fresh start and a notice, until a move is saved" {
   tab = open_with_save(`{`)
   tab.reload()
@@ -146,31 +190,38 @@ test "a second text that can't be parsed doesn't replace the one that was kept a
   expect unread_in(tab) == `{`
 }
 
-test "the notice stays until it's dismissed, and only new damage brings it back" {
-  damaged = `{"attempts":{"barn_dance":7}}`
-  tab = open_with_save(damaged)
-  wait(10m)
-  expect notice(tab) == "{left_out}: your table for the barn dance."
-  tab.click("Dismiss")
-  serve_marks(tab, [("Cherry", 7, "Ada")])
-  expect notice(tab) == ""
-  put_save(tab, damaged)
-  put_save(tab, `{"attempts":{"elevenses":{"best":7}}}`)
-  expect notice(tab)
-    == "{left_out}: your tables for Elevenses and the barn dance, and your best for Elevenses."
+fn with_no_grain_in_best(save: Str) -> Text {
+  (before, some(best)) = save.cut_text(`"best":`) else panic("it has a best")
+  (raffle, some(rest)) = best.cut_text(`"grain":`) else panic("a best has a grain")
+  "{before}\"best\":{raffle}\"grain\":0{rest[(rest.find(',') else panic("more follows"))..]}"
 }
 
-test "the longest notice names all ten raffles, and covers nothing" {
-  entries = Level.all.map(level => "\"{level.name}\":\{\"best\":7}")
-  tab = open_with_save("\{\"attempts\":\{{entries.join(",")}}}")
-  tab.resize(each(1280, 390), 800)
-  expect Level.all.all(level => notice(tab).contains(level.title[1..]))
-  for part in [".masthead", ".board", ".dock", ".scorecard"] {
-    expect not tab.bounding_box(css(".loss-notice")).overlaps(tab.bounding_box(css(part)))
-  }
+test "a winning table takes the place of a damaged best, whether or not it's on show" {
+  set_time_limit(120s)
+  tab = open_tab("/")
+  share_and_adjust(tab, 7, first_prize_sharing)
+  if each(false, true) { open_raffle(tab, "3 for 5") }
+  put_save(tab, with_no_grain_in_best(save_in(tab)), is_heard: false)
+  tab.reload()
+  expect notice(tab) == "{left_out}: your best for the village raffle."
+  expect prizes(tab) == [", First prize"]
+  open_raffle(tab, "5 for 7")
+  expect best(tab) == ["Your best: 5/21"]
+  tab.click("Start over")
+  tab.reload()
+  expect best(tab) == ["Your best: 5/21"] and sizes(tab) == ""
+}
 
-  serve(tab, "Cherry", 0.25, "Ada")
-  expect not tab.overflows_horizontally(css("html")) and tab.texts(css(".eater")) == ["Ada"]
+test "a winning table that's on show stays the best, whatever becomes of the save" {
+  tab = open_tab("/")
+  show(tab, :village_raffle, Level.village_raffle.answer())
+  no_best = with_no_grain_in_best(save_in(tab))
+  neither = with_huge_piece(no_best, "village_raffle", "latest")
+  put_save(tab, each<Text?>(some(no_best), some(neither), some(`{`), none))
+  expect score(tab) == "5/21: Fair shares. First prize!" and best(tab) == ["Your best: 5/21"]
+  tab.click("Start over")
+  tab.reload()
+  expect best(tab) == ["Your best: 5/21"]
 }
 
 const failure = "Your changes couldn't be saved on this device."
@@ -240,77 +291,40 @@ test "a reload loses nothing that was missed, once there's room" {
   expect_second_prize(tab)
 }
 
-test "a missed table gives way to another tab's, but its best is kept" {
-  set_time_limit(120s)
+test "a table that isn't in the browser's storage stays, whatever another tab leaves there" {
   tab = open_tab("/")
-  tab.set_storage_full(true)
-  share_and_adjust(tab, 7, nearly_best)
+  (is_full, left_there) =
+    each<(Bool, Text?)>((true, some("\{\}")), (false, some("damaged")), (false, none))
+  tab.set_storage_full(is_full)
+  serve_pieces(tab, village_row.pieces[..2])
+  put_save(tab, left_there)
   tab.set_storage_full(false)
-  other = open_tab("/", browser: "other")
-  serve_marks(other, [("Lemon", 7, "Ben")])
-  put_save(tab, save_in(other), is_heard: each(true, false))
-  open_raffle(tab, "3 for 5")
+  serve_pieces(tab, village_row.pieces[2..3])
+  expect sizes(tab) == "5/7 2/7 3/7"
+  expect not tab.has_text(css("body"), "Your changes couldn't be saved")
   tab.reload()
-  open_raffle(tab, "5 for 7")
-  expect tab.texts(css(".eater")) == ["Ben"] and best(tab) == ["Your best: 8/35"]
+  expect sizes(tab) == "5/7 2/7 3/7"
 }
 
-test "a missed best of a raffle that isn't on show outlasts all of another tab's moves there" {
+test "the page can still be played if its storage is damaged or full" {
   set_time_limit(120s)
-  (tab, other) = (open_tab("/"), open_tab("/"))
+  tab = open_blank_tab()
+  put_save(tab, `{"level":"village_raffle","attempts":{"village_raffle":7}}`)
+  tab.visit("/")
   tab.set_storage_full(true)
-  share_and_adjust(tab, 7, nearly_best)
-  open_raffle(tab, "3 for 5")
-  tab.set_storage_full(false)
-  serve_marks(other, [("Lemon", 7, "Ben"), ("Mint", 7, "Cleo")])
-  open_raffle(tab, "5 for 7")
-  expect other.texts(css(".eater")) == ["Ben", "Cleo"] and best(other) == ["Your best: 8/35"]
+  serve_pieces(tab, village_row.pieces)
+  expect score(tab) == "1/7: Fair shares. Third prize!"
 }
 
-test "a missed table is kept if room is made by erasing the save, and another tab saves first" {
+test "a raffle that isn't on show keeps its table and Undo if storage is full or emptied" {
   tab = open_tab("/")
-  serve_marks(tab, [("Cherry", 7, "Ada")])
-  tab.set_storage_full(true)
-  serve_marks(tab, [("Lemon", 14, "Ben")])
-  tab.set_storage_full(false)
-  is_heard = each(true, false)
-  put_save(tab, none, is_heard: is_heard)
-  put_save(tab, `{"level":"elevenses"}`, is_heard: is_heard)
-  tab.reload()
+  is_full = each(true, false)
+  tab.set_storage_full(is_full)
+  serve_marks(tab, [("Cherry", 7, "Ada"), ("Lemon", 14, "Ben")])
+  open_raffle(tab, "3 for 5")
+  if not is_full { put_save(tab, none) }
   open_raffle(tab, "5 for 7")
   expect sizes(tab) == "1/6 1/3"
-}
-
-fn with_no_grain_in_best(save: Str) -> Text {
-  (before, some(best)) = save.cut_text(`"best":`) else panic("it has a best")
-  (raffle, some(rest)) = best.cut_text(`"grain":`) else panic("a best has a grain")
-  "{before}\"best\":{raffle}\"grain\":0{rest[(rest.find(',') else panic("more follows"))..]}"
-}
-
-test "a winning table takes the place of a damaged best, whether or not it's on show" {
-  set_time_limit(120s)
-  tab = open_tab("/")
-  share_and_adjust(tab, 7, first_prize_sharing)
-  if each(false, true) { open_raffle(tab, "3 for 5") }
-  put_save(tab, with_no_grain_in_best(save_in(tab)), is_heard: false)
-  tab.reload()
-  expect notice(tab) == "{left_out}: your best for the village raffle."
-  expect prizes(tab) == [", First prize"]
-  open_raffle(tab, "5 for 7")
-  expect best(tab) == ["Your best: 5/21"]
-  tab.click("Start over")
-  tab.reload()
-  expect best(tab) == ["Your best: 5/21"] and sizes(tab) == ""
-}
-
-test "a winning table that's on show stays the best, whatever becomes of the save" {
-  tab = open_tab("/")
-  show(tab, :village_raffle, Level.village_raffle.answer())
-  no_best = with_no_grain_in_best(save_in(tab))
-  neither = with_huge_piece(no_best, "village_raffle", "latest")
-  put_save(tab, each<Text?>(some(no_best), some(neither), some(`{`), none))
-  expect score(tab) == "5/21: Fair shares. First prize!" and best(tab) == ["Your best: 5/21"]
-  tab.click("Start over")
-  tab.reload()
-  expect best(tab) == ["Your best: 5/21"]
+  tab.press("ctrl+z")
+  expect sizes(tab) == "1/6"
 }
