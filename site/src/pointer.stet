@@ -18,69 +18,78 @@ pub live hovered = match @resting_at {
 // A press becomes a drag once it has moved this many pixels. Until then it may still be a click.
 const drag_distance = 10.0
 
-// A press has slipped if it has moved that far from a spot where there's nothing to drag.
-data Press { id: Int, from: Point, has_slipped: Bool = false }
+data Press { id: Int, from: Point }
 
-var press: Press? = none
-pub var dragged_to: Point? = none
-
-// What the coming click is for. Only a press that has just ended sets this.
-type Click =
-  // A screen reader's click has no press before it and no position, so the dish itself handles it.
-  | unpressed
-  // It counts where it was pressed, since a click's own position is rounded and might cut a
-  // different wedge from the one that was shown.
-  | at(Point)
-  // A mouse also clicks at the end of a drag, or of a press that has left its dish.
+// How far the latest press has got. It goes down this list, skipping some steps, and back to idle.
+type Gesture =
+  // A screen reader's click comes now. It has no position, so the dish itself handles it.
+  | idle
+  // It may still turn out to be a click.
+  | pressed(Press)
+  // It has moved from a spot with nothing to drag, and is a click only if it ends on the same dish.
+  | slipped(Press)
+  | dragging(Press, to: Point)
+  // It has ended, and the browser's click is still to come. That counts where it was pressed, since
+  // a click's own position is rounded and might cut a different wedge from the one that was shown.
+  | click_due(at: Point)
+  // It has ended as a drag, or off its dish. A mouse clicks then too, which mustn't count.
   | spent
 
-var next_click = Click.unpressed
+var gesture = Gesture.idle
 
-pub live owns_next_click = @next_click is not :unpressed
+pub live dragged_to: Point? = if @gesture is :dragging(_, to) { to } else { none }
+pub live owns_next_click = @gesture is (:click_due(_) | :spent)
 
 // The second half of a double tap would pick up what the first had just served, and a tap has no
 // click count. So a plate that a tap has served takes no more taps for a moment.
 var served_by_tap_at = Map<(Level, Int), MonotonicTime>()
 
 pub fn down(event: PointerEvent) {
-  if event.button != 0 or @dragged_to is not none { return }
-  @press = Press { id: event.id, from: point_of(event) }
+  if event.button != 0 or @gesture is :dragging(_, _) { return }
+  @gesture = :pressed(Press { id: event.id, from: point_of(event) })
 }
 
 pub fn move(event: PointerEvent) {
   point = point_of(event)
   if not event.touch { @resting_at = point }
-  if @press is not some(press) or press.id != event.id or press.has_slipped { return }
-  if @dragged_to is none {
-    if press.from.distance_to(point) < drag_distance * units_a_pixel(event) { return }
-    if is_serving(press) and spot_of(point).is_same_dish(spot_of(press.from)) { return }
-    if not grab(spot_of(press.from)) {
-      @press = Press { ..press, has_slipped: true }
-      return
+  press = press_of(event) else return
+  match @gesture {
+    :pressed(_) if has_set_off(press, event) => {
+      @gesture = if grab(spot_of(press.from)) { :dragging(press, point) } else { :slipped(press) }
     }
+    :dragging(_, _) => @gesture = :dragging(press, point)
+    else => {}
   }
-
-  @dragged_to = point
 }
 
 pub fn up(event: PointerEvent) {
-  if @press is not some(press) or press.id != event.id { return }
+  press = press_of(event) else return
   spot = spot_of(point_of(event))
-  @next_click = :spent
-  if @dragged_to is not none {
-    drop(spot)
-  } else if not press.has_slipped or spot.is_same_dish(spot_of(press.from)) {
-    @next_click = :at(press.from)
+  match @gesture {
+    :dragging(_, _) => {
+      drop(spot)
+      @gesture = :spent
+    }
+    :slipped(_) if not spot.is_same_dish(spot_of(press.from)) => @gesture = :spent
+    else => @gesture = :click_due(press.from)
   }
-
-  cancel(event)
 }
 
 // Whatever was being dragged stays in the hand.
 pub fn cancel(event: PointerEvent) {
-  if @press?.id != event.id { return }
-  @press = none
-  @dragged_to = none
+  if press_of(event) is not none { @gesture = :idle }
+}
+
+// The press that's under way, unless the event is another finger's.
+fn press_of(event: PointerEvent) -> Press? {
+  (:pressed(press) | :slipped(press) | :dragging(press, _)) = @gesture else return none
+  if press.id == event.id { press } else { none }
+}
+
+fn has_set_off(press: Press, event: PointerEvent) -> Bool {
+  point = point_of(event)
+  if press.from.distance_to(point) < drag_distance * units_a_pixel(event) { return false }
+  not (is_serving(press) and spot_of(point).is_same_dish(spot_of(press.from)))
 }
 
 // Such a press is still a click, however far it moves, until it leaves its plate.
@@ -91,9 +100,8 @@ fn is_serving(press: Press) -> Bool {
 // A finger scrolls the page, unless it came down on cake or is serving. Browsers don't reliably
 // apply touch-action to the parts of an SVG, so the board asks this at each touchmove.
 pub fn holds_page_still() -> Bool {
-  @press is some(press)
-    and not press.has_slipped
-    and (is_serving(press) or spot_of(press.from) is (:cake(_, _) | :plate(_, some(_))))
+  (:pressed(press) | :dragging(press, _)) = @gesture else return false
+  is_serving(press) or spot_of(press.from) is (:cake(_, _) | :plate(_, some(_)))
 }
 
 pub fn leave() { @resting_at = none }
@@ -132,21 +140,25 @@ fn drop(spot: Spot) {
 }
 
 pub fn click(event: PointerEvent) {
+  spot = take_click() else return
+
   // The second half of a double click would pick up what the first had just served.
-  if event.click_count > 1 { @next_click = :spent }
-  use_click(is_tap: event.touch or event.pen)
+  if event.click_count > 1 { return }
+  if event.touch or event.pen { choose_by_tap(spot) } else { choose(spot) }
 }
 
 // A finger that trembles may get no click, so the end of a touch takes the click's place. On a
 // tablet, a pen's tap ends this way too.
 pub fn end_touch(event: BasicEvent) {
   event.prevent_default()
-  use_click(is_tap: true)
+  if take_click() is some(spot) { choose_by_tap(spot) }
 }
 
-fn use_click(is_tap: Bool) {
-  :at(point) = replace(edit @next_click, :unpressed) else return
-  if is_tap { choose_by_tap(spot_of(point)) } else { choose(spot_of(point)) }
+// Finishes a gesture that has ended, and gives the spot that it clicked, if any.
+fn take_click() -> Spot? {
+  if not @owns_next_click { return none }
+  :click_due(point) = replace(edit @gesture, :idle) else return none
+  spot_of(point)
 }
 
 fn choose_by_tap(spot: Spot) {
