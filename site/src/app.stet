@@ -17,7 +17,7 @@ import ./sprinkles { Sprinkles }
 claim never uses Storage.set except [play.change, play.open, play.save_what_was_missed]
 
 view Page() {
-  <div class="page" on.mount={second_tap.listen()} on.keydown={commands.press(event)}>
+  <div class="page" on.mount={second_tap.guard_controls()} on.keydown={commands.press(event)}>
     <header class="masthead">
       <h1>"Nobody Gets a " <em>"Sliver"</em></h1>
       <Ladder/>

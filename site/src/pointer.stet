@@ -1,10 +1,9 @@
 // Turns what a mouse or a finger does on the table into moves.
 import ./geometry { Point }
-import ./levels { Level }
 import ./play
 import ./room
 import ./scene
-import ./second_tap { double_tap_time }
+import ./second_tap
 import ./spots { Spot, spot_at }
 
 // A finger has no position between touches, so this is only ever a mouse's or a pen's.
@@ -39,10 +38,6 @@ var gesture = Gesture.idle
 
 pub live dragged_to: Point? = if @gesture is :dragging(_, to) { to } else { none }
 pub live owns_next_click = @gesture is (:click_due(_) | :spent)
-
-// The second half of a double tap would pick up what the first had just served, and a tap has no
-// click count. So a plate that a tap has served takes no more taps for a moment.
-var served_by_tap_at = Map<(Level, Int), MonotonicTime>()
 
 pub fn down(event: PointerEvent) {
   if event.button != 0 or @gesture is :dragging(_, _) { return }
@@ -141,9 +136,7 @@ fn drop(spot: Spot) {
 
 pub fn click(event: PointerEvent) {
   spot = take_click() else return
-
-  // The second half of a double click would pick up what the first had just served.
-  if event.click_count > 1 { return }
+  if second_tap.is_repeat_click(event) { return }
   if event.touch or event.pen { choose_by_tap(spot) } else { choose(spot) }
 }
 
@@ -163,12 +156,11 @@ fn take_click() -> Spot? {
 
 fn choose_by_tap(spot: Spot) {
   :plate(plate, _) = spot else return choose(spot)
-  tapped = (play.level, plate)
-  now = Clock.monotonic()
-  if @served_by_tap_at.get(tapped) is some(served) and now - served < double_tap_time { return }
-  before = play.division.portion(plate)
-  choose(spot)
-  if play.division.portion(plate) > before { @served_by_tap_at[tapped] = now }
+  second_tap.unless_just_served(play.level, plate, () => {
+    before = play.division.portion(plate)
+    choose(spot)
+    play.division.portion(plate) > before
+  })
 }
 
 fn choose(spot: Spot) {
