@@ -1,6 +1,5 @@
 @import "stet/look";
 @import "./table.css";
-@import "./low_window.css";
 
 @palette { color: #c2274d; gray: warm }
 
@@ -63,6 +62,14 @@ main { display: grid; grid-template-columns: minmax(0, 1fr); }
   h2 { font: 700 1.4rem var(--font-heading); }
   p { color: var(--soft-ink); }
   b { color: var(--ink); }
+}
+
+/* Beside the table, the panel has to hold a suggestion, the advice and the knife at once. In a low
+   window it's always set closer, so that nothing has to move when they come. The sheets of the
+   scorecard, the dock and the suggestion card do their parts, at the same sizes. */
+@media (width >= 900px) and (height < 900px) {
+  .raffle { row-gap: 6px; }
+  .brief p { font-size: 0.875rem; line-height: 1.3; }
 }
 
 @media (width < 900px) {

@@ -109,15 +109,7 @@
   .eater { font-size: 16px; }
 }
 
-/* Here the dock lies over the bottom of the window, so a dish that takes the focus scrolls clear.
-   The dock is taller if its buttons take two rows, and by any suggestion. */
+/* A dish that takes the focus scrolls clear of the dock. src/dock.css gives its height. */
 @media (width < 900px) {
-  .raffle { --dock-height: 14rem; --card-height: 0rem; }
-  .raffle:has(.suggestion) { --card-height: 3.5rem; }
-  .raffle:has(.suggestion:not(.compact)) { --card-height: calc(4rem + 16svh); }
-  .stand, .plate, .scorecard button { scroll-margin-bottom: calc(var(--dock-height) + var(--card-height)); }
-}
-
-@media (width < 700px) {
-  .raffle { --dock-height: 15.25rem; }
+  .stand, .plate { scroll-margin-bottom: var(--dock-height); }
 }

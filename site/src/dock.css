@@ -62,7 +62,23 @@
   .dock:has(:global(.suggestion)) { contain: size; }
 }
 
+/* A low window, as in style.css. */
+@media (width >= 900px) and (height < 900px) {
+  .dock { gap: 6px; }
+  .advice { padding-block: 5px; font-size: 0.875rem; line-height: 1.3; }
+  .knife { gap: 6px; padding: 6px; }
+}
+
+/* A finger's larger buttons leave no room here for the advice as well. */
+@media (width >= 900px) and (height < 720px) and (pointer: coarse) {
+  .dock:has(:global(.suggestion)):has(.knife) .advice { order: 1; }
+}
+
+/* Here the dock lies over the bottom of the window. --dock-height is the most that it covers, with
+   the --card-height of suggestion_card.css, so that what takes the focus can scroll clear of it. */
 @media (width < 900px) {
+  :global(.raffle) { --dock-height: calc(14rem + var(--card-height, 0rem)); }
+
   .dock {
     position: sticky;
     bottom: 0;
@@ -83,6 +99,9 @@
 
 /* At its tallest, with a finger's larger buttons, this has to clear three rows of dishes at 390 by 800. */
 @media (width < 700px) {
+  /* Its buttons take two rows. */
+  :global(.raffle) { --dock-height: calc(15.25rem + var(--card-height, 0rem)); }
+
   .dock { gap: 4px; padding-block: 4px 6px; }
   .advice { padding-block: 3px; line-height: 1.3; }
   .knife { row-gap: 4px; }

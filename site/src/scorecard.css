@@ -32,6 +32,20 @@ h3 { font: 700 1.1rem var(--font-heading); }
   color: var(--soft-ink);
 }
 
+/* A button that takes the focus scrolls clear of the dock. dock.css gives its height. */
+@media (width < 900px) {
+  button { scroll-margin-bottom: var(--dock-height); }
+}
+
+/* A low window, as in style.css. */
+@media (width >= 900px) and (height < 900px) {
+  .scorecard { gap: 4px; padding: 8px 12px 2px; }
+  .prizes { grid-template-columns: repeat(3, auto); justify-content: space-between; }
+  .prizes li { display: flex; align-items: center; gap: 3px; font-size: 0.75rem; }
+  .prizes :global(svg) { width: 20px; }
+  .best { min-height: 2rem; padding-top: 0; }
+}
+
 @media (prefers-reduced-motion: no-preference) {
   .reached :global(svg) { animation: pin-on 0.5s cubic-bezier(0.3, 1.8, 0.5, 1); }
 }

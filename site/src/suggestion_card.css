@@ -32,7 +32,20 @@ li { margin: 0; }
   .suggestion:has(ul) { flex-shrink: 1; min-height: 10.5rem; }
 }
 
+/* A low window, as in style.css. */
+@media (width >= 900px) and (height < 900px) {
+  .suggestion { padding-block: 5px; font-size: 0.875rem; line-height: 1.3; }
+  .make { margin-top: 4px; }
+
+  /* This leaves two lines for a list's first change. */
+  .suggestion:has(ul) { min-height: 8.75rem; }
+}
+
 @media (width < 900px) {
+  /* The most that the card adds to the dock's height, for dock.css. */
+  :global(.raffle):has(.suggestion) { --card-height: 3.5rem; }
+  :global(.raffle):has(.suggestion:not(.compact)) { --card-height: calc(4rem + 16svh); }
+
   .suggestion { width: 100%; padding: 2px 0 2px 6px; font-size: 0.875rem; line-height: 1.25; }
   .suggest :global(svg) { display: none; }
   .make { margin: 4px 6px 2px 0; }
