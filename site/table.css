@@ -1,4 +1,5 @@
-/* The table. src/room.stet and src/labels.stet know its font sizes, and keep its words apart. */
+/* The table. src/layout.stet, src/room.stet and src/labels.stet go by its font sizes, and keep its
+   words apart. */
 
 .cloth {
   --check: light-dark(rgb(112 170 150 / 0.13), rgb(140 200 180 / 0.05));

@@ -1,6 +1,6 @@
 // Draws the cake stands and the winners' plates, without the cake that's on them.
 import ./division { Division }
-import ./layout { Layout, cake_radius, dish_depth, dish_radius }
+import ./layout { Layout, cake_radius, caption_drop, dish_depth, dish_radius, name_drop }
 import ./scene
 import ./village { Winner }
 import ./words
@@ -16,8 +16,8 @@ pub view Stand(division: Division, layout: Layout, cake: Int, in_hand: Int, ...g
       <circle class="doily-edge" r={dish_radius - 6.0} pathLength="30"/>
       <circle class="doily" r={dish_radius - 5.0}/>
       <circle class="halo" r={dish_radius + 3.0}/>
-      <text class="name" y="94">{words.capitalized(@icing.name)}</text>
-      <text class="caption" y="114">{@caption}</text>
+      <text class="name" y={name_drop}>{words.capitalized(@icing.name)}</text>
+      <text class="caption" y={caption_drop}>{@caption}</text>
     </g>
     <g transform="translate(0 {dish_depth})">
       for gap in scene.gaps(division, layout, cake) {
@@ -54,8 +54,8 @@ pub view Plate(division: Division, layout: Layout, plate: Int, ...g) {
       <circle class="band" r={dish_radius - 4.5}/>
       <circle class="halo" r={dish_radius + 3.0}/>
       <Face winner={@winner} mood={mood_of(division, plate)}/>
-      <text class="name" y="94">{@winner.title}</text>
-      <text class="caption" y="114">{words.plate_caption(division, plate)}</text>
+      <text class="name" y={name_drop}>{@winner.title}</text>
+      <text class="caption" y={caption_drop}>{words.plate_caption(division, plate)}</text>
     </g>
     <path class="share" d={@share.outline(cake_radius)} transform="translate(0 {dish_depth})"/>
   </g>

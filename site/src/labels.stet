@@ -1,7 +1,7 @@
 // Finds room for the sizes, so that none lies on another, or on a name or a caption.
 import ./division { Division }
 import ./geometry { Point, Rect, Sector }
-import ./layout { Layout, cake_radius, dish_depth }
+import ./layout { Layout, cake_radius, dish_depth, room_for_words }
 import ./scene { Wedge }
 import ./village
 
@@ -16,9 +16,7 @@ pub fn room_for(text: Str, font_size: F64, center: Point) -> Rect {
 
 // Where dishes.stet writes its names and captions.
 pub fn names(division: Division, layout: Layout, lettering: Lettering) -> List<Rect> {
-  var taken = (layout.cakes + layout.plates).map(dish => {
-    Rect { center: Point { x: dish.x, y: dish.y + dish_depth + 104.0 }, width: 200.0, height: 46.0 }
-  })
+  var taken = (layout.cakes + layout.plates).map(room_for_words)
 
   for cake in 0..layout.cakes.size {
     for gap in scene.gaps(division, layout, cake) {
@@ -109,13 +107,22 @@ pub fn follow(
 
 fn middle_of(wedge: Wedge) -> Point { wedge.sector.center.toward(wedge.sector.middle(), 40.0) }
 
+// The knife's tag is drawn at this size, this far from the middle of its cake if there's room.
+// table.css has its font size too.
+pub const tag_width = 56.0
+pub const tag_height = 26.0
+pub const tag_reach = cake_radius + 24.0
+const tag_font_size = 16.0
+
 // The knife's tag gives way to the sizes, or they'd jump about as the pointer moved.
 pub fn place_tag(cut: Sector, text: Str, places: [Rect?], names: [Rect]) -> Rect {
   claim is_free(result, places, names)
 
-  wanted = room_for(text, 16.0, cut.center.toward(cut.end(), cake_radius + 24.0))
+  wanted = room_for(text, tag_font_size, cut.center.toward(cut.end(), tag_reach))
+
+  // The extra height is for its outline.
   nearest_free(
-    Rect { ..wanted, width: max(wanted.width, 56.0), height: 28.0 },
+    Rect { ..wanted, width: max(wanted.width, tag_width), height: tag_height + 2.0 },
     cut.end() + 0.5,
     places,
     names,

@@ -1,6 +1,6 @@
 // Where the cakes and plates stand on the table, in the drawing's own units.
 import ./division { Raffle }
-import ./geometry { Point }
+import ./geometry { Point, Rect }
 
 pub const cake_radius = 62.0
 pub const dish_radius = 75.0
@@ -8,8 +8,13 @@ pub const dish_radius = 75.0
 // A dish is drawn this far below the top of its cake.
 pub const dish_depth = 7.0
 
+// A dish's name and caption are written this far below its middle. The room that's kept for them,
+// where they can be pressed and the height of a row all follow. table.css has their font sizes.
+pub const name_drop = 94.0
+pub const caption_drop = name_drop + 20.0
+
 const column_width = 164.0
-const row_height = 206.0
+const row_height = dish_radius + dish_depth + caption_drop + 10.0
 const gap_above_plates = 14.0
 const top_margin = 14.0
 
@@ -74,6 +79,17 @@ pub fn fitted(raffle: Raffle, width: F64, height: F64) -> Layout {
 
 pub fn Layout.scale_in(self, width: F64, height: F64) -> F64 {
   min(width / @width, height / @height)
+}
+
+// Room for the longest name and caption below this dish, in a phone's larger letters.
+pub fn room_for_words(dish: Point) -> Rect {
+  center = Point { x: dish.x, y: dish.y + dish_depth + (name_drop + caption_drop) / 2.0 }
+  Rect { center, width: 200.0, height: caption_drop - name_drop + 26.0 }
+}
+
+// This reaches from the dish down to the foot of its caption, and stops short of its neighbors.
+pub fn is_on_words(dish: Point, point: Point) -> Bool {
+  (point.x - dish.x).abs() < 70.0 and 0.0 < point.y - dish.y < dish_depth + caption_drop + 7.0
 }
 
 // Spreads the dishes evenly over centered rows, with the longer rows first.

@@ -1,7 +1,7 @@
 // The marks that are drawn over the cake.
 import ./changes { Change, PieceId }
 import ./geometry { Point, Rect }
-import ./labels
+import ./labels { tag_height, tag_reach, tag_width }
 import ./layout { cake_radius, dish_depth, dish_radius }
 import ./play
 import ./room
@@ -75,7 +75,7 @@ pub view Aim(cake: Int, crumbs: Int, sizes: [Rect?], names: [Rect]) {
   live sector = scene.next_cut(play.division, room.places, cake, crumbs)
   live amount = words.amount(play.division, crumbs)
   live tag = labels.place_tag(@sector, @amount, sizes, names).center
-  live reach = @sector.center.distance_to(@tag).clamp(cake_radius, cake_radius + 24.0)
+  live reach = @sector.center.distance_to(@tag).clamp(cake_radius, tag_reach)
 
   <g class="aim">
     <path class="glow" d={@sector.outline(cake_radius)}/>
@@ -83,7 +83,13 @@ pub view Aim(cake: Int, crumbs: Int, sizes: [Rect?], names: [Rect]) {
       class="blade"
       d="M{@sector.center.text()}L{@sector.center.toward(@sector.end(), @reach).text()}"
     />
-    <rect x={@tag.x - 28.0} y={@tag.y - 13.0} width="56" height="26" rx="13"/>
+    <rect
+      x={@tag.x - tag_width / 2.0}
+      y={@tag.y - tag_height / 2.0}
+      width={tag_width}
+      height={tag_height}
+      rx={tag_height / 2.0}
+    />
     <text x={@tag.x} y={@tag.y}>{@amount}</text>
   </g>
 }

@@ -1,7 +1,7 @@
 // Works out what's at a point on the table.
 import ./division { Division }
 import ./geometry { Point }
-import ./layout { Layout, cake_radius, dish_radius }
+import ./layout { Layout, cake_radius, dish_radius, is_on_words }
 import ./scene { Wedge }
 
 // A cake's `turn` is none at its very middle or on its name, where no direction is meant. A plate's
@@ -32,8 +32,7 @@ pub fn spot_at(division: Division, layout: Layout, point: Point) -> Spot {
 
 // The name and the caption below a dish count as part of it.
 fn is_near(center: Point, point: Point) -> Bool {
-  is_on_name = (point.x - center.x).abs() < 70.0 and 0.0 < point.y - center.y < 128.0
-  is_on_name or center.distance_to(point) <= dish_radius
+  is_on_words(center, point) or center.distance_to(point) <= dish_radius
 }
 
 fn direction(center: Point, point: Point) -> F64? {
