@@ -1,6 +1,7 @@
 import test_tabs { css, open_tab, wait }
 import ./page_helpers {
-  cake, click_on, open_raffle, place, plate, point, serve, serve_marks, sizes,
+  advice, best, cake, click_on, open_raffle, place, plate, point, score, serve, serve_marks, sizes,
+  suggestion,
 }
 
 with test_tabs
@@ -11,6 +12,30 @@ test "the page opens on five whole cakes and seven empty plates" {
   expect tab.texts(css(".stand .caption")) == List.filled(5, "whole")
   expect tab.texts(css(".plate .caption")) == List.filled(7, "needs 5/7")
   expect tab.count(css(".icing")) == 5
+}
+
+test "README.md's short game plays as it's shown, though the fifths are only rough" {
+  set_time_limit(120s)
+  tab = open_tab("/")
+  open_raffle(tab, "3 for 5")
+  fifth = each(0.17, 0.23)
+  for (icing, winners) in [
+    ("Cherry", "Ada Ben Cleo"), ("Lemon", "Ada Dev Elsie"), ("Mint", "Ben Cleo Dev"),
+  ] {
+    for at, winner in winners.words().list() { serve(tab, icing, F64(at + 1) * fifth, winner) }
+  }
+
+  tab.click("Adjust the cuts")
+  expect tab.texts(css(".plate .caption")) == List.filled(5, "has 3/5 ✓")
+  expect score(tab) == "1/5: Fair shares. Third prize!"
+  tab.click("Suggest a change")
+  expect suggestion(tab) == "Elsie joins the cherry cake, for a score of 1/4."
+  click_on(tab, plate("Ada"), turn: 0.1)
+  tab.click("Split it")
+  click_on(tab, plate("Elsie"))
+  tab.click("Adjust the cuts")
+  expect score(tab) == "1/4: Fair shares. First prize!" and best(tab) == ["Your best: 1/4"]
+  expect advice(tab) == "Nobody gets a sliver! No way of cutting these cakes can beat 1/4."
 }
 
 test "pointing at a cake shows the wedge, and two clicks serve it" {
